@@ -1,0 +1,33 @@
+// What one device recorded. Throughout the program, lengths are whole millimetres.
+import time
+import ./conditions { Conditions }
+
+pub const metre = 1000
+pub const kilometre = 1000 * metre
+
+// These ranges have room for a counter that's never reset, and for any place on land.
+pub type Distance = Int where 0 <= it <= 1_000_000 * kilometre
+pub type Height = Int where -10 * kilometre <= it <= 10 * kilometre
+pub type Pushes = Int where 0 <= it <= 1_000_000_000
+pub type HeartRate = Int where 1 <= it <= 300
+
+pub data Sample {
+  time: Moment,
+  distance: Distance,  // A running total, as pushes is.
+  pushes: Pushes,
+  height: Height,
+  heart_rate: HeartRate? = none,
+  is_partial: Bool = false,  // Its row had a blank, which was filled from another row.
+}
+
+pub data Recording {
+  file: Text,
+  date: time.Date,  // The day that it began, by the device's own clock.
+  conditions: Conditions,
+  has_heights: Bool,  // If this is false, every height is 0 and says nothing about the ground.
+  has_pushes: Bool,   // If this is false, every push count is 0.
+  samples: List<Sample>,
+} where samples.size >= 2
+
+pub fn Recording.start(self) -> Moment { @samples[0].time }
+pub fn Recording.end(self) -> Moment { @samples[@samples.size - 1].time }

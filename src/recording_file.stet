@@ -1,0 +1,182 @@
+// Reads a recording's file: lines of notes that begin with #, and then a CSV table of samples.
+import csv
+import time
+import unicode
+import ./conditions { Conditions, Venue }
+import ./recording { Distance, HeartRate, Height, Pushes, Recording, Sample, metre }
+
+pub table Problem | message: Str {
+  no_surface      | "expected a note such as '# surface: road' above the table"
+  no_chair        | "expected a note such as '# chair: carbon' above the table"
+  repeated_note   | "this note was already given"
+  bad_surface     | "the surface must be track, road or roller, with any detail after a comma"
+  missing_column  | "the table needs the columns time and distance"
+  bad_time        | "the time must be like 2026-04-06T09:00:00+02:00"
+  bad_distance    | "the distance must be from 0 to 1,000,000,000 metres"
+  bad_height      | "the height must be from -10,000 to 10,000 metres"
+  bad_heart_rate  | "the heart rate must be a whole number from 0 to 300"
+  bad_pushes      | "the pushes must be a whole number from 0 to 1,000,000,000"
+  time_not_later  | "the time must be later than in the row before"
+  distance_fell   | "the distance is a running total, so it can't fall"
+  pushes_fell     | "the pushes are a running total, so they can't fall"
+  too_short       | "a recording needs at least two rows with a distance"
+}
+
+pub data Damage { line: Int, message: Text }
+
+fn Problem.at(self, line: Int) -> Damage { Damage { line, message: @message } }
+
+pub fn parse(file: Str, text: Str) -> Recording fails Damage {
+  (notes, sheet) = split_notes(text.trim_prefix("\u{feff}"))
+  conditions = parse_conditions(notes)
+  rows = parse_rows(sheet, notes.size, conditions.venue) catch csv.ParseError(e) {
+    fail Damage { line: notes.size + e.line, message: "{e.kind.message()}" }
+  }
+
+  if rows.count(row => row.distance is not none) < 2 { fail Problem.too_short.at(notes.size + 1) }
+  Recording {
+    file,
+    date: time.date(rows[0].time + 1m * rows[0].offset),
+    has_heights: conditions.venue != :road or rows.any(row => row.height is not none),
+    has_pushes: rows.any(row => row.pushes is not none),
+    conditions,
+    samples: to_samples(rows),
+  }
+}
+
+// Returns the lines above the table, and the table.
+fn split_notes(text: Str) -> (List<Str>, Str) {
+  var notes = List<Str>(), rest = text
+  while not rest.is_empty() {
+    (line, after) = rest.cut('\n')
+    if not line.is_blank() and not line.starts_with("#") { break }
+    notes.push(line)
+    rest = after else ""
+  }
+
+  (notes, rest)
+}
+
+data Note { line: Int, value: Text }
+
+// A spreadsheet pads a note's line with separators when it saves the file.
+const padding = ascii_set(",; \t\r")
+
+fn find_note(notes: [Str], name: Str) -> Note? {
+  var found: Note? = none
+  for index, note in notes {
+    (key, some(value)) = note.trim_prefix("#").cut(':') else continue
+    if not key.trim().equals_no_case_ascii(name) { continue }
+    if found is not none { fail Problem.repeated_note.at(index + 1) }
+    found = Note { line: index + 1, value: unicode.name_key(value.trim_chars(padding)) }
+  }
+
+  found
+}
+
+fn parse_conditions(notes: [Str]) -> Conditions {
+  surface = find_note(notes, "surface") else fail Problem.no_surface.at(1)
+  chair = find_note(notes, "chair") else fail Problem.no_chair.at(1)
+  if chair.value.is_empty() { fail Problem.no_chair.at(chair.line) }
+  (kind, detail) = surface.value.cut(',')
+  venue = Venue.from_name(kind.trim()) else fail Problem.bad_surface.at(surface.line)
+  Conditions { venue, surface: (detail else "").trim(), chair: chair.value }
+}
+
+// A row of the table, with none for each blank cell.
+data Row {
+  line: Int,
+  time: Moment,
+  offset: time.Offset,
+  distance: Distance? = none,
+  height: Height? = none,
+  heart_rate: HeartRate? = none,
+  pushes: Pushes? = none,
+}
+
+fn parse_rows(sheet: Str, lines_above: Size, venue: Venue) -> List<Row> {
+  var reader = csv.named_reader(sheet, csv.guess_separator(sheet))
+  reader.rename_columns(name => name.trim().lower_ascii().replace(" ", "_"))
+  if not reader.names.has("time") or not reader.names.has("distance") {
+    fail Problem.missing_column.at(lines_above + 1)
+  }
+
+  var rows = List<Row>()
+  while reader.next() {
+    rows.push(parse_row(reader, lines_above + reader.line, venue))
+  }
+
+  rows
+}
+
+fn parse_row(reader: csv.Reader, line: Int, venue: Venue) -> Row {
+  written = cell(reader, "time") else fail Problem.bad_time.at(line)
+  (stamp, offset) = time.Timestamp.parse_zoned(written) catch _ { fail Problem.bad_time.at(line) }
+  var row = Row { line, time: Moment.from_ms(stamp.moment().ms()), offset }
+  if cell(reader, "distance") is some(text) {
+    length = parse_length(text) else fail Problem.bad_distance.at(line)
+    row.distance = Distance.of(length) else fail Problem.bad_distance.at(line)
+  }
+
+  // Rollers go nowhere, so a change in height there is only the weather.
+  if venue != :roller and cell(reader, "height") is some(text) {
+    length = parse_length(text) else fail Problem.bad_height.at(line)
+    row.height = Height.of(length) else fail Problem.bad_height.at(line)
+  }
+
+  // A strap that has lost contact reports 0.
+  if cell(reader, "heart_rate") is some(text) and text != "0" {
+    beats = text.to_int() else fail Problem.bad_heart_rate.at(line)
+    row.heart_rate = HeartRate.of(beats) else fail Problem.bad_heart_rate.at(line)
+  }
+
+  if cell(reader, "pushes") is some(text) {
+    count = text.to_int() else fail Problem.bad_pushes.at(line)
+    row.pushes = Pushes.of(count) else fail Problem.bad_pushes.at(line)
+  }
+
+  row
+}
+
+// Returns none if the cell is blank, or the table has no such column.
+fn cell(reader: csv.Reader, column: Str) -> Str? {
+  text = (try reader.get(column)).trim()
+  if text.is_empty() { none } else { text }
+}
+
+// Reads a number of metres, to the nearest millimetre.
+fn parse_length(text: Str) -> Int? { ((try text.to_float()) * F64(metre)).round().to_int() }
+
+// A row that lacks a distance, a height or a push count is left out, so that a run of them becomes
+// a gap. The first and last rows stay, marked as partial, so that the totals lose nothing.
+fn to_samples(rows: [Row]) -> List<Sample> {
+  first_height = rows.first_where(row => row.height is not none)?.height
+  first_pushes = rows.first_where(row => row.pushes is not none)?.pushes
+  var distance: Distance = rows.first_where(row => row.distance is not none)?.distance else 0
+  var height: Height = first_height else 0, pushes: Pushes = first_pushes else 0
+  var samples = List<Sample>()
+  samples.reserve(rows.size)
+  for index, row in rows {
+    if index > 0 and row.time <= rows[index - 1].time { fail Problem.time_not_later.at(row.line) }
+    if row.distance is some(total) and total < distance { fail Problem.distance_fell.at(row.line) }
+    if row.pushes is some(total) and total < pushes { fail Problem.pushes_fell.at(row.line) }
+    distance = row.distance else distance
+    height = row.height else height
+    pushes = row.pushes else pushes
+
+    is_partial = row.distance is none
+      or (row.height is none and first_height is not none)
+      or (row.pushes is none and first_pushes is not none)
+    if is_partial and 0 < index < rows.size - 1 { continue }
+    samples.push(Sample {
+      time: row.time,
+      distance,
+      pushes,
+      height,
+      heart_rate: row.heart_rate,
+      is_partial,
+    })
+  }
+
+  samples
+}

@@ -1,0 +1,78 @@
+const header = "time,distance,height,heart_rate,pushes"
+
+// A file whose rows, which begin on line 4, are a second apart and have these other cells.
+fn file_of(rows: [Str], surface: Str = "road") -> Text {
+  var text = "# surface: {surface}\n# chair: carbon\n{header}\n"
+  for second, row in rows { text.add("2026-04-06T09:00:{second.zero_pad(2)}Z,{row}\n") }
+  text
+}
+
+fn damage_in(text: Str) -> Damage? {
+  _ = parse("a.csv", text) catch damage { return damage }
+  none
+}
+
+test "reads notes and samples" {
+  found = parse("a.csv", file_of(["0,504.2,0,0", "6.2504,-3,141,2"], "Road, WET"))
+  expect found.conditions == Conditions { venue: :road, surface: "wet", chair: "carbon" }
+  expect found.has_heights and found.has_pushes
+  start = time.parse("2026-04-06T09:00:00Z") else panic("that's a time")
+  expect found.samples == [
+    Sample { time: start, distance: 0, height: 504_200, pushes: 0 },
+    Sample { time: start + 1s, distance: 6250, height: -3000, pushes: 2, heart_rate: 141 },
+  ]
+}
+
+test "reads a spreadsheet's file, and dates it by its own clock" {
+  found = parse(
+    "a.csv",
+    "\u{feff}# Chair: Grün;;\r\n# windy\r\n\r\n# surface: track;;\r\nDistance;Time;Heart rate;Lap\r\n"
+      + "0;2026-04-06T00:30:00+02:00;99;1\r\n5;2026-04-06T00:30:01+02:00;;1\r\n",
+  )
+  expect found.conditions == Conditions { venue: :track, surface: "", chair: "grün" }
+  expect "{found.date}" == "2026-04-06"
+  expect found.samples[0].heart_rate == 99
+  expect not found.has_pushes
+}
+
+test "only a road needs heights, and rollers ignore them" {
+  expect not parse("a", file_of(["0,,,0", "5,,,1"], "road")).has_heights
+  expect parse("a", file_of(["0,,,0", "5,,,1"], "track")).has_heights
+  expect parse("a", file_of(["0,9,,0", "5,2,,1"], "track")).samples[1].height == 2000
+  expect parse("a", file_of(["0,9,,0", "5,2,,1"], "roller")).samples.all(s => s.height == 0)
+}
+
+test "rows with blanks are left out, and no push is lost" {
+  samples = parse("a", file_of([",,,0", "5,9,,2", "10,,,3", "15,9,,", "20,8,,6", ",8,,9"])).samples
+  expect samples.map(s => (s.distance / metre, Int(s.pushes), s.is_partial))
+    == [(5, 0, true), (5, 2, false), (20, 6, false), (20, 9, true)]
+}
+
+test "a bad row is refused with its line" {
+  (row, problem) = each(
+    ("x,1,90,5", Problem.bad_distance),
+    ("-1,1,90,5", Problem.bad_distance),
+    ("1e300,1,90,5", Problem.bad_distance),
+    ("9,NaN,90,5", Problem.bad_height),
+    ("9,10001,90,5", Problem.bad_height),
+    ("9,1,301,5", Problem.bad_heart_rate),
+    ("9,1,90,5.5", Problem.bad_pushes),
+    ("4,1,90,5", Problem.distance_fell),
+    ("9,1,90,4", Problem.pushes_fell),
+  )
+  expect damage_in(file_of(["5,1,90,5", row])) == problem.at(5)
+}
+
+test "bad notes, times and tables are refused" {
+  good = file_of(["0,1,90,0", "5,1,90,1"])
+  expect damage_in("") == Problem.no_surface.at(1)
+  expect damage_in(good.replace("road", "gravel")) == Problem.bad_surface.at(1)
+  expect damage_in(good.replace("chair", "seat")) == Problem.no_chair.at(1)
+  expect damage_in(good.replace("carbon", "")) == Problem.no_chair.at(2)
+  expect damage_in("# chair: old\n" + good) == Problem.repeated_note.at(3)
+  expect damage_in(good.replace("distance", "km")) == Problem.missing_column.at(3)
+  expect damage_in(good.replace(":01Z", ":01")) == Problem.bad_time.at(5)
+  expect damage_in(good.replace(":01Z", ":00Z")) == Problem.time_not_later.at(5)
+  expect damage_in(file_of(["0,1,90,0"])) == Problem.too_short.at(3)
+  expect damage_in(file_of(["0,1,90,0", "5,1"]))?.line == 5
+}
