@@ -1,0 +1,62 @@
+// Decides where the ground was level enough for speed to say something about the racer.
+import ./recording { Height, Recording, Sample, metre }
+
+// A racing chair takes about this far to lose the speed that a hill gave it.
+pub const run_up = 500 * metre
+
+// True if no height from first to last is more than `allowed` below an earlier one of them.
+pub spec fn is_gentle(heights: [Height], first: Int, last: Int, allowed: Int) -> Bool {
+  every high in first..=last {
+    every low in high..=last { heights[high] - heights[low] <= allowed }
+  }
+}
+
+// For each height, finds the earliest one since which there's been no fall of more than `allowed`.
+pub fn gentle_since(heights: [Height], allowed: Size) -> List<Size> {
+  claim result.size == heights.size
+  claim every last, first in result { first <= last and is_gentle(heights, first, last, allowed) }
+
+  var found = List<Size>(), first: Size = 0
+  var top = heights.first() else return found
+  for last, height in heights {
+    invariant found.size == last and first <= last
+    invariant every at in first..last { heights[at] <= top }
+    invariant is_gentle(heights, first, last - 1, allowed)
+    invariant every at, since in found { since <= at and is_gentle(heights, since, at, allowed) }
+
+    if top - height > allowed {
+      earliest = first
+      first = last
+      top = height
+      while first > earliest and heights[first - 1] - height <= allowed {
+        invariant earliest <= first <= last and top - height <= allowed
+        invariant every at in first..=last { heights[at] <= top }
+
+        first -= 1
+        top = max(top, heights[first])
+      }
+    }
+
+    top = max(top, height)
+    found.push(first)
+  }
+
+  found
+}
+
+// True if the ground from sample `since` on includes all of sample `at`'s run-up that was recorded.
+pub fn covers_run_up(samples: [Sample], since: Size, at: Size) -> Bool {
+  since == 0 or samples[since].distance <= samples[at].distance - run_up
+}
+
+// For each pair of neighbouring samples, says whether the ground between them and in their run-up
+// neither fell nor rose by more than `allowed`.
+pub fn level_steps(recording: Recording, allowed: Size) -> List<Bool> {
+  samples = recording.samples
+  falls = gentle_since(samples.map(sample => sample.height), allowed)
+  rises = gentle_since(samples.map(sample => -sample.height), allowed)
+  List.filled_by(
+    samples.size - 1,
+    at => covers_run_up(samples, max(falls[at + 1], rises[at + 1]), at),
+  )
+}
