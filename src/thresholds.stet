@@ -1,0 +1,27 @@
+// The lines that the review draws, which the racer can move.
+import ./recording { Sample, kilometre, metre }
+
+// No chair goes faster than this. A device that says so has lost its place and is catching up.
+const max_km_per_hour = 120
+
+pub data Thresholds {
+  max_gap: Duration = 10s,
+  descent_per_km: Size = metre,
+  height_noise: Size = metre,
+  spike_percent: Size = 30,
+}
+
+pub fn Thresholds.allowed_descent(self, distance: Size) -> Size {
+  @height_noise + @descent_per_km * distance / kilometre
+}
+
+// True if the recording doesn't show what happened between these neighbouring samples.
+pub fn Thresholds.is_gap(self, before: Sample, after: Sample) -> Bool {
+  claim if after.time - before.time > @max_gap { result }
+
+  elapsed = after.time - before.time
+
+  // A millimetre in a millisecond is 3.6 km/h.
+  is_leap = (after.distance - before.distance) * 36 > elapsed.ms() * max_km_per_hour * 10
+  elapsed > @max_gap or is_leap or before.is_partial or after.is_partial
+}

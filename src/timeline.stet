@@ -1,0 +1,111 @@
+// Says what the racer was doing from each sample to the next, and adds that up.
+import ./recording { HeartRate, Recording, metre }
+import ./terrain
+import ./thresholds { Thresholds }
+
+// A stroke can take longer than a sample, so it's still pushing for this long after a push.
+const stroke_time = 2s
+
+// Covering less than this in a second, with no push, is resting.
+const resting_speed = metre / 2
+
+pub type Phase =
+  | pushing
+  | coasting
+  | resting
+  | moving  // Pushing or coasting, by a device that doesn't count pushes.
+  | gap
+
+pub data Step {
+  start: Moment,
+  end: Moment,
+  phase: Phase,
+  distance: Size,
+  pushes: Size,
+  heart_rate: HeartRate?,
+  is_level: Bool?,  // None if the device has no heights.
+} where start < end
+
+pub fn Step.duration(self) -> Duration { @end - @start }
+
+// A pause, which is a gap in which the device counted nothing, gets no step.
+pub fn steps_of(recording: Recording, thresholds: Thresholds) -> List<Step> {
+  // Each push that the device counted is in one step, even if it fell in a gap.
+  claim result.sum(step => step.pushes)
+    == recording.samples[recording.samples.size - 1].pushes - recording.samples[0].pushes
+
+  samples = recording.samples
+  levels = terrain.level_steps(recording, thresholds.allowed_descent(terrain.run_up))
+  var steps = List<Step>(), last_push: Moment? = none
+  for at in 1..samples.size {
+    invariant steps.sum(step => step.pushes) == samples[at - 1].pushes - samples[0].pushes
+
+    before = samples[at - 1]
+    after = samples[at]
+    distance = after.distance - before.distance
+    pushes = after.pushes - before.pushes
+    is_gap = thresholds.is_gap(before, after)
+    if is_gap and distance == 0 and pushes == 0 { continue }
+
+    is_rolling = distance * 1000 >= resting_speed * (after.time - before.time).ms()
+    is_mid_stroke = last_push is some(pushed) and after.time - pushed <= stroke_time
+    if pushes > 0 { last_push = after.time }
+    steps.push(Step {
+      start: before.time,
+      end: after.time,
+      phase: phase_of(is_gap, pushes > 0, is_rolling, recording.has_pushes, is_mid_stroke),
+      distance,
+      pushes,
+      heart_rate: after.heart_rate,
+      is_level: if recording.has_heights { levels[at - 1] } else { none },
+    })
+  }
+
+  steps
+}
+
+table phase_of(is_gap: Bool, pushed: Bool, rolling: Bool, counts: Bool, mid_stroke: Bool) -> Phase {
+  true | _    | _     | _     | _     => :gap
+  _    | true | _     | _     | _     => :pushing
+  _    | _    | false | _     | _     => :resting
+  _    | _    | _     | false | _     => :moving
+  _    | _    | _     | _     | true  => :pushing
+  _    | _    | _     | _     | false => :coasting
+}
+
+pub data Totals {
+  time: Duration = 0s,
+  distance: Int = 0,
+  pushes: Int = 0,
+  heart_time: Duration = 0s,  // The part of the time that has a heart rate.
+  heart_rate_ms: Int = 0,     // Each heart rate times the milliseconds that it lasted.
+}
+
+pub fn Totals.of(steps: [Step], include: fn(Step) -> Bool) -> Totals {
+  var totals = Totals {}
+  for step in steps {
+    if not include(step) { continue }
+    totals.time += step.duration()
+    totals.distance += step.distance
+    totals.pushes += step.pushes
+    if step.phase != :gap and step.heart_rate is some(rate) {
+      totals.heart_time += step.duration()
+      totals.heart_rate_ms += rate * step.duration().ms()
+    }
+  }
+
+  totals
+}
+
+pub fn Totals.add(edit self, other: Totals) {
+  @time += other.time
+  @distance += other.distance
+  @pushes += other.pushes
+  @heart_time += other.heart_time
+  @heart_rate_ms += other.heart_rate_ms
+}
+
+// The average over time, or none if no heart rate was recorded.
+pub fn Totals.heart_rate(self) -> Int? {
+  if @heart_time == 0s { none } else { @heart_rate_ms.mul_div(1, @heart_time.ms(), :half_up) }
+}

@@ -1,0 +1,44 @@
+import ./helpers { Leg, record }
+
+fn phases(legs: [Leg]) -> Text {
+  steps_of(record(legs), Thresholds {}).map(step => step.phase.name).join(" ")
+}
+
+test "separates pushing, coasting and resting" {
+  expect phases([
+    Leg {},
+    Leg { steps: 3, pushes: 0 },
+    Leg { mm: 500, pushes: 0 },
+    Leg { mm: 499, pushes: 0 },
+  ]) == "pushing pushing pushing coasting coasting resting"
+}
+
+test "a crawl up a steep hill is pushing" { expect phases([Leg { mm: 300 }]) == "pushing" }
+
+test "without a push counter, nothing is called coasting" {
+  expect phases([Leg { pushes: 0 }, Leg { mm: 0, pushes: 0 }]) == "moving resting"
+}
+
+test "a silence or a leap is a gap, and a pause is no step at all" {
+  expect phases([Leg { seconds: 10 }, Leg { seconds: 11 }]) == "pushing gap"
+  expect phases([Leg { mm: 33_333 }, Leg { mm: 33_334 }]) == "pushing gap"
+  expect phases([Leg {}, Leg { seconds: 60, mm: 0, pushes: 0 }, Leg {}]) == "pushing pushing"
+}
+
+test "the step beside a partial sample is a gap" {
+  var recording = record([Leg { steps: 3 }])
+  recording.samples[0].is_partial = true
+  recording.samples[3].is_partial = true
+  expect steps_of(recording, Thresholds {}).map(step => step.phase) == [:gap, :pushing, :gap]
+}
+
+test "the heart rate is averaged over the time that has one" {
+  var recording = record([Leg {}, Leg { seconds: 3 }, Leg {}, Leg { seconds: 600 }])
+  recording.samples[1].heart_rate = 100
+  recording.samples[2].heart_rate = 140
+  recording.samples[4].heart_rate = 60
+  totals = Totals.of(steps_of(recording, Thresholds {}), _ => true)
+  expect totals.heart_rate() == 130
+  expect (totals.time, totals.distance, totals.pushes) == (605s, 20_000, 4)
+  expect Totals {}.heart_rate() is none
+}
