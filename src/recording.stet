@@ -20,14 +20,18 @@ pub data Sample {
   is_partial: Bool = false,  // Its row had a blank, which was filled from another row.
 }
 
+fn Sample.follows(self, before: Sample) -> Bool {
+  @time > before.time and @distance >= before.distance and @pushes >= before.pushes
+}
+
 pub data Recording {
   file: Text,
   date: time.Date,  // The day that it began, by the device's own clock.
   conditions: Conditions,
   has_heights: Bool,  // If this is false, every height is 0 and says nothing about the ground.
-  has_pushes: Bool,   // If this is false, every push count is 0.
+  has_pushes: Bool,   // False if the counter never moved, as when it was not fitted.
   samples: List<Sample>,
-} where samples.size >= 2
+} where samples.size >= 2 and every at in 1..samples.size { samples[at].follows(samples[at - 1]) }
 
 pub fn Recording.start(self) -> Moment { @samples[0].time }
 pub fn Recording.end(self) -> Moment { @samples[@samples.size - 1].time }

@@ -34,13 +34,14 @@ pub fn parse(file: Str, text: Str) -> Recording fails Damage {
   }
 
   if rows.count(row => row.distance is not none) < 2 { fail Problem.too_short.at(notes.size + 1) }
+  samples = to_samples(rows)
   Recording {
     file,
     date: time.date(rows[0].time + 1m * rows[0].offset),
     has_heights: conditions.venue != :road or rows.any(row => row.height is not none),
-    has_pushes: rows.any(row => row.pushes is not none),
+    has_pushes: samples.any(sample => sample.pushes > samples[0].pushes),
     conditions,
-    samples: to_samples(rows),
+    samples,
   }
 }
 

@@ -42,6 +42,10 @@ test "only a road needs heights, and rollers ignore them" {
   expect parse("a", file_of(["0,9,,0", "5,2,,1"], "roller")).samples.all(s => s.height == 0)
 }
 
+test "a push counter that never moves is no counter" {
+  expect not parse("a", file_of(["0,1,,7", "5,1,,7"])).has_pushes
+}
+
 test "rows with blanks are left out, and no push is lost" {
   samples = parse("a", file_of([",,,0", "5,9,,2", "10,,,3", "15,9,,", "20,8,,6", ",8,,9"])).samples
   expect samples.map(s => (s.distance / metre, Int(s.pushes), s.is_partial))

@@ -28,17 +28,32 @@ pub data Step {
 
 pub fn Step.duration(self) -> Duration { @end - @start }
 
+// True if each step ends before any later one starts, so that no moment is in two of them.
+pub spec fn in_order(steps: [Step]) -> Bool {
+  every later in 0..steps.size {
+    every at in 0..later { steps[at].end <= steps[later].start }
+  }
+}
+
+// Returns the steps that lie wholly between two moments.
+pub fn between(steps: [Step], start: Moment, end: Moment) -> [Step] {
+  rest = steps[steps.partition_point(step => step.start < start)..]
+  rest[..rest.partition_point(step => step.end <= end)]
+}
+
 // A pause, which is a gap in which the device counted nothing, gets no step.
 pub fn steps_of(recording: Recording, thresholds: Thresholds) -> List<Step> {
   // Each push that the device counted is in one step, even if it fell in a gap.
   claim result.sum(step => step.pushes)
     == recording.samples[recording.samples.size - 1].pushes - recording.samples[0].pushes
+  claim in_order(result)
 
   samples = recording.samples
   levels = terrain.level_steps(recording, thresholds.allowed_descent(terrain.run_up))
   var steps = List<Step>(), last_push: Moment? = none
   for at in 1..samples.size {
     invariant steps.sum(step => step.pushes) == samples[at - 1].pushes - samples[0].pushes
+    invariant in_order(steps) and every step in steps { step.end <= samples[at - 1].time }
 
     before = samples[at - 1]
     after = samples[at]

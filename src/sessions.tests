@@ -1,0 +1,58 @@
+import ./helpers { Leg, record }
+
+fn join(recordings: [Recording]) -> List<Session> {
+  group(recordings).map(members => Session(members, Thresholds {}))
+}
+
+fn pushes(recordings: [Recording]) -> List<Int> {
+  join(recordings).map(session => session.steps.sum(step => Int(step.pushes)))
+}
+
+fn ride(start: Int, seconds: Int) -> Recording { record([Leg { steps: seconds }], start) }
+
+type Second = Int where 0 <= it <= 20
+
+test "each second counts once, however many devices recorded it" (spans: List<(Second, Second)>) {
+  var seconds = Set<Int>()
+  for (start, length) in spans {
+    for second in start..=start + length { seconds.add(second) }
+  }
+
+  expect pushes(spans.map(((start, length)) => ride(start, length + 1))).sum() == seconds.size
+}
+
+test "recordings are one session if they overlap, even through a third" {
+  expect pushes([ride(100, 50), ride(0, 100)]) == [100, 50]
+  expect pushes([ride(99, 50), ride(0, 100)]) == [149]
+  expect pushes([ride(0, 100), ride(10, 5), ride(90, 20), ride(200, 1)]) == [110, 1]
+}
+
+test "the device with a push counter is trusted, and then the longer recording" {
+  watch = record([Leg { steps: 100, pushes: 0 }], file: "watch")
+  short = record([Leg { steps: 50, pushes: 3 }], 20, file: "short")
+  long = record([Leg { steps: 80, pushes: 2 }], 10, file: "long")
+  recordings = each([watch, short, long], [long, watch, short], [short, long, watch])
+  expect join(recordings)[0].recordings.map(each => each.file) == ["long", "short", "watch"]
+  expect pushes(recordings) == [160]
+}
+
+test "a gap keeps its own count, unless the other device counted more in it" {
+  (in_gap, total) = each((0, 100), (1, 100), (45, 105))
+  main = record([
+    Leg { steps: 30 },
+    Leg { seconds: 40, mm: 5000 * in_gap, pushes: in_gap },
+    Leg { steps: 30 },
+  ])
+  expect pushes([main, ride(10, 80)]) == [total]
+  expect pushes([main, main]) == [60 + in_gap]
+}
+
+test "a wheel sensor's pushes get the watch's heart rate and ground" {
+  sensor = Recording { ..ride(0, 10), has_heights: false }
+  var watch = record([Leg { steps: 3, seconds: 2, pushes: 0 }])
+  for edit sample in watch.samples { sample.heart_rate = 150 }
+  steps = join([watch, sensor])[0].steps
+  expect steps.size == 10 and steps.all(step => step.phase == :pushing)
+  expect steps[..6].all(step => step.heart_rate == 150 and step.is_level == true)
+  expect steps[6..].all(step => step.heart_rate is none and step.is_level is none)
+}
