@@ -15,6 +15,10 @@ pub type Session {
 // If the devices' notes disagree, the most trusted one's stand.
 pub fn Session.conditions(self) -> Conditions { @recordings[0].conditions }
 
+pub fn Session.elapsed(self) -> Duration {
+  if @steps.is_empty() { 0s } else { @steps[@steps.size - 1].end - @steps[0].start }
+}
+
 // Sorts recordings into a group for each session, earliest first.
 pub fn group(take recordings: List<Recording>) -> List<List<Recording>> {
   claim result.sum(members => members.size) == (old recordings).size
