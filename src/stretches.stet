@@ -1,0 +1,126 @@
+// Finds the fastest fair stretch of a given length in one recording.
+import ./recording { Recording, Sample }
+import ./terrain { run_up }
+import ./thresholds { Thresholds }
+
+// A stretch starts at sample `first`, and finishes at sample `last` or on the way to it.
+pub data Stretch { first: Size, last: Size, time: Duration }
+
+pub data Span { start: Moment, end: Moment }
+
+pub spec fn has_no_gap(samples: [Sample], stretch: Stretch, max_gap: Duration) -> Bool {
+  every at in stretch.first..stretch.last { samples[at + 1].time - samples[at].time <= max_gap }
+}
+
+// True if no sample of the stretch or its run-up is more than `allowed` below an earlier one.
+pub spec fn keeps_descent(samples: [Sample], stretch: Stretch, allowed: Int) -> Bool {
+  every high in 0..=stretch.last {
+    every low in high..=stretch.last {
+      if samples[high].distance > samples[stretch.first].distance - run_up {
+        samples[high].height - samples[low].height <= allowed
+      }
+    }
+  }
+}
+
+// A stretch that lies within one of the spans in `passed_over` isn't considered.
+pub fn fastest(
+  recording: Recording,
+  length: Size,
+  allowed: Size,
+  thresholds: Thresholds,
+  passed_over: [Span],
+) -> Stretch? {
+  require length > 0
+  claim if result is some(found) {
+    recording.has_heights
+      and found.first < found.last < recording.samples.size
+      and recording.samples[found.last].distance - recording.samples[found.first].distance >= length
+      and has_no_gap(recording.samples, found, thresholds.max_gap)
+      and keeps_descent(recording.samples, found, allowed)
+  }
+
+  samples = recording.samples
+  total = samples[samples.size - 1].distance
+  if not recording.has_heights or total - samples[0].distance < length { return none }
+
+  gentle_since = terrain.gentle_since(samples.map(sample => sample.height), allowed)
+  var best: Stretch? = none, last: Size = 0, unbroken_since: Size = 0
+  for first, start in samples {
+    invariant last < samples.size
+    invariant every at in unbroken_since..last {
+      samples[at + 1].time - samples[at].time <= thresholds.max_gap
+    }
+
+    invariant if best is some(found) {
+      found.first < found.last < samples.size
+        and samples[found.last].distance - samples[found.first].distance >= length
+        and has_no_gap(samples, found, thresholds.max_gap)
+        and keeps_descent(samples, found, allowed)
+    }
+
+    finish = start.distance + length
+    if finish > total { break }
+    while last <= first or samples[last].distance < finish {
+      invariant last < samples.size
+      invariant every at in unbroken_since..last {
+        samples[at + 1].time - samples[at].time <= thresholds.max_gap
+      }
+
+      last += 1
+      if thresholds.is_gap(samples[last - 1], samples[last]) { unbroken_since = last }
+    }
+
+    end = samples[last]
+    if first < unbroken_since { continue }
+    if not terrain.covers_run_up(samples, gentle_since[last], first) { continue }
+    if recording.has_pushes and end.pushes == start.pushes { continue }
+
+    time = crossing(samples[last - 1], end, finish) - start.time
+    if best is some(found) and found.time <= time { continue }
+    if is_within(passed_over, start.time, end.time) { continue }
+    best = Stretch { first, last, time }
+  }
+
+  best
+}
+
+// When the chair reached `distance`, at a steady speed between two samples. This rounds up.
+fn crossing(before: Sample, after: Sample, distance: Int) -> Moment {
+  ms = (after.time - before.time).ms()
+      .mul_div(distance - before.distance, after.distance - before.distance, :up)
+    else panic("a part of a time is no longer than the whole")
+  before.time + Duration.from_ms(ms)
+}
+
+fn is_within(spans: [Span], start: Moment, end: Moment) -> Bool {
+  spans.any(span => span.start <= start and end <= span.end)
+}
+
+// The times that the recording covers without a gap.
+pub fn unbroken_spans(recording: Recording, thresholds: Thresholds) -> List<Span> {
+  samples = recording.samples
+  var spans = List<Span>(), first = 0
+  for next in 1..=samples.size {
+    if next < samples.size and not thresholds.is_gap(samples[next - 1], samples[next]) { continue }
+    if first < next - 1 {
+      spans.push(Span { start: samples[first].time, end: samples[next - 1].time })
+    }
+
+    first = next
+  }
+
+  spans
+}
+
+// The greatest fall from one sample to a later one, in the stretch and its run-up.
+pub fn Stretch.descent(self, samples: [Sample]) -> Int {
+  var lowest = samples[@last].height, greatest = 0
+  for sample in reverse samples[..@last] {
+    lowest = min(lowest, sample.height)
+    greatest = max(greatest, sample.height - lowest)
+    if sample.distance <= samples[@first].distance - run_up { break }
+  }
+
+  greatest
+}

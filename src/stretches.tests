@@ -1,0 +1,108 @@
+import ./helpers { Leg, at_second, record }
+
+// The best time for 100 m, with 1 m of descent allowed.
+fn best_time(legs: [Leg]) -> Duration? {
+  fastest(record(legs), 100_000, 1000, Thresholds {}, [])?.time
+}
+
+const steady = Leg { steps: 20 }
+const sprint = Leg { steps: 10, mm: 10_000 }
+
+test "finds the fastest stretch, and times its finish between two samples" {
+  expect best_time([steady, sprint, steady]) == 10s
+  expect best_time([Leg { steps: 20, mm: 7000 }]) == 14_286ms
+  expect best_time([Leg { steps: 19 }]) is none
+}
+
+test "a stretch doesn't span a gap" {
+  expect best_time([steady, Leg { seconds: 11, mm: 110_000 }, steady]) == 20s
+  expect best_time([steady, Leg { mm: 90_000 }, steady]) == 20s
+}
+
+test "a hill's speed doesn't count on it, in a dip or just after it" {
+  expect best_time([steady, Leg { ..sprint, rise: -100 }]) == 10s
+  expect best_time([Leg { ..sprint, rise: -101 }]) is none
+  expect best_time([Leg { ..sprint, steps: 5, rise: -900 }, Leg { ..sprint, steps: 5, rise: 900 }])
+    is none
+
+  hill = Leg { rise: -3000 }
+  expect best_time([hill, Leg { ..sprint, steps: 59 }]) is none
+  expect best_time([hill, Leg { ..sprint, steps: 60 }]) == 10s
+}
+
+test "a climb counts, but not coasting or a road with no heights" {
+  expect best_time([Leg { ..steady, rise: 300 }]) == 20s
+  expect best_time([Leg { ..sprint, pushes: 0 }, Leg { seconds: 60 }]) is none
+  unmeasured = Recording { ..record([sprint]), has_heights: false }
+  expect fastest(unmeasured, 100_000, 1000, Thresholds {}, []) is none
+}
+
+test "a device with no push counter still gives a time" {
+  expect best_time([Leg { ..sprint, pushes: 0 }]) == 10s
+}
+
+test "lists the spans between the gaps" {
+  silence = Leg { steps: 2, seconds: 15 }
+  expect unbroken_spans(record([steady, silence, sprint]), Thresholds {}) == [
+    Span { start: at_second(0), end: at_second(20) },
+    Span { start: at_second(50), end: at_second(60) },
+  ]
+}
+
+// The steps are long, so that a few of them outlast a run-up.
+table Move | seconds: Int | metres: Int | rise: Int | pushes: Int {
+  slow     | 10           | 70          | 0         | 9
+  fast     | 10           | 250         | 0         | 9
+  dip      | 4            | 100         | -600      | 1
+  plunge   | 3            | 90          | -2000     | 1
+  climb    | 7            | 50          | 600       | 9
+  coast    | 5            | 150         | 0         | 0
+  rest     | 2            | 0           | 0         | 0
+  silence  | 11           | 350         | 0         | 9
+  leap     | 1            | 100         | 0         | 1
+}
+
+// The time of the stretch that begins with move `first`, if it's fair, by the rules' own words.
+fn plain_time(moves: [Move], first: Int, metres: Int) -> Int? {
+  var ms = 0, left = metres, end = first
+  while left > 0 {
+    move = try moves.get(end)
+    ms += if move.metres < left {
+      move.seconds * 1000
+    } else {
+      (move.seconds * 1000 * left).ceil_div(move.metres)
+    }
+
+    left -= move.metres
+    end += 1
+  }
+
+  if moves[first..end].any(move => move is :silence | :leap) { return none }
+  has_counter = moves.any(move => move.pushes > 0)
+  if has_counter and moves[first..end].all(move => move.pushes == 0) { return none }
+  for high in 0..end {
+    if high < first and moves[high + 1..first].sum(move => move.metres) >= 500 { continue }
+    for low in high..=end {
+      if moves[high..low].sum(move => move.rise) < -1000 { return none }
+    }
+  }
+
+  ms
+}
+
+test "matches a search that tries every start" (first_move: Move, more: List<Move>) {
+  moves = [first_move] + more
+  recording = record(moves.map(move => Leg {
+    seconds: move.seconds,
+    mm: move.metres * 1000,
+    rise: move.rise,
+    pushes: move.pushes,
+  }))
+
+  for metres in [100, 400, 800] {
+    times = List.filled_by(moves.size, first => plain_time(moves, first, metres))
+    found = fastest(recording, metres * 1000, 1000, Thresholds {}, [])
+    expect found?.time.ms() == times.filter_map(ms => ms).min()
+    if found is some(stretch) { expect stretch.descent(recording.samples) <= 1000 }
+  }
+}
