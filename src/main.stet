@@ -12,17 +12,35 @@ import ./thresholds { Thresholds }
 
 // Reviews a wheelchair racer's training season.
 data Options {
-  paths: Paths,         // a recording, or a folder with .csv recordings anywhere below it
-  show: List<Section>,  // print just this section, and repeat it for more
-  max_gap: Gap = 10s,   // a longer time between two samples is a gap
+  paths: Paths,              // a recording, or a folder with .csv recordings anywhere below it
+  show: List<Section>,       // print just this section, and repeat it for more
+  max_gap: Gap = 10s,        // a longer time between two samples is a gap
+  descent: Metres = 1,       // an effort may descend this far for each kilometre
+  height_noise: Metres = 1,  // and this much further, for the altimeter's error
+  top: Places = 3,           // rank this many efforts at each distance
 }
 
 type Paths = List<cli.File> where it.size > 0, "name at least one recording or folder"
 type Gap = Duration where it > 0s, "must be more than 0s"
+type Metres = Decimal(2) where 0 <= it <= 1000
+type Places = Size where it >= 1
 
-Options is cli.Cli { paths as "PATH", show as "--show" }
+Options is cli.Cli {
+  paths as "PATH",
+  show as "--show",
+  descent as "--descent METRES",
+  height_noise as "--height-noise METRES"
+}
 
-fn Options.thresholds(self) -> Thresholds { Thresholds { max_gap: @max_gap } }
+fn Options.thresholds(self) -> Thresholds {
+  Thresholds {
+    max_gap: @max_gap,
+    descent_per_km: millimetres(@descent),
+    height_noise: millimetres(@height_noise),
+  }
+}
+
+fn millimetres(length: Metres) -> Size { length.units * 10 }
 
 // The recordings that were read, and a message for each file that couldn't be.
 data Loaded { recordings: List<Recording> = [], problems: List<Text> = [] }
@@ -88,7 +106,7 @@ fn main() -> u8 {
   season = summary.summarize(recordings, options.thresholds())
   warn_of_disputes(season)
   sections = Section.all.filter(section => options.show.is_empty() or options.show.has(section))
-  io.with_stdout(add => add(report.render(season, sections))) catch e {
+  io.with_stdout(add => add(report.render(season, sections, options.top))) catch e {
     return io.report(3, "season: the output is incomplete: {e}")
   }
 

@@ -47,6 +47,51 @@ test "lists each session once" with scenarios {
   })
 }
 
+test "ranks each venue, and shows the downhill time that doesn't count" with scenarios {
+  with_tool(() => {
+    expected = """
+      BEST EFFORTS
+
+      Track
+      Distance  Place    Time  km/h  Descent  Pushes/min   HR  Date        Surface  Chair
+      100 m         1  0:12.5  28.8    0.0 m         150  150  2026-04-13  track    carbon
+      200 m         1  0:25.0  28.8    0.0 m         150  150  2026-04-13  track    carbon
+
+      Road
+      Distance     Place    Time  km/h  Descent  Pushes/min   HR  Date        Surface  Chair
+      100 m            1  0:20.0  18.0    0.0 m          90  150  2026-04-06  road     carbon
+      100 m     downhill  0:13.4  27.0    5.0 m          60  150  2026-04-06  road     carbon
+      200 m     downhill  0:20.0  36.0   10.0 m          45  150  2026-04-06  road     carbon
+
+      A downhill row doesn't count. Its descent, which includes the run-up, is too great.
+
+      """
+    expect run_command("log --show best") == CommandResult { stdout: expected }
+  })
+}
+
+test "the options move the limits on efforts" with scenarios {
+  with_tool(() => {
+    expect not run_command("log --descent 45").stdout.contains("downhill")
+    expect run_command("log --descent 44.99").stdout.contains("200 m     downhill")
+    expect not run_command("log --height-noise 9.8").stdout.contains("downhill")
+    expect run_command("log --show best --max-gap 9s").stdout
+      == "BEST EFFORTS\n\nNo stretch of 100 m counts as an effort.\n"
+
+    write_file("log/again.csv", file_of("track", sprint, 8 * day))
+    expect run_command("log --show best").stdout.contains("2026-04-14")
+    expect not run_command("log --show best --top 1").stdout.contains("2026-04-14")
+  })
+}
+
+test "says why a road with no heights isn't ranked" with scenarios {
+  with_tool(() => {
+    write_file("a", file_of("road", sprint).replace("height", "other"))
+    expect run_command("a --show best").stdout
+      == "BEST EFFORTS\n\nNot ranked, for lack of heights: 1 session.\n"
+  })
+}
+
 test "says when two devices' notes disagree" with scenarios {
   with_tool(() => {
     write_file("other", file_of("track", sprint))
@@ -81,7 +126,7 @@ test "names every file that it can't read, and prints no review" with scenarios 
 
 test "a wrong command line exits with 2" with scenarios {
   with_tool(() => {
-    for arguments in ["", "log --show all", "log --max-gap 0s"] {
+    for arguments in ["", "log --show all", "log --max-gap 0s", "log --descent=-1", "log --top 0"] {
       expect run_command(arguments).exit_code == 2
     }
   })

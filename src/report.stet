@@ -1,18 +1,22 @@
 // Lays out the review as plain text.
+import ./conditions { Venue }
+import ./efforts { Effort, Race }
 import ./show { grid, left, right }
 import ./summary { Summary }
 
 pub table Section | title: Str {
   sessions        | "SESSIONS"
+  best            | "BEST EFFORTS"
 }
 
-pub fn render(season: [Summary], sections: [Section]) -> Text {
-  sections.map(section => "{section.title}\n\n{body(section, season)}").join("\n")
+pub fn render(season: [Summary], sections: [Section], places: Size) -> Text {
+  sections.map(section => "{section.title}\n\n{body(section, season, places)}").join("\n")
 }
 
-fn body(section: Section, season: [Summary]) -> Text {
+fn body(section: Section, season: [Summary], places: Size) -> Text {
   match section {
     :sessions => session_list(season)
+    :best => rankings(season, places)
   }
 }
 
@@ -52,4 +56,64 @@ fn session_row(session: Summary) -> List<Text> {
 fn uncounted_note(season: [Summary]) -> Text {
   if not season.any(session => session.lacks_pushes) { return "" }
   "\nA + after the pushes means that some of the time had no push counter.\n"
+}
+
+const downhill_note =
+  "A downhill row doesn't count. Its descent, which includes the run-up, is too great.\n"
+
+fn rankings(season: [Summary], places: Size) -> Text {
+  fair = season.flat_map(session => session.efforts)
+  downhill = season.flat_map(session => session.downhill_runs)
+  columns = [
+    left("Distance"),
+    right("Place"),
+    right("Time"),
+    right("km/h"),
+    right("Descent"),
+    right("Pushes/min"),
+    right("HR"),
+    left("Date"),
+    left("Surface"),
+    left("Chair"),
+  ]
+  var blocks = List<Text>(), has_downhill = false
+  for venue in Venue.all {
+    var rows = List<List<Text>>()
+    for race in Race.all {
+      ranked = efforts.rank(fair, venue, race)
+      for at, effort in ranked.first_items(places) { rows.push(effort_row("{at + 1}", effort)) }
+
+      // This shows her where the time that her watch boasts of has gone.
+      run = efforts.rank(downhill, venue, race).first() else continue
+      if ranked.all(effort => run.stretch.time < effort.stretch.time) {
+        rows.push(effort_row("downhill", run))
+        has_downhill = true
+      }
+    }
+
+    if not rows.is_empty() { blocks.push("{venue.title}\n{grid(columns, rows)}") }
+  }
+
+  if has_downhill { blocks.push(downhill_note) }
+  unmeasured = season.count(session => session.lacks_heights)
+  if unmeasured > 0 {
+    blocks.push("Not ranked, for lack of heights: {unmeasured.with_noun("session", "sessions")}.\n")
+  }
+
+  if blocks.is_empty() { "No stretch of 100 m counts as an effort.\n" } else { blocks.join("\n") }
+}
+
+fn effort_row(place: Str, effort: Effort) -> List<Text> {
+  [
+    effort.race.title,
+    place,
+    show.race_time(effort.stretch.time),
+    show.speed(effort.race.length, effort.stretch.time),
+    show.metres(effort.descent),
+    show.count(effort.pushes_per_minute),
+    show.count(effort.heart_rate),
+    "{effort.date}",
+    effort.conditions.surface_note(),
+    effort.conditions.chair,
+  ]
 }

@@ -1,6 +1,6 @@
 // Writes numbers and tables as the report shows them.
 import unicode
-import ./recording { kilometre }
+import ./recording { kilometre, metre }
 
 // What a cell shows when there's nothing to say.
 pub const blank = "-"
@@ -19,7 +19,24 @@ test clock {
   3599.5s => "1:00:00"
 }
 
+// Rounds up to a tenth of a second, as a timekeeper does.
+pub fn race_time(duration: Duration) -> Text {
+  tenths = duration.ms().ceil_div(100)
+  "{clock(1s * (tenths / 10))}.{tenths % 10}"
+}
+
+test race_time {
+  14.2s    => "0:14.2"
+  59_901ms => "1:00.0"
+}
+
+pub fn metres(distance: Int) -> Text { (F64(distance) / F64(metre)).to_fixed(1) + " m" }
 pub fn kilometres(distance: Int) -> Text { (F64(distance) / F64(kilometre)).to_fixed(1) }
+
+// In km/h.
+pub fn speed(distance: Int, time: Duration) -> Text {
+  (F64(distance) * 3.6 / F64(time.ms())).to_fixed(1)
+}
 
 pub fn count(number: Int?) -> Text { number?.with_commas() else blank }
 

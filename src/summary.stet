@@ -1,6 +1,7 @@
 // What the review keeps of each session.
 import time
 import ./conditions { Conditions }
+import ./efforts { Effort }
 import ./recording { Recording }
 import ./sessions { Session }
 import ./thresholds { Thresholds }
@@ -18,6 +19,9 @@ pub data Summary {
   totals: Totals,
   phase_times: List<Duration>,  // In the order of Phase.all.
   lacks_pushes: Bool,           // Some of it had no push counter.
+  lacks_heights: Bool,
+  efforts: List<Effort>,
+  downhill_runs: List<Effort>,
 }
 
 pub fn Summary.time_in(self, phase: Phase) -> Duration { @phase_times[Int(phase)] }
@@ -31,13 +35,13 @@ pub fn Summary.unknown_time(self) -> Duration {
 pub fn summarize(take recordings: List<Recording>, thresholds: Thresholds) -> List<Summary> {
   var summaries = List<Summary>()
   for members in take sessions.group(recordings) {
-    summaries.push(Summary(Session(members, thresholds)))
+    summaries.push(Summary(Session(members, thresholds), thresholds))
   }
 
   summaries
 }
 
-fn Summary.new(session: Session) -> Summary {
+fn Summary.new(session: Session, thresholds: Thresholds) -> Summary {
   claim result.totals.pushes == session.steps.sum(step => step.pushes)
 
   conditions = session.conditions()
@@ -56,5 +60,8 @@ fn Summary.new(session: Session) -> Summary {
     lacks_pushes: phase_times[Int(Phase.moving)] > uncounted_grace
       or not session.recordings.any(each => each.has_pushes),
     phase_times,
+    lacks_heights: not session.recordings.any(each => each.has_heights),
+    efforts: efforts.best_efforts(session, thresholds),
+    downhill_runs: efforts.downhill_runs(session, thresholds),
   }
 }

@@ -124,3 +124,8 @@ pub fn Totals.add(edit self, other: Totals) {
 pub fn Totals.heart_rate(self) -> Int? {
   if @heart_time == 0s { none } else { @heart_rate_ms.mul_div(1, @heart_time.ms(), :half_up) }
 }
+
+// None if no push was counted.
+pub fn Totals.pushes_per_minute(self) -> Int? {
+  if @pushes == 0 { none } else { @pushes.mul_div(60_000, @time.ms(), :half_up) }
+}

@@ -1,0 +1,122 @@
+// A session's best effort at each racing distance, and the rankings that they go into.
+import time
+import ./conditions { Conditions, Venue }
+import ./recording { kilometre }
+import ./sessions { Session }
+import ./stretches { Span, Stretch, has_no_gap, keeps_descent }
+import ./thresholds { Thresholds }
+import ./timeline { Totals }
+
+pub table Race | title: Str      | length: Size {
+  m100         | "100 m"         | 100_000
+  m200         | "200 m"         | 200_000
+  m400         | "400 m"         | 400_000
+  m800         | "800 m"         | 800_000
+  m1500        | "1500 m"        | 1_500_000
+  m5000        | "5000 m"        | 5_000_000
+  km10         | "10 km"         | 10_000_000
+  half         | "Half marathon" | 21_097_500
+  marathon     | "Marathon"      | 42_195_000
+}
+
+pub data Effort {
+  race: Race,
+  date: time.Date,
+  conditions: Conditions,
+  source: Size,  // Which of its session's recordings the stretch is in.
+  stretch: Stretch,
+  descent: Int,
+  pushes_per_minute: Int?,
+  heart_rate: Int?,
+}
+
+spec fn is_fair(effort: Effort, session: Session, allowed: Int, max_gap: Duration) -> Bool {
+  session.recordings.get(effort.source) is some(source)
+    and source.conditions.venue == effort.conditions.venue
+    and source.has_heights
+    and effort.stretch.first < effort.stretch.last < source.samples.size
+    and source.samples[effort.stretch.last].distance - source.samples[effort.stretch.first].distance
+      >= effort.race.length
+    and has_no_gap(source.samples, effort.stretch, max_gap)
+    and keeps_descent(source.samples, effort.stretch, allowed)
+}
+
+pub fn best_efforts(session: Session, thresholds: Thresholds) -> List<Effort> {
+  claim every effort in result {
+    is_fair(
+      effort,
+      session,
+      thresholds.height_noise + thresholds.descent_per_km * effort.race.length / 1_000_000,
+      thresholds.max_gap,
+    )
+  }
+
+  Race.all.filter_map(
+    race => best_at(session, race, thresholds.allowed_descent(race.length), thresholds)
+  )
+}
+
+// No two heights are further apart than this.
+const any_descent = 20 * kilometre
+
+// The stretches that would have been best efforts but for their descent.
+pub fn downhill_runs(session: Session, thresholds: Thresholds) -> List<Effort> {
+  Race.all
+    .filter_map(race => best_at(session, race, any_descent, thresholds))
+    .filter(run => run.descent > thresholds.allowed_descent(run.race.length))
+}
+
+// A stretch is never pieced together from two devices, whose heights and clocks differ. One that a
+// more trusted device recorded is left to it, or the more flattering device would always win.
+fn best_at(session: Session, race: Race, allowed: Size, thresholds: Thresholds) -> Effort? {
+  claim if result is some(effort) {
+    effort.race == race and is_fair(effort, session, allowed, thresholds.max_gap)
+  }
+
+  var best: Effort? = none, searched = List<Span>()
+  for source, recording in session.recordings {
+    if not recording.has_heights or recording.conditions.venue != session.conditions().venue {
+      continue
+    }
+
+    found = stretches.fastest(recording, race.length, allowed, thresholds, searched)
+    searched.append(stretches.unbroken_spans(recording, thresholds))
+    stretch = found else continue
+    if best is some(effort) and effort.stretch.time <= stretch.time { continue }
+    best = Effort(session, race, source, stretch)
+  }
+
+  best
+}
+
+fn Effort.new(session: Session, race: Race, source: Size, stretch: Stretch) -> Effort {
+  samples = session.recordings[source].samples
+  steps = timeline.between(session.steps, samples[stretch.first].time, samples[stretch.last].time)
+  Effort {
+    race,
+    date: session.date,
+    conditions: session.conditions(),
+    source,
+    stretch,
+    descent: stretch.descent(samples),
+    pushes_per_minute: Totals.of(steps, step => step.phase != :moving).pushes_per_minute(),
+    heart_rate: Totals.of(steps, _ => true).heart_rate(),
+  }
+}
+
+// Returns one venue's efforts at one distance, fastest first. Those that tie keep their order.
+pub fn rank(efforts: [Effort], venue: Venue, race: Race) -> List<Effort> {
+  claim every effort in result {
+    effort.conditions.venue == venue and effort.race == race and efforts.has(effort)
+  }
+
+  claim every effort in efforts {
+    if effort.conditions.venue == venue and effort.race == race { result.has(effort) }
+  }
+
+  claim every at in 1..result.size { result[at - 1].stretch.time <= result[at].stretch.time }
+
+  efforts
+    .filter(effort => effort.conditions.venue == venue and effort.race == race)
+    .sorted_by(effort => effort.stretch.time)
+}
