@@ -18,11 +18,13 @@ data Options {
   descent: Metres = 1,       // an effort may descend this far for each kilometre
   height_noise: Metres = 1,  // and this much further, for the altimeter's error
   top: Places = 3,           // rank this many efforts at each distance
+  spike: Percent = 30,       // a greater rise in weekly pushes is sudden
 }
 
 type Paths = List<cli.File> where it.size > 0, "name at least one recording or folder"
 type Gap = Duration where it > 0s, "must be more than 0s"
 type Metres = Decimal(2) where 0 <= it <= 1000
+type Percent = Size where it <= 1000
 type Places = Size where it >= 1
 
 Options is cli.Cli {
@@ -30,6 +32,8 @@ Options is cli.Cli {
   show as "--show",
   descent as "--descent METRES",
   height_noise as "--height-noise METRES"
+
+  spike as "--spike PERCENT"
 }
 
 fn Options.thresholds(self) -> Thresholds {
@@ -106,7 +110,7 @@ fn main() -> u8 {
   season = summary.summarize(recordings, options.thresholds())
   warn_of_disputes(season)
   sections = Section.all.filter(section => options.show.is_empty() or options.show.has(section))
-  io.with_stdout(add => add(report.render(season, sections, options.top))) catch e {
+  io.with_stdout(add => add(report.render(season, sections, options.top, options.spike))) catch e {
     return io.report(3, "season: the output is incomplete: {e}")
   }
 

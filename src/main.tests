@@ -92,6 +92,27 @@ test "says why a road with no heights isn't ranked" with scenarios {
   })
 }
 
+test "totals each week, and highlights sudden increases" with scenarios {
+  with_tool(() => {
+    write_file("log/back.csv", file_of("roller", sprint, 50 * day))
+    expected = """
+      WEEKLY LOAD
+
+      Week of     Sessions   km  Pushing  Pushes  Change
+      2026-04-06         1  0.3     0:30      45       -
+      2026-04-13         1  0.2     0:30      75    +67%  << SUDDEN INCREASE
+      (5 weeks)          0
+      2026-05-25         1  0.2     0:30      75       -  << SUDDEN INCREASE, from none
+
+      Change compares the pushes with the average of up to 4 weeks before. Above +30% is sudden.
+
+      """
+    expect run_command("log --show weeks") == CommandResult { stdout: expected }
+    expect run_command("log log/track.csv --show weeks").stdout == expected
+    expect run_command("log --show weeks --spike 67").stdout.contains("+67%\n")
+  })
+}
+
 test "says when two devices' notes disagree" with scenarios {
   with_tool(() => {
     write_file("other", file_of("track", sprint))

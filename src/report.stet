@@ -3,20 +3,25 @@ import ./conditions { Venue }
 import ./efforts { Effort, Race }
 import ./show { grid, left, right }
 import ./summary { Summary }
+import ./weeks { Trend, Week }
 
 pub table Section | title: Str {
   sessions        | "SESSIONS"
   best            | "BEST EFFORTS"
+  weeks           | "WEEKLY LOAD"
 }
 
-pub fn render(season: [Summary], sections: [Section], places: Size) -> Text {
-  sections.map(section => "{section.title}\n\n{body(section, season, places)}").join("\n")
+pub fn render(season: [Summary], sections: [Section], places: Size, spike_percent: Size) -> Text {
+  sections
+    .map(section => "{section.title}\n\n{body(section, season, places, spike_percent)}")
+    .join("\n")
 }
 
-fn body(section: Section, season: [Summary], places: Size) -> Text {
+fn body(section: Section, season: [Summary], places: Size, spike_percent: Size) -> Text {
   match section {
     :sessions => session_list(season)
     :best => rankings(season, places)
+    :weeks => weekly_load(season, spike_percent)
   }
 }
 
@@ -116,4 +121,47 @@ fn effort_row(place: Str, effort: Effort) -> List<Text> {
     effort.conditions.surface_note(),
     effort.conditions.chair,
   ]
+}
+
+fn weekly_load(season: [Summary], spike_percent: Size) -> Text {
+  loads = weeks.of(season)
+  var rows = List<List<Text>>()
+  for at, week in loads {
+    idle = if at == 0 { 0 } else { week.weeks_since(loads[at - 1]) - 1 }
+    if idle > 0 { rows.push(["({idle.with_noun("week", "weeks")})", "0"]) }
+    rows.push(week_row(week, weeks.trend(loads, at, spike_percent)))
+  }
+
+  columns = [
+    left("Week of"),
+    right("Sessions"),
+    right("km"),
+    right("Pushing"),
+    right("Pushes"),
+    right("Change"),
+  ]
+  grid(columns, rows)
+    + "\nChange compares the pushes with the average of up to {weeks.baseline_weeks} weeks before. "
+    + "Above +{spike_percent}% is sudden.\n"
+    + uncounted_note(season)
+}
+
+fn week_row(week: Week, trend: Trend) -> List<Text> {
+  var cells: List<Text> = [
+    "{week.monday}",
+    "{week.sessions}",
+    show.kilometres(week.distance),
+    show.clock(week.pushing_time),
+    show.pushes(week.pushes, week.lacks_pushes),
+  ]
+  match trend {
+    :unknown => cells.push(show.blank)
+    :after_break => cells.append([show.blank, "<< SUDDEN INCREASE, from none"])
+    :change(percent, is_sudden) => {
+      cells.push(show.change(F64(percent), 0))
+      if is_sudden { cells.push("<< SUDDEN INCREASE") }
+    }
+  }
+
+  cells
 }

@@ -38,6 +38,18 @@ pub fn speed(distance: Int, time: Duration) -> Text {
   (F64(distance) * 3.6 / F64(time.ms())).to_fixed(1)
 }
 
+pub fn change(percent: F64, places: Int) -> Text {
+  digits = percent.abs().to_fixed(places)
+  sign = if digits.to_float() == 0.0 { "" } else if percent < 0.0 { "-" } else { "+" }
+  "{sign}{digits}%"
+}
+
+test change {
+  31.0, 0  => "+31%"
+  -2.46, 1 => "-2.5%"
+  -0.01, 1 => "0.0%"
+}
+
 pub fn count(number: Int?) -> Text { number?.with_commas() else blank }
 
 // A + says that there were more pushes than were counted.

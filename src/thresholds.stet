@@ -8,7 +8,6 @@ pub data Thresholds {
   max_gap: Duration = 10s,
   descent_per_km: Size = metre,
   height_noise: Size = metre,
-  spike_percent: Size = 30,
 }
 
 pub fn Thresholds.allowed_descent(self, distance: Size) -> Size {

@@ -1,0 +1,36 @@
+import ./helpers { Leg, day, record }
+import ./thresholds { Thresholds }
+
+// Each session is its day, counting from a Monday, and its pushes.
+fn weeks_of(sessions: [(Int, Int)]) -> List<Week> {
+  recordings = sessions.map(((days, pushes)) => record([Leg { pushes }], days * day))
+  of(summary.summarize(recordings, Thresholds {}))
+}
+
+fn last_trend(sessions: [(Int, Int)]) -> Trend {
+  weeks = weeks_of(sessions)
+  trend(weeks, weeks.size - 1, 30)
+}
+
+test "a week runs from Monday to Sunday, even over New Year" {
+  weeks = weeks_of([(7, 4), (6, 2), (0, 1), (269, 8), (270, 16), (0, 1)])
+  expect weeks.map(week => "{week.monday} {week.sessions} {week.pushes}")
+    == ["2026-04-06 2 3", "2026-04-13 1 4", "2026-12-28 2 24"]
+  expect weeks_of([]).is_empty()
+}
+
+test "an increase is sudden once it's above the threshold" {
+  expect last_trend([(0, 1000)]) == :unknown
+  expect last_trend([(0, 1000), (7, 1300)]) == :change(30, false)
+  expect last_trend([(0, 1000), (7, 1301)]) == :change(30, true)
+  expect last_trend([(0, 1000), (7, 500)]) == :change(-50, false)
+}
+
+test "the baseline is four calendar weeks, including empty ones" {
+  expect last_trend([(0, 9000), (7, 100), (14, 200), (21, 300), (28, 200), (35, 200)])
+    == :change(0, false)
+  expect last_trend([(0, 1000), (14, 1000)]) == :change(100, true)
+  expect last_trend([(0, 1000), (28, 1000)]) == :change(300, true)
+  expect last_trend([(0, 1000), (each(35, 2_000_000), 10)]) == :after_break
+  expect last_trend([(0, 0), (7, 0)]) == :unknown
+}
