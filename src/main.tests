@@ -92,6 +92,38 @@ test "says why a road with no heights isn't ranked" with scenarios {
   })
 }
 
+test "compares like conditions across months" with scenarios {
+  with_tool(() => {
+    april = Leg { steps: 6, seconds: 10, mm: 60_000, pushes: 15 }
+    write_file("a", file_of("road, wet", [april]))
+    write_file("b", file_of("Road,Wet", [Leg { ..april, mm: 69_000 }], 30 * day))
+    expected = """
+      MONTH BY MONTH
+
+      Surface: road. Chair: carbon.
+      Month    Sessions  Level pushing  km/h  Change  m/push  HR
+      2026-04         1           0:30
+
+      Best of   100 m   200 m
+      2026-04  0:12.5  0:25.0
+
+      Surface: road, wet. Chair: carbon.
+      Month    Sessions  Level pushing  km/h  Change  m/push   HR
+      2026-04         1           1:00  21.6       -    4.00  150
+      2026-05         1           1:00  24.8  +15.0%    4.60  150
+
+      Best of   100 m   200 m   400 m
+      2026-04  0:16.7  0:33.4       -
+      2026-05  0:14.5  0:29.0  0:58.0
+
+      The speed, metres per push and heart rate are only from pushing on level ground.
+
+      """
+    write_file("c", file_of("road", sprint, day))
+    expect run_command("b a c --show months") == CommandResult { stdout: expected }
+  })
+}
+
 test "totals each week, and highlights sudden increases" with scenarios {
   with_tool(() => {
     write_file("log/back.csv", file_of("roller", sprint, 50 * day))

@@ -1,6 +1,9 @@
 // Lays out the review as plain text.
+import printf
 import ./conditions { Venue }
 import ./efforts { Effort, Race }
+import ./months { Month }
+import ./recording { metre }
 import ./show { grid, left, right }
 import ./summary { Summary }
 import ./weeks { Trend, Week }
@@ -8,6 +11,7 @@ import ./weeks { Trend, Week }
 pub table Section | title: Str {
   sessions        | "SESSIONS"
   best            | "BEST EFFORTS"
+  months          | "MONTH BY MONTH"
   weeks           | "WEEKLY LOAD"
 }
 
@@ -21,6 +25,7 @@ fn body(section: Section, season: [Summary], places: Size, spike_percent: Size) 
   match section {
     :sessions => session_list(season)
     :best => rankings(season, places)
+    :months => month_by_month(season)
     :weeks => weekly_load(season, spike_percent)
   }
 }
@@ -121,6 +126,59 @@ fn effort_row(place: Str, effort: Effort) -> List<Text> {
     effort.conditions.surface_note(),
     effort.conditions.chair,
   ]
+}
+
+fn month_by_month(season: [Summary]) -> Text {
+  var text = ""
+  for conditions in months.conditions_in(season) {
+    alike = months.of(season, conditions)
+    title = printf.replace_control_chars(
+      "Surface: {conditions.surface_note()}. Chair: {conditions.chair}."
+    )
+    text.add("{title}\n{level_table(alike)}\n")
+    races = Race.all.filter(race => alike.any(month => month.best_time(race) is not none))
+    if not races.is_empty() { text.add("{best_table(alike, races)}\n") }
+  }
+
+  text + "The speed, metres per push and heart rate are only from pushing on level ground.\n"
+}
+
+fn level_table(alike: [Month]) -> Text {
+  columns = [
+    left("Month"),
+    right("Sessions"),
+    right("Level pushing"),
+    right("km/h"),
+    right("Change"),
+    right("m/push"),
+    right("HR"),
+  ]
+  grid(
+    columns,
+    List.filled_by(alike.size, at => level_row(alike[at], months.speed_change(alike, at))),
+  )
+}
+
+fn level_row(month: Month, change: F64?) -> List<Text> {
+  level = month.level_pushing()
+  cells: List<Text> = ["{month.month}", "{month.sessions.size}", show.clock(level.time)]
+  if month.level_speed() is none { return cells }
+  cells + [
+    show.speed(level.distance, level.time),
+    change.map(percent => show.change(percent, 1)) else show.blank,
+    (F64(level.distance) / F64(level.pushes * metre)).to_fixed(2),
+    show.count(level.heart_rate()),
+  ]
+}
+
+fn best_table(alike: [Month], races: [Race]) -> Text {
+  var rows = List<List<Text>>()
+  for month in alike {
+    times = races.map(race => month.best_time(race).map(show.race_time) else show.blank)
+    rows.push(["{month.month}"] + times)
+  }
+
+  grid([left("Best of")] + races.map(race => right(race.title)), rows)
 }
 
 fn weekly_load(season: [Summary], spike_percent: Size) -> Text {

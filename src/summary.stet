@@ -17,6 +17,7 @@ pub data Summary {
   disputed_files: List<Text>,  // Those whose notes differ from the first's.
   elapsed: Duration,
   totals: Totals,
+  level_pushing: Totals,
   phase_times: List<Duration>,  // In the order of Phase.all.
   lacks_pushes: Bool,           // Some of it had no push counter.
   lacks_heights: Bool,
@@ -57,6 +58,10 @@ fn Summary.new(session: Session, thresholds: Thresholds) -> Summary {
     }),
     elapsed: session.elapsed(),
     totals: Totals.of(session.steps, _ => true),
+    level_pushing: Totals.of(
+      session.steps,
+      step => step.phase == :pushing and step.is_level == true,
+    ),
     lacks_pushes: phase_times[Int(Phase.moving)] > uncounted_grace
       or not session.recordings.any(each => each.has_pushes),
     phase_times,

@@ -1,0 +1,40 @@
+import ./helpers { Leg, day, record }
+import ./recording { Recording }
+import ./thresholds { Thresholds }
+
+fn months_of(recordings: [Recording]) -> List<List<Month>> {
+  season = summary.summarize(recordings, Thresholds {})
+  conditions_in(season).map(conditions => of(season, conditions))
+}
+
+const level = Leg { steps: 100 }
+
+test "another venue, surface or chair is compared by itself" {
+  var rides = List.filled_by(5, at => record([level], at * 31 * day))
+  rides[1].conditions.chair = "steel"
+  rides[2].conditions.surface = "wet"
+  rides[3].conditions.venue = :track
+  expect months_of(rides).map(months => months.map(each => "{each.month}").join(" "))
+    == ["2026-07", "2026-04 2026-08", "2026-05", "2026-06"]
+}
+
+test "hills, coasting and rests don't change a month's speed" {
+  hilly = [
+    level,
+    Leg { steps: 30, mm: 0, pushes: 0 },
+    Leg { steps: 30, mm: 2000, pushes: 0 },
+    Leg { steps: 30, mm: 15_000, rise: -1600 },
+    Leg { steps: 40, mm: 12_000 },
+    Leg { steps: 30, seconds: 10, mm: 20_000, rise: 1600 },
+  ]
+  months = months_of([record([level]), record(hilly, 31 * day)])[0]
+  expect months[1].level_speed() == 5.0
+  expect speed_change(months, 1) == 0.0
+  expect months[1].best_time(:m100) == 20s
+}
+
+test "a month with too little level pushing is passed over" {
+  brief = record([Leg { steps: 59, mm: 9000 }], 31 * day)
+  months = months_of([record([level]), brief, record([Leg { ..level, mm: 6250 }], 62 * day)])[0]
+  expect List.filled_by(3, at => speed_change(months, at)) == [none, none, some(25.0)]
+}
