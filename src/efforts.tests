@@ -37,6 +37,13 @@ test "the watch's heights give an effort, and the wheel sensor its pushes" {
   expect efforts_of([sensor, watch]).map(effort => effort.pushes_per_minute) == [some(120)]
 }
 
+test "a wheel sensor doesn't hide the hill on the way to the track" {
+  sensor = record([Leg { steps: 30 }], venue: :track)
+  watch = record([Leg { steps: 25, rise: -500, pushes: 0 }], 2, venue: :track)
+  expect times([sensor]) == [20s]
+  expect times([sensor, watch]).is_empty()
+}
+
 test "a device that was set to roller gives no road effort" {
   hill = record([Leg { steps: 30, rise: -500 }])
   expect times([hill, record([Leg { steps: 25 }], 20, venue: :roller)]).is_empty()

@@ -35,3 +35,4 @@ pub data Recording {
 
 pub fn Recording.start(self) -> Moment { @samples[0].time }
 pub fn Recording.end(self) -> Moment { @samples[@samples.size - 1].time }
+pub fn Recording.has_altimeter(self) -> Bool { @samples.any(sample => sample.height != 0) }

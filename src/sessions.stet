@@ -58,6 +58,7 @@ spec fn are_apart(groups: [List<Recording>]) -> Bool {
 
 // The most trusted device speaks for the time that it recorded, and the others fill in the rest.
 pub fn Session.new(take recordings: List<Recording>, thresholds: Thresholds) -> Session {
+  doubt_level_track(edit recordings)
   recordings.sort_by(
     recording => (
       not recording.has_pushes,
@@ -78,6 +79,12 @@ pub fn Session.new(take recordings: List<Recording>, thresholds: Thresholds) -> 
   }
 
   Session { date, recordings, steps }
+}
+
+// A track with no heights is taken to be level, but not if another device measured the ground.
+fn doubt_level_track(edit recordings: List<Recording>) {
+  if not recordings.any(each => each.conditions.venue == :track and each.has_altimeter()) { return }
+  for edit each in recordings { each.has_heights = each.has_altimeter() }
 }
 
 // Adds the heart rate and the ground where only the other device has them, and opens up each gap
