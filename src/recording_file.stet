@@ -5,6 +5,9 @@ import unicode
 import ./conditions { Conditions, Venue }
 import ./recording { Distance, HeartRate, Height, Pushes, Recording, Sample, metre }
 
+// Without this, one row with a wrong date would overlap a whole season and make it one session.
+const max_silence = 12h
+
 pub table Problem | message: Str {
   no_surface      | "expected a note such as '# surface: road' above the table"
   no_chair        | "expected a note such as '# chair: carbon' above the table"
@@ -17,6 +20,7 @@ pub table Problem | message: Str {
   bad_heart_rate  | "the heart rate must be a whole number from 0 to 300"
   bad_pushes      | "the pushes must be a whole number from 0 to 1,000,000,000"
   time_not_later  | "the time must be later than in the row before"
+  long_silence    | "this is over 12 hours after the row before, so correct it or split the file"
   distance_fell   | "the distance is a running total, so it can't fall"
   pushes_fell     | "the pushes are a running total, so they can't fall"
   too_short       | "a recording needs at least two rows with a distance"
@@ -158,7 +162,7 @@ fn to_samples(rows: [Row]) -> List<Sample> {
   var samples = List<Sample>()
   samples.reserve(rows.size)
   for index, row in rows {
-    if index > 0 and row.time <= rows[index - 1].time { fail Problem.time_not_later.at(row.line) }
+    if index > 0 { check_time(rows[index - 1], row) }
     if row.distance is some(total) and total < distance { fail Problem.distance_fell.at(row.line) }
     if row.pushes is some(total) and total < pushes { fail Problem.pushes_fell.at(row.line) }
     distance = row.distance else distance
@@ -180,4 +184,9 @@ fn to_samples(rows: [Row]) -> List<Sample> {
   }
 
   samples
+}
+
+fn check_time(before: Row, row: Row) {
+  if row.time <= before.time { fail Problem.time_not_later.at(row.line) }
+  if row.time - before.time > max_silence { fail Problem.long_silence.at(row.line) }
 }

@@ -77,6 +77,8 @@ test "bad notes, times and tables are refused" {
   expect damage_in(good.replace("distance", "km")) == Problem.missing_column.at(3)
   expect damage_in(good.replace(":01Z", ":01")) == Problem.bad_time.at(5)
   expect damage_in(good.replace(":01Z", ":00Z")) == Problem.time_not_later.at(5)
+  expect damage_in(good.replace("09:00:01", "21:00:01")) == Problem.long_silence.at(5)
+  expect damage_in(good.replace("09:00:01", "21:00:00")) is none
   expect damage_in(file_of(["0,1,90,0"])) == Problem.too_short.at(3)
   expect damage_in(file_of(["0,1,90,0", "5,1"]))?.line == 5
 }
