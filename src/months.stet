@@ -41,7 +41,7 @@ pub fn Month.level_pushing(self) -> Totals {
 // Her speed while pushing on level ground, in metres a second, if she did enough of that.
 pub fn Month.level_speed(self) -> F64? {
   level = @level_pushing()
-  if level.time < least_level_time or level.pushes == 0 { return none }
+  if level.time < least_level_time or level.pushes == 0 or level.distance == 0 { return none }
   F64(level.distance) / F64(level.time.ms())
 }
 

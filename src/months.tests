@@ -38,3 +38,8 @@ test "a month with too little level pushing is passed over" {
   months = months_of([record([level]), brief, record([Leg { ..level, mm: 6250 }], 62 * day)])[0]
   expect List.filled_by(3, at => speed_change(months, at)) == [none, none, some(25.0)]
 }
+
+test "a month whose device measured no distance has no speed" {
+  months = months_of([record([Leg { ..level, mm: 0 }]), record([level], 31 * day)])[0]
+  expect months[0].level_speed() is none and speed_change(months, 1) is none
+}
