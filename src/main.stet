@@ -24,8 +24,8 @@ data Options {
 type Paths = List<cli.File> where it.size > 0, "name at least one recording or folder"
 type Gap = Duration where it > 0s, "must be more than 0s"
 type Metres = Decimal(2) where 0 <= it <= 1000
-type Percent = Size where it <= 1000
-type Places = Size where it >= 1
+type Percent = Int where 0 <= it <= 1000
+type Places = Int where it >= 1
 
 Options is cli.Cli {
   paths as "PATH",

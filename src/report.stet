@@ -15,13 +15,13 @@ pub table Section | title: Str {
   weeks           | "WEEKLY LOAD"
 }
 
-pub fn render(season: [Summary], sections: [Section], places: Size, spike_percent: Size) -> Text {
+pub fn render(season: [Summary], sections: [Section], places: Int, spike_percent: Size) -> Text {
   sections
     .map(section => "{section.title}\n\n{body(section, season, places, spike_percent)}")
     .join("\n")
 }
 
-fn body(section: Section, season: [Summary], places: Size, spike_percent: Size) -> Text {
+fn body(section: Section, season: [Summary], places: Int, spike_percent: Size) -> Text {
   match section {
     :sessions => session_list(season)
     :best => rankings(season, places)
@@ -71,7 +71,7 @@ fn uncounted_note(season: [Summary]) -> Text {
 const downhill_note =
   "A downhill row doesn't count. Its descent, which includes the run-up, is too great.\n"
 
-fn rankings(season: [Summary], places: Size) -> Text {
+fn rankings(season: [Summary], places: Int) -> Text {
   fair = season.flat_map(session => session.efforts)
   downhill = season.flat_map(session => session.downhill_runs)
   columns = [
