@@ -23,3 +23,36 @@ SPEC.md leaves these open. Each has the answer that the program gives today.
 4. A session that two devices recorded counts once.
 5. A week's pushes are exactly the sum of its sessions' pushes.
 6. My months are compared only in the same chair and on the same surface.
+
+## Other rules that a user would notice
+Files
+- A row with a blank distance, height or push count is left out, unless the whole column is blank. A
+  first or last such row is kept for the totals, and the time beside it is a gap.
+- A file is refused if a running total falls, or a time isn't later than the one before or is over
+  12 hours later. A push counter that never moves is no counter, and a heart rate of 0 is no reading.
+- Notes are compared and shown in lower case. Hidden files and folders in a folder are passed over.
+
+Sessions
+- She's pushing when a push is counted, and for 2 s more if she's rolling. Otherwise she's coasting at
+  0.5 m/s or more, and resting below that. Gaps, and movement with no counter, are "Unknown".
+- Pushes and distance that a device counted during a gap are in the totals.
+- Of two devices, the one with a push counter is trusted, then the one with heights, then the longer
+  recording. The other fills the time that it missed, a gap in which the other counted more, and
+  missing heart rates. What the other counted in the sample that straddles a changeover is left out.
+- If their notes differ, the trusted one's stand, with a warning. One that names another venue gives
+  no efforts. If one measured a track's heights, one that didn't gives no efforts.
+- A session belongs to the day that it began, by the offset in its file. Weeks begin on Monday.
+
+Efforts
+- A session has at most one effort at each distance, from one device. A stretch that the more trusted
+  device recorded whole, with heights, is judged by that device alone.
+- An effort starts at a sample, includes any rests, and needs a push if its device counts them. Its
+  time is shown rounded up to a tenth. An exact tie goes to the earlier session.
+- A hill that was never recorded, as before the device was started, isn't held against an effort.
+
+Trends
+- Ground is level if its last 500 m neither rose nor fell by more than a 500 m effort may descend. A
+  month needs a minute of level pushing to have a speed, and is compared with the last that has one.
+- A week with no sessions is in later weeks' averages as 0, but weeks before the first session aren't.
+  Any pushes after four weeks with none are a sudden increase. Only counted pushes are compared, so a
+  week marked + can make the next look like a rise.
