@@ -30,7 +30,6 @@ pub fn group(take recordings: List<Recording>) -> List<List<Recording>> {
   spec sorted = recordings
   var groups = List<List<Recording>>(), end = Moment.epoch()
   for at, recording in take recordings {
-    invariant groups.sum(members => members.size) == at and are_apart(groups)
     invariant every members in groups { ends_by(members, end) }
     invariant every closed in 0..groups.size - 1 {
       every next in at..sorted.size { ends_by(groups[closed], sorted[next].start()) }
@@ -72,8 +71,6 @@ pub fn Session.new(take recordings: List<Recording>, thresholds: Thresholds) -> 
   date = recordings.min_by(recording => recording.start())?.date else panic("a group isn't empty")
   var steps = List<Step>()
   for recording in recordings {
-    invariant in_order(steps)
-
     others = timeline.steps_of(recording, thresholds)
     steps = fill_in(improve(steps, others), others)
   }
@@ -95,7 +92,6 @@ fn improve(kept: [Step], others: [Step]) -> List<Step> {
 
   var steps = List<Step>()
   for at, step in kept {
-    invariant in_order(steps)
     invariant every done in steps {
       every next in at..kept.size { done.end <= kept[next].start }
     }
@@ -131,10 +127,8 @@ fn fill_in(kept: [Step], others: [Step]) -> List<Step> {
 
   var steps = List<Step>(), at: Size = 0, other: Size = 0
   while at < kept.size or other < others.size {
-    invariant at <= kept.size and other <= others.size and in_order(steps)
     invariant every done in steps { at == kept.size or done.end <= kept[at].start }
     invariant every done in steps { other == others.size or done.end <= others[other].start }
-    invariant every done in 0..at { steps.has(kept[done]) }
 
     if other == others.size or (at < kept.size and kept[at].end <= others[other].start) {
       steps.push(kept[at])

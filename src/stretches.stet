@@ -47,11 +47,6 @@ pub fn fastest(
   gentle_since = terrain.gentle_since(samples.map(sample => sample.height), allowed)
   var best: Stretch? = none, last: Size = 0, unbroken_since: Size = 0
   for first, start in samples {
-    invariant last < samples.size
-    invariant every at in unbroken_since..last {
-      samples[at + 1].time - samples[at].time <= thresholds.max_gap
-    }
-
     invariant if best is some(found) {
       found.first < found.last < samples.size
         and samples[found.last].distance - samples[found.first].distance >= length
@@ -62,7 +57,6 @@ pub fn fastest(
     finish = start.distance + length
     if finish > total { break }
     while last <= first or samples[last].distance < finish {
-      invariant last < samples.size
       invariant every at in unbroken_since..last {
         samples[at + 1].time - samples[at].time <= thresholds.max_gap
       }

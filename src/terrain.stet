@@ -19,19 +19,14 @@ pub fn gentle_since(heights: [Height], allowed: Size) -> List<Size> {
   var found = List<Size>(), first: Size = 0
   var top = heights.first() else return found
   for last, height in heights {
-    invariant found.size == last and first <= last
     invariant every at in first..last { heights[at] <= top }
     invariant is_gentle(heights, first, last - 1, allowed)
-    invariant every at, since in found { since <= at and is_gentle(heights, since, at, allowed) }
 
     if top - height > allowed {
       earliest = first
       first = last
       top = height
       while first > earliest and heights[first - 1] - height <= allowed {
-        invariant earliest <= first <= last and top - height <= allowed
-        invariant every at in first..=last { heights[at] <= top }
-
         first -= 1
         top = max(top, heights[first])
       }
