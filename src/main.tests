@@ -184,3 +184,24 @@ test "a wrong command line exits with 2" with scenarios {
     }
   })
 }
+
+test "an effort doesn't span a run of blank cells, or begin at one" with scenarios {
+  with_tool(() => {
+    // 100 m in 20 s, with a row each second. The columns are distance, height and pushes.
+    lines = file_of("road", [Leg { steps: 20 }]).lines().map(line => "{line}")
+    for column in [1, 2, 4] {
+      for (first, last, counts) in [(5, 13, true), (5, 14, false), (0, 0, false), (20, 20, false)] {
+        var blanked = copy lines
+        for edit line in blanked[3 + first..4 + last] {
+          var cells = line.split(',').map(cell => "{cell}")
+          cells[column] = ""
+          line = cells.join(",")
+        }
+
+        write_file("a", blanked.join("\n"))
+        outcome = run_command("a --show best")
+        expect outcome.exit_code == 0 and outcome.stdout.contains("0:20.0") == counts
+      }
+    }
+  })
+}

@@ -152,9 +152,38 @@ fn cell(reader: csv.Reader, column: Str) -> Str? {
 // Reads a number of metres, to the nearest millimetre.
 fn parse_length(text: Str) -> Int? { ((try text.to_float()) * F64(metre)).round().to_int() }
 
+// True if the row's distance, height or push count is blank, and not because the whole column is.
+spec fn has_blank(row: Row, rows: [Row]) -> Bool {
+  row.distance is none
+    or (row.height is none and rows.any(other => other.height is not none))
+    or (row.pushes is none and rows.any(other => other.pushes is not none))
+}
+
+spec fn is_read_from(sample: Sample, row: Row) -> Bool {
+  sample.time == row.time
+    and sample.distance == row.distance
+    and sample.height == (row.height else 0)
+    and sample.pushes == (row.pushes else 0)
+}
+
 // A row that lacks a distance, a height or a push count is left out, so that a run of them becomes
 // a gap. The first and last rows stay, marked as partial, so that the totals lose nothing.
 fn to_samples(rows: [Row]) -> List<Sample> {
+  // No reading that was filled in can pass for a real one, and no whole row is lost.
+  claim if succeeds {
+    every sample in result {
+      sample.is_partial
+        or any row in rows { not has_blank(row, rows) and is_read_from(sample, row) }
+    }
+  }
+
+  claim if succeeds {
+    every row in rows {
+      has_blank(row, rows)
+        or any sample in result { not sample.is_partial and is_read_from(sample, row) }
+    }
+  }
+
   first_height = rows.first_where(row => row.height is not none)?.height
   first_pushes = rows.first_where(row => row.pushes is not none)?.pushes
   var distance: Distance = rows.first_where(row => row.distance is not none)?.distance else 0
@@ -162,6 +191,18 @@ fn to_samples(rows: [Row]) -> List<Sample> {
   var samples = List<Sample>()
   samples.reserve(rows.size)
   for index, row in rows {
+    invariant (first_height is not none or height == 0)
+      and (first_pushes is not none or pushes == 0)
+    invariant every sample in samples {
+      sample.is_partial
+        or any whole in rows { not has_blank(whole, rows) and is_read_from(sample, whole) }
+    }
+
+    invariant every done in rows[..index] {
+      has_blank(done, rows)
+        or any sample in samples { not sample.is_partial and is_read_from(sample, done) }
+    }
+
     if index > 0 { check_time(rows[index - 1], row) }
     if row.distance is some(total) and total < distance { fail Problem.distance_fell.at(row.line) }
     if row.pushes is some(total) and total < pushes { fail Problem.pushes_fell.at(row.line) }
@@ -172,6 +213,7 @@ fn to_samples(rows: [Row]) -> List<Sample> {
     is_partial = row.distance is none
       or (row.height is none and first_height is not none)
       or (row.pushes is none and first_pushes is not none)
+    prove is_partial == has_blank(row, rows)
     if is_partial and 0 < index < rows.size - 1 { continue }
     samples.push(Sample {
       time: row.time,

@@ -1,7 +1,7 @@
 // Finds the fastest fair stretch of a given length in one recording.
 import ./recording { Recording, Sample }
 import ./terrain { run_up }
-import ./thresholds { Thresholds }
+import ./thresholds { Thresholds, is_unbroken }
 
 // A stretch starts at sample `first`, and finishes at sample `last` or on the way to it.
 pub data Stretch { first: Size, last: Size, time: Duration }
@@ -9,14 +9,15 @@ pub data Stretch { first: Size, last: Size, time: Duration }
 pub data Span { start: Moment, end: Moment }
 
 pub spec fn has_no_gap(samples: [Sample], stretch: Stretch, max_gap: Duration) -> Bool {
-  every at in stretch.first..stretch.last { samples[at + 1].time - samples[at].time <= max_gap }
+  every at in stretch.first..stretch.last { is_unbroken(samples[at], samples[at + 1], max_gap) }
 }
 
-// True if no sample of the stretch or its run-up is more than `allowed` below an earlier one.
+// True if no sample of the stretch or its run-up is more than `allowed` below an earlier one. The
+// step that crosses the start of the run-up is part of it.
 pub spec fn keeps_descent(samples: [Sample], stretch: Stretch, allowed: Int) -> Bool {
-  every high in 0..=stretch.last {
-    every low in high..=stretch.last {
-      if samples[high].distance > samples[stretch.first].distance - run_up {
+  every high in 0..stretch.last {
+    every low in high + 1..=stretch.last {
+      if samples[high + 1].distance > samples[stretch.first].distance - run_up {
         samples[high].height - samples[low].height <= allowed
       }
     }
@@ -58,7 +59,7 @@ pub fn fastest(
     if finish > total { break }
     while last <= first or samples[last].distance < finish {
       invariant every at in unbroken_since..last {
-        samples[at + 1].time - samples[at].time <= thresholds.max_gap
+        is_unbroken(samples[at], samples[at + 1], thresholds.max_gap)
       }
 
       last += 1
@@ -73,10 +74,27 @@ pub fn fastest(
     time = crossing(samples[last - 1], end, finish) - start.time
     if best is some(found) and found.time <= time { continue }
     if is_within(passed_over, start.time, end.time) { continue }
+    prove keeps_descent(samples, Stretch { first, last, time }, allowed) by {
+      run_up_is_gentle(samples, Stretch { first, last, time }, gentle_since[last], allowed)
+    }
+
     best = Stretch { first, last, time }
   }
 
   best
+}
+
+proof fn run_up_is_gentle(samples: [Sample], stretch: Stretch, since: Int, allowed: Int) {
+  require stretch.first < stretch.last < samples.size and 0 <= since < samples.size
+  require every at in 1..samples.size { samples[at - 1].distance <= samples[at].distance }
+  require terrain.is_gentle(samples.map(sample => sample.height), since, stretch.last, allowed)
+  require since == 0 or samples[since].distance <= samples[stretch.first].distance - run_up
+  claim keeps_descent(samples, stretch, allowed)
+
+  prove every at in 0..=since { samples[at].distance <= samples[since].distance }
+
+  spec heights = samples.map(sample => sample.height)
+  prove every at in 0..samples.size { heights[at] == samples[at].height }
 }
 
 // When the chair reached `distance`, at a steady speed between two samples. This rounds up.

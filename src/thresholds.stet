@@ -14,9 +14,19 @@ pub fn Thresholds.allowed_descent(self, distance: Size) -> Size {
   @height_noise + @descent_per_km * distance / kilometre
 }
 
+// True if there's no gap of any kind between two samples: no silence, no leap at over 120 km in an
+// hour, and no blank cell.
+pub spec fn is_unbroken(before: Sample, after: Sample, max_gap: Duration) -> Bool {
+  after.time - before.time <= max_gap
+    and (after.distance - before.distance) * 3_600_000
+      <= 120_000_000 * (after.time - before.time).ms()
+    and not before.is_partial
+    and not after.is_partial
+}
+
 // True if the recording doesn't show what happened between these neighbouring samples.
 pub fn Thresholds.is_gap(self, before: Sample, after: Sample) -> Bool {
-  claim if after.time - before.time > @max_gap { result }
+  claim result == not is_unbroken(before, after, @max_gap)
 
   elapsed = after.time - before.time
 
