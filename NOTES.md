@@ -37,8 +37,10 @@ Sessions
   0.5 m/s or more, and resting below that. Gaps, and movement with no counter, are "Unknown".
 - Pushes and distance that a device counted during a gap are in the totals.
 - Of two devices, the one with a push counter is trusted, then the one with heights, then the longer
-  recording. The other fills the time that it missed, a gap in which the other counted more, and
-  missing heart rates. What the other counted in the sample that straddles a changeover is left out.
+  recording. The other fills the time that it missed, and missing heart rates. What the other counted
+  in the sample that straddles a changeover is left out.
+- A gap gets the higher of the two devices' counts, of pushes and of distance each. It stays a gap
+  unless the other counted more of one and no less of the other.
 - If their notes differ, the trusted one's stand, with a warning. One that names another venue gives
   no efforts. If one measured a track's heights, one that didn't gives no efforts.
 - A session belongs to the day that it began, by the offset in its file. Weeks begin on Monday.

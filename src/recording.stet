@@ -36,3 +36,12 @@ pub data Recording {
 pub fn Recording.start(self) -> Moment { @samples[0].time }
 pub fn Recording.end(self) -> Moment { @samples[@samples.size - 1].time }
 pub fn Recording.has_altimeter(self) -> Bool { @samples.any(sample => sample.height != 0) }
+
+// All that the device counted.
+pub spec fn Recording.pushes(self) -> Int {
+  @samples[@samples.size - 1].pushes - @samples[0].pushes
+}
+
+pub spec fn Recording.distance(self) -> Int {
+  @samples[@samples.size - 1].distance - @samples[0].distance
+}

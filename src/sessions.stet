@@ -3,7 +3,7 @@ import time
 import ./conditions { Conditions }
 import ./recording { Recording }
 import ./thresholds { Thresholds }
-import ./timeline { Step, Totals, in_order }
+import ./timeline { Step, between, distance_in, in_order, is_counted_by, pushes_in }
 
 pub type Session {
   pub readonly date: time.Date,
@@ -11,6 +11,20 @@ pub type Session {
   pub readonly steps: List<Step>,
 } where recordings.size > 0
   claim in_order(@steps)
+
+  // A lone recording's session has just what it counted, and another device takes none of it away.
+  claim if @recordings.size == 1 {
+    pushes_in(@steps) == @recordings[0].pushes()
+      and distance_in(@steps) == @recordings[0].distance()
+  }
+
+  claim pushes_in(@steps) >= @recordings[0].pushes()
+  claim distance_in(@steps) >= @recordings[0].distance()
+
+  // Two devices' counts for the same time are never added together.
+  claim every step in @steps {
+    step.phase == :gap or any recording in @recordings { is_counted_by(step, recording) }
+  }
 
 // If the devices' notes disagree, the most trusted one's stand.
 pub fn Session.conditions(self) -> Conditions { @recordings[0].conditions }
@@ -69,8 +83,12 @@ pub fn Session.new(take recordings: List<Recording>, thresholds: Thresholds) -> 
   )
 
   date = recordings.min_by(recording => recording.start())?.date else panic("a group isn't empty")
-  var steps = List<Step>()
-  for recording in recordings {
+  var steps = timeline.steps_of(recordings[0], thresholds)
+  for recording in recordings[1..] {
+    invariant every step in steps {
+      step.phase == :gap or any each in recordings { is_counted_by(step, each) }
+    }
+
     others = timeline.steps_of(recording, thresholds)
     steps = fill_in(improve(steps, others), others)
   }
@@ -84,11 +102,14 @@ fn doubt_level_track(edit recordings: List<Recording>) {
   for edit each in recordings { each.has_heights = each.has_altimeter() }
 }
 
-// Adds the heart rate and the ground where only the other device has them, and opens up each gap
-// in which it counted more.
+// Adds what the other device knows about the time that the kept steps cover.
 fn improve(kept: [Step], others: [Step]) -> List<Step> {
-  proved require in_order(kept)
+  proved require in_order(kept) and in_order(others)
   claim in_order(result)
+  claim pushes_in(result) >= pushes_in(kept) and distance_in(result) >= distance_in(kept)
+  claim every step in result {
+    step.phase == :gap or others.has(step) or counts_as_in(step, kept)
+  }
 
   var steps = List<Step>()
   for at, step in kept {
@@ -96,21 +117,50 @@ fn improve(kept: [Step], others: [Step]) -> List<Step> {
       every next in at..kept.size { done.end <= kept[next].start }
     }
 
-    if step.phase == :gap and counted_more(others, step) { continue }
+    invariant in_order(steps)
+    invariant every done in steps {
+      done.phase == :gap or others.has(done) or counts_as_in(done, kept)
+    }
+
+    invariant pushes_in(steps) >= pushes_in(kept[..at])
+    invariant distance_in(steps) >= distance_in(kept[..at])
+
     other = first_overlap(others, step)
-    steps.push(Step {
+    improved = Step {
       ..step,
       heart_rate: step.heart_rate else other?.heart_rate,
       is_level: step.is_level else other?.is_level,
-    })
+    }
+
+    if step.phase == :gap { steps.append(fill_gap(improved, others)) } else { steps.push(improved) }
   }
 
   steps
 }
 
-fn counted_more(others: [Step], gap: Step) -> Bool {
-  inside = Totals.of(timeline.between(others, gap.start, gap.end), _ => true)
-  (inside.pushes, inside.distance) > (Int(gap.pushes), Int(gap.distance))
+spec fn counts_as_in(step: Step, steps: [Step]) -> Bool {
+  any each in steps {
+    (each.start, each.end, each.phase, each.pushes, each.distance)
+      == (step.start, step.end, step.phase, step.pushes, step.distance)
+  }
+}
+
+// The other device's steps replace a gap if they have more of one count and no less of the other.
+// Otherwise it stays a gap, with the higher of each count.
+fn fill_gap(gap: Step, others: [Step]) -> List<Step> {
+  proved require in_order(others)
+  claim in_order(result)
+    and every step in result { gap.start <= step.start and step.end <= gap.end }
+  claim every step in result { step.phase == gap.phase or others.has(step) }
+  claim pushes_in(result) == max(gap.pushes, pushes_in(between(others, gap.start, gap.end)))
+  claim distance_in(result) == max(gap.distance, distance_in(between(others, gap.start, gap.end)))
+
+  inside = between(others, gap.start, gap.end)
+  pushes = inside.sum(step => step.pushes)
+  distance = inside.sum(step => step.distance)
+  is_same = pushes == gap.pushes and distance == gap.distance
+  if pushes >= gap.pushes and distance >= gap.distance and not is_same { return inside }
+  [Step { ..gap, pushes: max(gap.pushes, pushes), distance: max(gap.distance, distance) }]
 }
 
 // Returns the first of the other device's steps that overlaps this one, unless that's a gap.
@@ -124,11 +174,23 @@ fn fill_in(kept: [Step], others: [Step]) -> List<Step> {
   proved require in_order(kept) and in_order(others)
   claim in_order(result)
   claim every step in kept { result.has(step) }
+  claim pushes_in(result) >= pushes_in(kept) and distance_in(result) >= distance_in(kept)
+
+  // Nothing is made up, and no time that only the other device recorded is left out.
+  claim every step in result { kept.has(step) or others.has(step) }
+  claim every step in others {
+    result.has(step) or any each in kept { each.start < step.end and step.start < each.end }
+  }
 
   var steps = List<Step>(), at: Size = 0, other: Size = 0
   while at < kept.size or other < others.size {
     invariant every done in steps { at == kept.size or done.end <= kept[at].start }
     invariant every done in steps { other == others.size or done.end <= others[other].start }
+    invariant pushes_in(steps) >= pushes_in(kept[..at])
+    invariant distance_in(steps) >= distance_in(kept[..at])
+    invariant every step in others[..other] {
+      steps.has(step) or any each in kept { each.start < step.end and step.start < each.end }
+    }
 
     if other == others.size or (at < kept.size and kept[at].end <= others[other].start) {
       steps.push(kept[at])

@@ -1,4 +1,6 @@
 import ./helpers { Leg, record }
+import ./recording { Sample }
+import ./timeline { Totals }
 
 fn join(recordings: [Recording]) -> List<Session> {
   group(recordings).map(members => Session(members, Thresholds {}))
@@ -47,6 +49,17 @@ test "a gap keeps its own count, unless the other device counted more in it" {
   expect pushes([main, main]) == [60 + in_gap]
 }
 
+test "a gap keeps the higher count of pushes and of distance, whichever device has each" {
+  main = record([Leg {}, Leg { seconds: 1200, mm: 5_000_000, pushes: 10 }, Leg {}])
+  (other, totals) = each(
+    (Leg { steps: 11 }, (13, 5_010_000)),
+    (Leg { steps: 1000, mm: 6000, pushes: 0 }, (12, 6_010_000)),
+    (Leg { steps: 1000, mm: 6000 }, (1002, 6_010_000)),
+  )
+  found = Totals.of(join([main, record([other], 100)])[0].steps, _ => true)
+  expect (found.pushes, found.distance) == totals
+}
+
 test "a wheel sensor's pushes get the watch's heart rate and ground" {
   sensor = Recording { ..ride(0, 10), has_heights: false }
   var watch = record([Leg { steps: 3, seconds: 2, pushes: 0 }])
@@ -55,4 +68,30 @@ test "a wheel sensor's pushes get the watch's heart rate and ground" {
   expect steps.size == 10 and steps.all(step => step.phase == :pushing)
   expect steps[..6].all(step => step.heart_rate == 150 and step.is_level == true)
   expect steps[6..].all(step => step.heart_rate is none and step.is_level is none)
+}
+
+// Six seconds of a ride, and which of three devices took a sample at their end.
+data Beat { pushes: Second, metres: Second, is_sampled: [Bool; 3] }
+
+test "devices that each miss parts of a ride never count more than she did" (beats: List<Beat>) {
+  whole = record(
+    [Leg {}] + beats.map(beat => Leg { seconds: 6, mm: beat.metres * 1000, pushes: beat.pushes })
+  )
+  var devices = List<Recording>()
+  for device in 0..3 {
+    var samples = List<Sample>()
+    for at, beat in beats {
+      if beat.is_sampled[device] { samples.push(whole.samples[at + 2]) }
+    }
+
+    if samples.size >= 2 { devices.push(Recording { ..whole, samples }) }
+  }
+
+  for session in join(devices) {
+    samples = session.recordings.flat_map(each => each.samples).sorted_by(each => each.time)
+    (first, last) = (samples[0], samples[samples.size - 1])
+    totals = Totals.of(session.steps, _ => true)
+    expect totals.pushes <= last.pushes - first.pushes
+    expect totals.distance <= last.distance - first.distance
+  }
 }

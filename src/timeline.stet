@@ -35,25 +35,45 @@ pub spec fn in_order(steps: [Step]) -> Bool {
   }
 }
 
+pub spec fn pushes_in(steps: [Step]) -> Int { steps.sum(step => step.pushes) }
+pub spec fn distance_in(steps: [Step]) -> Int { steps.sum(step => step.distance) }
+
+// True if the step has just what the device counted from one of its samples to the next.
+pub spec fn is_counted_by(step: Step, recording: Recording) -> Bool {
+  samples = recording.samples
+  any at in 1..samples.size {
+    step.start == samples[at - 1].time
+      and step.end == samples[at].time
+      and step.pushes == samples[at].pushes - samples[at - 1].pushes
+      and step.distance == samples[at].distance - samples[at - 1].distance
+  }
+}
+
 // Returns the steps that lie wholly between two moments.
 pub fn between(steps: [Step], start: Moment, end: Moment) -> [Step] {
+  claim every step in result { steps.has(step) }
+  claim if in_order(steps) {
+    in_order(result) and every step in result { start <= step.start and step.end <= end }
+  }
+
   rest = steps[steps.partition_point(step => step.start < start)..]
   rest[..rest.partition_point(step => step.end <= end)]
 }
 
 // A pause, which is a gap in which the device counted nothing, gets no step.
 pub fn steps_of(recording: Recording, thresholds: Thresholds) -> List<Step> {
-  // Each push that the device counted is in one step, even if it fell in a gap.
-  claim result.sum(step => step.pushes)
-    == recording.samples[recording.samples.size - 1].pushes - recording.samples[0].pushes
-  claim in_order(result)
+  // Each push and millimetre that the device counted is in one step, even if it fell in a gap.
+  claim pushes_in(result) == recording.pushes() and distance_in(result) == recording.distance()
+  claim in_order(result) and every step in result { is_counted_by(step, recording) }
 
   samples = recording.samples
   levels = terrain.level_steps(recording, thresholds.allowed_descent(terrain.run_up))
   var steps = List<Step>(), last_push: Moment? = none
   for at in 1..samples.size {
-    invariant steps.sum(step => step.pushes) == samples[at - 1].pushes - samples[0].pushes
+    invariant pushes_in(steps) == samples[at - 1].pushes - samples[0].pushes
+    invariant distance_in(steps) == samples[at - 1].distance - samples[0].distance
     invariant in_order(steps) and every step in steps { step.end <= samples[at - 1].time }
+    invariant every step in steps { is_counted_by(step, recording) }
 
     before = samples[at - 1]
     after = samples[at]
