@@ -47,10 +47,15 @@ Sessions
 
 Efforts
 - A session has at most one effort at each distance, from one device. A stretch that the more trusted
-  device recorded whole, with heights, is judged by that device alone.
+  device recorded whole, with heights, is timed by that device alone.
+- A hill that another of the session's devices recorded counts too, whatever its notes say, until
+  either device has measured 500 m since. A less trusted device is overruled only if the effort's own
+  has an altimeter, and no gap in the time that the other recorded of the effort and its run-up.
+- Each fall is measured by one device, so two small ones on either side of a changeover aren't added.
 - An effort starts at a sample, includes any rests, and needs a push if its device counts them. Its
   time is shown rounded up to a tenth. An exact tie goes to the earlier session.
-- A hill that was never recorded, as before the device was started, isn't held against an effort.
+- A hill that none of the session's devices recorded, as before they were started, isn't held against
+  an effort.
 
 Trends
 - Ground is level if its last 500 m neither rose nor fell by more than a 500 m effort may descend. A

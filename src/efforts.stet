@@ -1,6 +1,7 @@
 // A session's best effort at each racing distance, and the rankings that they go into.
 import time
 import ./conditions { Conditions, Venue }
+import ./hills { Hills, is_clear_of }
 import ./recording { kilometre }
 import ./sessions { Session }
 import ./stretches { Span, Stretch, has_no_gap, keeps_descent }
@@ -39,6 +40,10 @@ spec fn is_fair(effort: Effort, session: Session, allowed: Int, max_gap: Duratio
       >= effort.race.length
     and has_no_gap(source.samples, effort.stretch, max_gap)
     and keeps_descent(source.samples, effort.stretch, allowed)
+    and every other in 0..session.recordings.size {
+      other == effort.source
+        or is_clear_of(session.recordings, effort.source, other, effort.stretch, allowed, max_gap)
+    }
 }
 
 pub fn best_efforts(session: Session, thresholds: Thresholds) -> List<Effort> {
@@ -79,17 +84,29 @@ fn best_at(session: Session, race: Race, allowed: Size, thresholds: Thresholds) 
       continue
     }
 
-    found = stretches.fastest(recording, race.length, allowed, thresholds, searched)
-    searched.append(stretches.unbroken_spans(recording, thresholds))
+    hills = Hills(session.recordings, source, allowed, thresholds)
+    found = stretches.fastest(
+      recording,
+      race.length,
+      allowed,
+      thresholds,
+      stretch => not stretch.is_within(recording.samples, searched) and hills.allow(stretch),
+    )
+    is_last = source == session.recordings.size - 1
+    if not is_last {
+      searched.append(stretches.unbroken_spans(recording, thresholds))
+    }
+
     stretch = found else continue
     if best is some(effort) and effort.stretch.time <= stretch.time { continue }
-    best = Effort(session, race, source, stretch)
+    best = Effort(session, race, hills, stretch)
   }
 
   best
 }
 
-fn Effort.new(session: Session, race: Race, source: Size, stretch: Stretch) -> Effort {
+fn Effort.new(session: Session, race: Race, hills: Hills, stretch: Stretch) -> Effort {
+  source = hills.source
   samples = session.recordings[source].samples
   steps = timeline.between(session.steps, samples[stretch.first].time, samples[stretch.last].time)
   Effort {
@@ -98,7 +115,7 @@ fn Effort.new(session: Session, race: Race, source: Size, stretch: Stretch) -> E
     conditions: session.conditions(),
     source,
     stretch,
-    descent: stretch.descent(samples),
+    descent: max(stretch.descent(samples), hills.descent(stretch)),
     pushes_per_minute: Totals.of(steps, step => step.phase != :moving).pushes_per_minute(),
     heart_rate: Totals.of(steps, _ => true).heart_rate(),
   }

@@ -44,6 +44,46 @@ test "a wheel sensor doesn't hide the hill on the way to the track" {
   expect times([sensor, watch]).is_empty()
 }
 
+// 30 m down over 300 m, and then 20 m on the level.
+const descent = [Leg { steps: 30, mm: 10_000, rise: -1000 }, Leg { steps: 2, mm: 10_000 }]
+
+test "a hill counts against an effort at its foot, though only the other device recorded it" {
+  // The device that has a push counter is the more trusted.
+  pushes = each(0, 1)
+  above = record(descent.map(leg => Leg { ..leg, pushes: 1 - pushes }))
+  below = record([Leg { steps: 15, mm: 10_000, pushes }], 30)
+  expect times([below]) == [10s]
+  expect times([above, below]).is_empty()
+  runs = downhill_runs(Session([above, below], Thresholds {}), Thresholds {})
+  expect runs.all(run => run.descent > 1000) and runs.size == 2
+
+  rolled_out = record([Leg { steps: 50, mm: 10_000, pushes }, Leg { steps: 20, pushes }], 30)
+  expect times([above, rolled_out]) == [20s]
+}
+
+test "a hill counts if the other device recorded it while this one was paused" {
+  paused = record([
+    Leg { steps: 60, seconds: 2, mm: 10_000 },
+    Leg { seconds: 100, mm: 0, pushes: 0 },
+    Leg { steps: 10, mm: 10_000 },
+  ])
+  over_the_top = record([Leg { steps: 70, mm: 3000, rise: 400, pushes: 0 }] + descent, 120)
+  expect times([paused])[0] == 10s
+  expect times([paused, Recording { ..over_the_top, has_pushes: false }])[0] == 20s
+}
+
+test "a hill counts whatever the other device's notes say" {
+  sensor = record([Leg { steps: 30 }], venue: each(Venue.all))
+  watch = record([Leg { steps: 25, rise: -500, pushes: 0 }], 2)
+  expect times([sensor, watch]).is_empty()
+}
+
+test "a phone's noise takes no effort from a more trusted altimeter that saw the same ground" {
+  watch = record([Leg { rise: 100 }, Leg { steps: 19 }])
+  phone = record([Leg { steps: 5, rise: -900, pushes: 0 }, Leg { steps: 9, pushes: 0 }], 2)
+  expect times([watch, phone]) == [20s]
+}
+
 test "a device that was set to roller gives no road effort" {
   hill = record([Leg { steps: 30, rise: -500 }])
   expect times([hill, record([Leg { steps: 25 }], 20, venue: :roller)]).is_empty()
@@ -59,4 +99,41 @@ test "each venue is ranked by itself, and a tie goes to the earlier day" {
   expect rank(all, :road, :m100).map(effort => Int(effort.date.day)) == [8, 6, 10]
   expect rank(all, :track, :m100).map(effort => effort.stretch.time) == [12.5s]
   expect rank(all, :roller, :m200).map(effort => effort.stretch.time) == [20s]
+}
+
+// The steps are long, so that a few of them outlast a run-up.
+table Move | seconds: Int | metres: Int | rise: Int {
+  slow     | 10           | 70          | 0
+  fast     | 10           | 250         | 0
+  dip      | 4            | 100         | -600
+  plunge   | 3            | 90          | -2000
+  climb    | 7            | 50          | 600
+  silence  | 11           | 350         | -300
+}
+
+type Moves = List<Move> where 1 <= it.size <= 12
+
+fn results(recordings: [Recording]) -> List<(Race, Duration)> {
+  session = Session(recordings, Thresholds {})
+  efforts = best_efforts(session, Thresholds {})
+  expect efforts.all(effort => effort.descent <= 1000 + effort.race.length / 1000)
+  efforts.map(effort => (effort.race, effort.stretch.time))
+}
+
+test "a device that saw part of the same ride changes no time" (
+  before: Moves,
+  both: Moves,
+  after: Moves,
+) {
+  whole = record((before + both + after).map(move => Leg {
+    seconds: move.seconds,
+    mm: move.metres * 1000,
+    rise: move.rise,
+  }))
+
+  part = Recording { ..whole, samples: whole.samples[before.size..before.size + both.size + 1] }
+  expect results([whole, part]) == results([whole])
+
+  // Without its push counter, the whole recording is the less trusted.
+  expect results([Recording { ..whole, has_pushes: false }, part]) == results([whole])
 }

@@ -24,13 +24,13 @@ pub spec fn keeps_descent(samples: [Sample], stretch: Stretch, allowed: Int) -> 
   }
 }
 
-// A stretch that lies within one of the spans in `passed_over` isn't considered.
+// Only the stretches for which `is_wanted` is true are considered.
 pub fn fastest(
   recording: Recording,
   length: Size,
   allowed: Size,
   thresholds: Thresholds,
-  passed_over: [Span],
+  is_wanted: fn(Stretch) -> Bool,
 ) -> Stretch? {
   require length > 0
   claim if result is some(found) {
@@ -39,6 +39,7 @@ pub fn fastest(
       and recording.samples[found.last].distance - recording.samples[found.first].distance >= length
       and has_no_gap(recording.samples, found, thresholds.max_gap)
       and keeps_descent(recording.samples, found, allowed)
+      and is_wanted(found)
   }
 
   samples = recording.samples
@@ -53,6 +54,7 @@ pub fn fastest(
         and samples[found.last].distance - samples[found.first].distance >= length
         and has_no_gap(samples, found, thresholds.max_gap)
         and keeps_descent(samples, found, allowed)
+        and is_wanted(found)
     }
 
     finish = start.distance + length
@@ -73,7 +75,7 @@ pub fn fastest(
 
     time = crossing(samples[last - 1], end, finish) - start.time
     if best is some(found) and found.time <= time { continue }
-    if is_within(passed_over, start.time, end.time) { continue }
+    if not is_wanted(Stretch { first, last, time }) { continue }
     prove keeps_descent(samples, Stretch { first, last, time }, allowed) by {
       run_up_is_gentle(samples, Stretch { first, last, time }, gentle_since[last], allowed)
     }
@@ -105,8 +107,8 @@ fn crossing(before: Sample, after: Sample, distance: Int) -> Moment {
   before.time + Duration.from_ms(ms)
 }
 
-fn is_within(spans: [Span], start: Moment, end: Moment) -> Bool {
-  spans.any(span => span.start <= start and end <= span.end)
+pub fn Stretch.is_within(self, samples: [Sample], spans: [Span]) -> Bool {
+  spans.any(span => span.start <= samples[@first].time and samples[@last].time <= span.end)
 }
 
 // The times that the recording covers without a gap.
@@ -127,12 +129,6 @@ pub fn unbroken_spans(recording: Recording, thresholds: Thresholds) -> List<Span
 
 // The greatest fall from one sample to a later one, in the stretch and its run-up.
 pub fn Stretch.descent(self, samples: [Sample]) -> Int {
-  var lowest = samples[@last].height, greatest = 0
-  for sample in reverse samples[..@last] {
-    lowest = min(lowest, sample.height)
-    greatest = max(greatest, sample.height - lowest)
-    if sample.distance <= samples[@first].distance - run_up { break }
-  }
-
-  greatest
+  behind = samples.partition_point(sample => sample.distance <= samples[@first].distance - run_up)
+  terrain.greatest_fall(samples[max(behind - 1, 0)..@last + 1])
 }

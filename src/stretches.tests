@@ -2,7 +2,7 @@ import ./helpers { Leg, at_second, record }
 
 // The best time for 100 m, with 1 m of descent allowed.
 fn best_time(legs: [Leg]) -> Duration? {
-  fastest(record(legs), 100_000, 1000, Thresholds {}, [])?.time
+  fastest(record(legs), 100_000, 1000, Thresholds {}, _ => true)?.time
 }
 
 const steady = Leg { steps: 20 }
@@ -34,7 +34,7 @@ test "a climb counts, but not coasting or a road with no heights" {
   expect best_time([Leg { ..steady, rise: 300 }]) == 20s
   expect best_time([Leg { ..sprint, pushes: 0 }, Leg { seconds: 60 }]) is none
   unmeasured = Recording { ..record([sprint]), has_heights: false }
-  expect fastest(unmeasured, 100_000, 1000, Thresholds {}, []) is none
+  expect fastest(unmeasured, 100_000, 1000, Thresholds {}, _ => true) is none
 }
 
 test "a device with no push counter still gives a time" {
@@ -101,7 +101,7 @@ test "matches a search that tries every start" (first_move: Move, more: List<Mov
 
   for metres in [100, 400, 800] {
     times = List.filled_by(moves.size, first => plain_time(moves, first, metres))
-    found = fastest(recording, metres * 1000, 1000, Thresholds {}, [])
+    found = fastest(recording, metres * 1000, 1000, Thresholds {}, _ => true)
     expect found?.time.ms() == times.filter_map(ms => ms).min()
     if found is some(stretch) { expect stretch.descent(recording.samples) <= 1000 }
   }

@@ -39,6 +39,18 @@ pub fn gentle_since(heights: [Height], allowed: Size) -> List<Size> {
   found
 }
 
+// The greatest fall from one sample to a later one.
+pub fn greatest_fall(samples: [Sample]) -> Int {
+  var top = samples.first()?.height else return 0
+  var greatest = 0
+  for sample in samples {
+    top = max(top, sample.height)
+    greatest = max(greatest, top - sample.height)
+  }
+
+  greatest
+}
+
 // True if the ground from sample `since` on includes all of sample `at`'s run-up that was recorded.
 pub fn covers_run_up(samples: [Sample], since: Size, at: Size) -> Bool {
   since == 0 or samples[since].distance <= samples[at].distance - run_up
