@@ -11,6 +11,9 @@ pub type Session {
   pub readonly steps: List<Step>,
 } where recordings.size > 0
   claim in_order(@steps)
+  claim any earliest in @recordings {
+    @date == earliest.date and every each in @recordings { earliest.start() <= each.start() }
+  }
 
   // A lone recording's session has just what it counted, and another device takes none of it away.
   claim if @recordings.size == 1 {
@@ -35,7 +38,8 @@ pub fn Session.elapsed(self) -> Duration {
 
 // Sorts recordings into a group for each session, earliest first.
 pub fn group(take recordings: List<Recording>) -> List<List<Recording>> {
-  claim result.sum(members => members.size) == (old recordings).size
+  claim is_permutation(result.flat_map(members => members), old recordings)
+  claim every members in result { members.size > 0 and is_joined(members) }
 
   // Two recordings of the same moment are never in different sessions.
   claim are_apart(result)
@@ -49,6 +53,16 @@ pub fn group(take recordings: List<Recording>) -> List<List<Recording>> {
       every next in at..sorted.size { ends_by(groups[closed], sorted[next].start()) }
     }
 
+    invariant groups.flat_map(members => members) == sorted[..at]
+    invariant every members in groups { members.size > 0 and is_joined(members) }
+    invariant every members in groups {
+      every member in members {
+        every next in at..sorted.size { member.start() <= sorted[next].start() }
+      }
+    }
+
+    invariant groups.is_empty() or any member in groups[groups.size - 1] { member.end() == end }
+
     is_new = groups.is_empty() or end <= recording.start()
     end = if groups.is_empty() { recording.end() } else { max(end, recording.end()) }
     if is_new { groups.push([recording]) } else { groups[groups.size - 1].push(recording) }
@@ -61,7 +75,15 @@ spec fn ends_by(members: [Recording], moment: Moment) -> Bool {
   every member in members { member.end() <= moment }
 }
 
-spec fn are_apart(groups: [List<Recording>]) -> Bool {
+// True if each recording but the earliest began while another was running.
+pub spec fn is_joined(members: [Recording]) -> Bool {
+  every member in members {
+    (every other in members { member.start() <= other.start() })
+      or any other in members { other.start() < member.start() < other.end() }
+  }
+}
+
+pub spec fn are_apart(groups: [List<Recording>]) -> Bool {
   every later in 0..groups.size {
     every at in 0..later {
       every member in groups[later] { ends_by(groups[at], member.start()) }
@@ -71,6 +93,8 @@ spec fn are_apart(groups: [List<Recording>]) -> Bool {
 
 // The most trusted device speaks for the time that it recorded, and the others fill in the rest.
 pub fn Session.new(take recordings: List<Recording>, thresholds: Thresholds) -> Session {
+  claim is_permutation(result.recordings.map(as_recorded), (old recordings).map(as_recorded))
+
   doubt_level_track(edit recordings)
   recordings.sort_by(
     recording => (
@@ -96,8 +120,15 @@ pub fn Session.new(take recordings: List<Recording>, thresholds: Thresholds) -> 
   Session { date, recordings, steps }
 }
 
+// A session may change its mind about a recording's `has_heights`, but about nothing else in it.
+pub spec fn as_recorded(recording: Recording) -> Recording {
+  Recording { ..recording, has_heights: false }
+}
+
 // A track with no heights is taken to be level, but not if another device measured the ground.
 fn doubt_level_track(edit recordings: List<Recording>) {
+  claim recordings.map(as_recorded) == (old recordings).map(as_recorded)
+
   if not recordings.any(each => each.conditions.venue == :track and each.has_altimeter()) { return }
   for edit each in recordings { each.has_heights = each.has_altimeter() }
 }
