@@ -33,6 +33,8 @@ pub data Effort {
 
 spec fn is_fair(effort: Effort, session: Session, allowed: Int, max_gap: Duration) -> Bool {
   session.recordings.get(effort.source) is some(source)
+    and effort.date == session.date
+    and effort.conditions == session.recordings[0].conditions
     and source.conditions.venue == effort.conditions.venue
     and source.has_heights
     and effort.stretch.first < effort.stretch.last < source.samples.size
@@ -46,8 +48,9 @@ spec fn is_fair(effort: Effort, session: Session, allowed: Int, max_gap: Duratio
     }
 }
 
-pub fn best_efforts(session: Session, thresholds: Thresholds) -> List<Effort> {
-  claim every effort in result {
+// True if these are fair efforts of this session, with no two at the same distance.
+pub spec fn are_efforts_of(efforts: [Effort], session: Session, thresholds: Thresholds) -> Bool {
+  efforts.all_distinct(effort => effort.race) and every effort in efforts {
     is_fair(
       effort,
       session,
@@ -55,6 +58,10 @@ pub fn best_efforts(session: Session, thresholds: Thresholds) -> List<Effort> {
       thresholds.max_gap,
     )
   }
+}
+
+pub fn best_efforts(session: Session, thresholds: Thresholds) -> List<Effort> {
+  claim are_efforts_of(result, session, thresholds)
 
   Race.all.filter_map(
     race => best_at(session, race, thresholds.allowed_descent(race.length), thresholds)

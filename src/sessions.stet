@@ -95,6 +95,11 @@ pub spec fn are_apart(groups: [List<Recording>]) -> Bool {
 pub fn Session.new(take recordings: List<Recording>, thresholds: Thresholds) -> Session {
   claim is_permutation(result.recordings.map(as_recorded), (old recordings).map(as_recorded))
 
+  // No recording is given heights that it didn't have.
+  claim every each in result.recordings {
+    not each.has_heights or each.has_altimeter() or (old recordings).has(each)
+  }
+
   doubt_level_track(edit recordings)
   recordings.sort_by(
     recording => (
@@ -128,6 +133,8 @@ pub spec fn as_recorded(recording: Recording) -> Recording {
 // A track with no heights is taken to be level, but not if another device measured the ground.
 fn doubt_level_track(edit recordings: List<Recording>) {
   claim recordings.map(as_recorded) == (old recordings).map(as_recorded)
+  claim recordings == old recordings
+    or every each in recordings { each.has_heights == each.has_altimeter() }
 
   if not recordings.any(each => each.conditions.venue == :track and each.has_altimeter()) { return }
   for edit each in recordings { each.has_heights = each.has_altimeter() }

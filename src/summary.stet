@@ -1,16 +1,17 @@
 // What the review keeps of each session.
 import time
 import ./conditions { Conditions }
-import ./efforts { Effort }
+import ./efforts { Effort, are_efforts_of }
 import ./recording { Recording }
-import ./sessions { Session }
+import ./sessions { Session, are_apart, as_recorded, is_joined }
 import ./thresholds { Thresholds }
-import ./timeline { Phase, Totals }
+import ./timeline { Phase, Totals, distance_in, pushes_in }
 
 // Two devices are never started at once, so this much movement without a counter isn't remarked on.
 const uncounted_grace = 1m
 
 pub data Summary {
+  session: ProofOnly<Session>,  // Only claims can read this, so its samples take no memory.
   date: time.Date,
   conditions: Conditions,
   files: List<Text>,
@@ -32,22 +33,96 @@ pub fn Summary.unknown_time(self) -> Duration {
   @elapsed - @time_in(:pushing) - @time_in(:coasting) - @time_in(:resting)
 }
 
+// True if what the summary says is true of its own session.
+spec fn is_faithful(summary: Summary, thresholds: Thresholds) -> Bool {
+  session = summary.session
+  summary.date == session.date
+    and summary.conditions == session.recordings[0].conditions
+    and summary.files == session.recordings.map(each => each.file)
+    and summary.totals.pushes == pushes_in(session.steps)
+    and summary.totals.distance == distance_in(session.steps)
+    and are_efforts_of(summary.efforts, session, thresholds)
+}
+
+spec fn recordings_of(summary: Summary) -> List<Recording> {
+  summary.session.recordings.map(as_recorded)
+}
+
 // Returns a summary for each session, earliest first.
 pub fn summarize(take recordings: List<Recording>, thresholds: Thresholds) -> List<Summary> {
+  claim every summary in result { is_faithful(summary, thresholds) }
+
+  // Each recording is in exactly one summary, along with just those that it's joined to in time.
+  claim is_permutation(result.flat_map(recordings_of), (old recordings).map(as_recorded))
+  claim are_apart(result.map(recordings_of))
+  claim every summary in result { is_joined(recordings_of(summary)) }
+
+  groups = sessions.group(recordings)
+  spec all = groups
   var summaries = List<Summary>()
-  for members in take sessions.group(recordings) {
-    summaries.push(Summary(Session(members, thresholds), thresholds))
+  for at, members in take groups {
+    invariant summaries.size == at
+    invariant every summary in summaries { is_faithful(summary, thresholds) }
+    invariant is_permutation(
+      summaries.flat_map(recordings_of),
+      all[..at].flat_map(each => each).map(as_recorded),
+    )
+    invariant every done, summary in summaries {
+      have_same_times(recordings_of(summary), all[done])
+    }
+
+    summary = Summary(Session(members, thresholds), thresholds)
+    proof times_are_kept(recordings_of(summary), all[at])
+    prove all[..at + 1].flat_map(each => each) == all[..at].flat_map(each => each) + all[at]
+    summaries.push(summary)
   }
 
+  proof permutation_map(all.flat_map(each => each), old recordings, as_recorded)
+  prove every at, summary in summaries { is_joined(recordings_of(summary)) } by {
+    stays_joined(recordings_of(summary), all[at])
+  }
+
+  proof stay_apart(summaries.map(recordings_of), all)
   summaries
 }
 
+spec fn is_timed_as_one_of(recording: Recording, others: [Recording]) -> Bool {
+  any other in others {
+    other.start() == recording.start() and other.end() == recording.end()
+  }
+}
+
+spec fn have_same_times(a: [Recording], b: [Recording]) -> Bool {
+  (every each in a { is_timed_as_one_of(each, b) })
+    and every each in b { is_timed_as_one_of(each, a) }
+}
+
+proof fn times_are_kept(kept: [Recording], given: [Recording]) {
+  require is_permutation(kept, given.map(as_recorded))
+  claim have_same_times(kept, given)
+
+  permutation_has_same_items(kept, given.map(as_recorded))
+  prove every at, each in given { given.map(as_recorded)[at].samples == each.samples }
+}
+
+proof fn stays_joined(kept: [Recording], given: [Recording]) {
+  require have_same_times(kept, given) and is_joined(given)
+  claim is_joined(kept)
+}
+
+proof fn stay_apart(kept: [List<Recording>], given: [List<Recording>]) {
+  require kept.size == given.size and are_apart(given)
+  require every at in 0..kept.size { have_same_times(kept[at], given[at]) }
+  claim are_apart(kept)
+}
+
 fn Summary.new(session: Session, thresholds: Thresholds) -> Summary {
-  claim result.totals.pushes == session.steps.sum(step => step.pushes)
+  claim result.session == session and is_faithful(result, thresholds)
 
   conditions = session.conditions()
   phase_times = Phase.all.map(phase => Totals.of(session.steps, step => step.phase == phase).time)
   Summary {
+    session: proof_only(session),
     date: session.date,
     conditions,
     files: session.recordings.map(each => each.file),
