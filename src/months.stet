@@ -12,6 +12,9 @@ pub data Month { month: time.YearMonth, sessions: List<Summary> }
 
 // Lists each of the season's conditions once, by venue, surface and chair.
 pub fn conditions_in(season: [Summary]) -> List<Conditions> {
+  claim every session in season { result.has(session.conditions) }
+  claim result.all_distinct(each => each)
+
   Set.of(season.map(session => session.conditions))
     .keys()
     .sorted_by(each => (Int(each.venue), each.surface[..], each.chair[..]))
@@ -25,11 +28,39 @@ pub fn of(season: [Summary], conditions: Conditions) -> List<Month> {
     }
   }
 
+  // No session is left out or repeated, and nor is a month.
+  claim every month in result {
+    month.sessions.size > 0
+      and month.sessions == season.filter(
+        session => session.conditions == conditions and session.date.year_month() == month.month
+      )
+  }
+
+  claim every session in season {
+    session.conditions != conditions
+      or any month in result { month.month == session.date.year_month() }
+  }
+
+  claim every at in 1..result.size { result[at - 1].month < result[at].month }
+
   alike = season.filter(session => session.conditions == conditions)
-  Set.of(alike.map(session => session.date.year_month())).keys().sorted().map(month => Month {
+  months_in(alike).map(month => Month {
     month,
-    sessions: alike.filter(session => session.date.year_month() == month),
+    sessions: season.filter(
+      session => session.conditions == conditions and session.date.year_month() == month
+    ),
   })
+}
+
+fn months_in(season: [Summary]) -> List<time.YearMonth> {
+  claim every session in season { result.has(session.date.year_month()) }
+  claim every month in result {
+    any session in season { session.date.year_month() == month }
+  }
+
+  claim every at in 1..result.size { result[at - 1] < result[at] }
+
+  Set.of(season.map(session => session.date.year_month())).keys().sorted()
 }
 
 pub fn Month.level_pushing(self) -> Totals {

@@ -18,6 +18,20 @@ test "another venue, surface or chair is compared by itself" {
     == ["2026-07", "2026-04 2026-08", "2026-05", "2026-06"]
 }
 
+test "a month has all of its sessions, and the same month of another year is apart" {
+  rides = [365, 0, 24, 25, 3].map(days => record([level], days * day))
+  months = months_of(rides)[0]
+  expect months.map(each => "{each.month} {each.sessions.size} {each.level_pushing().pushes}")
+    == ["2026-04 3 300", "2026-05 1 100", "2027-04 1 100"]
+}
+
+test "a month's best time is that of its fastest session" {
+  rides =
+    [(0, 5000), (1, 6250), (2, 4000)].map(((days, mm)) => record([Leg { ..level, mm }], days * day))
+  month = months_of(rides)[0][0]
+  expect month.best_time(:m100) == 16s and month.best_time(:m800) is none
+}
+
 test "hills, coasting and rests don't change a month's speed" {
   hilly = [
     level,
