@@ -205,6 +205,9 @@ fn weekly_load(season: [Summary], spike_percent: Size) -> Text {
 }
 
 fn week_row(week: Week, trend: Trend) -> List<Text> {
+  claim result.size == if trend.is_marked() { 7 } else { 6 }
+  claim if trend.is_marked() { result[6].starts_with("<< SUDDEN INCREASE") }
+
   var cells: List<Text> = [
     "{week.monday}",
     "{week.sessions}",

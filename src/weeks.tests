@@ -34,3 +34,23 @@ test "the baseline is four calendar weeks, including empty ones" {
   expect last_trend([(0, 1000), (each(35, 2_000_000), 10)]) == :after_break
   expect last_trend([(0, 0), (7, 0)]) == :unknown
 }
+
+type Day = Int where 0 <= it <= 69
+type Few = Int where 0 <= it <= 5
+
+test "matches a calendar that has a total for every week" (sessions: Map<Day, Few>, spike: Few) {
+  var calendar = List.filled(10, 0), first = 10
+  for days, pushes in sessions {
+    calendar[days / 7] += pushes
+    first = min(first, days / 7)
+  }
+
+  weeks = weeks_of(sessions.map((days, pushes) => (Int(days), Int(pushes))))
+  for at, week in weeks {
+    number = first + week.weeks_since(weeks[0])
+    before = calendar[first..number].last_items(4)
+    is_sudden = calendar[number] * before.size * 4 > before.sum() * (4 + spike)
+    expect week.pushes == calendar[number]
+    expect (trend(weeks, at, spike * 25) is :after_break | :change(_, true)) == is_sudden
+  }
+}
