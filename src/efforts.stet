@@ -4,7 +4,7 @@ import ./conditions { Conditions, Venue }
 import ./hills { Hills, is_clear_of }
 import ./recording { kilometre }
 import ./sessions { Session }
-import ./stretches { Span, Stretch, has_no_gap, keeps_descent }
+import ./stretches { Span, Stretch, counts }
 import ./thresholds { Thresholds }
 import ./timeline { Totals }
 
@@ -36,12 +36,7 @@ spec fn is_fair(effort: Effort, session: Session, allowed: Int, max_gap: Duratio
     and effort.date == session.date
     and effort.conditions == session.recordings[0].conditions
     and source.conditions.venue == effort.conditions.venue
-    and source.has_heights
-    and effort.stretch.first < effort.stretch.last < source.samples.size
-    and source.samples[effort.stretch.last].distance - source.samples[effort.stretch.first].distance
-      >= effort.race.length
-    and has_no_gap(source.samples, effort.stretch, max_gap)
-    and keeps_descent(source.samples, effort.stretch, allowed)
+    and counts(source, effort.stretch, effort.race.length, allowed, max_gap)
     and every other in 0..session.recordings.size {
       other == effort.source
         or is_clear_of(session.recordings, effort.source, other, effort.stretch, allowed, max_gap)

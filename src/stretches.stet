@@ -24,6 +24,37 @@ pub spec fn keeps_descent(samples: [Sample], stretch: Stretch, allowed: Int) -> 
   }
 }
 
+// True if its time runs until `length` was covered, at a steady speed within its last step, rounded
+// up to a millisecond.
+spec fn is_timed(samples: [Sample], stretch: Stretch, length: Int) -> Bool {
+  start = samples[stretch.first]
+  before = samples[stretch.last - 1]
+  after = samples[stretch.last]
+  rest = length - (before.distance - start.distance)
+  step = after.distance - before.distance
+  0 < rest <= step
+    and stretch.time.micros()
+      == (before.time - start.time).micros()
+        + 1000 * ((after.time - before.time).ms() * rest).ceil_div(step)
+}
+
+// True if the stretch counts as an effort, by all that its own recording shows.
+pub spec fn counts(
+  recording: Recording,
+  stretch: Stretch,
+  length: Int,
+  allowed: Int,
+  max_gap: Duration,
+) -> Bool {
+  samples = recording.samples
+  recording.has_heights
+    and stretch.first < stretch.last < samples.size
+    and is_timed(samples, stretch, length)
+    and has_no_gap(samples, stretch, max_gap)
+    and keeps_descent(samples, stretch, allowed)
+    and (not recording.has_pushes or samples[stretch.last].pushes != samples[stretch.first].pushes)
+}
+
 // Only the stretches for which `is_wanted` is true are considered.
 pub fn fastest(
   recording: Recording,
@@ -34,12 +65,7 @@ pub fn fastest(
 ) -> Stretch? {
   require length > 0
   claim if result is some(found) {
-    recording.has_heights
-      and found.first < found.last < recording.samples.size
-      and recording.samples[found.last].distance - recording.samples[found.first].distance >= length
-      and has_no_gap(recording.samples, found, thresholds.max_gap)
-      and keeps_descent(recording.samples, found, allowed)
-      and is_wanted(found)
+    counts(recording, found, length, allowed, thresholds.max_gap) and is_wanted(found)
   }
 
   samples = recording.samples
@@ -50,12 +76,13 @@ pub fn fastest(
   var best: Stretch? = none, last: Size = 0, unbroken_since: Size = 0
   for first, start in samples {
     invariant if best is some(found) {
-      found.first < found.last < samples.size
-        and samples[found.last].distance - samples[found.first].distance >= length
-        and has_no_gap(samples, found, thresholds.max_gap)
-        and keeps_descent(samples, found, allowed)
-        and is_wanted(found)
+      counts(recording, found, length, allowed, thresholds.max_gap) and is_wanted(found)
     }
+
+    invariant last < samples.size
+    invariant first == samples.size
+      or last <= first
+      or samples[last - 1].distance < samples[first].distance + length
 
     finish = start.distance + length
     if finish > total { break }
@@ -63,6 +90,8 @@ pub fn fastest(
       invariant every at in unbroken_since..last {
         is_unbroken(samples[at], samples[at + 1], thresholds.max_gap)
       }
+
+      invariant last <= first or samples[last - 1].distance < finish
 
       last += 1
       if thresholds.is_gap(samples[last - 1], samples[last]) { unbroken_since = last }
@@ -80,6 +109,7 @@ pub fn fastest(
       run_up_is_gentle(samples, Stretch { first, last, time }, gentle_since[last], allowed)
     }
 
+    prove is_timed(samples, Stretch { first, last, time }, length)
     best = Stretch { first, last, time }
   }
 
@@ -101,6 +131,12 @@ proof fn run_up_is_gentle(samples: [Sample], stretch: Stretch, since: Int, allow
 
 // When the chair reached `distance`, at a steady speed between two samples. This rounds up.
 fn crossing(before: Sample, after: Sample, distance: Int) -> Moment {
+  require before.time < after.time and before.distance < distance <= after.distance
+  claim (result - before.time).micros()
+    == 1000 * ((after.time - before.time).ms() * (distance - before.distance)).ceil_div(
+      after.distance - before.distance
+    )
+
   ms = (after.time - before.time).ms()
       .mul_div(distance - before.distance, after.distance - before.distance, :up)
     else panic("a part of a time is no longer than the whole")
