@@ -43,16 +43,35 @@ spec fn is_fair(effort: Effort, session: Session, allowed: Int, max_gap: Duratio
     }
 }
 
-// True if these are fair efforts of this session, with no two at the same distance.
+// True if the session has just one recording, and the stretch counts in it.
+spec fn counts_alone(
+  stretch: Stretch,
+  session: Session,
+  race: Race,
+  allowed: Int,
+  max_gap: Duration,
+) -> Bool {
+  session.recordings is [only] and counts(only, stretch, race.length, allowed, max_gap)
+}
+
+spec fn allowance(race: Race, thresholds: Thresholds) -> Int {
+  thresholds.height_noise + thresholds.descent_per_km * race.length / 1_000_000
+}
+
+// True if these are fair efforts of this session, with no two at the same distance. If it has just
+// one recording, they're also the fastest.
 pub spec fn are_efforts_of(efforts: [Effort], session: Session, thresholds: Thresholds) -> Bool {
-  efforts.all_distinct(effort => effort.race) and every effort in efforts {
-    is_fair(
-      effort,
-      session,
-      thresholds.height_noise + thresholds.descent_per_km * effort.race.length / 1_000_000,
-      thresholds.max_gap,
-    )
-  }
+  efforts.all_distinct(effort => effort.race)
+    and (every effort in efforts {
+      is_fair(effort, session, allowance(effort.race, thresholds), thresholds.max_gap)
+    })
+    and every race: Race {
+      every stretch: Stretch {
+        if counts_alone(stretch, session, race, allowance(race, thresholds), thresholds.max_gap) {
+          any effort in efforts { effort.race == race and effort.stretch.time <= stretch.time }
+        }
+      }
+    }
 }
 
 pub fn best_efforts(session: Session, thresholds: Thresholds) -> List<Effort> {
@@ -80,8 +99,21 @@ fn best_at(session: Session, race: Race, allowed: Size, thresholds: Thresholds) 
     effort.race == race and is_fair(effort, session, allowed, thresholds.max_gap)
   }
 
+  claim every stretch: Stretch {
+    if counts_alone(stretch, session, race, allowed, thresholds.max_gap) {
+      result is some(effort) and effort.stretch.time <= stretch.time
+    }
+  }
+
+  is_alone = session.recordings.size == 1
   var best: Effort? = none, searched = List<Span>()
   for source, recording in session.recordings {
+    invariant source == 0 or every stretch: Stretch {
+      if counts_alone(stretch, session, race, allowed, thresholds.max_gap) {
+        best is some(effort) and effort.stretch.time <= stretch.time
+      }
+    }
+
     if not recording.has_heights or recording.conditions.venue != session.conditions().venue {
       continue
     }
@@ -92,7 +124,8 @@ fn best_at(session: Session, race: Race, allowed: Size, thresholds: Thresholds) 
       race.length,
       allowed,
       thresholds,
-      stretch => not stretch.is_within(recording.samples, searched) and hills.allow(stretch),
+      stretch => is_alone
+        or (not stretch.is_within(recording.samples, searched) and hills.allow(stretch)),
     )
     is_last = source == session.recordings.size - 1
     if not is_last {

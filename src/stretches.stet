@@ -68,7 +68,15 @@ pub fn fastest(
     counts(recording, found, length, allowed, thresholds.max_gap) and is_wanted(found)
   }
 
+  // No stretch that counts is missed, or is faster.
+  claim every other: Stretch {
+    if counts(recording, other, length, allowed, thresholds.max_gap) and is_wanted(other) {
+      result is some(found) and found.time <= other.time
+    }
+  }
+
   samples = recording.samples
+  proof never_falls(recording)
   total = samples[samples.size - 1].distance
   if not recording.has_heights or total - samples[0].distance < length { return none }
 
@@ -79,7 +87,20 @@ pub fn fastest(
       counts(recording, found, length, allowed, thresholds.max_gap) and is_wanted(found)
     }
 
-    invariant last < samples.size
+    invariant every other: Stretch {
+      if other.first < first
+          and counts(recording, other, length, allowed, thresholds.max_gap)
+          and is_wanted(other) {
+        best is some(found) and found.time <= other.time
+      }
+    }
+
+    invariant unbroken_since <= last < samples.size
+    invariant unbroken_since == 0
+      or not is_unbroken(samples[unbroken_since - 1], samples[unbroken_since], thresholds.max_gap)
+    invariant last <= first
+      or first == 0
+      or samples[last - 1].distance < samples[first - 1].distance + length
     invariant first == samples.size
       or last <= first
       or samples[last - 1].distance < samples[first].distance + length
@@ -92,17 +113,37 @@ pub fn fastest(
       }
 
       invariant last <= first or samples[last - 1].distance < finish
+      invariant unbroken_since <= last < samples.size
+      invariant unbroken_since == 0
+        or not is_unbroken(samples[unbroken_since - 1], samples[unbroken_since], thresholds.max_gap)
 
       last += 1
       if thresholds.is_gap(samples[last - 1], samples[last]) { unbroken_since = last }
     }
 
     end = samples[last]
+    prove every other: Stretch {
+      if other.first == first and counts(recording, other, length, allowed, thresholds.max_gap) {
+        other.last == last
+          and unbroken_since <= first
+          and terrain.covers_run_up(samples, gentle_since[last], first)
+      }
+    } by {
+      prove other.last == last
+      fall_is_before_run_up(samples, other, gentle_since[last], allowed)
+    }
+
     if first < unbroken_since { continue }
     if not terrain.covers_run_up(samples, gentle_since[last], first) { continue }
     if recording.has_pushes and end.pushes == start.pushes { continue }
 
     time = crossing(samples[last - 1], end, finish) - start.time
+    prove every other: Stretch {
+      if other.first == first and counts(recording, other, length, allowed, thresholds.max_gap) {
+        other == Stretch { first, last, time }
+      }
+    }
+
     if best is some(found) and found.time <= time { continue }
     if not is_wanted(Stretch { first, last, time }) { continue }
     prove keeps_descent(samples, Stretch { first, last, time }, allowed) by {
@@ -114,6 +155,24 @@ pub fn fastest(
   }
 
   best
+}
+
+proof fn never_falls(recording: Recording) {
+  claim every later in 0..recording.samples.size {
+    every at in 0..later {
+      recording.samples[at].distance <= recording.samples[later].distance
+    }
+  }
+}
+
+proof fn fall_is_before_run_up(samples: [Sample], stretch: Stretch, since: Int, allowed: Int) {
+  require stretch.first < stretch.last < samples.size and 0 <= since <= stretch.last
+  require terrain.is_after_fall(samples.map(sample => sample.height), since, stretch.last, allowed)
+  require keeps_descent(samples, stretch, allowed)
+  claim since == 0 or samples[since].distance <= samples[stretch.first].distance - run_up
+
+  spec heights = samples.map(sample => sample.height)
+  prove every at in 0..samples.size { heights[at] == samples[at].height }
 }
 
 proof fn run_up_is_gentle(samples: [Sample], stretch: Stretch, since: Int, allowed: Int) {

@@ -11,16 +11,24 @@ pub spec fn is_gentle(heights: [Height], first: Int, last: Int, allowed: Int) ->
   }
 }
 
+// True if gentle ground that ends at `last` can't begin any earlier than `first`.
+pub spec fn is_after_fall(heights: [Height], first: Int, last: Int, allowed: Int) -> Bool {
+  first == 0 or any low in first..=last { heights[first - 1] - heights[low] > allowed }
+}
+
 // For each height, finds the earliest one since which there's been no fall of more than `allowed`.
 pub fn gentle_since(heights: [Height], allowed: Size) -> List<Size> {
   claim result.size == heights.size
   claim every last, first in result { first <= last and is_gentle(heights, first, last, allowed) }
+  claim every last, first in result { is_after_fall(heights, first, last, allowed) }
 
   var found = List<Size>(), first: Size = 0
   var top = heights.first() else return found
   for last, height in heights {
     invariant every at in first..last { heights[at] <= top }
     invariant is_gentle(heights, first, last - 1, allowed)
+    invariant is_after_fall(heights, first, last - 1, allowed)
+    invariant every done, since in found { is_after_fall(heights, since, done, allowed) }
 
     if top - height > allowed {
       earliest = first
