@@ -37,6 +37,25 @@ test "the watch's heights give an effort, and the wheel sensor its pushes" {
   expect efforts_of([sensor, watch]).map(effort => effort.pushes_per_minute) == [some(120)]
 }
 
+test "pushes a minute leave out the time that had no counter" {
+  sensor = Recording { ..record([Leg { steps: 10, pushes: 2 }]), has_heights: false }
+  watch = record([Leg { steps: 20, pushes: 0 }])
+  expect efforts_of([sensor, watch])[0].pushes_per_minute == 120
+  expect efforts_of([watch])[0].pushes_per_minute is none
+}
+
+test "a track isn't taken to be level once another device has measured it" {
+  sensor = record([Leg { steps: 30 }], venue: :track)
+  watch = record([Leg { rise: 100, pushes: 0 }], venue: :track)
+  expect times([sensor, watch]).is_empty()
+}
+
+test "a downhill run shows the greater of the two devices' falls" {
+  slope = record([Leg { steps: 10, rise: -200 }])
+  session = Session([slope, record([Leg { steps: 20, rise: -10, pushes: 0 }])], Thresholds {})
+  expect downhill_runs(session, Thresholds {}).map(run => run.descent) == [2000]
+}
+
 test "a wheel sensor doesn't hide the hill on the way to the track" {
   sensor = record([Leg { steps: 30 }], venue: :track)
   watch = record([Leg { steps: 25, rise: -500, pushes: 0 }], 2, venue: :track)

@@ -70,6 +70,26 @@ test "ranks each venue, and shows the downhill time that doesn't count" with sce
   })
 }
 
+test "a downhill time is shown only if it beats the ranked ones" with scenarios {
+  with_tool(() => {
+    write_file("a", file_of("road", [Leg { steps: 20, rise: -500 }], day))
+    write_file("b", file_of("road", [Leg { steps: 20, mm: 6000 }], 2 * day))
+    expect run_command("a --show best").stdout.contains("100 m     downhill  0:20.0")
+    expect not run_command("a b --show best").stdout.contains("downhill")
+  })
+}
+
+test "a stretch at the foot of the other device's hill is shown as downhill" with scenarios {
+  with_tool(() => {
+    write_file("a", file_of("road", [Leg { steps: 8, mm: 10_000, rise: -1000 }, Leg {}]))
+    write_file("b", file_of("road", [Leg { steps: 10, mm: 10_000 }], 8))
+    expect run_command("b --show best").stdout.contains("100 m         1  0:10.0  36.0    0.0 m")
+    printed = run_command("a b").stdout
+    expect printed.contains("100 m     downhill  0:10.0  36.0    8.0 m")
+    expect printed.count("0:10.0") == 1
+  })
+}
+
 test "the options move the limits on efforts" with scenarios {
   with_tool(() => {
     expect not run_command("log --descent 45").stdout.contains("downhill")

@@ -25,6 +25,13 @@ test "a month has all of its sessions, and the same month of another year is apa
     == ["2026-04 3 300", "2026-05 1 100", "2027-04 1 100"]
 }
 
+test "a month's heart rate is the average of its sessions' by time" {
+  var rides: List<Recording> = [record([level]), record([Leg { steps: 300 }], day)]
+  for edit sample in rides[0].samples { sample.heart_rate = 120 }
+  for edit sample in rides[1].samples { sample.heart_rate = 160 }
+  expect months_of(rides)[0][0].level_pushing().heart_rate() == 150
+}
+
 test "a month's best time is that of its fastest session" {
   rides =
     [(0, 5000), (1, 6250), (2, 4000)].map(((days, mm)) => record([Leg { ..level, mm }], days * day))

@@ -35,6 +35,13 @@ test "reads a spreadsheet's file, and dates it by its own clock" {
   expect not found.has_pushes
 }
 
+test "a recording that passes midnight has the date that it began" {
+  text = file_of(["0,1,90,0", "5,1,90,1"])
+    .replace("06T09:00:00", "06T23:59:59")
+    .replace("06T09:00:01", "07T00:00:01")
+  expect "{parse("a", text).date}" == "2026-04-06"
+}
+
 test "only a road needs heights, and rollers ignore them" {
   expect not parse("a", file_of(["0,,,0", "5,,,1"], "road")).has_heights
   expect parse("a", file_of(["0,,,0", "5,,,1"], "track")).has_heights
@@ -60,6 +67,8 @@ test "a bad row is refused with its line" {
     ("9,NaN,90,5", Problem.bad_height),
     ("9,10001,90,5", Problem.bad_height),
     ("9,1,301,5", Problem.bad_heart_rate),
+    ("9,1,x,5", Problem.bad_heart_rate),
+    ("9,1,90,-1", Problem.bad_pushes),
     ("9,1,90,5.5", Problem.bad_pushes),
     ("4,1,90,5", Problem.distance_fell),
     ("9,1,90,4", Problem.pushes_fell),

@@ -38,6 +38,26 @@ test "the device with a push counter is trusted, and then the longer recording" 
   expect pushes(recordings) == [160]
 }
 
+test "heights are trusted before length, and then more samples before a name" {
+  long = Recording { ..record([Leg { steps: 20 }], file: "a"), has_heights: false }
+  sparse = record([Leg { steps: 5, seconds: 2 }], file: "b")
+  dense = record([Leg { steps: 10 }], file: "c")
+  expect join([long, sparse, dense])[0].recordings.map(each => each.file) == ["c", "b", "a"]
+}
+
+test "a gap stays one unless the other device counted more" {
+  main = record([Leg {}, Leg { seconds: 20, mm: 100_000, pushes: 20 }, Leg {}])
+  expect join([main, ride(1, 20)])[0].steps.map(step => step.phase) == [:pushing, :gap, :pushing]
+  steps = join([main, record([Leg { steps: 20, mm: 5001 }], 1)])[0].steps
+  expect steps.size == 22 and steps.all(step => step.phase == :pushing)
+}
+
+test "a heart rate isn't borrowed from the other device's gap" {
+  var watch = record([Leg { seconds: 20, pushes: 0 }])
+  watch.samples[1].heart_rate = 150
+  expect join([ride(0, 20), watch])[0].steps.all(step => step.heart_rate is none)
+}
+
 test "a gap keeps its own count, unless the other device counted more in it" {
   (in_gap, total) = each((0, 100), (1, 100), (45, 105))
   main = record([

@@ -30,6 +30,12 @@ test "a hill's speed doesn't count on it, in a dip or just after it" {
   expect best_time([hill, Leg { ..sprint, steps: 60 }]) == 10s
 }
 
+test "a stretch's descent includes the step that crosses the start of its run-up" {
+  samples = record([Leg {}, Leg { mm: 10_000, rise: -3000 }, Leg { ..sprint, steps: 60 }]).samples
+  expect Stretch { first: 51, last: 61, time: 10s }.descent(samples) == 3000
+  expect Stretch { first: 52, last: 62, time: 10s }.descent(samples) == 0
+}
+
 test "a climb counts, but not coasting or a road with no heights" {
   expect best_time([Leg { ..steady, rise: 300 }]) == 20s
   expect best_time([Leg { ..sprint, pushes: 0 }, Leg { seconds: 60 }]) is none

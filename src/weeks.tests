@@ -19,6 +19,13 @@ test "a week runs from Monday to Sunday, even over New Year" {
   expect weeks_of([]).is_empty()
 }
 
+test "a week adds up its sessions, and lacks pushes if any of them does" {
+  legs = [Leg { steps: 2 }, Leg { pushes: 0 }, Leg { steps: 4 }]
+  rides = List.filled_by(3, at => record([legs[at]], at * day))
+  week = of(summary.summarize(rides, Thresholds {}))[0]
+  expect (week.distance, week.pushing_time, week.pushes, week.lacks_pushes) == (35_000, 6s, 6, true)
+}
+
 test "an increase is sudden once it's above the threshold" {
   expect last_trend([(0, 1000)]) == :unknown
   expect last_trend([(0, 1000), (7, 1300)]) == :change(30, false)
