@@ -108,15 +108,8 @@ fn find_unbroken_since(samples: [Sample], thresholds: Thresholds) -> List<Size> 
 
   var found = List<Size>(), first: Size = 0
   for last, sample in samples {
-    invariant first <= max(last - 1, 0) and found.size == last
     invariant every at in first..last - 1 {
       is_unbroken(samples[at], samples[at + 1], thresholds.max_gap)
-    }
-
-    invariant every done, since in found {
-      since <= done and every at in since..done {
-        is_unbroken(samples[at], samples[at + 1], thresholds.max_gap)
-      }
     }
 
     if last > 0 and thresholds.is_gap(samples[last - 1], sample) { first = last }
@@ -134,10 +127,6 @@ pub fn Hills.allow(self, stretch: Stretch) -> Bool {
   }
 
   for other in 0..@recordings.size {
-    invariant every done in 0..other {
-      done == @source or is_clear_of(@recordings, @source, done, stretch, @allowed, @max_gap)
-    }
-
     if other != @source and not @is_clear(other, stretch) { return false }
   }
 

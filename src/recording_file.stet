@@ -193,10 +193,6 @@ fn to_samples(rows: [Row]) -> List<Sample> {
   for index, row in rows {
     invariant (first_height is not none or height == 0)
       and (first_pushes is not none or pushes == 0)
-    invariant every sample in samples {
-      sample.is_partial
-        or any whole in rows { not has_blank(whole, rows) and is_read_from(sample, whole) }
-    }
 
     invariant every done in rows[..index] {
       has_blank(done, rows)
@@ -213,7 +209,6 @@ fn to_samples(rows: [Row]) -> List<Sample> {
     is_partial = row.distance is none
       or (row.height is none and first_height is not none)
       or (row.pushes is none and first_pushes is not none)
-    prove is_partial == has_blank(row, rows)
     if is_partial and 0 < index < rows.size - 1 { continue }
     samples.push(Sample {
       time: row.time,

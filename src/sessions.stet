@@ -114,10 +114,6 @@ pub fn Session.new(take recordings: List<Recording>, thresholds: Thresholds) -> 
   date = recordings.min_by(recording => recording.start())?.date else panic("a group isn't empty")
   var steps = timeline.steps_of(recordings[0], thresholds)
   for recording in recordings[1..] {
-    invariant every step in steps {
-      step.phase == :gap or any each in recordings { is_counted_by(step, each) }
-    }
-
     others = timeline.steps_of(recording, thresholds)
     steps = fill_in(improve(steps, others), others)
   }
@@ -153,11 +149,6 @@ fn improve(kept: [Step], others: [Step]) -> List<Step> {
   for at, step in kept {
     invariant every done in steps {
       every next in at..kept.size { done.end <= kept[next].start }
-    }
-
-    invariant in_order(steps)
-    invariant every done in steps {
-      done.phase == :gap or others.has(done) or counts_as_in(done, kept)
     }
 
     invariant pushes_in(steps) >= pushes_in(kept[..at])

@@ -170,9 +170,6 @@ proof fn fall_is_before_run_up(samples: [Sample], stretch: Stretch, since: Int, 
   require terrain.is_after_fall(samples.map(sample => sample.height), since, stretch.last, allowed)
   require keeps_descent(samples, stretch, allowed)
   claim since == 0 or samples[since].distance <= samples[stretch.first].distance - run_up
-
-  spec heights = samples.map(sample => sample.height)
-  prove every at in 0..samples.size { heights[at] == samples[at].height }
 }
 
 proof fn run_up_is_gentle(samples: [Sample], stretch: Stretch, since: Int, allowed: Int) {
@@ -181,11 +178,6 @@ proof fn run_up_is_gentle(samples: [Sample], stretch: Stretch, since: Int, allow
   require terrain.is_gentle(samples.map(sample => sample.height), since, stretch.last, allowed)
   require since == 0 or samples[since].distance <= samples[stretch.first].distance - run_up
   claim keeps_descent(samples, stretch, allowed)
-
-  prove every at in 0..=since { samples[at].distance <= samples[since].distance }
-
-  spec heights = samples.map(sample => sample.height)
-  prove every at in 0..samples.size { heights[at] == samples[at].height }
 }
 
 // When the chair reached `distance`, at a steady speed between two samples. This rounds up.

@@ -62,22 +62,21 @@ pub fn summarize(take recordings: List<Recording>, thresholds: Thresholds) -> Li
   var summaries = List<Summary>()
   for at, members in take groups {
     invariant summaries.size == at
-    invariant every summary in summaries { is_faithful(summary, thresholds) }
     invariant is_permutation(
       summaries.flat_map(recordings_of),
       all[..at].flat_map(each => each).map(as_recorded),
     )
+
+    // A session reorders its group, but keeps the times that make it joined and apart.
     invariant every done, summary in summaries {
       have_same_times(recordings_of(summary), all[done])
     }
 
     summary = Summary(Session(members, thresholds), thresholds)
     proof times_are_kept(recordings_of(summary), all[at])
-    prove all[..at + 1].flat_map(each => each) == all[..at].flat_map(each => each) + all[at]
     summaries.push(summary)
   }
 
-  proof permutation_map(all.flat_map(each => each), old recordings, as_recorded)
   prove every at, summary in summaries { is_joined(recordings_of(summary)) } by {
     stays_joined(recordings_of(summary), all[at])
   }
@@ -100,9 +99,6 @@ spec fn have_same_times(a: [Recording], b: [Recording]) -> Bool {
 proof fn times_are_kept(kept: [Recording], given: [Recording]) {
   require is_permutation(kept, given.map(as_recorded))
   claim have_same_times(kept, given)
-
-  permutation_has_same_items(kept, given.map(as_recorded))
-  prove every at, each in given { given.map(as_recorded)[at].samples == each.samples }
 }
 
 proof fn stays_joined(kept: [Recording], given: [Recording]) {

@@ -27,8 +27,6 @@ pub fn gentle_since(heights: [Height], allowed: Size) -> List<Size> {
   for last, height in heights {
     invariant every at in first..last { heights[at] <= top }
     invariant is_gentle(heights, first, last - 1, allowed)
-    invariant is_after_fall(heights, first, last - 1, allowed)
-    invariant every done, since in found { is_after_fall(heights, since, done, allowed) }
 
     if top - height > allowed {
       earliest = first

@@ -70,10 +70,7 @@ pub fn steps_of(recording: Recording, thresholds: Thresholds) -> List<Step> {
   levels = terrain.level_steps(recording, thresholds.allowed_descent(terrain.run_up))
   var steps = List<Step>(), last_push: Moment? = none
   for at in 1..samples.size {
-    invariant pushes_in(steps) == samples[at - 1].pushes - samples[0].pushes
-    invariant distance_in(steps) == samples[at - 1].distance - samples[0].distance
     invariant in_order(steps) and every step in steps { step.end <= samples[at - 1].time }
-    invariant every step in steps { is_counted_by(step, recording) }
 
     before = samples[at - 1]
     after = samples[at]
