@@ -10,19 +10,25 @@ SPEC.md leaves these open. Each has the answer that the program gives today.
 - **What is a recording gap?** More than 10 s between two samples (an option), or a leap in distance
   at over 120 km/h, as when a watch catches up after a tunnel.
 - **Is a track always level?** Not if its file has heights, since the recording may include the way
-  there. A track with no heights is level, and rollers always are.
+  there. A track with no heights is level, and rollers' heights are ignored.
 - **When are two recordings one session?** When their times overlap. So the files have to be one
   racer's, and the devices' clocks have to be right.
+- **Which device is right when two recorded the same time?** The more trusted one (see Sessions), even
+  if the other counted more. So a longer recording whose counter failed partway gives a session fewer
+  pushes than the other file would alone. For heights, a more trusted altimeter overrules the other
+  on ground that both saw. Elsewhere any device's hill counts, even if it's a phone's noise.
 - **What is a sudden increase?** More than 30% (an option) above the average of the four weeks before.
 - **Which files do her devices write?** Unknown, so the program reads a plain CSV of its own.
 
 ## Rules that must always hold
 1. A best effort of mine never spans a gap in the recording.
-2. A best effort of mine never drops more than the allowed descent, and nor does its run-up.
+2. A best effort of mine never drops more than the allowed descent, and nor does its run-up, even on
+   ground that only my other device recorded.
 3. My track, road and roller results are never ranked against each other.
-4. A session that two devices recorded counts once.
+4. A session that two devices recorded counts once, and the less trusted takes no push or metre away.
 5. A week's pushes are exactly the sum of its sessions' pushes.
-6. My months are compared only in the same chair and on the same surface.
+6. My months are compared only in the same chair and on the same surface, and leave out no session.
+7. A week is marked as a sudden increase exactly when it's above the threshold.
 
 ## Other rules that a user would notice
 Files
@@ -55,7 +61,7 @@ Efforts
 - An effort starts at a sample, includes any rests, and needs a push if its device counts them. Its
   time is shown rounded up to a tenth. An exact tie goes to the earlier session.
 - A hill that none of the session's devices recorded, as before they were started, isn't held against
-  an effort.
+  an effort. Nor are the heights in rows that were left out.
 
 Trends
 - Ground is level if its last 500 m neither rose nor fell by more than a 500 m effort may descend. A
