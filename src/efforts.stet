@@ -1,10 +1,10 @@
 // A session's best effort at each racing distance, and the rankings that they go into.
 import time
 import ./conditions { Conditions, Venue }
-import ./hills { Hills, is_clear_of }
-import ./recording { kilometre }
+import ./hills { Hills, is_clear }
+import ./recording { Stretch, kilometre }
 import ./sessions { Session }
-import ./stretches { Span, Stretch, counts }
+import ./stretches { Span, counts }
 import ./thresholds { Thresholds }
 import ./timeline { Totals }
 
@@ -31,35 +31,33 @@ pub data Effort {
   heart_rate: Int?,
 }
 
-spec fn is_fair(effort: Effort, session: Session, allowed: Int, max_gap: Duration) -> Bool {
-  session.recordings.get(effort.source) is some(source)
-    and effort.date == session.date
-    and effort.conditions == session.recordings[0].conditions
-    and source.conditions.venue == effort.conditions.venue
-    and counts(source, effort.stretch, effort.race.length, allowed, max_gap)
-    and every other in 0..session.recordings.size {
-      other == effort.source
-        or is_clear_of(session.recordings, effort.source, other, effort.stretch, allowed, max_gap)
-    }
-}
-
-// True if the session has just one recording, and the stretch counts in it.
-spec fn counts_alone(
-  stretch: Stretch,
+// True if this stretch of the recording at `source` counts, and no hill is held against it.
+spec fn counts_in(
   session: Session,
+  source: Int,
+  stretch: Stretch,
   race: Race,
   allowed: Int,
   max_gap: Duration,
 ) -> Bool {
-  session.recordings is [only] and counts(only, stretch, race.length, allowed, max_gap)
+  session.recordings.get(source) is some(recording)
+    and recording.conditions.venue == session.recordings[0].conditions.venue
+    and counts(recording, stretch, race.length, max_gap)
+    and is_clear(session.recordings, source, stretch, allowed, max_gap)
+}
+
+spec fn is_fair(effort: Effort, session: Session, allowed: Int, max_gap: Duration) -> Bool {
+  effort.date == session.date
+    and effort.conditions == session.recordings[0].conditions
+    and counts_in(session, effort.source, effort.stretch, effort.race, allowed, max_gap)
 }
 
 spec fn allowance(race: Race, thresholds: Thresholds) -> Int {
   thresholds.height_noise + thresholds.descent_per_km * race.length / 1_000_000
 }
 
-// True if these are fair efforts of this session, with no two at the same distance. If it has just
-// one recording, they're also the fastest.
+// True if these are fair efforts of this session, with no two at the same distance. The most
+// trusted recording has no faster stretch that counts.
 pub spec fn are_efforts_of(efforts: [Effort], session: Session, thresholds: Thresholds) -> Bool {
   efforts.all_distinct(effort => effort.race)
     and (every effort in efforts {
@@ -67,7 +65,7 @@ pub spec fn are_efforts_of(efforts: [Effort], session: Session, thresholds: Thre
     })
     and every race: Race {
       every stretch: Stretch {
-        if counts_alone(stretch, session, race, allowance(race, thresholds), thresholds.max_gap) {
+        if counts_in(session, 0, stretch, race, allowance(race, thresholds), thresholds.max_gap) {
           any effort in efforts { effort.race == race and effort.stretch.time <= stretch.time }
         }
       }
@@ -100,16 +98,16 @@ fn best_at(session: Session, race: Race, allowed: Size, thresholds: Thresholds) 
   }
 
   claim every stretch: Stretch {
-    if counts_alone(stretch, session, race, allowed, thresholds.max_gap) {
+    if counts_in(session, 0, stretch, race, allowed, thresholds.max_gap) {
       result is some(effort) and effort.stretch.time <= stretch.time
     }
   }
 
-  is_alone = session.recordings.size == 1
   var best: Effort? = none, searched = List<Span>()
   for source, recording in session.recordings {
+    invariant source > 0 or searched.is_empty()
     invariant source == 0 or every stretch: Stretch {
-      if counts_alone(stretch, session, race, allowed, thresholds.max_gap) {
+      if counts_in(session, 0, stretch, race, allowed, thresholds.max_gap) {
         best is some(effort) and effort.stretch.time <= stretch.time
       }
     }
@@ -119,14 +117,7 @@ fn best_at(session: Session, race: Race, allowed: Size, thresholds: Thresholds) 
     }
 
     hills = Hills(session.recordings, source, allowed, thresholds)
-    found = stretches.fastest(
-      recording,
-      race.length,
-      allowed,
-      thresholds,
-      stretch => is_alone
-        or (not stretch.is_within(recording.samples, searched) and hills.allow(stretch)),
-    )
+    found = stretches.fastest(hills, race.length, searched)
     is_last = source == session.recordings.size - 1
     if not is_last {
       searched.append(stretches.unbroken_spans(recording, thresholds))
@@ -150,7 +141,7 @@ fn Effort.new(session: Session, race: Race, hills: Hills, stretch: Stretch) -> E
     conditions: session.conditions(),
     source,
     stretch,
-    descent: max(stretch.descent(samples), hills.descent(stretch)),
+    descent: hills.descent(stretch),
     pushes_per_minute: Totals.of(steps, step => step.phase != :moving).pushes_per_minute(),
     heart_rate: Totals.of(steps, _ => true).heart_rate(),
   }

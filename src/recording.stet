@@ -24,6 +24,9 @@ fn Sample.follows(self, before: Sample) -> Bool {
   @time > before.time and @distance >= before.distance and @pushes >= before.pushes
 }
 
+// A stretch starts at sample `first`, and finishes at sample `last` or on the way to it.
+pub data Stretch { first: Size, last: Size, time: Duration }
+
 pub data Recording {
   file: Text,
   date: time.Date,  // The day that it began, by the device's own clock.
@@ -44,4 +47,12 @@ pub spec fn Recording.pushes(self) -> Int {
 
 pub spec fn Recording.distance(self) -> Int {
   @samples[@samples.size - 1].distance - @samples[0].distance
+}
+
+pub proof fn never_falls(recording: Recording) {
+  claim every later in 0..recording.samples.size {
+    every at in 0..later {
+      recording.samples[at].distance <= recording.samples[later].distance
+    }
+  }
 }

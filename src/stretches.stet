@@ -1,28 +1,9 @@
 // Finds the fastest fair stretch of a given length in one recording.
-import ./recording { Recording, Sample }
-import ./terrain { run_up }
-import ./thresholds { Thresholds, is_unbroken }
-
-// A stretch starts at sample `first`, and finishes at sample `last` or on the way to it.
-pub data Stretch { first: Size, last: Size, time: Duration }
+import ./hills { Hills, is_clear }
+import ./recording { Recording, Sample, Stretch, never_falls }
+import ./thresholds { Thresholds, has_no_gap, is_unbroken }
 
 pub data Span { start: Moment, end: Moment }
-
-pub spec fn has_no_gap(samples: [Sample], stretch: Stretch, max_gap: Duration) -> Bool {
-  every at in stretch.first..stretch.last { is_unbroken(samples[at], samples[at + 1], max_gap) }
-}
-
-// True if no sample of the stretch or its run-up is more than `allowed` below an earlier one. The
-// step that crosses the start of the run-up is part of it.
-pub spec fn keeps_descent(samples: [Sample], stretch: Stretch, allowed: Int) -> Bool {
-  every high in 0..stretch.last {
-    every low in high + 1..=stretch.last {
-      if samples[high + 1].distance > samples[stretch.first].distance - run_up {
-        samples[high].height - samples[low].height <= allowed
-      }
-    }
-  }
-}
 
 // True if its time runs until `length` was covered, at a steady speed within its last step, rounded
 // up to a millisecond.
@@ -38,59 +19,49 @@ spec fn is_timed(samples: [Sample], stretch: Stretch, length: Int) -> Bool {
         + 1000 * ((after.time - before.time).ms() * rest).ceil_div(step)
 }
 
-// True if the stretch counts as an effort, by all that its own recording shows.
-pub spec fn counts(
-  recording: Recording,
-  stretch: Stretch,
-  length: Int,
-  allowed: Int,
-  max_gap: Duration,
-) -> Bool {
+// True if the stretch counts as an effort, unless a hill is held against it.
+pub spec fn counts(recording: Recording, stretch: Stretch, length: Int, max_gap: Duration) -> Bool {
   samples = recording.samples
   recording.has_heights
     and stretch.first < stretch.last < samples.size
     and is_timed(samples, stretch, length)
-    and has_no_gap(samples, stretch, max_gap)
-    and keeps_descent(samples, stretch, allowed)
+    and has_no_gap(samples, stretch.first, stretch.last, max_gap)
     and (not recording.has_pushes or samples[stretch.last].pushes != samples[stretch.first].pushes)
 }
 
-// Only the stretches for which `is_wanted` is true are considered.
-pub fn fastest(
-  recording: Recording,
-  length: Size,
-  allowed: Size,
-  thresholds: Thresholds,
-  is_wanted: fn(Stretch) -> Bool,
-) -> Stretch? {
+// True if the stretch counts, has no hill held against it, and isn't within a searched span.
+spec fn is_wanted(stretch: Stretch, hills: Hills, length: Int, searched: [Span]) -> Bool {
+  recording = hills.recordings[hills.source]
+  counts(recording, stretch, length, hills.thresholds.max_gap)
+    and is_clear(hills.recordings, hills.source, stretch, hills.allowed, hills.thresholds.max_gap)
+    and not is_within(stretch, recording.samples, searched)
+}
+
+// Searches the recording that `hills` is about, apart from the spans that were already searched.
+pub fn fastest(hills: Hills, length: Size, searched: [Span]) -> Stretch? {
   require length > 0
-  claim if result is some(found) {
-    counts(recording, found, length, allowed, thresholds.max_gap) and is_wanted(found)
-  }
+  claim if result is some(found) { is_wanted(found, hills, length, searched) }
 
   // No stretch that counts is missed, or is faster.
   claim every other: Stretch {
-    if counts(recording, other, length, allowed, thresholds.max_gap) and is_wanted(other) {
+    if is_wanted(other, hills, length, searched) {
       result is some(found) and found.time <= other.time
     }
   }
 
+  recording = hills.recordings[hills.source]
+  thresholds = hills.thresholds
   samples = recording.samples
   proof never_falls(recording)
   total = samples[samples.size - 1].distance
   if not recording.has_heights or total - samples[0].distance < length { return none }
 
-  gentle_since = terrain.gentle_since(samples.map(sample => sample.height), allowed)
   var best: Stretch? = none, last: Size = 0, unbroken_since: Size = 0
   for first, start in samples {
-    invariant if best is some(found) {
-      counts(recording, found, length, allowed, thresholds.max_gap) and is_wanted(found)
-    }
+    invariant if best is some(found) { is_wanted(found, hills, length, searched) }
 
     invariant every other: Stretch {
-      if other.first < first
-          and counts(recording, other, length, allowed, thresholds.max_gap)
-          and is_wanted(other) {
+      if other.first < first and is_wanted(other, hills, length, searched) {
         best is some(found) and found.time <= other.time
       }
     }
@@ -123,61 +94,31 @@ pub fn fastest(
 
     end = samples[last]
     prove every other: Stretch {
-      if other.first == first and counts(recording, other, length, allowed, thresholds.max_gap) {
-        other.last == last
-          and unbroken_since <= first
-          and terrain.covers_run_up(samples, gentle_since[last], first)
+      if other.first == first and counts(recording, other, length, thresholds.max_gap) {
+        other.last == last and unbroken_since <= first
       }
     } by {
       prove other.last == last
-      fall_is_before_run_up(samples, other, gentle_since[last], allowed)
     }
 
     if first < unbroken_since { continue }
-    if not terrain.covers_run_up(samples, gentle_since[last], first) { continue }
     if recording.has_pushes and end.pushes == start.pushes { continue }
 
     time = crossing(samples[last - 1], end, finish) - start.time
     prove every other: Stretch {
-      if other.first == first and counts(recording, other, length, allowed, thresholds.max_gap) {
+      if other.first == first and counts(recording, other, length, thresholds.max_gap) {
         other == Stretch { first, last, time }
       }
     }
 
     if best is some(found) and found.time <= time { continue }
-    if not is_wanted(Stretch { first, last, time }) { continue }
-    prove keeps_descent(samples, Stretch { first, last, time }, allowed) by {
-      run_up_is_gentle(samples, Stretch { first, last, time }, gentle_since[last], allowed)
-    }
-
-    prove is_timed(samples, Stretch { first, last, time }, length)
-    best = Stretch { first, last, time }
+    stretch = Stretch { first, last, time }
+    if is_within(stretch, samples, searched) or not hills.allow(stretch) { continue }
+    prove is_timed(samples, stretch, length)
+    best = stretch
   }
 
   best
-}
-
-proof fn never_falls(recording: Recording) {
-  claim every later in 0..recording.samples.size {
-    every at in 0..later {
-      recording.samples[at].distance <= recording.samples[later].distance
-    }
-  }
-}
-
-proof fn fall_is_before_run_up(samples: [Sample], stretch: Stretch, since: Int, allowed: Int) {
-  require stretch.first < stretch.last < samples.size and 0 <= since <= stretch.last
-  require terrain.is_after_fall(samples.map(sample => sample.height), since, stretch.last, allowed)
-  require keeps_descent(samples, stretch, allowed)
-  claim since == 0 or samples[since].distance <= samples[stretch.first].distance - run_up
-}
-
-proof fn run_up_is_gentle(samples: [Sample], stretch: Stretch, since: Int, allowed: Int) {
-  require stretch.first < stretch.last < samples.size and 0 <= since < samples.size
-  require every at in 1..samples.size { samples[at - 1].distance <= samples[at].distance }
-  require terrain.is_gentle(samples.map(sample => sample.height), since, stretch.last, allowed)
-  require since == 0 or samples[since].distance <= samples[stretch.first].distance - run_up
-  claim keeps_descent(samples, stretch, allowed)
 }
 
 // When the chair reached `distance`, at a steady speed between two samples. This rounds up.
@@ -194,8 +135,9 @@ fn crossing(before: Sample, after: Sample, distance: Int) -> Moment {
   before.time + Duration.from_ms(ms)
 }
 
-pub fn Stretch.is_within(self, samples: [Sample], spans: [Span]) -> Bool {
-  spans.any(span => span.start <= samples[@first].time and samples[@last].time <= span.end)
+fn is_within(stretch: Stretch, samples: [Sample], spans: [Span]) -> Bool {
+  (start, end) = (samples[stretch.first].time, samples[stretch.last].time)
+  spans.any(span => span.start <= start and end <= span.end)
 }
 
 // The times that the recording covers without a gap.
@@ -212,10 +154,4 @@ pub fn unbroken_spans(recording: Recording, thresholds: Thresholds) -> List<Span
   }
 
   spans
-}
-
-// The greatest fall from one sample to a later one, in the stretch and its run-up.
-pub fn Stretch.descent(self, samples: [Sample]) -> Int {
-  behind = samples.partition_point(sample => sample.distance <= samples[@first].distance - run_up)
-  terrain.greatest_fall(samples[max(behind - 1, 0)..@last + 1])
 }

@@ -1,9 +1,15 @@
 import ./helpers { Leg, at_second, record }
 
-// The best time for 100 m, with 1 m of descent allowed.
-fn best_time(legs: [Leg]) -> Duration? {
-  fastest(record(legs), 100_000, 1000, Thresholds {}, _ => true)?.time
+// These allow 1 m of descent.
+fn fastest_fair(recording: Recording, length: Size) -> Stretch? {
+  fastest(Hills([recording], 0, 1000, Thresholds {}), length, [])
 }
+
+fn descent_of(stretch: Stretch, recording: Recording) -> Int {
+  Hills([recording], 0, 1000, Thresholds {}).descent(stretch)
+}
+
+fn best_time(legs: [Leg]) -> Duration? { fastest_fair(record(legs), 100_000)?.time }
 
 const steady = Leg { steps: 20 }
 const sprint = Leg { steps: 10, mm: 10_000 }
@@ -31,16 +37,16 @@ test "a hill's speed doesn't count on it, in a dip or just after it" {
 }
 
 test "a stretch's descent includes the step that crosses the start of its run-up" {
-  samples = record([Leg {}, Leg { mm: 10_000, rise: -3000 }, Leg { ..sprint, steps: 60 }]).samples
-  expect Stretch { first: 51, last: 61, time: 10s }.descent(samples) == 3000
-  expect Stretch { first: 52, last: 62, time: 10s }.descent(samples) == 0
+  ride = record([Leg {}, Leg { mm: 10_000, rise: -3000 }, Leg { ..sprint, steps: 60 }])
+  expect descent_of(Stretch { first: 51, last: 61, time: 10s }, ride) == 3000
+  expect descent_of(Stretch { first: 52, last: 62, time: 10s }, ride) == 0
 }
 
 test "a climb counts, but not coasting or a road with no heights" {
   expect best_time([Leg { ..steady, rise: 300 }]) == 20s
   expect best_time([Leg { ..sprint, pushes: 0 }, Leg { seconds: 60 }]) is none
   unmeasured = Recording { ..record([sprint]), has_heights: false }
-  expect fastest(unmeasured, 100_000, 1000, Thresholds {}, _ => true) is none
+  expect fastest_fair(unmeasured, 100_000) is none
 }
 
 test "a device with no push counter still gives a time" {
@@ -107,8 +113,8 @@ test "matches a search that tries every start" (first_move: Move, more: List<Mov
 
   for metres in [100, 400, 800] {
     times = List.filled_by(moves.size, first => plain_time(moves, first, metres))
-    found = fastest(recording, metres * 1000, 1000, Thresholds {}, _ => true)
+    found = fastest_fair(recording, metres * 1000)
     expect found?.time.ms() == times.filter_map(ms => ms).min()
-    if found is some(stretch) { expect stretch.descent(recording.samples) <= 1000 }
+    if found is some(stretch) { expect descent_of(stretch, recording) <= 1000 }
   }
 }

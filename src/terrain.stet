@@ -58,7 +58,7 @@ pub fn greatest_fall(samples: [Sample]) -> Int {
 }
 
 // True if the ground from sample `since` on includes all of sample `at`'s run-up that was recorded.
-pub fn covers_run_up(samples: [Sample], since: Size, at: Size) -> Bool {
+fn covers_run_up(samples: [Sample], since: Size, at: Size) -> Bool {
   since == 0 or samples[since].distance <= samples[at].distance - run_up
 }
 

@@ -24,6 +24,10 @@ pub spec fn is_unbroken(before: Sample, after: Sample, max_gap: Duration) -> Boo
     and not after.is_partial
 }
 
+pub spec fn has_no_gap(samples: [Sample], first: Int, last: Int, max_gap: Duration) -> Bool {
+  every at in first..last { is_unbroken(samples[at], samples[at + 1], max_gap) }
+}
+
 // True if the recording doesn't show what happened between these neighbouring samples.
 pub fn Thresholds.is_gap(self, before: Sample, after: Sample) -> Bool {
   claim result == not is_unbroken(before, after, @max_gap)
