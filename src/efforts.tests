@@ -91,6 +91,12 @@ test "a hill counts if the other device recorded it while this one was paused" {
   expect times([paused, Recording { ..over_the_top, has_pushes: false }])[0] == 20s
 }
 
+test "a watch that catches up after a downhill tunnel hasn't left the hill behind" {
+  tunnel = [Leg { steps: 60, mm: 0, rise: -800 }, Leg { seconds: each(1, 30), mm: 840_000 }]
+  ride = record([Leg { steps: 20 }] + tunnel + [Leg { steps: 10, mm: 13_000 }])
+  expect times([ride]) == [20s]
+}
+
 test "a hill counts whatever the other device's notes say" {
   sensor = record([Leg { steps: 30 }], venue: each(Venue.all))
   watch = record([Leg { steps: 25, rise: -500, pushes: 0 }], 2)
