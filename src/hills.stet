@@ -3,11 +3,28 @@ import ./recording { Recording, Sample, Stretch, never_falls }
 import ./terrain { is_after_fall, is_gentle, run_up }
 import ./thresholds { Thresholds, has_no_gap, is_unbroken }
 
-// True if the device measured a whole run-up between these moments.
-spec fn has_rolled_out(recording: Recording, start: Moment, end: Moment) -> Bool {
-  any first in recording.samples {
-    any last in recording.samples {
-      start <= first.time and last.time <= end and last.distance - first.distance >= run_up
+// How far the device saw her roll up to sample `last`. What it counted in a gap is left out, since
+// that may be a catch-up for ground that she covered earlier, such as the hill itself.
+spec fn rolled(samples: [Sample], last: Int, max_gap: Duration) -> Int {
+  if last <= 0 or last >= samples.size { return 0 }
+  step = samples[last].distance - samples[last - 1].distance
+  rolled(samples, last - 1, max_gap)
+    + if is_unbroken(samples[last - 1], samples[last], max_gap) { step } else { 0 }
+}
+
+// True if the device saw her roll a whole run-up between these moments.
+spec fn has_rolled_out(
+  recording: Recording,
+  start: Moment,
+  end: Moment,
+  max_gap: Duration,
+) -> Bool {
+  samples = recording.samples
+  any first in 0..samples.size {
+    any last in 0..samples.size {
+      start <= samples[first].time
+        and samples[last].time <= end
+        and rolled(samples, last, max_gap) - rolled(samples, first, max_gap) >= run_up
     }
   }
 }
@@ -20,20 +37,32 @@ spec fn saw_since(own: Recording, stretch: Stretch, moment: Moment, max_gap: Dur
 }
 
 // True if either device measured a whole run-up from this moment to the stretch's start.
-spec fn is_behind(moment: Moment, own: Recording, witness: Recording, stretch: Stretch) -> Bool {
+spec fn is_behind(
+  moment: Moment,
+  own: Recording,
+  witness: Recording,
+  stretch: Stretch,
+  max_gap: Duration,
+) -> Bool {
   start = own.samples[stretch.first].time
-  has_rolled_out(own, moment, start) or has_rolled_out(witness, moment, start)
+  has_rolled_out(own, moment, start, max_gap) or has_rolled_out(witness, moment, start, max_gap)
 }
 
 // True if each fall of more than `allowed` that the witness recorded by the stretch's finish began
 // before the run-up. The step that crosses the start of the run-up is part of it.
-spec fn keeps_descent(own: Recording, witness: Recording, stretch: Stretch, allowed: Int) -> Bool {
+spec fn keeps_descent(
+  own: Recording,
+  witness: Recording,
+  stretch: Stretch,
+  allowed: Int,
+  max_gap: Duration,
+) -> Bool {
   samples = witness.samples
   every high in 0..samples.size {
     every low in high + 1..samples.size {
       samples[high].height - samples[low].height <= allowed
         or samples[low].time > own.samples[stretch.last].time
-        or is_behind(samples[high + 1].time, own, witness, stretch)
+        or is_behind(samples[high + 1].time, own, witness, stretch, max_gap)
     }
   }
 }
@@ -47,7 +76,7 @@ spec fn saw_it_all(
 ) -> Bool {
   samples = witness.samples
   own.has_altimeter() and every at in 0..samples.size - 1 {
-    is_behind(samples[at + 1].time, own, witness, stretch)
+    is_behind(samples[at + 1].time, own, witness, stretch, max_gap)
       or saw_since(own, stretch, samples[at].time, max_gap)
   }
 }
@@ -64,7 +93,7 @@ spec fn is_clear_of(
   own = recordings.get(source) else return false
   witness = recordings.get(other) else return false
   if stretch.first >= stretch.last or stretch.last >= own.samples.size { return false }
-  keeps_descent(own, witness, stretch, allowed)
+  keeps_descent(own, witness, stretch, allowed, max_gap)
     or (source < other and saw_it_all(own, witness, stretch, max_gap))
 }
 
@@ -172,10 +201,10 @@ fn Hills.is_clear_of(self, other: Size, stretch: Stretch) -> Bool {
 
   own = @recordings[@source]
   witness = @recordings[other]
-  first = run_up_start(own, witness, stretch)
+  first = @run_up_start(other, stretch)
   last = sample_at(witness, own.samples[stretch.last].time) else return true
   since = @gentle_since[other][last]
-  proof falls_are_found(own, witness, stretch, @allowed, first, last, since)
+  proof falls_are_found(own, witness, stretch, @allowed, @thresholds.max_gap, first, last, since)
   if since <= first { return true }
   prove saw_it_all(own, witness, stretch, @thresholds.max_gap)
     == (own.has_altimeter()
@@ -188,6 +217,7 @@ proof fn falls_are_found(
   witness: Recording,
   stretch: Stretch,
   allowed: Int,
+  max_gap: Duration,
   first: Int,
   last: Int,
   since: Int,
@@ -197,7 +227,7 @@ proof fn falls_are_found(
   require stretch.first < stretch.last < own.samples.size
   require 0 <= first and 0 <= since <= last < samples.size and allowed >= 0
   require every at in 1..samples.size {
-    is_behind(samples[at].time, own, witness, stretch) == (at <= first)
+    is_behind(samples[at].time, own, witness, stretch, max_gap) == (at <= first)
   }
 
   require every at, sample in samples {
@@ -207,7 +237,7 @@ proof fn falls_are_found(
   require is_gentle(samples.map(sample => sample.height), since, last, allowed)
   require is_after_fall(samples.map(sample => sample.height), since, last, allowed)
 
-  claim keeps_descent(own, witness, stretch, allowed) == (since <= first)
+  claim keeps_descent(own, witness, stretch, allowed, max_gap) == (since <= first)
 }
 
 // The greatest fall that any device holds against the stretch.
@@ -215,7 +245,7 @@ pub fn Hills.descent(self, stretch: Stretch) -> Int {
   own = @recordings[@source]
   var greatest = 0
   for other, witness in @recordings {
-    first = run_up_start(own, witness, stretch)
+    first = @run_up_start(other, stretch)
     last = sample_at(witness, own.samples[stretch.last].time) else continue
     if @overrules(other, stretch, witness.samples[first].time) { continue }
     greatest = max(greatest, terrain.greatest_fall(witness.samples[first..last + 1]))
@@ -239,21 +269,29 @@ fn Hills.overrules(self, other: Size, stretch: Stretch, moment: Moment) -> Bool 
 }
 
 // The witness's first sample of the run-up, which reaches back until either device has measured it.
-fn run_up_start(own: Recording, witness: Recording, stretch: Stretch) -> Size {
-  claim result < witness.samples.size
-  claim every at in 1..witness.samples.size {
-    is_behind(witness.samples[at].time, own, witness, stretch) == (at <= result)
+fn Hills.run_up_start(self, other: Size, stretch: Stretch) -> Size {
+  require other < @recordings.size and stretch.first < @recordings[@source].samples.size
+  claim result < @recordings[other].samples.size
+  claim every at, sample in @recordings[other].samples {
+    at == 0
+      or (at <= result) == is_behind(
+        sample.time,
+        @recordings[@source],
+        @recordings[other],
+        stretch,
+        @thresholds.max_gap,
+      )
   }
 
-  start = own.samples[stretch.first].time
-  max(sample_behind(witness, own, start), sample_behind(witness, witness, start))
+  start = @recordings[@source].samples[stretch.first].time
+  max(@sample_behind(other, @source, start), @sample_behind(other, other, start))
 }
 
 // The witness's last sample that's a whole run-up before `start` by this odometer, or else its
 // first.
-fn sample_behind(witness: Recording, odometer: Recording, start: Moment) -> Size {
-  began = run_up_began(odometer, start) else return 0
-  sample_at(witness, began) else 0
+fn Hills.sample_behind(self, witness: Size, odometer: Size, start: Moment) -> Size {
+  began = @run_up_began(odometer, start) else return 0
+  sample_at(@recordings[witness], began) else 0
 }
 
 // The last sample that isn't after this moment.
@@ -268,11 +306,14 @@ fn sample_at(recording: Recording, moment: Moment) -> Size? {
 }
 
 // When the device was last a whole run-up short of where it was at this moment.
-fn run_up_began(recording: Recording, moment: Moment) -> Moment? {
+fn Hills.run_up_began(self, device: Size, moment: Moment) -> Moment? {
+  require device < @recordings.size
   claim every earlier: Moment {
-    has_rolled_out(recording, earlier, moment) == (result is some(began) and earlier <= began)
+    has_rolled_out(@recordings[device], earlier, moment, @thresholds.max_gap)
+      == (result is some(began) and earlier <= began)
   }
 
+  recording = @recordings[device]
   proof never_falls(recording)
   samples = recording.samples
   reached = samples[try sample_at(recording, moment)].distance

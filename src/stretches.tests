@@ -74,6 +74,10 @@ table Move | seconds: Int | metres: Int | rise: Int | pushes: Int {
   leap     | 1            | 100         | 0         | 1
 }
 
+fn metres_seen(move: Move) -> Int {
+  if move is :silence | :leap { 0 } else { move.metres }
+}
+
 // The time of the stretch that begins with move `first`, if it's fair, by the rules' own words.
 fn plain_time(moves: [Move], first: Int, metres: Int) -> Int? {
   var ms = 0, left = metres, end = first
@@ -93,7 +97,7 @@ fn plain_time(moves: [Move], first: Int, metres: Int) -> Int? {
   has_counter = moves.any(move => move.pushes > 0)
   if has_counter and moves[first..end].all(move => move.pushes == 0) { return none }
   for high in 0..end {
-    if high < first and moves[high + 1..first].sum(move => move.metres) >= 500 { continue }
+    if high < first and moves[high + 1..first].sum(metres_seen) >= 500 { continue }
     for low in high..=end {
       if moves[high..low].sum(move => move.rise) < -1000 { return none }
     }
