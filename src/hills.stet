@@ -1,5 +1,5 @@
 // Holds the hills that any of a session's devices recorded against a stretch of one of them.
-import ./recording { Recording, Sample, Stretch, never_falls }
+import ./recording { Recording, Sample, Stretch }
 import ./terrain { is_after_fall, is_gentle, run_up }
 import ./thresholds { Thresholds, has_no_gap, is_unbroken }
 
@@ -116,10 +116,12 @@ pub type Hills {
   pub readonly allowed: Size,
   pub readonly thresholds: Thresholds,
   gentle_since: List<List<Size>>,  // For each sample of each recording.
+  odometers: List<List<Int>>,      // Likewise.
   unbroken_since: List<Size>,      // For each of the source's, or empty if it overrules nobody.
-} where source < recordings.size and gentle_since.size == recordings.size
+} where source < recordings.size and gentle_since.size == odometers.size == recordings.size
   claim every other, recording in @recordings {
     is_gentle_since(recording, @gentle_since[other], @allowed)
+      and is_odometer(recording.samples, @odometers[other], @thresholds.max_gap)
   }
 
   claim if @source < @recordings.size - 1 and @recordings[@source].has_altimeter() {
@@ -135,6 +137,14 @@ spec fn is_gentle_since(recording: Recording, since: [Size], allowed: Int) -> Bo
       and is_gentle(heights, first, last, allowed)
       and is_after_fall(heights, first, last, allowed)
   }
+}
+
+spec fn is_odometer(samples: [Sample], odometer: [Int], max_gap: Duration) -> Bool {
+  odometer.size == samples.size
+    and (every at, reading in odometer { reading == rolled(samples, at, max_gap) })
+    and every later, reading in odometer {
+      every at in 0..later { odometer[at] <= reading }
+    }
 }
 
 spec fn is_unbroken_since(samples: [Sample], since: [Size], max_gap: Duration) -> Bool {
@@ -163,8 +173,31 @@ pub fn Hills.new(
     gentle_since: recordings.map(
       each => terrain.gentle_since(each.samples.map(sample => sample.height), allowed)
     ),
+    odometers: recordings.map(each => odometer_of(each, thresholds)),
     unbroken_since: if overrules { find_unbroken_since(own.samples, thresholds) } else { [] },
   }
+}
+
+// For each sample, finds how far the device had seen her roll.
+fn odometer_of(recording: Recording, thresholds: Thresholds) -> List<Int> {
+  claim is_odometer(recording.samples, result, thresholds.max_gap)
+
+  samples = recording.samples
+  var readings = List<Int>(), reading = 0
+  for at, sample in samples {
+    invariant readings.size == at and reading == rolled(samples, at - 1, thresholds.max_gap)
+    invariant every done, each in readings {
+      each <= reading and each == rolled(samples, done, thresholds.max_gap)
+    }
+
+    if at > 0 and not thresholds.is_gap(samples[at - 1], sample) {
+      reading += sample.distance - samples[at - 1].distance
+    }
+
+    readings.push(reading)
+  }
+
+  readings
 }
 
 // For each sample, finds the earliest one since which there's been no gap.
@@ -314,8 +347,7 @@ fn Hills.run_up_began(self, device: Size, moment: Moment) -> Moment? {
   }
 
   recording = @recordings[device]
-  proof never_falls(recording)
-  samples = recording.samples
-  reached = samples[try sample_at(recording, moment)].distance
-  samples.get(samples.partition_point(sample => sample.distance <= reached - run_up) - 1)?.time
+  odometer = @odometers[device]
+  reached = odometer[try sample_at(recording, moment)]
+  recording.samples.get(odometer.partition_point(reading => reading <= reached - run_up) - 1)?.time
 }

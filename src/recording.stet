@@ -48,11 +48,3 @@ pub spec fn Recording.pushes(self) -> Int {
 pub spec fn Recording.distance(self) -> Int {
   @samples[@samples.size - 1].distance - @samples[0].distance
 }
-
-pub proof fn never_falls(recording: Recording) {
-  claim every later in 0..recording.samples.size {
-    every at in 0..later {
-      recording.samples[at].distance <= recording.samples[later].distance
-    }
-  }
-}

@@ -1,6 +1,6 @@
 // Finds the fastest fair stretch of a given length in one recording.
 import ./hills { Hills, is_clear }
-import ./recording { Recording, Sample, Stretch, never_falls }
+import ./recording { Recording, Sample, Stretch }
 import ./thresholds { Thresholds, has_no_gap, is_unbroken }
 
 pub data Span { start: Moment, end: Moment }
@@ -119,6 +119,14 @@ pub fn fastest(hills: Hills, length: Size, searched: [Span]) -> Stretch? {
   }
 
   best
+}
+
+proof fn never_falls(recording: Recording) {
+  claim every later in 0..recording.samples.size {
+    every at in 0..later {
+      recording.samples[at].distance <= recording.samples[later].distance
+    }
+  }
 }
 
 // When the chair reached `distance`, at a steady speed between two samples. This rounds up.
