@@ -54,6 +54,19 @@ test "hills, coasting and rests don't change a month's speed" {
   expect months[1].best_time(:m100) == 20s
 }
 
+test "a hill's speed isn't level speed because another device or a leap hid the hill" {
+  foot = Leg { steps: 30, mm: 13_000 }
+  phone = record([Leg { steps: 61, mm: 14_000, rise: -800, pushes: 0 }], day)
+  tunnel = record([Leg { steps: 60, mm: 0, rise: -800, pushes: 0 }, Leg { mm: 840_000 }, foot], day)
+  second_day: List<Recording> = if each(true, false) {
+    [phone, record([foot], day + 60)]
+  } else {
+    [tunnel]
+  }
+
+  expect months_of(second_day + [record([level])])[0][0].level_speed() == 5.0
+}
+
 test "a month with too little level pushing is passed over" {
   brief = record([Leg { steps: 59, mm: 9000 }], 31 * day)
   months = months_of([record([level]), brief, record([Leg { ..level, mm: 6250 }], 62 * day)])[0]
