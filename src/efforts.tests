@@ -1,4 +1,4 @@
-import ./helpers { Leg, day, record }
+import ./helpers { Leg, Moves, day, part_of, record, ride_of }
 import ./recording { Recording }
 
 fn efforts_of(recordings: [Recording]) -> List<Effort> {
@@ -126,18 +126,6 @@ test "each venue is ranked by itself, and a tie goes to the earlier day" {
   expect rank(all, :roller, :m200).map(effort => effort.stretch.time) == [20s]
 }
 
-// The steps are long, so that a few of them outlast a run-up.
-table Move | seconds: Int | metres: Int | rise: Int {
-  slow     | 10           | 70          | 0
-  fast     | 10           | 250         | 0
-  dip      | 4            | 100         | -600
-  plunge   | 3            | 90          | -2000
-  climb    | 7            | 50          | 600
-  silence  | 11           | 350         | -300
-}
-
-type Moves = List<Move> where 1 <= it.size <= 12
-
 fn results(recordings: [Recording]) -> List<(Race, Duration)> {
   session = Session(recordings, Thresholds {})
   efforts = best_efforts(session, Thresholds {})
@@ -150,13 +138,8 @@ test "a device that saw part of the same ride changes no time" (
   both: Moves,
   after: Moves,
 ) {
-  whole = record((before + both + after).map(move => Leg {
-    seconds: move.seconds,
-    mm: move.metres * 1000,
-    rise: move.rise,
-  }))
-
-  part = Recording { ..whole, samples: whole.samples[before.size..before.size + both.size + 1] }
+  whole = ride_of(before + both + after)
+  part = part_of(whole, before.size, both.size)
   expect results([whole, part]) == results([whole])
 
   // Without its push counter, the whole recording is the less trusted.

@@ -33,3 +33,24 @@ pub fn record(legs: [Leg], start: Int = 0, file: Str = "a", venue: Venue = :road
     samples,
   }
 }
+
+// The steps are long, so that a few of them outlast a run-up.
+pub table Move | seconds: Int | metres: Int | rise: Int {
+  slow         | 10           | 70          | 0
+  fast         | 10           | 250         | 0
+  dip          | 4            | 100         | -600
+  plunge       | 3            | 90          | -2000
+  climb        | 7            | 50          | 600
+  silence      | 11           | 350         | -300
+}
+
+pub type Moves = List<Move> where 1 <= it.size <= 12
+
+pub fn ride_of(moves: [Move]) -> Recording {
+  record(moves.map(move => Leg { seconds: move.seconds, mm: move.metres * 1000, rise: move.rise }))
+}
+
+// What a second device recorded if it ran for just these steps of the ride.
+pub fn part_of(whole: Recording, first: Int, steps: Int) -> Recording {
+  Recording { ..whole, samples: whole.samples[first..first + steps + 1] }
+}

@@ -1,4 +1,4 @@
-import ./helpers { Leg, record }
+import ./helpers { Leg, Moves, part_of, record, ride_of }
 import ./recording { Sample }
 import ./timeline { Totals }
 
@@ -114,4 +114,18 @@ test "devices that each miss parts of a ride never count more than she did" (bea
     expect totals.pushes <= last.pushes - first.pushes
     expect totals.distance <= last.distance - first.distance
   }
+}
+
+fn levels(recordings: [Recording]) -> List<Bool?> {
+  join(recordings)[0].steps.filter(step => step.phase != :gap).map(step => step.is_level)
+}
+
+test "the same ground is level, whichever device speaks for it" (before: Moves, both: Moves) {
+  whole = ride_of(before + both)
+  var part = part_of(whole, before.size, both.size)
+  phone = Recording { ..whole, has_pushes: false }
+  expect levels([phone, part]) == levels([whole])
+
+  for edit sample in part.samples { sample.height = 0 }
+  expect levels([phone, part]) == levels([whole])
 }
