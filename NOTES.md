@@ -65,8 +65,9 @@ Efforts
   an effort. Nor are the heights in rows that were left out.
 
 Trends
-- Ground is level if its last 500 m neither rose nor fell by more than a 500 m effort may descend. A
-  month needs a minute of level pushing to have a speed, and is compared with the last that has one.
+- Ground is level if its last 500 m neither rose nor fell by more than a 500 m effort may descend. The
+  other devices' hills count as they do for an effort.
+- A month needs a minute of level pushing to have a speed, and is compared with the last that has one.
 - A week with no sessions is in later weeks' averages as 0, but weeks before the first session aren't.
   Any pushes after four weeks with none are a sudden increase. Only counted pushes are compared, so a
   week marked + can make the next look like a rise.

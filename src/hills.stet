@@ -275,16 +275,40 @@ proof fn falls_are_found(
 
 // The greatest fall that any device holds against the stretch.
 pub fn Hills.descent(self, stretch: Stretch) -> Int {
-  own = @recordings[@source]
   var greatest = 0
   for other, witness in @recordings {
-    first = @run_up_start(other, stretch)
-    last = sample_at(witness, own.samples[stretch.last].time) else continue
-    if @overrules(other, stretch, witness.samples[first].time) { continue }
+    (first, last) = @ground(other, stretch) else continue
     greatest = max(greatest, terrain.greatest_fall(witness.samples[first..last + 1]))
   }
 
   greatest
+}
+
+// For each pair of the source's neighbouring samples, says whether the ground between them and in
+// their run-up was level: no device holds a fall against it, or a rise of the same size.
+pub fn level_steps(recordings: [Recording], source: Size, thresholds: Thresholds) -> List<Bool> {
+  hills = Hills(recordings, source, thresholds.allowed_descent(run_up), thresholds)
+  no_rise_since = recordings.map(
+    each => terrain.gentle_since(each.samples.map(sample => -sample.height), hills.allowed)
+  )
+  List.filled_by(recordings[source].samples.size - 1, at => {
+    for other in 0..recordings.size {
+      (first, last) =
+        hills.ground(other, Stretch { first: at, last: at + 1, time: 0s }) else continue
+      if max(hills.gentle_since[other][last], no_rise_since[other][last]) > first { return false }
+    }
+
+    true
+  })
+}
+
+// Returns the first and last of a device's samples of the stretch and its run-up, or none if it has
+// none or is overruled.
+fn Hills.ground(self, other: Size, stretch: Stretch) -> (Size, Size)? {
+  witness = @recordings[other]
+  last = try sample_at(witness, @recordings[@source].samples[stretch.last].time)
+  first = @run_up_start(other, stretch)
+  if @overrules(other, stretch, witness.samples[first].time) { none } else { (first, last) }
 }
 
 // True if the source is more trusted than the other, and its altimeter has no gap from `moment` on.

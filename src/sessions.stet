@@ -1,6 +1,7 @@
 // Joins the recordings that overlap in time into one session, in which each moment counts once.
 import time
 import ./conditions { Conditions }
+import ./hills
 import ./recording { Recording }
 import ./thresholds { Thresholds }
 import ./timeline { Step, between, distance_in, in_order, is_counted_by, pushes_in }
@@ -112,9 +113,11 @@ pub fn Session.new(take recordings: List<Recording>, thresholds: Thresholds) -> 
   )
 
   date = recordings.min_by(recording => recording.start())?.date else panic("a group isn't empty")
-  var steps = timeline.steps_of(recordings[0], thresholds)
-  for recording in recordings[1..] {
-    others = timeline.steps_of(recording, thresholds)
+  levels =
+    List.filled_by(recordings.size, source => hills.level_steps(recordings, source, thresholds))
+  var steps = timeline.steps_of(recordings[0], levels[0], thresholds)
+  for source in 1..recordings.size {
+    others = timeline.steps_of(recordings[source], levels[source], thresholds)
     steps = fill_in(improve(steps, others), others)
   }
 

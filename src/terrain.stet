@@ -1,5 +1,5 @@
-// Decides where the ground was level enough for speed to say something about the racer.
-import ./recording { Height, Recording, Sample, metre }
+// Finds the falls in a series of heights.
+import ./recording { Height, Sample, metre }
 
 // A racing chair takes about this far to lose the speed that a hill gave it.
 pub const run_up = 500 * metre
@@ -55,21 +55,4 @@ pub fn greatest_fall(samples: [Sample]) -> Int {
   }
 
   greatest
-}
-
-// True if the ground from sample `since` on includes all of sample `at`'s run-up that was recorded.
-fn covers_run_up(samples: [Sample], since: Size, at: Size) -> Bool {
-  since == 0 or samples[since].distance <= samples[at].distance - run_up
-}
-
-// For each pair of neighbouring samples, says whether the ground between them and in their run-up
-// neither fell nor rose by more than `allowed`.
-pub fn level_steps(recording: Recording, allowed: Size) -> List<Bool> {
-  samples = recording.samples
-  falls = gentle_since(samples.map(sample => sample.height), allowed)
-  rises = gentle_since(samples.map(sample => -sample.height), allowed)
-  List.filled_by(
-    samples.size - 1,
-    at => covers_run_up(samples, max(falls[at + 1], rises[at + 1]), at),
-  )
 }

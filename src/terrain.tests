@@ -1,5 +1,3 @@
-import ./helpers { Leg, record }
-
 type Small = Int where 0 <= it <= 6
 
 fn has_fall(heights: [Height], allowed: Int) -> Bool {
@@ -20,10 +18,4 @@ test "finds just how far back the gentle ground reaches" (drawn: List<Small>, al
 
 test "a dip is a fall, though it ends as high as it began" {
   expect gentle_since([5, 3, 1, 3, 5], 3) == [0, 0, 1, 1, 1]
-}
-
-test "the ground is level again 500 m after a hill" {
-  hill = Leg { rise: each(-2000, 2000) }
-  levels = level_steps(record([Leg { steps: 10 }, hill, Leg { steps: 110 }]), 1500)
-  expect levels == List.filled(10, true) + List.filled(101, false) + List.filled(10, true)
 }

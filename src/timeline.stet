@@ -1,6 +1,5 @@
 // Says what the racer was doing from each sample to the next, and adds that up.
 import ./recording { HeartRate, Recording, metre }
-import ./terrain
 import ./thresholds { Thresholds }
 
 // A stroke can take longer than a sample, so it's still pushing for this long after a push.
@@ -60,14 +59,14 @@ pub fn between(steps: [Step], start: Moment, end: Moment) -> [Step] {
   rest[..rest.partition_point(step => step.end <= end)]
 }
 
-// A pause, which is a gap in which the device counted nothing, gets no step.
-pub fn steps_of(recording: Recording, thresholds: Thresholds) -> List<Step> {
+// A pause, which is a gap in which the device counted nothing, gets no step. `levels` has an entry
+// for each pair of neighbouring samples.
+pub fn steps_of(recording: Recording, levels: [Bool], thresholds: Thresholds) -> List<Step> {
   // Each push and millimetre that the device counted is in one step, even if it fell in a gap.
   claim pushes_in(result) == recording.pushes() and distance_in(result) == recording.distance()
   claim in_order(result) and every step in result { is_counted_by(step, recording) }
 
   samples = recording.samples
-  levels = terrain.level_steps(recording, thresholds.allowed_descent(terrain.run_up))
   var steps = List<Step>(), last_push: Moment? = none
   for at in 1..samples.size {
     invariant in_order(steps) and every step in steps { step.end <= samples[at - 1].time }

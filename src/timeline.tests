@@ -1,7 +1,11 @@
 import ./helpers { Leg, record }
 
+fn steps_in(recording: Recording) -> List<Step> {
+  steps_of(recording, List.filled(recording.samples.size - 1, true), Thresholds {})
+}
+
 fn phases(legs: [Leg]) -> Text {
-  steps_of(record(legs), Thresholds {}).map(step => step.phase.name).join(" ")
+  steps_in(record(legs)).map(step => step.phase.name).join(" ")
 }
 
 test "separates pushing, coasting and resting" {
@@ -29,7 +33,7 @@ test "the step beside a partial sample is a gap" {
   var recording = record([Leg { steps: 3 }])
   recording.samples[0].is_partial = true
   recording.samples[3].is_partial = true
-  expect steps_of(recording, Thresholds {}).map(step => step.phase) == [:gap, :pushing, :gap]
+  expect steps_in(recording).map(step => step.phase) == [:gap, :pushing, :gap]
 }
 
 test "the heart rate is averaged over the time that has one" {
@@ -37,7 +41,7 @@ test "the heart rate is averaged over the time that has one" {
   recording.samples[1].heart_rate = 100
   recording.samples[2].heart_rate = 140
   recording.samples[4].heart_rate = 60
-  totals = Totals.of(steps_of(recording, Thresholds {}), _ => true)
+  totals = Totals.of(steps_in(recording), _ => true)
   expect totals.heart_rate() == 130
   expect (totals.time, totals.distance, totals.pushes) == (605s, 20_000, 4)
   expect Totals {}.heart_rate() is none
