@@ -18,6 +18,11 @@ test "another venue, surface or chair is compared by itself" {
     == ["2026-07", "2026-04 2026-08", "2026-05", "2026-06"]
 }
 
+test "a warm-up on rollers that overlaps a road session isn't in the road's speed" {
+  warm_up = record([Leg { steps: 50, mm: 10_000 }], -49, venue: :roller)
+  expect months_of([warm_up, record([level])])[0][0].level_speed() == 5.0
+}
+
 test "a month has all of its sessions, and the same month of another year is apart" {
   rides = [365, 0, 24, 25, 3].map(days => record([level], days * day))
   months = months_of(rides)[0]
