@@ -1,7 +1,7 @@
 // Builds recordings for the other modules' tests.
 import time
 import ./conditions { Conditions, Venue }
-import ./recording { Recording, Sample }
+import ./recording { Height, Recording, Sample }
 
 // Some steps that are all alike. The lengths and the pushes are each step's.
 pub data Leg { steps: Int = 1, seconds: Int = 1, mm: Int = 5000, rise: Int = 0, pushes: Int = 1 }
@@ -53,4 +53,13 @@ pub fn ride_of(moves: [Move]) -> Recording {
 // What a second device recorded if it ran for just these steps of the ride.
 pub fn part_of(whole: Recording, first: Int, steps: Int) -> Recording {
   Recording { ..whole, samples: whole.samples[first..first + steps + 1] }
+}
+
+pub fn at_height(take recording: Recording, height: Height) -> Recording {
+  for edit sample in recording.samples { sample.height = height }
+  recording
+}
+
+pub fn without_heights(recording: Recording) -> Recording {
+  Recording { ..at_height(recording, 0), has_heights: false }
 }

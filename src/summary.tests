@@ -1,4 +1,5 @@
-import ./helpers { Leg, day, record }
+import ./conditions { Venue }
+import ./helpers { Leg, Move, Moves, day, part_of, record, ride_of, without_heights }
 
 fn summary_of(recordings: [Recording]) -> Summary { summarize(recordings, Thresholds {})[0] }
 
@@ -25,4 +26,28 @@ test "a session is dated by the device that began first, and not by the more tru
 test "a recording that's all one pause is a session with nothing in it" {
   found = summary_of([record([Leg { seconds: 60, mm: 0, pushes: 0 }])])
   expect found.totals == Totals {} and found.unknown_time() == 0s and found.efforts.is_empty()
+}
+
+fn ride_on(venue: Venue, moves: [Move]) -> Recording {
+  var recording = ride_of(moves)
+  recording.conditions.venue = venue
+  recording
+}
+
+test "a recording of another venue gives a session no result" (own: Moves, other: Moves) {
+  (venue, other_venue) = (each(Venue.all), each(Venue.all))
+  if venue == other_venue { return }
+  trusted = each(ride_on(venue, own), without_heights(ride_on(venue, own)))
+  stray = Recording { ..ride_on(other_venue, other), has_pushes: false }
+  longer = ride_on(other_venue, List.filled(own.size + 1, Move.fast))
+  alone = summary_of([trusted])
+  both = summary_of([trusted, each(stray, part_of(longer, own.size - 1, 2))])
+  if both.conditions.venue != venue { return }
+  expect both.level_pushing.time <= alone.level_pushing.time
+  expect both.lacks_heights or not alone.lacks_heights
+  for effort in both.efforts {
+    expect alone.efforts.any(
+      each => each.race == effort.race and each.stretch.time <= effort.stretch.time
+    )
+  }
 }
