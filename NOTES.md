@@ -48,7 +48,7 @@ Sessions
 - A gap gets the higher of the two devices' counts, of pushes and of distance each. It stays a gap
   unless the other counted more of one and no less of the other.
 - If their notes differ, the trusted one's stand, with a warning. One that names another venue gives
-  no efforts. If one measured a track's heights, one that didn't gives no efforts.
+  no efforts and no level speed. If one measured a track's heights, one that didn't gives no efforts.
 - A session belongs to the day that it began, by the offset in its file. Weeks begin on Monday.
 
 Efforts

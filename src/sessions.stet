@@ -113,8 +113,7 @@ pub fn Session.new(take recordings: List<Recording>, thresholds: Thresholds) -> 
   )
 
   date = recordings.min_by(recording => recording.start())?.date else panic("a group isn't empty")
-  levels =
-    List.filled_by(recordings.size, source => hills.level_steps(recordings, source, thresholds))
+  levels = List.filled_by(recordings.size, source => levels_of(recordings, source, thresholds))
   var steps = timeline.steps_of(recordings[0], levels[0], thresholds)
   for source in 1..recordings.size {
     others = timeline.steps_of(recordings[source], levels[source], thresholds)
@@ -122,6 +121,15 @@ pub fn Session.new(take recordings: List<Recording>, thresholds: Thresholds) -> 
   }
 
   Session { date, recordings, steps }
+}
+
+// Level steps make up a month's speed, so a recording of another venue has none.
+fn levels_of(recordings: [Recording], source: Size, thresholds: Thresholds) -> List<Bool> {
+  if recordings[source].conditions.venue == recordings[0].conditions.venue {
+    hills.level_steps(recordings, source, thresholds)
+  } else {
+    List.filled(recordings[source].samples.size - 1, false)
+  }
 }
 
 // A session may change its mind about a recording's `has_heights`, but about nothing else in it.

@@ -136,7 +136,9 @@ fn Summary.new(session: Session, thresholds: Thresholds) -> Summary {
     lacks_pushes: phase_times[Int(Phase.moving)] > uncounted_grace
       or not session.recordings.any(each => each.has_pushes),
     phase_times,
-    lacks_heights: not session.recordings.any(each => each.has_heights),
+    lacks_heights: not session.recordings.any(
+      each => each.has_heights and each.conditions.venue == conditions.venue
+    ),
     efforts: efforts.best_efforts(session, thresholds),
     downhill_runs: efforts.downhill_runs(session, thresholds),
   }
