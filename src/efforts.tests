@@ -1,4 +1,4 @@
-import ./helpers { Leg, Moves, day, part_of, record, ride_of }
+import ./helpers { Leg, Moves, at_height, day, part_of, record, ride_of }
 import ./recording { Recording }
 
 fn efforts_of(recordings: [Recording]) -> List<Effort> {
@@ -107,6 +107,11 @@ test "a phone's noise takes no effort from a more trusted altimeter that saw the
   watch = record([Leg { rise: 100 }, Leg { steps: 19 }])
   phone = record([Leg { steps: 5, rise: -900, pushes: 0 }, Leg { steps: 9, pushes: 0 }], 2)
   expect times([watch, phone]) == [20s]
+}
+
+test "an altimeter that's stuck doesn't overrule the phone's hill" {
+  watch = at_height(record([Leg { steps: 32, mm: 10_000 }]), 504_000)
+  expect times([watch, record(descent.map(leg => Leg { ..leg, pushes: 0 }))]).is_empty()
 }
 
 test "a device that was set to roller gives no road effort" {
