@@ -1,5 +1,5 @@
 import ./helpers { Leg, Moves, at_height, day, part_of, record, ride_of }
-import ./recording { Recording }
+import ./recording { Height, Recording }
 
 fn efforts_of(recordings: [Recording]) -> List<Effort> {
   best_efforts(Session(recordings, Thresholds {}), Thresholds {})
@@ -149,4 +149,11 @@ test "a device that saw part of the same ride changes no time" (
 
   // Without its push counter, the whole recording is the less trusted.
   expect results([Recording { ..whole, has_pushes: false }, part]) == results([whole])
+}
+
+test "a device that gives one height throughout hides no hill" (moves: Moves, height: Height) {
+  var ride = ride_of(moves)
+  ride.conditions.venue = each(Venue.road, :track)
+  phone = Recording { ..ride, has_pushes: false }
+  expect results([at_height(ride, height), phone]) == results([ride])
 }

@@ -1,5 +1,5 @@
-import ./helpers { Leg, Moves, part_of, record, ride_of }
-import ./recording { Sample }
+import ./helpers { Leg, Moves, at_height, part_of, record, ride_of }
+import ./recording { Height, Sample }
 import ./timeline { Totals }
 
 fn join(recordings: [Recording]) -> List<Session> {
@@ -120,12 +120,14 @@ fn levels(recordings: [Recording]) -> List<Bool?> {
   join(recordings)[0].steps.filter(step => step.phase != :gap).map(step => step.is_level)
 }
 
-test "the same ground is level, whichever device speaks for it" (before: Moves, both: Moves) {
+test "the same ground is level, whichever device speaks for it" (
+  before: Moves,
+  both: Moves,
+  stuck: Height,
+) {
   whole = ride_of(before + both)
-  var part = part_of(whole, before.size, both.size)
+  part = part_of(whole, before.size, both.size)
   phone = Recording { ..whole, has_pushes: false }
   expect levels([phone, part]) == levels([whole])
-
-  for edit sample in part.samples { sample.height = 0 }
-  expect levels([phone, part]) == levels([whole])
+  expect levels([phone, at_height(part, stuck)]) == levels([whole])
 }
