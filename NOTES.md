@@ -56,7 +56,7 @@ Efforts
   device recorded whole, with heights, is timed by that device alone.
 - A hill that another of the session's devices recorded counts too, whatever its notes say, until
   either device has measured 500 m since. A less trusted device is overruled only if the effort's own
-  has an altimeter, and no gap in the time that the other recorded of the effort and its run-up.
+  has a height that changes, and no gap in what the other recorded of the effort and its run-up.
 - What a device counted in a gap is no part of the 500 m, since it may be catching up for the hill.
 - Each fall is measured by one device, so two small ones on either side of a changeover aren't added.
 - An effort starts at a sample, includes any rests, and needs a push if its device counts them. Its

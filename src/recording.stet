@@ -38,7 +38,11 @@ pub data Recording {
 
 pub fn Recording.start(self) -> Moment { @samples[0].time }
 pub fn Recording.end(self) -> Moment { @samples[@samples.size - 1].time }
-pub fn Recording.has_altimeter(self) -> Bool { @samples.any(sample => sample.height != 0) }
+
+// A height that never changes may be a stuck reading, or one that the device made up.
+pub fn Recording.has_altimeter(self) -> Bool {
+  @samples.any(sample => sample.height != @samples[0].height)
+}
 
 // All that the device counted.
 pub spec fn Recording.pushes(self) -> Int {
