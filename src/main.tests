@@ -205,23 +205,40 @@ test "a wrong command line exits with 2" with scenarios {
   })
 }
 
+// Blanks these rows' cells in one column. Distance is 1, height is 2 and pushes are 4.
+fn with_blanks(file: Str, column: Int, first: Int, last: Int) -> Text {
+  var lines = file.lines().map(line => "{line}")
+  for edit line in lines[3 + first..4 + last] {
+    var cells = line.split(',').map(cell => "{cell}")
+    cells[column] = ""
+    line = cells.join(",")
+  }
+
+  lines.join("\n")
+}
+
 test "an effort doesn't span a run of blank cells, or begin at one" with scenarios {
   with_tool(() => {
-    // 100 m in 20 s, with a row each second. The columns are distance, height and pushes.
-    lines = file_of("road", [Leg { steps: 20 }]).lines().map(line => "{line}")
+    // 100 m in 20 s, with a row each second.
+    file = file_of("road", [Leg { steps: 20 }])
     for column in [1, 2, 4] {
       for (first, last, counts) in [(5, 13, true), (5, 14, false), (0, 0, false), (20, 20, false)] {
-        var blanked = copy lines
-        for edit line in blanked[3 + first..4 + last] {
-          var cells = line.split(',').map(cell => "{cell}")
-          cells[column] = ""
-          line = cells.join(",")
-        }
-
-        write_file("a", blanked.join("\n"))
+        write_file("a", with_blanks(file, column, first, last))
         outcome = run_command("a --show best")
         expect outcome.exit_code == 0 and outcome.stdout.contains("0:20.0") == counts
       }
+    }
+  })
+}
+
+test "a hill counts, though its rows have no distance or no push count" with scenarios {
+  with_tool(() => {
+    bridge = [Leg { steps: 20, rise: 400 }, Leg { steps: 10, rise: -800 }]
+    file = file_of("road", bridge + [Leg { steps: 10, mm: 10_000 }])
+    for column in [1, 4] {
+      write_file("a", with_blanks(file, column, 1, 29))
+      expect run_command("a --show best").stdout
+        .contains("100 m     downhill  0:10.0  36.0    8.0 m")
     }
   })
 }
