@@ -46,9 +46,11 @@ pub table Move | seconds: Int | metres: Int | rise: Int {
 
 pub type Moves = List<Move> where 1 <= it.size <= 12
 
-pub fn ride_of(moves: [Move]) -> Recording {
-  record(moves.map(move => Leg { seconds: move.seconds, mm: move.metres * 1000, rise: move.rise }))
+pub fn legs_of(moves: [Move]) -> List<Leg> {
+  moves.map(move => Leg { seconds: move.seconds, mm: move.metres * 1000, rise: move.rise })
 }
+
+pub fn ride_of(moves: [Move]) -> Recording { record(legs_of(moves)) }
 
 // What a second device recorded if it ran for just these steps of the ride.
 pub fn part_of(whole: Recording, first: Int, steps: Int) -> Recording {

@@ -1,7 +1,10 @@
 // These tests run the real main on a simulated machine.
 import time
 import server/scenarios { CommandResult, run_command, write_file }
-import ./helpers { Leg, day, record }
+import ./efforts
+import ./helpers { Leg, Moves, day, legs_of, record }
+import ./hills { Hills }
+import ./sessions { Session }
 
 fn file_of(surface: Str, legs: [Leg], start: Int = 0) -> Text {
   var text = "# surface: {surface}\n# chair: carbon\ntime,distance,height,heart_rate,pushes\n"
@@ -241,4 +244,18 @@ test "a hill counts, though its rows have no distance or no push count" with sce
         .contains("100 m     downhill  0:10.0  36.0    8.0 m")
     }
   })
+}
+
+test "no blank cells let an effort past a hill" (before: Moves, blank: Moves, after: Moves) {
+  file = file_of("road", legs_of(before + blank + after))
+  blanked = with_blanks(file, each(1, 4), before.size, before.size + blank.size - 1)
+  whole = [recording_file.parse("a", file)]
+  session = Session([recording_file.parse("a", blanked)], Thresholds {})
+  for effort in efforts.best_efforts(session, Thresholds {}) {
+    var stretch = copy effort.stretch
+    if stretch.first >= before.size { stretch.first += blank.size }
+    if stretch.last >= before.size { stretch.last += blank.size }
+    hills = Hills(whole, 0, Thresholds {}.allowed_descent(effort.race.length), Thresholds {})
+    expect hills.allow(stretch)
+  }
 }
