@@ -33,7 +33,8 @@ SPEC.md leaves these open. Each has the answer that the program gives today.
 ## Other rules that a user would notice
 Files
 - A row with a blank distance, height or push count is left out, unless the whole column is blank. A
-  first or last such row is kept for the totals, and the time beside it is a gap.
+  first or last such row is kept for the totals, and the time beside it is a gap. Every row's height
+  counts toward a hill.
 - A file is refused if a running total falls, or a time isn't later than the one before or is over
   12 hours later. A push counter that never moves is no counter, and a heart rate of 0 is no reading.
 - Notes are compared and shown in lower case. Hidden files and folders in a folder are passed over.
@@ -62,7 +63,7 @@ Efforts
 - An effort starts at a sample, includes any rests, and needs a push if its device counts them. Its
   time is shown rounded up to a tenth. An exact tie goes to the earlier session.
 - A hill that none of the session's devices recorded, as before they were started, isn't held against
-  an effort. Nor are the heights in rows that were left out.
+  an effort.
 
 Trends
 - Ground is level if its last 500 m neither rose nor fell by more than a 500 m effort may descend. The

@@ -1,7 +1,7 @@
 // Builds recordings for the other modules' tests.
 import time
 import ./conditions { Conditions, Venue }
-import ./recording { Height, Recording, Sample }
+import ./recording { Height, Point, Recording, Sample }
 
 // Some steps that are all alike. The lengths and the pushes are each step's.
 pub data Leg { steps: Int = 1, seconds: Int = 1, mm: Int = 5000, rise: Int = 0, pushes: Int = 1 }
@@ -12,15 +12,16 @@ pub fn at_second(second: Int) -> Moment { Moment.from_seconds(1_775_466_000 + se
 pub const day = 86_400
 
 pub fn record(legs: [Leg], start: Int = 0, file: Str = "a", venue: Venue = :road) -> Recording {
-  var sample = Sample { time: at_second(start), distance: 0, pushes: 0, height: 0 }
-  var samples: List<Sample> = [sample]
+  var sample = Sample { time: at_second(start), distance: 0, pushes: 0 }, height = 0
+  var samples: List<Sample> = [sample], profile: List<Point> = [Point { time: sample.time, height }]
   for leg in legs {
     for _ in 0..leg.steps {
       sample.time += 1s * leg.seconds
       sample.distance += leg.mm
-      sample.height += leg.rise
+      height += leg.rise
       sample.pushes += leg.pushes
       samples.push(sample)
+      profile.push(Point { time: sample.time, height })
     }
   }
 
@@ -31,6 +32,7 @@ pub fn record(legs: [Leg], start: Int = 0, file: Str = "a", venue: Venue = :road
     has_heights: true,
     has_pushes: legs.any(leg => leg.pushes > 0),
     samples,
+    profile,
   }
 }
 
@@ -54,14 +56,15 @@ pub fn ride_of(moves: [Move]) -> Recording { record(legs_of(moves)) }
 
 // What a second device recorded if it ran for just these steps of the ride.
 pub fn part_of(whole: Recording, first: Int, steps: Int) -> Recording {
-  Recording { ..whole, samples: whole.samples[first..first + steps + 1] }
+  end = first + steps + 1
+  Recording { ..whole, samples: whole.samples[first..end], profile: whole.profile[first..end] }
 }
 
 pub fn at_height(take recording: Recording, height: Height) -> Recording {
-  for edit sample in recording.samples { sample.height = height }
+  for edit point in recording.profile { point.height = height }
   recording
 }
 
 pub fn without_heights(recording: Recording) -> Recording {
-  Recording { ..at_height(recording, 0), has_heights: false }
+  Recording { ..recording, profile: [], has_heights: false }
 }

@@ -57,12 +57,12 @@ spec fn keeps_descent(
   allowed: Int,
   max_gap: Duration,
 ) -> Bool {
-  samples = witness.samples
-  every high in 0..samples.size {
-    every low in high + 1..samples.size {
-      samples[high].height - samples[low].height <= allowed
-        or samples[low].time > own.samples[stretch.last].time
-        or is_behind(samples[high + 1].time, own, witness, stretch, max_gap)
+  profile = witness.profile
+  every high in 0..profile.size {
+    every low in high + 1..profile.size {
+      profile[high].height - profile[low].height <= allowed
+        or profile[low].time > own.samples[stretch.last].time
+        or is_behind(profile[high + 1].time, own, witness, stretch, max_gap)
     }
   }
 }
@@ -74,10 +74,10 @@ spec fn saw_it_all(
   stretch: Stretch,
   max_gap: Duration,
 ) -> Bool {
-  samples = witness.samples
-  own.has_altimeter() and every at in 0..samples.size - 1 {
-    is_behind(samples[at + 1].time, own, witness, stretch, max_gap)
-      or saw_since(own, stretch, samples[at].time, max_gap)
+  profile = witness.profile
+  own.has_altimeter() and every at in 0..profile.size - 1 {
+    is_behind(profile[at + 1].time, own, witness, stretch, max_gap)
+      or saw_since(own, stretch, profile[at].time, max_gap)
   }
 }
 
@@ -115,8 +115,8 @@ pub type Hills {
   pub readonly source: Size,
   pub readonly allowed: Size,
   pub readonly thresholds: Thresholds,
-  gentle_since: List<List<Size>>,  // For each sample of each recording.
-  odometers: List<List<Int>>,      // Likewise.
+  gentle_since: List<List<Size>>,  // For each point of each profile.
+  odometers: List<List<Int>>,      // For each sample of each recording.
   unbroken_since: List<Size>,      // For each of the source's, or empty if it overrules nobody.
 } where source < recordings.size and gentle_since.size == odometers.size == recordings.size
   claim every other, recording in @recordings {
@@ -131,7 +131,7 @@ pub type Hills {
   }
 
 spec fn is_gentle_since(recording: Recording, since: [Size], allowed: Int) -> Bool {
-  heights = recording.samples.map(sample => sample.height)
+  heights = recording.profile.map(point => point.height)
   since.size == heights.size and every last, first in since {
     first <= last
       and is_gentle(heights, first, last, allowed)
@@ -171,7 +171,7 @@ pub fn Hills.new(
     allowed,
     thresholds,
     gentle_since: recordings.map(
-      each => terrain.gentle_since(each.samples.map(sample => sample.height), allowed)
+      each => terrain.gentle_since(each.profile.map(point => point.height), allowed)
     ),
     odometers: recordings.map(each => odometer_of(each, thresholds)),
     unbroken_since: if overrules { find_unbroken_since(own.samples, thresholds) } else { [] },
@@ -235,14 +235,14 @@ fn Hills.is_clear_of(self, other: Size, stretch: Stretch) -> Bool {
   own = @recordings[@source]
   witness = @recordings[other]
   first = @run_up_start(other, stretch)
-  last = sample_at(witness, own.samples[stretch.last].time) else return true
+  last = point_at(witness, own.samples[stretch.last].time) else return true
   since = @gentle_since[other][last]
   proof falls_are_found(own, witness, stretch, @allowed, @thresholds.max_gap, first, last, since)
   if since <= first { return true }
   prove saw_it_all(own, witness, stretch, @thresholds.max_gap)
     == (own.has_altimeter()
-      and saw_since(own, stretch, witness.samples[first].time, @thresholds.max_gap))
-  @overrules(other, stretch, witness.samples[first].time)
+      and saw_since(own, stretch, witness.profile[first].time, @thresholds.max_gap))
+  @overrules(other, stretch, witness.profile[first].time)
 }
 
 proof fn falls_are_found(
@@ -255,20 +255,20 @@ proof fn falls_are_found(
   last: Int,
   since: Int,
 ) {
-  spec samples = witness.samples
+  spec profile = witness.profile
 
   require stretch.first < stretch.last < own.samples.size
-  require 0 <= first and 0 <= since <= last < samples.size and allowed >= 0
-  require every at in 1..samples.size {
-    is_behind(samples[at].time, own, witness, stretch, max_gap) == (at <= first)
+  require 0 <= first and 0 <= since <= last < profile.size and allowed >= 0
+  require every at in 1..profile.size {
+    is_behind(profile[at].time, own, witness, stretch, max_gap) == (at <= first)
   }
 
-  require every at, sample in samples {
-    (sample.time <= own.samples[stretch.last].time) == (at <= last)
+  require every at, point in profile {
+    (point.time <= own.samples[stretch.last].time) == (at <= last)
   }
 
-  require is_gentle(samples.map(sample => sample.height), since, last, allowed)
-  require is_after_fall(samples.map(sample => sample.height), since, last, allowed)
+  require is_gentle(profile.map(point => point.height), since, last, allowed)
+  require is_after_fall(profile.map(point => point.height), since, last, allowed)
 
   claim keeps_descent(own, witness, stretch, allowed, max_gap) == (since <= first)
 }
@@ -278,7 +278,7 @@ pub fn Hills.descent(self, stretch: Stretch) -> Int {
   var greatest = 0
   for other, witness in @recordings {
     (first, last) = @ground(other, stretch) else continue
-    greatest = max(greatest, terrain.greatest_fall(witness.samples[first..last + 1]))
+    greatest = max(greatest, terrain.greatest_fall(witness.profile[first..last + 1]))
   }
 
   greatest
@@ -289,7 +289,7 @@ pub fn Hills.descent(self, stretch: Stretch) -> Int {
 pub fn level_steps(recordings: [Recording], source: Size, thresholds: Thresholds) -> List<Bool> {
   hills = Hills(recordings, source, thresholds.allowed_descent(run_up), thresholds)
   no_rise_since = recordings.map(
-    each => terrain.gentle_since(each.samples.map(sample => -sample.height), hills.allowed)
+    each => terrain.gentle_since(each.profile.map(point => -point.height), hills.allowed)
   )
   List.filled_by(recordings[source].samples.size - 1, at => {
     for other in 0..recordings.size {
@@ -302,13 +302,13 @@ pub fn level_steps(recordings: [Recording], source: Size, thresholds: Thresholds
   })
 }
 
-// Returns the first and last of a device's samples of the stretch and its run-up, or none if it has
+// Returns the first and last of a device's profile of the stretch and its run-up, or none if it has
 // none or is overruled.
 fn Hills.ground(self, other: Size, stretch: Stretch) -> (Size, Size)? {
   witness = @recordings[other]
-  last = try sample_at(witness, @recordings[@source].samples[stretch.last].time)
+  last = try point_at(witness, @recordings[@source].samples[stretch.last].time)
   first = @run_up_start(other, stretch)
-  if @overrules(other, stretch, witness.samples[first].time) { none } else { (first, last) }
+  if @overrules(other, stretch, witness.profile[first].time) { none } else { (first, last) }
 }
 
 // True if the source is more trusted than the other, and its altimeter has no gap from `moment` on.
@@ -325,14 +325,14 @@ fn Hills.overrules(self, other: Size, stretch: Stretch, moment: Moment) -> Bool 
     and @recordings[@source].samples[since].time <= moment
 }
 
-// The witness's first sample of the run-up, which reaches back until either device has measured it.
+// The witness's first point of the run-up, which reaches back until either device has measured it.
 fn Hills.run_up_start(self, other: Size, stretch: Stretch) -> Size {
   require other < @recordings.size and stretch.first < @recordings[@source].samples.size
-  claim result < @recordings[other].samples.size
-  claim every at, sample in @recordings[other].samples {
+  claim result == 0 or result < @recordings[other].profile.size
+  claim every at, point in @recordings[other].profile {
     at == 0
       or (at <= result) == is_behind(
-        sample.time,
+        point.time,
         @recordings[@source],
         @recordings[other],
         stretch,
@@ -341,25 +341,25 @@ fn Hills.run_up_start(self, other: Size, stretch: Stretch) -> Size {
   }
 
   start = @recordings[@source].samples[stretch.first].time
-  max(@sample_behind(other, @source, start), @sample_behind(other, other, start))
+  max(@point_behind(other, @source, start), @point_behind(other, other, start))
 }
 
-// The witness's last sample that's a whole run-up before `start` by this odometer, or else its
+// The witness's last point that's a whole run-up before `start` by this odometer, or else its
 // first.
-fn Hills.sample_behind(self, witness: Size, odometer: Size, start: Moment) -> Size {
+fn Hills.point_behind(self, witness: Size, odometer: Size, start: Moment) -> Size {
   began = @run_up_began(odometer, start) else return 0
-  sample_at(@recordings[witness], began) else 0
+  point_at(@recordings[witness], began) else 0
 }
 
-// The last sample that isn't after this moment.
-fn sample_at(recording: Recording, moment: Moment) -> Size? {
-  claim every at, sample in recording.samples {
-    (sample.time <= moment) == (result is some(found) and at <= found)
+// The last point that isn't after this moment.
+fn point_at(recording: Recording, moment: Moment) -> Size? {
+  claim every at, point in recording.profile {
+    (point.time <= moment) == (result is some(found) and at <= found)
   }
 
-  claim if result is some(found) { found < recording.samples.size }
+  claim if result is some(found) { found < recording.profile.size }
 
-  Size.of(recording.samples.partition_point(sample => sample.time <= moment) - 1)
+  Size.of(recording.profile.partition_point(point => point.time <= moment) - 1)
 }
 
 // When the device was last a whole run-up short of where it was at this moment.
@@ -372,6 +372,6 @@ fn Hills.run_up_began(self, device: Size, moment: Moment) -> Moment? {
 
   recording = @recordings[device]
   odometer = @odometers[device]
-  reached = odometer[try sample_at(recording, moment)]
+  reached = try odometer.get(recording.samples.partition_point(sample => sample.time <= moment) - 1)
   recording.samples.get(odometer.partition_point(reading => reading <= reached - run_up) - 1)?.time
 }

@@ -8,8 +8,9 @@ import ./sessions { Session }
 
 fn file_of(surface: Str, legs: [Leg], start: Int = 0) -> Text {
   var text = "# surface: {surface}\n# chair: carbon\ntime,distance,height,heart_rate,pushes\n"
-  for sample in record(legs, start).samples {
-    lengths = "{F64(sample.distance) / 1000.0},{F64(sample.height) / 1000.0}"
+  ride = record(legs, start)
+  for at, sample in ride.samples {
+    lengths = "{F64(sample.distance) / 1000.0},{F64(ride.profile[at].height) / 1000.0}"
     text.add("{time.format(sample.time)},{lengths},150,{sample.pushes}\n")
   }
 

@@ -15,7 +15,6 @@ pub data Sample {
   time: Moment,
   distance: Distance,  // A running total, as pushes is.
   pushes: Pushes,
-  height: Height,
   heart_rate: HeartRate? = none,
   is_partial: Bool = false,  // Its row had a blank, which was filled from another row.
 }
@@ -24,6 +23,9 @@ fn Sample.follows(self, before: Sample) -> Bool {
   @time > before.time and @distance >= before.distance and @pushes >= before.pushes
 }
 
+// Heights are kept apart from samples, since a row that gives no sample may still show a hill.
+pub data Point { time: Moment, height: Height }
+
 // A stretch starts at sample `first`, and finishes at sample `last` or on the way to it.
 pub data Stretch { first: Size, last: Size, time: Duration }
 
@@ -31,17 +33,21 @@ pub data Recording {
   file: Text,
   date: time.Date,  // The day that it began, by the device's own clock.
   conditions: Conditions,
-  has_heights: Bool,  // If this is false, every height is 0 and says nothing about the ground.
+  has_heights: Bool,  // True if there's a profile, or the venue is taken to be level without one.
   has_pushes: Bool,   // False if the counter never moved, as when it was not fitted.
   samples: List<Sample>,
-} where samples.size >= 2 and every at in 1..samples.size { samples[at].follows(samples[at - 1]) }
+  profile: List<Point>,
+}
+  where samples.size >= 2
+    and (every at in 1..samples.size { samples[at].follows(samples[at - 1]) })
+    and every at in 1..profile.size { profile[at - 1].time < profile[at].time }
 
 pub fn Recording.start(self) -> Moment { @samples[0].time }
 pub fn Recording.end(self) -> Moment { @samples[@samples.size - 1].time }
 
 // A height that never changes may be a stuck reading, or one that the device made up.
 pub fn Recording.has_altimeter(self) -> Bool {
-  @samples.any(sample => sample.height != @samples[0].height)
+  @profile.any(point => point.height != @profile[0].height)
 }
 
 // All that the device counted.

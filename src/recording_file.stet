@@ -3,7 +3,7 @@ import csv
 import time
 import unicode
 import ./conditions { Conditions, Venue }
-import ./recording { Distance, HeartRate, Height, Pushes, Recording, Sample, metre }
+import ./recording { Distance, HeartRate, Height, Point, Pushes, Recording, Sample, metre }
 
 // Without this, one row with a wrong date would overlap a whole season and make it one session.
 const max_silence = 12h
@@ -46,6 +46,7 @@ pub fn parse(file: Str, text: Str) -> Recording fails Damage {
     has_pushes: samples.any(sample => sample.pushes > samples[0].pushes),
     conditions,
     samples,
+    profile: to_profile(rows),
   }
 }
 
@@ -162,7 +163,6 @@ spec fn has_blank(row: Row, rows: [Row]) -> Bool {
 spec fn is_read_from(sample: Sample, row: Row) -> Bool {
   sample.time == row.time
     and sample.distance == row.distance
-    and sample.height == (row.height else 0)
     and sample.pushes == (row.pushes else 0)
 }
 
@@ -184,16 +184,14 @@ fn to_samples(rows: [Row]) -> List<Sample> {
     }
   }
 
-  first_height = rows.first_where(row => row.height is not none)?.height
+  has_heights = rows.any(row => row.height is not none)
   first_pushes = rows.first_where(row => row.pushes is not none)?.pushes
   var distance: Distance = rows.first_where(row => row.distance is not none)?.distance else 0
-  var height: Height = first_height else 0, pushes: Pushes = first_pushes else 0
+  var pushes: Pushes = first_pushes else 0
   var samples = List<Sample>()
   samples.reserve(rows.size)
   for index, row in rows {
-    invariant (first_height is not none or height == 0)
-      and (first_pushes is not none or pushes == 0)
-
+    invariant first_pushes is not none or pushes == 0
     invariant every done in rows[..index] {
       has_blank(done, rows)
         or any sample in samples { not sample.is_partial and is_read_from(sample, done) }
@@ -203,24 +201,31 @@ fn to_samples(rows: [Row]) -> List<Sample> {
     if row.distance is some(total) and total < distance { fail Problem.distance_fell.at(row.line) }
     if row.pushes is some(total) and total < pushes { fail Problem.pushes_fell.at(row.line) }
     distance = row.distance else distance
-    height = row.height else height
     pushes = row.pushes else pushes
 
     is_partial = row.distance is none
-      or (row.height is none and first_height is not none)
+      or (row.height is none and has_heights)
       or (row.pushes is none and first_pushes is not none)
     if is_partial and 0 < index < rows.size - 1 { continue }
     samples.push(Sample {
       time: row.time,
       distance,
       pushes,
-      height,
       heart_rate: row.heart_rate,
       is_partial,
     })
   }
 
   samples
+}
+
+fn to_profile(rows: [Row]) -> List<Point> {
+  // No height is lost, whatever else its row lacks.
+  claim every row in rows {
+    if row.height is some(height) { result.has(Point { time: row.time, height }) }
+  }
+
+  rows.filter_map(row => Point { time: row.time, height: try row.height })
 }
 
 fn check_time(before: Row, row: Row) {

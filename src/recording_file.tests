@@ -18,9 +18,11 @@ test "reads notes and samples" {
   expect found.has_heights and found.has_pushes
   start = time.parse("2026-04-06T09:00:00Z") else panic("that's a time")
   expect found.samples == [
-    Sample { time: start, distance: 0, height: 504_200, pushes: 0 },
-    Sample { time: start + 1s, distance: 6250, height: -3000, pushes: 2, heart_rate: 141 },
+    Sample { time: start, distance: 0, pushes: 0 },
+    Sample { time: start + 1s, distance: 6250, pushes: 2, heart_rate: 141 },
   ]
+  expect found.profile
+    == [Point { time: start, height: 504_200 }, Point { time: start + 1s, height: -3000 }]
 }
 
 test "reads a spreadsheet's file, and dates it by its own clock" {
@@ -45,8 +47,8 @@ test "a recording that passes midnight has the date that it began" {
 test "only a road needs heights, and rollers ignore them" {
   expect not parse("a", file_of(["0,,,0", "5,,,1"], "road")).has_heights
   expect parse("a", file_of(["0,,,0", "5,,,1"], "track")).has_heights
-  expect parse("a", file_of(["0,9,,0", "5,2,,1"], "track")).samples[1].height == 2000
-  expect parse("a", file_of(["0,9,,0", "5,2,,1"], "roller")).samples.all(s => s.height == 0)
+  expect parse("a", file_of(["0,9,,0", "5,2,,1"], "track")).profile[1].height == 2000
+  expect parse("a", file_of(["0,9,,0", "5,2,,1"], "roller")).profile.is_empty()
 }
 
 test "a push counter that never moves is no counter" {

@@ -1,5 +1,5 @@
 // Finds the falls in a series of heights.
-import ./recording { Height, Sample, metre }
+import ./recording { Height, Point, metre }
 
 // A racing chair takes about this far to lose the speed that a hill gave it.
 pub const run_up = 500 * metre
@@ -45,13 +45,13 @@ pub fn gentle_since(heights: [Height], allowed: Size) -> List<Size> {
   found
 }
 
-// The greatest fall from one sample to a later one.
-pub fn greatest_fall(samples: [Sample]) -> Int {
-  var top = samples.first()?.height else return 0
+// The greatest fall from one point to a later one.
+pub fn greatest_fall(points: [Point]) -> Int {
+  var top = points.first()?.height else return 0
   var greatest = 0
-  for sample in samples {
-    top = max(top, sample.height)
-    greatest = max(greatest, top - sample.height)
+  for point in points {
+    top = max(top, point.height)
+    greatest = max(greatest, top - point.height)
   }
 
   greatest
