@@ -9,6 +9,17 @@ test "over a minute of movement with no counter marks the pushes as incomplete" 
   expect summary_of([record([Leg { steps: 10 }]), phone]).lacks_pushes == (seconds > 60)
 }
 
+test "a longer recording whose counter failed takes away none of the other's pushes" {
+  failed = record([Leg { steps: 10 }, Leg { steps: 90, pushes: 0 }])
+  expect summary_of([failed, record([Leg { steps: 95 }], 5)]).totals.pushes == 95
+}
+
+test "a gap that began before the other device stopped keeps its pushes" {
+  phone = record([Leg {}, Leg { seconds: 90, mm: 900_000, pushes: 180 }], 98)
+  totals = summary_of([record([Leg { steps: 100 }]), phone]).totals
+  expect (totals.pushes, totals.distance) == (181, 905_000)
+}
+
 test "a session lacks heights only if every device does" {
   watch = record([Leg {}])
   sensor = Recording { ..watch, has_heights: false }
