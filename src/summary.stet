@@ -44,6 +44,12 @@ spec fn is_faithful(summary: Summary, thresholds: Thresholds) -> Bool {
     and are_efforts_of(summary.efforts, session, thresholds)
 }
 
+spec fn loses_nothing(totals: Totals, session: Session) -> Bool {
+  every each in session.recordings {
+    totals.pushes >= each.pushes() and totals.distance >= each.distance()
+  }
+}
+
 spec fn recordings_of(summary: Summary) -> List<Recording> {
   summary.session.recordings.map(as_recorded)
 }
@@ -51,6 +57,9 @@ spec fn recordings_of(summary: Summary) -> List<Recording> {
 // Returns a summary for each session, earliest first.
 pub fn summarize(take recordings: List<Recording>, thresholds: Thresholds) -> List<Summary> {
   claim every summary in result { is_faithful(summary, thresholds) }
+
+  // No device takes away a push or a metre that another counted.
+  claim every summary in result { loses_nothing(summary.totals, summary.session) }
 
   // Each recording is in exactly one summary, along with just those that it's joined to in time.
   claim is_permutation(result.flat_map(recordings_of), (old recordings).map(as_recorded))
@@ -114,6 +123,7 @@ proof fn stay_apart(kept: [List<Recording>], given: [List<Recording>]) {
 
 fn Summary.new(session: Session, thresholds: Thresholds) -> Summary {
   claim result.session == session and is_faithful(result, thresholds)
+  claim loses_nothing(result.totals, session)
 
   conditions = session.conditions()
   phase_times = Phase.all.map(phase => Totals.of(session.steps, step => step.phase == phase).time)
