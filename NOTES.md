@@ -25,7 +25,8 @@ SPEC.md leaves these open. Each has the answer that the program gives today.
 2. A best effort of mine never drops more than the allowed descent, and nor does its run-up, even on
    ground that only my other device recorded.
 3. My track, road and roller results are never ranked against each other.
-4. A session that two devices recorded counts once, and the less trusted takes no push or metre away.
+4. A session that two devices recorded counts once, and never has fewer pushes or metres than either
+   gives alone.
 5. A week's pushes are exactly the sum of its sessions' pushes.
 6. My months are compared only in the same chair and on the same surface, and leave out no session.
 7. A week is marked as a sudden increase exactly when it's above the threshold.

@@ -51,10 +51,8 @@ pub fn Recording.has_altimeter(self) -> Bool {
 }
 
 // All that the device counted.
-pub spec fn Recording.pushes(self) -> Int {
-  @samples[@samples.size - 1].pushes - @samples[0].pushes
-}
+pub fn Recording.pushes(self) -> Int { @samples[@samples.size - 1].pushes - @samples[0].pushes }
 
-pub spec fn Recording.distance(self) -> Int {
+pub fn Recording.distance(self) -> Int {
   @samples[@samples.size - 1].distance - @samples[0].distance
 }

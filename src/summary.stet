@@ -39,11 +39,20 @@ spec fn is_faithful(summary: Summary, thresholds: Thresholds) -> Bool {
   summary.date == session.date
     and summary.conditions == session.recordings[0].conditions
     and summary.files == session.recordings.map(each => each.file)
-    and summary.totals.pushes == pushes_in(session.steps)
-    and summary.totals.distance == distance_in(session.steps)
+    and counts_once(summary.totals, session)
+    and loses_nothing(summary.totals, session)
     and are_efforts_of(summary.efforts, session, thresholds)
 }
 
+// True if each count is that of the session's steps, which never overlap, or of just one device.
+spec fn counts_once(totals: Totals, session: Session) -> Bool {
+  (totals.pushes == pushes_in(session.steps)
+      or any each in session.recordings { totals.pushes == each.pushes() })
+    and (totals.distance == distance_in(session.steps)
+      or any each in session.recordings { totals.distance == each.distance() })
+}
+
+// True if no device has taken away a push or a metre from what another gives alone.
 spec fn loses_nothing(totals: Totals, session: Session) -> Bool {
   every each in session.recordings {
     totals.pushes >= each.pushes() and totals.distance >= each.distance()
@@ -57,9 +66,6 @@ spec fn recordings_of(summary: Summary) -> List<Recording> {
 // Returns a summary for each session, earliest first.
 pub fn summarize(take recordings: List<Recording>, thresholds: Thresholds) -> List<Summary> {
   claim every summary in result { is_faithful(summary, thresholds) }
-
-  // No device takes away a push or a metre that another counted.
-  claim every summary in result { loses_nothing(summary.totals, summary.session) }
 
   // Each recording is in exactly one summary, along with just those that it's joined to in time.
   claim is_permutation(result.flat_map(recordings_of), (old recordings).map(as_recorded))
@@ -123,7 +129,6 @@ proof fn stay_apart(kept: [List<Recording>], given: [List<Recording>]) {
 
 fn Summary.new(session: Session, thresholds: Thresholds) -> Summary {
   claim result.session == session and is_faithful(result, thresholds)
-  claim loses_nothing(result.totals, session)
 
   conditions = session.conditions()
   phase_times = Phase.all.map(phase => Totals.of(session.steps, step => step.phase == phase).time)
@@ -138,7 +143,7 @@ fn Summary.new(session: Session, thresholds: Thresholds) -> Summary {
       some(each.file)
     }),
     elapsed: session.elapsed(),
-    totals: Totals.of(session.steps, _ => true),
+    totals: totals_of(session),
     level_pushing: Totals.of(
       session.steps,
       step => step.phase == :pushing and step.is_level == true,
@@ -152,4 +157,19 @@ fn Summary.new(session: Session, thresholds: Thresholds) -> Summary {
     efforts: efforts.best_efforts(session, thresholds),
     downhill_runs: efforts.downhill_runs(session, thresholds),
   }
+}
+
+// The steps follow the most trusted device even if its counter failed, and leave out what straddles
+// a changeover, so one device alone may have counted more.
+fn totals_of(session: Session) -> Totals {
+  claim counts_once(result, session) and loses_nothing(result, session)
+  claim result.pushes >= pushes_in(session.steps) and result.distance >= distance_in(session.steps)
+
+  var totals = Totals.of(session.steps, _ => true)
+  for each in session.recordings {
+    totals.pushes = max(totals.pushes, each.pushes())
+    totals.distance = max(totals.distance, each.distance())
+  }
+
+  totals
 }
