@@ -78,6 +78,13 @@ test "a month with too little level pushing is passed over" {
   expect List.filled_by(3, at => speed_change(months, at)) == [none, none, some(25.0)]
 }
 
+test "a watch that measures no distance on rollers costs no effort and no speed" {
+  rollers = record([Leg { ..level, pushes: 0 }], venue: :roller)
+  watch = record([Leg { ..level, mm: 0 }], venue: :roller)
+  expect months_of([rollers, watch])[0][0].best_time(:m100) == 20s
+  expect months_of([watch, record([level], day, venue: :roller)])[0][0].level_speed() == 5.0
+}
+
 test "a month whose device measured no distance has no speed" {
   months = months_of([record([Leg { ..level, mm: 0 }]), record([level], 31 * day)])[0]
   expect months[0].level_speed() is none and speed_change(months, 1) is none
