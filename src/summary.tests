@@ -1,5 +1,6 @@
 import ./conditions { Venue }
 import ./helpers { Leg, Move, Moves, day, part_of, record, ride_of, without_heights }
+import ./recording { Distance, Sample }
 
 fn summary_of(recordings: [Recording]) -> Summary { summarize(recordings, Thresholds {})[0] }
 
@@ -61,4 +62,19 @@ test "a recording of another venue gives a session no result" (own: Moves, other
       each => each.race == effort.race and each.stretch.time <= effort.stretch.time
     )
   }
+}
+
+test "a device that measured no distance has no say in times or speeds" (
+  moves: Moves,
+  stuck: Distance,
+) {
+  ride = Recording { ..ride_on(:roller, moves), has_pushes: each(true, false), profile: [] }
+  longer = ride_on(:roller, moves + [Move.slow])
+  samples = longer.samples.map(sample => Sample { ..sample, distance: stuck })
+  watch = Recording { ..longer, samples, profile: [] }
+  (alone, both) = (summary_of([ride]), summary_of([ride, watch]))
+  expect both.efforts.map(each => each.stretch) == alone.efforts.map(each => each.stretch)
+
+  // No move is slower than 7 m/s.
+  expect both.level_pushing.distance >= 7 * both.level_pushing.time.ms()
 }
