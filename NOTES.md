@@ -51,6 +51,7 @@ Sessions
   unless the other counted more of one and no less of the other.
 - If their notes differ, the trusted one's stand, with a warning. One that names another venue gives
   no efforts and no level speed. If one measured a track's heights, one that didn't gives no efforts.
+- A device whose distance never changes gives no level speed, and leaves the efforts to the other.
 - A session belongs to the day that it began, by the offset in its file. Weeks begin on Monday.
 
 Efforts

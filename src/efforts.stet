@@ -119,7 +119,7 @@ fn best_at(session: Session, race: Race, allowed: Size, thresholds: Thresholds) 
     hills = Hills(session.recordings, source, allowed, thresholds)
     found = stretches.fastest(hills, race.length, searched)
     is_last = source == session.recordings.size - 1
-    if not is_last {
+    if not is_last and recording.has_odometer() {
       searched.append(stretches.unbroken_spans(recording, thresholds))
     }
 

@@ -56,3 +56,6 @@ pub fn Recording.pushes(self) -> Int { @samples[@samples.size - 1].pushes - @sam
 pub fn Recording.distance(self) -> Int {
   @samples[@samples.size - 1].distance - @samples[0].distance
 }
+
+// False if the distance never changed, as for a watch that's worn on rollers.
+pub fn Recording.has_odometer(self) -> Bool { @distance() > 0 }

@@ -123,12 +123,14 @@ pub fn Session.new(take recordings: List<Recording>, thresholds: Thresholds) -> 
   Session { date, recordings, steps }
 }
 
-// Level steps make up a month's speed, so a recording of another venue has none.
+// Level steps make up a month's speed, so a recording of another venue, or of no distance, has
+// none.
 fn levels_of(recordings: [Recording], source: Size, thresholds: Thresholds) -> List<Bool> {
-  if recordings[source].conditions.venue == recordings[0].conditions.venue {
+  recording = recordings[source]
+  if recording.conditions.venue == recordings[0].conditions.venue and recording.has_odometer() {
     hills.level_steps(recordings, source, thresholds)
   } else {
-    List.filled(recordings[source].samples.size - 1, false)
+    List.filled(recording.samples.size - 1, false)
   }
 }
 
