@@ -260,3 +260,10 @@ test "no blank cells let an effort past a hill" (before: Moves, blank: Moves, af
     expect hills.allow(stretch)
   }
 }
+
+test "marks the pushes of a session whose push sensor died" with scenarios {
+  with_tool(() => {
+    write_file("a", with_blanks(file_of("road", [Leg { steps: 200 }]), 4, 51, 200))
+    expect run_command("a --show sessions --show weeks").stdout.count(" 50+") == 2
+  })
+}
