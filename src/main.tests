@@ -2,7 +2,7 @@
 import time
 import server/scenarios { CommandResult, run_command, write_file }
 import ./efforts
-import ./helpers { Leg, Moves, day, legs_of, record }
+import ./helpers { Leg, Moves, day, legs_of, part_of, record }
 import ./hills { Hills }
 import ./sessions { Session }
 
@@ -266,4 +266,27 @@ test "marks the pushes of a session whose push sensor died" with scenarios {
     write_file("a", with_blanks(file_of("road", [Leg { steps: 200 }]), 4, 51, 200))
     expect run_command("a --show sessions --show weeks").stdout.count(" 50+") == 2
   })
+}
+
+test "pushes get a + just when she rolled for over a minute with no counter" (
+  before: Moves,
+  counted: Moves,
+  after: Moves,
+) {
+  legs = legs_of(before + counted + after)
+  (first, last) = (before.size, before.size + counted.size)
+  file = file_of("road", legs)
+  whole = recording_file.parse("whole", file)
+  patchy = with_blanks(with_blanks(file, 4, 0, first - 1), 4, last + 1, legs.size)
+  sensor = recording_file.parse("sensor", each(patchy, with_blanks(patchy, 2, first, last)))
+  phone = recording_file.parse("phone", with_blanks(file, 4, 0, legs.size))
+  is_lacking = (before + after).sum(move => move.seconds) > 60
+  expect lacks_pushes([sensor]) == is_lacking
+  expect lacks_pushes([sensor, phone]) == is_lacking
+  expect lacks_pushes([part_of(whole, first, counted.size), phone]) == is_lacking
+  expect not lacks_pushes([sensor, part_of(whole, 1, legs.size - 1)])
+}
+
+fn lacks_pushes(recordings: [Recording]) -> Bool {
+  summary.summarize(recordings, Thresholds {})[0].lacks_pushes
 }
