@@ -44,6 +44,8 @@ Sessions
 - She's pushing when a push is counted, and for 2 s more if she's rolling. Otherwise she's coasting at
   0.5 m/s or more, and resting below that. Gaps, and movement with no counter, are "Unknown".
 - Pushes and distance that a device counted during a gap are in the totals.
+- Pushes get a + if she rolled for over a minute with no counter, as before a file's first push count
+  or after its last.
 - Of two devices, the one with a push counter is trusted, then the one with heights, then the longer
   recording. The other fills the time that it missed, and missing heart rates. What the other counted
   in the sample that straddles a changeover is left out.

@@ -17,6 +17,7 @@ pub data Sample {
   pushes: Pushes,
   heart_rate: HeartRate? = none,
   is_partial: Bool = false,  // Its row had a blank, which was filled from another row.
+  has_count: Bool = true,    // False if its row had no push count.
 }
 
 fn Sample.follows(self, before: Sample) -> Bool {

@@ -167,7 +167,8 @@ spec fn is_read_from(sample: Sample, row: Row) -> Bool {
 }
 
 // A row that lacks a distance, a height or a push count is left out, so that a run of them becomes
-// a gap. The first and last rows stay, marked as partial, so that the totals lose nothing.
+// a gap. The first and last rows stay, marked as partial, so that the totals lose nothing. So do
+// the first and last with a push count, which say when the counter ran.
 fn to_samples(rows: [Row]) -> List<Sample> {
   // No reading that was filled in can pass for a real one, and no whole row is lost.
   claim if succeeds {
@@ -186,6 +187,8 @@ fn to_samples(rows: [Row]) -> List<Sample> {
 
   has_heights = rows.any(row => row.height is not none)
   first_pushes = rows.first_where(row => row.pushes is not none)?.pushes
+  first_count = rows.find_where(row => row.pushes is not none)
+  last_count = rows.find_last_where(row => row.pushes is not none)
   var distance: Distance = rows.first_where(row => row.distance is not none)?.distance else 0
   var pushes: Pushes = first_pushes else 0
   var samples = List<Sample>()
@@ -206,13 +209,15 @@ fn to_samples(rows: [Row]) -> List<Sample> {
     is_partial = row.distance is none
       or (row.height is none and has_heights)
       or (row.pushes is none and first_pushes is not none)
-    if is_partial and 0 < index < rows.size - 1 { continue }
+    is_edge = index == 0 or index == rows.size - 1 or index == first_count or index == last_count
+    if is_partial and not is_edge { continue }
     samples.push(Sample {
       time: row.time,
       distance,
       pushes,
       heart_rate: row.heart_rate,
       is_partial,
+      has_count: row.pushes is not none,
     })
   }
 

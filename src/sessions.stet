@@ -4,7 +4,7 @@ import ./conditions { Conditions }
 import ./hills
 import ./recording { Recording }
 import ./thresholds { Thresholds }
-import ./timeline { Step, between, distance_in, in_order, is_counted_by, pushes_in }
+import ./timeline { Step, Totals, between, distance_in, in_order, is_counted_by, pushes_in }
 
 pub type Session {
   pub readonly date: time.Date,
@@ -202,7 +202,16 @@ fn fill_gap(gap: Step, others: [Step]) -> List<Step> {
   distance = inside.sum(step => step.distance)
   is_same = pushes == gap.pushes and distance == gap.distance
   if pushes >= gap.pushes and distance >= gap.distance and not is_same { return inside }
-  [Step { ..gap, pushes: max(gap.pushes, pushes), distance: max(gap.distance, distance) }]
+  seen = Totals.of(inside, _ => true)
+  uncounted = max(0s, gap.uncounted - (seen.time - seen.uncounted))
+  [
+    Step {
+      ..gap,
+      pushes: max(gap.pushes, pushes),
+      distance: max(gap.distance, distance),
+      uncounted,
+    },
+  ]
 }
 
 // Returns the first of the other device's steps that overlaps this one, unless that's a gap.

@@ -131,7 +131,7 @@ fn Summary.new(session: Session, thresholds: Thresholds) -> Summary {
   claim result.session == session and is_faithful(result, thresholds)
 
   conditions = session.conditions()
-  phase_times = Phase.all.map(phase => Totals.of(session.steps, step => step.phase == phase).time)
+  totals = totals_of(session)
   Summary {
     session: proof_only(session),
     date: session.date,
@@ -143,14 +143,14 @@ fn Summary.new(session: Session, thresholds: Thresholds) -> Summary {
       some(each.file)
     }),
     elapsed: session.elapsed(),
-    totals: totals_of(session),
+    totals,
     level_pushing: Totals.of(
       session.steps,
       step => step.phase == :pushing and step.is_level == true,
     ),
-    lacks_pushes: phase_times[Int(Phase.moving)] > uncounted_grace
+    lacks_pushes: totals.uncounted > uncounted_grace
       or not session.recordings.any(each => each.has_pushes),
-    phase_times,
+    phase_times: Phase.all.map(phase => Totals.of(session.steps, step => step.phase == phase).time),
     lacks_heights: not session.recordings.any(
       each => each.has_heights and each.conditions.venue == conditions.venue
     ),

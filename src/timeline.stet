@@ -21,6 +21,7 @@ pub data Step {
   phase: Phase,
   distance: Size,
   pushes: Size,
+  uncounted: Duration,  // The part in which she was rolling with no push counter.
   heart_rate: HeartRate?,
   is_level: Bool?,  // None if the device has no heights.
 } where start < end
@@ -80,6 +81,7 @@ pub fn steps_of(recording: Recording, levels: [Bool], thresholds: Thresholds) ->
 
     is_rolling = distance * 1000 >= resting_speed * (after.time - before.time).ms()
     is_mid_stroke = last_push is some(pushed) and after.time - pushed <= stroke_time
+    is_counted = recording.has_pushes and before.has_count and after.has_count
     if pushes > 0 { last_push = after.time }
     steps.push(Step {
       start: before.time,
@@ -87,6 +89,7 @@ pub fn steps_of(recording: Recording, levels: [Bool], thresholds: Thresholds) ->
       phase: phase_of(is_gap, pushes > 0, is_rolling, recording.has_pushes, is_mid_stroke),
       distance,
       pushes,
+      uncounted: if is_rolling and not is_counted { after.time - before.time } else { 0s },
       heart_rate: after.heart_rate,
       is_level: if recording.has_heights { levels[at - 1] } else { none },
     })
@@ -108,6 +111,7 @@ pub data Totals {
   time: Duration = 0s,
   distance: Int = 0,
   pushes: Int = 0,
+  uncounted: Duration = 0s,
   heart_time: Duration = 0s,  // The part of the time that has a heart rate.
   heart_rate_ms: Int = 0,     // Each heart rate times the milliseconds that it lasted.
 }
@@ -119,6 +123,7 @@ pub fn Totals.of(steps: [Step], include: fn(Step) -> Bool) -> Totals {
     totals.time += step.duration()
     totals.distance += step.distance
     totals.pushes += step.pushes
+    totals.uncounted += step.uncounted
     if step.phase != :gap and step.heart_rate is some(rate) {
       totals.heart_time += step.duration()
       totals.heart_rate_ms += rate * step.duration().ms()
@@ -132,6 +137,7 @@ pub fn Totals.add(edit self, other: Totals) {
   @time += other.time
   @distance += other.distance
   @pushes += other.pushes
+  @uncounted += other.uncounted
   @heart_time += other.heart_time
   @heart_rate_ms += other.heart_rate_ms
 }
