@@ -21,6 +21,11 @@ test "a gap that began before the other device stopped keeps its pushes" {
   expect (totals.pushes, totals.distance) == (181, 905_000)
 }
 
+test "a tunnel counts once if one device measured it and the other caught up after it" {
+  watch = record([Leg {}, Leg { seconds: 200, mm: 0, pushes: each(0, 200) }, Leg { mm: 1_005_000 }])
+  expect summary_of([watch, record([Leg { steps: 201 }])]).totals.distance == 1_010_000
+}
+
 test "a session lacks heights only if every device does" {
   watch = record([Leg {}])
   sensor = Recording { ..watch, has_heights: false }
