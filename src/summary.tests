@@ -83,3 +83,27 @@ test "a device that measured no distance has no say in times or speeds" (
   // No move is slower than 7 m/s.
   expect both.level_pushing.distance >= 7 * both.level_pushing.time.ms()
 }
+
+// What each of two devices wrote at the end of a move. A stale row repeats the distance before it.
+type Row = fresh | stale | missing
+data Beat { move: Move, rows: [Row; 2] }
+
+test "devices that fall behind and catch up never measure more than she rode" (beats: List<Beat>) {
+  whole = ride_of([Move.slow] + beats.map(beat => beat.move))
+  var devices = List<Recording>()
+  for device in 0..2 {
+    var samples = copy whole.samples[..2]
+    for at, beat in beats {
+      sample = whole.samples[at + 2]
+      match beat.rows[device] {
+        :fresh => samples.push(sample)
+        :stale => samples.push(Sample { ..sample, distance: samples[samples.size - 1].distance })
+        :missing => {}
+      }
+    }
+
+    devices.push(Recording { ..whole, samples })
+  }
+
+  expect summary_of(devices).totals.distance <= whole.distance()
+}
