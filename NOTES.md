@@ -51,6 +51,7 @@ Sessions
   in the sample that straddles a changeover is left out.
 - A gap gets the higher of the two devices' counts, of pushes and of distance each. It stays a gap
   unless the other counted more of one and no less of the other.
+- When a device's distance moves again, what the other measured meanwhile is taken off that step.
 - If their notes differ, the trusted one's stand, with a warning. One that names another venue gives
   no efforts and no level speed. If one measured a track's heights, one that didn't gives no efforts.
 - A device whose distance never changes gives no level speed, and leaves the efforts to the other.

@@ -209,6 +209,7 @@ fn fill_gap(gap: Step, others: [Step]) -> List<Step> {
       ..gap,
       pushes: max(gap.pushes, pushes),
       distance: max(gap.distance, distance),
+      last_moved: if distance > gap.distance { inside[0].last_moved } else { gap.last_moved },
       uncounted,
     },
   ]

@@ -44,11 +44,13 @@ spec fn is_faithful(summary: Summary, thresholds: Thresholds) -> Bool {
     and are_efforts_of(summary.efforts, session, thresholds)
 }
 
-// True if each count is that of the session's steps, which never overlap, or of just one device.
+// True if each count is that of the session's steps, which never overlap, or else just one device's
+// higher count. The distance may be less than the steps', since two of them can be for one stretch.
 spec fn counts_once(totals: Totals, session: Session) -> Bool {
-  (totals.pushes == pushes_in(session.steps)
+  totals.pushes >= pushes_in(session.steps)
+    and (totals.pushes == pushes_in(session.steps)
       or any each in session.recordings { totals.pushes == each.pushes() })
-    and (totals.distance == distance_in(session.steps)
+    and (totals.distance <= distance_in(session.steps)
       or any each in session.recordings { totals.distance == each.distance() })
 }
 
@@ -163,9 +165,9 @@ fn Summary.new(session: Session, thresholds: Thresholds) -> Summary {
 // a changeover, so one device alone may have counted more.
 fn totals_of(session: Session) -> Totals {
   claim counts_once(result, session) and loses_nothing(result, session)
-  claim result.pushes >= pushes_in(session.steps) and result.distance >= distance_in(session.steps)
 
   var totals = Totals.of(session.steps, _ => true)
+  totals.distance -= timeline.repeated_distance(session.steps)
   for each in session.recordings {
     totals.pushes = max(totals.pushes, each.pushes())
     totals.distance = max(totals.distance, each.distance())

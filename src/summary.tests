@@ -107,3 +107,10 @@ test "devices that fall behind and catch up never measure more than she rode" (b
 
   expect summary_of(devices).totals.distance <= whole.distance()
 }
+
+test "two devices that share a ride have all of it between them" (a: Moves, both: Moves, b: Moves) {
+  whole = ride_of(a + both + b)
+  halves = [part_of(whole, 0, a.size + both.size), part_of(whole, a.size, both.size + b.size)]
+  totals = summary_of(halves).totals
+  expect (totals.pushes, totals.distance) == (whole.pushes(), whole.distance())
+}

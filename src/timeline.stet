@@ -20,6 +20,7 @@ pub data Step {
   end: Moment,
   phase: Phase,
   distance: Size,
+  last_moved: Moment,  // Its distance may be catching up for any of the time since then.
   pushes: Size,
   uncounted: Duration,  // The part in which she was rolling with no push counter.
   heart_rate: HeartRate?,
@@ -60,6 +61,20 @@ pub fn between(steps: [Step], start: Moment, end: Moment) -> [Step] {
   rest[..rest.partition_point(step => step.end <= end)]
 }
 
+// The distance that devices caught up on after another had already measured it.
+pub fn repeated_distance(steps: [Step]) -> Int {
+  claim 0 <= result <= distance_in(steps)
+
+  var repeated = 0
+  for at, step in steps {
+    if step.distance == 0 or step.last_moved == step.start { continue }
+    first = steps[..at].partition_point(earlier => earlier.end <= step.last_moved)
+    repeated += min(step.distance, steps[first..at].sum(earlier => earlier.distance))
+  }
+
+  repeated
+}
+
 // A pause, which is a gap in which the device counted nothing, gets no step. `levels` has an entry
 // for each pair of neighbouring samples.
 pub fn steps_of(recording: Recording, levels: [Bool], thresholds: Thresholds) -> List<Step> {
@@ -68,7 +83,7 @@ pub fn steps_of(recording: Recording, levels: [Bool], thresholds: Thresholds) ->
   claim in_order(result) and every step in result { is_counted_by(step, recording) }
 
   samples = recording.samples
-  var steps = List<Step>(), last_push: Moment? = none
+  var steps = List<Step>(), last_push: Moment? = none, last_moved = recording.start()
   for at in 1..samples.size {
     invariant in_order(steps) and every step in steps { step.end <= samples[at - 1].time }
 
@@ -88,11 +103,14 @@ pub fn steps_of(recording: Recording, levels: [Bool], thresholds: Thresholds) ->
       end: after.time,
       phase: phase_of(is_gap, pushes > 0, is_rolling, recording.has_pushes, is_mid_stroke),
       distance,
+      last_moved,
       pushes,
       uncounted: if is_rolling and not is_counted { after.time - before.time } else { 0s },
       heart_rate: after.heart_rate,
       is_level: if recording.has_heights { levels[at - 1] } else { none },
     })
+
+    if distance > 0 { last_moved = after.time }
   }
 
   steps
