@@ -184,6 +184,7 @@ fn odometer_of(recording: Recording, thresholds: Thresholds) -> List<Int> {
 
   samples = recording.samples
   var readings = List<Int>(), reading = 0
+  readings.reserve(samples.size)
   for at, sample in samples {
     invariant readings.size == at and reading == rolled(samples, at - 1, thresholds.max_gap)
     invariant every done, each in readings {
@@ -277,7 +278,8 @@ proof fn falls_are_found(
 pub fn Hills.descent(self, stretch: Stretch) -> Int {
   var greatest = 0
   for other, witness in @recordings {
-    (first, last) = @ground(other, stretch) else continue
+    last = point_at(witness, @recordings[@source].samples[stretch.last].time) else continue
+    first = @first_held(other, stretch) else continue
     greatest = max(greatest, terrain.greatest_fall(witness.profile[first..last + 1]))
   }
 
@@ -291,24 +293,25 @@ pub fn level_steps(recordings: [Recording], source: Size, thresholds: Thresholds
   no_rise_since = recordings.map(
     each => terrain.gentle_since(each.profile.map(point => -point.height), hills.allowed)
   )
-  List.filled_by(recordings[source].samples.size - 1, at => {
-    for other in 0..recordings.size {
-      (first, last) =
-        hills.ground(other, Stretch { first: at, last: at + 1, time: 0s }) else continue
-      if max(hills.gentle_since[other][last], no_rise_since[other][last]) > first { return false }
+  samples = recordings[source].samples
+  List.filled_by(samples.size - 1, at => {
+    step = Stretch { first: at, last: at + 1, time: samples[at + 1].time - samples[at].time }
+    for other, witness in recordings {
+      last = point_at(witness, samples[step.last].time) else continue
+      since = max(hills.gentle_since[other][last], no_rise_since[other][last])
+      if since > 0 and hills.first_held(other, step) is some(first) and first < since {
+        return false
+      }
     }
 
     true
   })
 }
 
-// Returns the first and last of a device's profile of the stretch and its run-up, or none if it has
-// none or is overruled.
-fn Hills.ground(self, other: Size, stretch: Stretch) -> (Size, Size)? {
-  witness = @recordings[other]
-  last = try point_at(witness, @recordings[@source].samples[stretch.last].time)
+// The first of a device's points that's held against the stretch, or none if it's overruled.
+fn Hills.first_held(self, other: Size, stretch: Stretch) -> Size? {
   first = @run_up_start(other, stretch)
-  if @overrules(other, stretch, witness.profile[first].time) { none } else { (first, last) }
+  if @overrules(other, stretch, @recordings[other].profile[first].time) { none } else { first }
 }
 
 // True if the source is more trusted than the other, and its altimeter has no gap from `moment` on.
@@ -341,7 +344,8 @@ fn Hills.run_up_start(self, other: Size, stretch: Stretch) -> Size {
   }
 
   start = @recordings[@source].samples[stretch.first].time
-  max(@point_behind(other, @source, start), @point_behind(other, other, start))
+  behind = @point_behind(other, @source, start)
+  if other == @source { behind } else { max(behind, @point_behind(other, other, start)) }
 }
 
 // The witness's last point that's a whole run-up before `start` by this odometer, or else its

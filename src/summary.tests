@@ -55,10 +55,12 @@ test "a recording of another venue gives a session no result" (own: Moves, other
   (venue, other_venue) = (each(Venue.all), each(Venue.all))
   if venue == other_venue { return }
   trusted = each(ride_on(venue, own), without_heights(ride_on(venue, own)))
-  stray = Recording { ..ride_on(other_venue, other), has_pushes: false }
-  longer = ride_on(other_venue, List.filled(own.size + 1, Move.fast))
   alone = summary_of([trusted])
-  both = summary_of([trusted, each(stray, part_of(longer, own.size - 1, 2))])
+
+  // The other runs alongside and can lend its heights, or runs on and has steps of its own.
+  alongside = Recording { ..ride_on(other_venue, other), has_pushes: false }
+  running_on = part_of(ride_on(other_venue, own + other), own.size - 1, 2)
+  both = summary_of([trusted, each(alongside, running_on)])
   if both.conditions.venue != venue { return }
   expect both.level_pushing.time <= alone.level_pushing.time
   expect both.lacks_heights or not alone.lacks_heights
