@@ -8,15 +8,22 @@ SPEC.md leaves these open. Each has the answer that the program gives today.
   and not just start to finish, since a dip is faster than level ground. The 500 m before the
   stretch count too, even if she stopped there, since a chair carries a hill's speed onto the flat.
 - **What is a recording gap?** More than 10 s between two samples (an option), or a leap in distance
-  at over 120 km/h, as when a watch catches up after a tunnel.
+  at over 120 km/h, as when a watch catches up after a tunnel. A smaller catch-up is believed,
+  so a distance that stalls for 5 s can take 5 s off a 100 m time. Should a stall while she's pushing
+  be a gap? A device that updates its distance every few rows would then give no efforts.
+- **Is a road whose height never changes level?** Yes, unless another device shows a hill. So a lone
+  watch that writes 0 for "no altimeter" has its descents ranked. Should such a road go unranked?
 - **Is a track always level?** Not if its file has heights, since the recording may include the way
   there. A track with no heights is level, and rollers' heights are ignored.
-- **When are two recordings one session?** When their times overlap. So the files have to be one
-  racer's, and the devices' clocks have to be right.
-- **Which device is right when two recorded the same time?** The more trusted one (see Sessions), even
-  if the other counted more. So a longer recording whose counter failed partway gives a session fewer
-  pushes than the other file would alone. For heights, a more trusted altimeter overrules the other
-  on ground that both saw. Elsewhere any device's hill counts, even if it's a phone's noise.
+- **When are two recordings one session?** When their times overlap, even by a second or during a
+  pause. So the files have to be one racer's, and the devices' clocks have to be right. Should other
+  notes keep them apart? Today a ride in another chair is filed under the trusted device's chair.
+- **Which device is right when two recorded the same time?** The more trusted one (see Sessions), but
+  the totals are never below either device's own, so one that overcounts sets them. For heights, a
+  more trusted altimeter overrules the other on ground that both saw, even if it stuck partway. Should
+  a large fall count whoever saw it? Elsewhere any device's hill counts, even if it's a phone's noise.
+- **Has a push count that stands still failed?** It's taken for coasting however long it lasts, and
+  gets no +. Nor do blank push counts in the middle of a file. Should some minutes of either get one?
 - **What is a sudden increase?** More than 30% (an option) above the average of the four weeks before.
 - **Which files do her devices write?** Unknown, so the program reads a plain CSV of its own.
 
@@ -33,12 +40,13 @@ SPEC.md leaves these open. Each has the answer that the program gives today.
 
 ## Other rules that a user would notice
 Files
-- A row with a blank distance, height or push count is left out, unless the whole column is blank. A
-  first or last such row is kept for the totals, and the time beside it is a gap. Every row's height
-  counts toward a hill.
+- A row with a blank distance, height or push count is left out, unless the whole column is blank. The
+  first and last rows are kept for the totals, as are the first and last with a push count, but the
+  time beside one with a blank is a gap. Every row's height counts toward a hill.
 - A file is refused if a running total falls, or a time isn't later than the one before or is over
   12 hours later. A push counter that never moves is no counter, and a heart rate of 0 is no reading.
-- Notes are compared and shown in lower case. Hidden files and folders in a folder are passed over.
+- Notes are compared and shown in lower case. In a folder, hidden files and folders are passed over,
+  and so are links to other folders.
 
 Sessions
 - She's pushing when a push is counted, and for 2 s more if she's rolling. Otherwise she's coasting at
@@ -67,8 +75,7 @@ Efforts
 - Each fall is measured by one device, so two small ones on either side of a changeover aren't added.
 - An effort starts at a sample, includes any rests, and needs a push if its device counts them. Its
   time is shown rounded up to a tenth. An exact tie goes to the earlier session.
-- A hill that none of the session's devices recorded, as before they were started, isn't held against
-  an effort.
+- A hill that no device recorded, as before they were started, isn't held against an effort.
 
 Trends
 - Ground is level if its last 500 m neither rose nor fell by more than a 500 m effort may descend. The
