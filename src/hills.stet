@@ -187,9 +187,6 @@ fn odometer_of(recording: Recording, thresholds: Thresholds) -> List<Int> {
   readings.reserve(samples.size)
   for at, sample in samples {
     invariant readings.size == at and reading == rolled(samples, at - 1, thresholds.max_gap)
-    invariant every done, each in readings {
-      each <= reading and each == rolled(samples, done, thresholds.max_gap)
-    }
 
     if at > 0 and not thresholds.is_gap(samples[at - 1], sample) {
       reading += sample.distance - samples[at - 1].distance

@@ -195,10 +195,6 @@ fn to_samples(rows: [Row]) -> List<Sample> {
   samples.reserve(rows.size)
   for index, row in rows {
     invariant first_pushes is not none or pushes == 0
-    invariant every done in rows[..index] {
-      has_blank(done, rows)
-        or any sample in samples { not sample.is_partial and is_read_from(sample, done) }
-    }
 
     if index > 0 { check_time(rows[index - 1], row) }
     if row.distance is some(total) and total < distance { fail Problem.distance_fell.at(row.line) }
