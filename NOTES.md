@@ -1,31 +1,7 @@
 # Notes
 
 ## Open questions
-SPEC.md leaves these open. Each has the answer that the program gives today.
-
-- **What is "the allowed descent"?** 1 m for each kilometre, as for road records, plus 1 m for the
-  altimeter's noise. Both are options. It limits the greatest fall from any point to any later one,
-  and not just start to finish, since a dip is faster than level ground. The 500 m before the
-  stretch count too, even if she stopped there, since a chair carries a hill's speed onto the flat.
-- **What is a recording gap?** More than 10 s between two samples (an option), or a leap in distance
-  at over 120 km/h, as when a watch catches up after a tunnel. A smaller catch-up is believed,
-  so a distance that stalls for 5 s can take 5 s off a 100 m time. Should a stall while she's pushing
-  be a gap? A device that updates its distance every few rows would then give no efforts.
-- **Is a road whose height never changes level?** Yes, unless another device shows a hill. So a lone
-  watch that writes 0 for "no altimeter" has its descents ranked. Should such a road go unranked?
-- **Is a track always level?** Not if its file has heights, since the recording may include the way
-  there. A track with no heights is level, and rollers' heights are ignored.
-- **When are two recordings one session?** When their times overlap, even by a second or during a
-  pause. So the files have to be one racer's, and the devices' clocks have to be right. Should other
-  notes keep them apart? Today a ride in another chair is filed under the trusted device's chair.
-- **Which device is right when two recorded the same time?** The more trusted one (see Sessions), but
-  the totals are never below either device's own, so one that overcounts sets them. For heights, a
-  more trusted altimeter overrules the other on ground that both saw, even if it stuck partway. Should
-  a large fall count whoever saw it? Elsewhere any device's hill counts, even if it's a phone's noise.
-- **Has a push count that stands still failed?** It's taken for coasting however long it lasts, and
-  gets no +. Nor do blank push counts in the middle of a file. Should some minutes of either get one?
-- **What is a sudden increase?** More than 30% (an option) above the average of the four weeks before.
-- **Which files do her devices write?** Unknown, so the program reads a plain CSV of its own.
+None.
 
 ## Rules that must always hold
 1. A best effort of mine never spans a gap in the recording.
@@ -40,6 +16,7 @@ SPEC.md leaves these open. Each has the answer that the program gives today.
 
 ## Other rules that a user would notice
 Files
+- Only the plain CSV that README.md describes is read, and no device's own format.
 - A row with a blank distance, height or push count is left out, unless the whole column is blank. The
   first and last rows are kept for the totals, as are the first and last with a push count, but the
   time beside one with a blank is a gap. Every row's height counts toward a hill.
@@ -49,28 +26,39 @@ Files
   and so are links to other folders.
 
 Sessions
+- Recordings are one session when their times overlap, even by a second or during a pause, and whatever
+  their notes say. So the files have to be one racer's, and the devices' clocks have to be right.
+- A gap is more than `--max-gap` between two samples, or a leap in distance at over 120 km/h.
 - She's pushing when a push is counted, and for 2 s more if she's rolling. Otherwise she's coasting at
   0.5 m/s or more, and resting below that. Gaps, and movement with no counter, are "Unknown".
 - Pushes and distance that a device counted during a gap are in the totals.
 - Pushes get a + if she rolled for over a minute with no counter, as before a file's first push count
-  or after its last.
+  or after its last. Blank push counts in the middle of a file get none.
 - Of two devices, the one with a push counter is trusted, then the one with heights, then the longer
   recording. The other fills the time that it missed, and missing heart rates. What the other counted
   in the sample that straddles a changeover is left out.
+- A device that overcounts sets the session's totals, even if it's the less trusted.
 - A gap gets the higher of the two devices' counts, of pushes and of distance each. It stays a gap
   unless the other counted more of one and no less of the other.
 - When a device's distance moves again, what the other measured meanwhile is taken off that step.
-- If their notes differ, the trusted one's stand, with a warning. One that names another venue gives
-  no efforts and no level speed. If one measured a track's heights, one that didn't gives no efforts.
+- If their notes differ, the trusted one's stand, with a warning, so a ride in another chair is filed
+  under the trusted device's chair. One that names another venue gives no efforts and no level speed.
+  If one measured a track's heights, one that didn't gives no efforts.
 - A device whose distance never changes gives no level speed, and leaves the efforts to the other.
 - A session belongs to the day that it began, by the offset in its file. Weeks begin on Monday.
 
 Efforts
+- The allowed descent limits the greatest fall from any point to any later one, and not just start to
+  finish. The 500 m before the stretch count too, even if she stopped there.
+- A track's heights count, since the recording may include the way there. A track with no heights is
+  level, and rollers' heights are ignored.
+- A road whose height never changes is level, unless another device shows a hill.
 - A session has at most one effort at each distance, from one device. A stretch that the more trusted
   device recorded whole, with heights, is timed by that device alone.
 - A hill that another of the session's devices recorded counts too, whatever its notes say, until
   either device has measured 500 m since. A less trusted device is overruled only if the effort's own
   has a height that changes, and no gap in what the other recorded of the effort and its run-up.
+  It's then overruled however large its fall. Otherwise its hill counts, even if it's a phone's noise.
 - What a device counted in a gap is no part of the 500 m, since it may be catching up for the hill.
 - Each fall is measured by one device, so two small ones on either side of a changeover aren't added.
 - An effort starts at a sample, includes any rests, and needs a push if its device counts them. Its
