@@ -2,7 +2,7 @@
 import time
 import server/scenarios { CommandResult, run_command, write_file }
 import ./efforts
-import ./helpers { Leg, Moves, day, legs_of, part_of, record }
+import ./helpers { Leg, Move, Moves, day, legs_of, part_of, record }
 import ./hills { Hills }
 import ./sessions { Session }
 
@@ -344,4 +344,30 @@ test "a watch that sticks partway doesn't overrule the phone's descent" with sce
     expect run_command("watch.csv phone.csv --show best")
       == CommandResult { stdout: expected, stderr: stuck_warning("watch.csv") }
   })
+}
+
+test "an altimeter that sticks anywhere gives no time and no level ground" (
+  before: Moves,
+  hidden: Moves,
+  after: Moves,
+) {
+  stuck = legs_of(hidden + List.filled(8, Move.fast)).map(leg => Leg { ..leg, rise: 0 })
+  file = file_of("road", legs_of(before) + stuck + legs_of(after))
+  (first, last) = (before.size, before.size + stuck.size)
+  watch = recording_file.parse(
+    "watch",
+    each(
+      file,
+      with_blanks(file, 4, first, last),
+      with_blanks(file, each(1, 2), first + 1, last - 1),
+    ),
+  )
+
+  // A device that measured a track makes a session look again at which ones have heights.
+  phone = recording_file.parse("phone", file_of("track", [Leg { rise: 100, pushes: 0 }]))
+  for devices in 1..=2 {
+    found = summary.summarize([watch, phone][..devices], Thresholds {})[0]
+    expect found.efforts.is_empty() and found.downhill_runs.is_empty()
+    expect found.lacks_heights and found.level_pushing.time == 0s
+  }
 }
