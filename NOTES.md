@@ -13,6 +13,7 @@ None.
 5. A week's pushes are exactly the sum of its sessions' pushes.
 6. My months are compared only in the same chair and on the same surface, and leave out no session.
 7. A week is marked as a sudden increase exactly when it's above the threshold.
+8. A recording with a stuck altimeter never gives me a best effort.
 
 ## Other rules that a user would notice
 Files
@@ -52,7 +53,9 @@ Efforts
   finish. The 500 m before the stretch count too, even if she stopped there.
 - A track's heights count, since the recording may include the way there. A track with no heights is
   level, and rollers' heights are ignored.
-- A road whose height never changes is level, unless another device shows a hill.
+- A road of under 2 km whose height never changes is level, unless another device shows a hill.
+- Every row counts toward a stuck altimeter, even across a gap, and a blank height isn't a different
+  one. A stuck recording's hills count as any device's do, so a more trusted altimeter can overrule them.
 - A session has at most one effort at each distance, from one device. A stretch that the more trusted
   device recorded whole, with heights, is timed by that device alone.
 - A hill that another of the session's devices recorded counts too, whatever its notes say, until

@@ -30,6 +30,7 @@ pub fn record(legs: [Leg], start: Int = 0, file: Str = "a", venue: Venue = :road
     date: time.date(at_second(start)),
     conditions: Conditions { venue, surface: "", chair: "carbon" },
     has_heights: true,
+    is_stuck: false,
     has_pushes: legs.any(leg => leg.pushes > 0),
     samples,
     profile,

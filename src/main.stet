@@ -90,6 +90,14 @@ fn load(paths: [cli.File]) -> Loaded {
 
 fn warn(message: Str) { io.print_error("season: {system.unquoted_line(message)}") }
 
+fn warn_of_stuck_altimeters(recordings: [Recording]) {
+  for recording in recordings {
+    if recording.is_stuck {
+      warn("{recording.file}: the altimeter seems stuck, so this recording gives no efforts")
+    }
+  }
+}
+
 fn warn_of_disputes(season: [Summary]) {
   for session in season {
     for file in session.disputed_files {
@@ -107,6 +115,7 @@ fn main() -> u8 {
   for problem in problems { warn(problem) }
   if not problems.is_empty() { return 1 }
 
+  warn_of_stuck_altimeters(recordings)
   season = summary.summarize(recordings, options.thresholds())
   warn_of_disputes(season)
   sections = Section.all.filter(section => options.show.is_empty() or options.show.has(section))

@@ -371,3 +371,12 @@ test "an altimeter that sticks anywhere gives no time and no level ground" (
     expect found.lacks_heights and found.level_pushing.time == 0s
   }
 }
+
+test "a stuck watch is trusted after a phone with heights, but its hill still counts" {
+  ride = [Leg { steps: 10, seconds: 10, mm: 200_000 }, Leg { steps: 8, rise: -1000 }, Leg {}]
+  watch = recording_file.parse("watch", file_of("road", ride))
+  phone = recording_file.parse("phone", file_of("road", [Leg { steps: 20, rise: 10 }], 108))
+  found = summary.summarize([watch, phone], Thresholds {})[0]
+  expect found.files == ["phone", "watch"] and found.efforts.is_empty()
+  expect found.downhill_runs.map(run => run.descent) == [8000] and found.level_pushing.time == 0s
+}

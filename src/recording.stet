@@ -34,12 +34,14 @@ pub data Recording {
   file: Text,
   date: time.Date,  // The day that it began, by the device's own clock.
   conditions: Conditions,
-  has_heights: Bool,  // True if there's a profile, or the venue is taken to be level without one.
+  has_heights: Bool,  // True if its profile is believed, or the venue is taken to be level.
+  is_stuck: Bool,     // Its altimeter stuck, so its profile can show a hill but can't rule one out.
   has_pushes: Bool,   // False if the counter never moved, as when it was not fitted.
   samples: List<Sample>,
   profile: List<Point>,
 }
   where samples.size >= 2
+    and not (is_stuck and has_heights)
     and (every at in 1..samples.size { samples[at].follows(samples[at - 1]) })
     and every at in 1..profile.size { profile[at - 1].time < profile[at].time }
 
@@ -48,7 +50,7 @@ pub fn Recording.end(self) -> Moment { @samples[@samples.size - 1].time }
 
 // A height that never changes may be a stuck reading, or one that the device made up.
 pub fn Recording.has_altimeter(self) -> Bool {
-  @profile.any(point => point.height != @profile[0].height)
+  not @is_stuck and @profile.any(point => point.height != @profile[0].height)
 }
 
 // All that the device counted.

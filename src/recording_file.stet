@@ -3,10 +3,15 @@ import csv
 import time
 import unicode
 import ./conditions { Conditions, Venue }
-import ./recording { Distance, HeartRate, Height, Point, Pushes, Recording, Sample, metre }
+import ./recording {
+  Distance, HeartRate, Height, Point, Pushes, Recording, Sample, kilometre, metre,
+}
 
 // Without this, one row with a wrong date would overlap a whole season and make it one session.
 const max_silence = 12h
+
+// Hardly any road keeps exactly the same height for this far.
+const stuck_distance = 2 * kilometre
 
 pub table Problem | message: Str {
   no_surface      | "expected a note such as '# surface: road' above the table"
@@ -39,10 +44,13 @@ pub fn parse(file: Str, text: Str) -> Recording fails Damage {
 
   if rows.count(row => row.distance is not none) < 2 { fail Problem.too_short.at(notes.size + 1) }
   samples = to_samples(rows)
+  is_road = conditions.venue == :road
+  is_stuck = is_road and has_stuck_height(rows)
   Recording {
     file,
     date: time.date(rows[0].time + 1m * rows[0].offset),
-    has_heights: conditions.venue != :road or rows.any(row => row.height is not none),
+    has_heights: not is_road or (not is_stuck and rows.any(row => row.height is not none)),
+    is_stuck,
     has_pushes: samples.any(sample => sample.pushes > samples[0].pushes),
     conditions,
     samples,
@@ -227,6 +235,27 @@ fn to_profile(rows: [Row]) -> List<Point> {
   }
 
   rows.filter_map(row => Point { time: row.time, height: try row.height })
+}
+
+// True if two rows that are `stuck_distance` apart have the same height, and no row between has
+// another. If either has a blank distance, the rows between say how far apart they are at least.
+fn has_stuck_height(rows: [Row]) -> Bool {
+  var height: Height? = none, same_since: Distance? = none, distance: Distance = 0
+  for row in rows {
+    has_height = row.height is not none
+    if has_height and row.height != height {
+      height = row.height
+      same_since = none
+    }
+
+    same_since = same_since else row.distance
+    distance = row.distance else distance
+    if has_height and same_since is some(start) and distance - start >= stuck_distance {
+      return true
+    }
+  }
+
+  false
 }
 
 fn check_time(before: Row, row: Row) {

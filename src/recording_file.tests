@@ -3,7 +3,10 @@ const header = "time,distance,height,heart_rate,pushes"
 // A file whose rows, which begin on line 4, are a second apart and have these other cells.
 fn file_of(rows: [Str], surface: Str = "road") -> Text {
   var text = "# surface: {surface}\n# chair: carbon\n{header}\n"
-  for second, row in rows { text.add("2026-04-06T09:00:{second.zero_pad(2)}Z,{row}\n") }
+  for second, row in rows {
+    text.add("2026-04-06T09:{(second / 60).zero_pad(2)}:{(second % 60).zero_pad(2)}Z,{row}\n")
+  }
+
   text
 }
 
@@ -92,4 +95,45 @@ test "bad notes, times and tables are refused" {
   expect damage_in(good.replace("09:00:01", "21:00:00")) is none
   expect damage_in(file_of(["0,1,90,0"])) == Problem.too_short.at(3)
   expect damage_in(file_of(["0,1,90,0", "5,1"]))?.line == 5
+}
+
+test "only a road can be stuck, and only from 2 km on" {
+  (surface, metres) = (each("road, wet", "track", "roller"), each("2099.999", "2100"))
+  found = parse("a", file_of(["0,8,,0", "100,9,,1", "{metres},9,,2", "2200,8,,3"], surface))
+  expect found.is_stuck == (surface == "road, wet" and metres == "2100")
+  expect found.has_heights == not found.is_stuck
+}
+
+table Reading | cell: Str {
+  low         | "0"
+  high        | "0.001"
+  blank       | ""
+}
+
+type Kilometres = Int where 0 <= it <= 1
+data Line { further: Kilometres, has_distance: Bool, height: Reading }
+
+test "a road is stuck just when some two rows show it" (drawn: List<Line>) {
+  lines = [Line { further: 0, has_distance: true, height: :blank }; 2].map(line => line) + drawn
+  var rows = List<Text>(), metres = List<Int?>(), total = 0
+  for line in lines {
+    total += 1000 * line.further
+    metres.push(if line.has_distance { total } else { none })
+    rows.push("{if line.has_distance { "{total}" } else { "" }},{line.height.cell},,")
+  }
+
+  var is_stuck = false
+  for last, line in lines {
+    for first in 0..last {
+      if line.height == :blank or lines[first].height != line.height { continue }
+      if lines[first..last].any(row => row.height != :blank and row.height != line.height) {
+        continue
+      }
+
+      known = metres[first..last + 1].filter_map(cell => cell)
+      if known.any(later => later - known[0] >= 2000) { is_stuck = true }
+    }
+  }
+
+  expect parse("a", file_of(rows.map(row => row[..]))).is_stuck == is_stuck
 }

@@ -23,6 +23,7 @@ spec fn is_timed(samples: [Sample], stretch: Stretch, length: Int) -> Bool {
 pub spec fn counts(recording: Recording, stretch: Stretch, length: Int, max_gap: Duration) -> Bool {
   samples = recording.samples
   recording.has_heights
+    and not recording.is_stuck
     and stretch.first < stretch.last < samples.size
     and is_timed(samples, stretch, length)
     and has_no_gap(samples, stretch.first, stretch.last, max_gap)
