@@ -380,3 +380,41 @@ test "a stuck watch is trusted after a phone with heights, but its hill still co
   expect found.files == ["phone", "watch"] and found.efforts.is_empty()
   expect found.downhill_runs.map(run => run.descent) == [8000] and found.level_pushing.time == 0s
 }
+
+test "a distance that stalls and catches up gives no false best" with scenarios {
+  with_tool(() => {
+    stall = [Leg { steps: 30 }, Leg { steps: 5, mm: 0 }, Leg { mm: 30_000 }, Leg { steps: 24 }]
+    write_file("stall.csv", file_of("road", stall))
+    expected = """
+      BEST EFFORTS
+
+      Road
+      Distance  Place    Time  km/h  Descent  Pushes/min   HR  Date        Surface  Chair
+      100 m         1  0:20.0  18.0    0.0 m          60  150  2026-04-06  road     carbon
+      200 m         1  0:40.0  18.0    0.0 m          60  150  2026-04-06  road     carbon
+
+      """
+    expect run_command("stall.csv --show best") == CommandResult { stdout: expected }
+  })
+}
+
+test "a standing start counts, at up to 15 km/h in its first step" with scenarios {
+  with_tool(() => {
+    start = [
+      Leg { seconds: 10, mm: 0, pushes: 0 },
+      Leg { seconds: 6, mm: 25_000, pushes: 9 },
+      Leg { seconds: 5, mm: 35_000, pushes: 9 },
+      Leg { seconds: 5, mm: 40_000, pushes: 9 },
+    ]
+    write_file("start.csv", file_of("track", start))
+    expected = """
+      BEST EFFORTS
+
+      Track
+      Distance  Place    Time  km/h  Descent  Pushes/min   HR  Date        Surface  Chair
+      100 m         1  0:16.0  22.5    0.0 m         101  150  2026-04-06  track    carbon
+
+      """
+    expect run_command("start.csv --show best") == CommandResult { stdout: expected }
+  })
+}
