@@ -122,3 +122,19 @@ test "matches a search that tries every start" (first_move: Move, more: List<Mov
     if found is some(stretch) { expect descent_of(stretch, recording) <= 1000 }
   }
 }
+
+type Speed = Int where 4167 <= it <= 12_000  // In millimetres a second, and over 15 km/h.
+type Stall = Int where 0 <= it <= 7
+
+test "however its distance stalls, a steady ride has no time faster than she rode" (
+  mm: Speed,
+  stalls: List<Stall>,
+) {
+  var legs = List<Leg>()
+  for steps in stalls {
+    legs.append([Leg { steps, mm: 0 }, Leg { mm: mm * (steps + 1) }])
+  }
+
+  even = Leg { steps: 25, mm }
+  expect best_time(legs + [even]) == best_time([even])
+}
