@@ -14,6 +14,7 @@ None.
 6. My months are compared only in the same chair and on the same surface, and leave out no session.
 7. A week is marked as a sudden increase exactly when it's above the threshold.
 8. A recording with a stuck altimeter never gives me a best effort.
+9. No best effort of mine starts in a stall that ends above 15 km/h.
 
 ## Other rules that a user would notice
 Files
@@ -66,6 +67,7 @@ Efforts
 - Each fall is measured by one device, so two small ones on either side of a changeover aren't added.
 - An effort starts at a sample, includes any rests, and needs a push if its device counts them. Its
   time is shown rounded up to a tenth. An exact tie goes to the earlier session.
+- A distance that repeats across a gap or a pause is a stall too. The first after blank ones isn't.
 - A hill that no device recorded, as before they were started, isn't held against an effort.
 
 Trends

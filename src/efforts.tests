@@ -84,7 +84,7 @@ test "a hill counts if the other device recorded it while this one was paused" {
   paused = record([
     Leg { steps: 60, seconds: 2, mm: 10_000 },
     Leg { seconds: 100, mm: 0, pushes: 0 },
-    Leg { steps: 10, mm: 10_000 },
+    Leg { steps: 11, mm: 10_000 },
   ])
   over_the_top = record([Leg { steps: 70, mm: 3000, rise: 400, pushes: 0 }] + descent, 120)
   expect times([paused])[0] == 10s

@@ -16,8 +16,9 @@ pub data Sample {
   distance: Distance,  // A running total, as pushes is.
   pushes: Pushes,
   heart_rate: HeartRate? = none,
-  is_partial: Bool = false,  // Its row had a blank, which was filled from another row.
-  has_count: Bool = true,    // False if its row had no push count.
+  is_partial: Bool = false,   // Its row had a blank, which was filled from another row.
+  has_count: Bool = true,     // False if its row had no push count.
+  has_distance: Bool = true,  // False if no row had given a distance yet.
 }
 
 fn Sample.follows(self, before: Sample) -> Bool {

@@ -199,7 +199,7 @@ fn to_samples(rows: [Row]) -> List<Sample> {
   last_count = rows.find_last_where(row => row.pushes is not none)
   var distance: Distance = rows.first_where(row => row.distance is not none)?.distance else 0
   var pushes: Pushes = first_pushes else 0
-  var samples = List<Sample>()
+  var samples = List<Sample>(), has_distance = false
   samples.reserve(rows.size)
   for index, row in rows {
     invariant first_pushes is not none or pushes == 0
@@ -209,6 +209,7 @@ fn to_samples(rows: [Row]) -> List<Sample> {
     if row.pushes is some(total) and total < pushes { fail Problem.pushes_fell.at(row.line) }
     distance = row.distance else distance
     pushes = row.pushes else pushes
+    has_distance = has_distance or row.distance is not none
 
     is_partial = row.distance is none
       or (row.height is none and has_heights)
@@ -222,6 +223,7 @@ fn to_samples(rows: [Row]) -> List<Sample> {
       heart_rate: row.heart_rate,
       is_partial,
       has_count: row.pushes is not none,
+      has_distance,
     })
   }
 

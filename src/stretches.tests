@@ -69,6 +69,7 @@ table Move | seconds: Int | metres: Int | rise: Int | pushes: Int {
   plunge   | 3            | 90          | -2000     | 1
   climb    | 7            | 50          | 600       | 9
   coast    | 5            | 150         | 0         | 0
+  start    | 6            | 25          | 0         | 9
   rest     | 2            | 0           | 0         | 0
   silence  | 11           | 350         | 0         | 9
   leap     | 1            | 100         | 0         | 1
@@ -94,6 +95,9 @@ fn plain_time(moves: [Move], first: Int, metres: Int) -> Int? {
   }
 
   if moves[first..end].any(move => move is :silence | :leap) { return none }
+  next = try moves[first..].first_where(move => move.metres > 0)
+  is_repeat = first > 0 and moves[first - 1].metres == 0
+  if is_repeat and next.metres * 3600 > 15_000 * next.seconds { return none }
   has_counter = moves.any(move => move.pushes > 0)
   if has_counter and moves[first..end].all(move => move.pushes == 0) { return none }
   for high in 0..end {
@@ -137,4 +141,10 @@ test "however its distance stalls, a steady ride has no time faster than she rod
 
   even = Leg { steps: 25, mm }
   expect best_time(legs + [even]) == best_time([even])
+}
+
+test "a stretch may run through a stall, but not start in one that ends above 15 km/h" {
+  (mm, time) = each((25_000, 16s), (25_001, 18s))
+  legs = [Leg { steps: 2, mm: 0 }, Leg { seconds: 6, mm }, Leg { seconds: 10, mm: 100_000 - mm }]
+  expect best_time(legs) == time
 }

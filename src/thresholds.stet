@@ -32,9 +32,11 @@ pub spec fn has_no_gap(samples: [Sample], first: Int, last: Int, max_gap: Durati
 pub fn Thresholds.is_gap(self, before: Sample, after: Sample) -> Bool {
   claim result == not is_unbroken(before, after, @max_gap)
 
-  elapsed = after.time - before.time
+  is_leap = is_faster_than(max_km_per_hour, before, after)
+  after.time - before.time > @max_gap or is_leap or before.is_partial or after.is_partial
+}
 
+pub fn is_faster_than(km_per_hour: u8, before: Sample, after: Sample) -> Bool {
   // A millimetre in a millisecond is 3.6 km/h.
-  is_leap = (after.distance - before.distance) * 36 > elapsed.ms() * max_km_per_hour * 10
-  elapsed > @max_gap or is_leap or before.is_partial or after.is_partial
+  (after.distance - before.distance) * 36 > (after.time - before.time).ms() * km_per_hour * 10
 }
