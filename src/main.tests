@@ -433,3 +433,46 @@ test "the first distance after a blank one is no stall" with scenarios {
     expect run_command("a --show best").stdout.contains("100 m         1  0:20.0")
   })
 }
+
+const stride = Leg { seconds: 10, mm: 60_000, pushes: 10 }
+
+// A minute of pushing, and then this many steps of 10 s with no push counted.
+fn freezing(steps: Int) -> List<Leg> {
+  [Leg { ..stride, steps: 6 }, Leg { ..stride, steps, pushes: 0 }]
+}
+
+test "a counter that stands still for over 15 minutes of coasting has failed" with scenarios {
+  with_tool(() => {
+    write_file("frozen.csv", file_of("track", freezing(91)))
+    write_file(
+      "pass.csv",
+      file_of("road", freezing(90).map(leg => Leg { ..leg, rise: -3000 }), day),
+    )
+    expected = """
+      SESSIONS
+
+      Date        Surface  Chair    km  Pushing  Coasting  Resting  Unknown  Pushes   HR  Files
+      2026-04-06  track    carbon  5.8     1:00      0:00     0:00    15:10     60+  150  frozen.csv
+      2026-04-07  road     carbon  5.8     1:00     15:00     0:00     0:00      60  150  pass.csv
+
+      A + after the pushes means that some of the time had no push counter.
+
+      """
+    expect run_command("frozen.csv pass.csv --show sessions") == CommandResult { stdout: expected }
+  })
+}
+
+test "a working counter is trusted before a longer recording's frozen one" with scenarios {
+  with_tool(() => {
+    write_file("frozen.csv", file_of("track", freezing(114)))
+    write_file("good.csv", file_of("track", [Leg { ..stride, steps: 118 }], 10))
+    expected = """
+      SESSIONS
+
+      Date        Surface  Chair    km  Pushing  Coasting  Resting  Unknown  Pushes   HR  Files
+      2026-04-06  track    carbon  7.2    19:50      0:00     0:00     0:10   1,190  150  good.csv + frozen.csv
+
+      """
+    expect run_command("frozen.csv good.csv --show sessions") == CommandResult { stdout: expected }
+  })
+}
