@@ -36,9 +36,9 @@ Sessions
 - Pushes and distance that a device counted during a gap are in the totals.
 - Pushes get a + if she rolled for over a minute with no counter, as before a file's first push count
   or after its last. Blank push counts in the middle of a file get none.
-- Of two devices, the one with a push counter is trusted, then the one with heights, then the longer
-  recording. The other fills the time that it missed, and missing heart rates. What the other counted
-  in the sample that straddles a changeover is left out.
+- Of two devices, the one with the better push counter is trusted (working, failed, none), then the one
+  with heights, then the longer recording. The other fills the time that it missed, and missing heart
+  rates. What the other counted in the sample that straddles a changeover is left out.
 - A device that overcounts sets the session's totals, even if it's the less trusted.
 - A gap gets the higher of the two devices' counts, of pushes and of distance each. It stays a gap
   unless the other counted more of one and no less of the other.
@@ -65,8 +65,9 @@ Efforts
   It's then overruled however large its fall. Otherwise its hill counts, even if it's a phone's noise.
 - What a device counted in a gap is no part of the 500 m, since it may be catching up for the hill.
 - Each fall is measured by one device, so two small ones on either side of a changeover aren't added.
-- An effort starts at a sample, includes any rests, and needs a push if its device counts them. Its
-  time is shown rounded up to a tenth. An exact tie goes to the earlier session.
+- An effort starts at a sample, includes any rests, and needs a push if its device counts them, even
+  if that counter failed. Its time is shown rounded up to a tenth. An exact tie goes to the earlier
+  session.
 - A distance that repeats across a gap or a pause is a stall too. The first after blank ones isn't.
 - A hill that no device recorded, as before they were started, isn't held against an effort.
 

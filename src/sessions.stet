@@ -104,7 +104,7 @@ pub fn Session.new(take recordings: List<Recording>, thresholds: Thresholds) -> 
   doubt_level_track(edit recordings)
   recordings.sort_by(
     recording => (
-      not recording.has_pushes,
+      Int(timeline.counter_of(recording, thresholds)),
       not recording.has_heights,
       -(recording.end() - recording.start()).ms(),
       -recording.samples.size,

@@ -131,3 +131,11 @@ test "the same ground is level, whichever device speaks for it" (
   expect levels([phone, part]) == levels([whole])
   expect levels([phone, at_height(part, stuck)]) == levels([whole])
 }
+
+test "a failed counter is trusted after a working one and before none, whatever else they have" {
+  working = Recording { ..record([Leg {}], file: "working"), has_heights: false }
+  frozen = record([Leg { steps: 91, seconds: 10, pushes: 0 }, Leg {}], file: "failed")
+  missing = record([Leg { steps: 100, seconds: 10, pushes: 0 }], file: "missing")
+  recordings = join([missing, Recording { ..frozen, has_heights: false }, working])[0].recordings
+  expect recordings.map(each => each.file) == ["working", "failed", "missing"]
+}

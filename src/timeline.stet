@@ -1,5 +1,5 @@
 // Says what the racer was doing from each sample to the next, and adds that up.
-import ./recording { HeartRate, Recording, metre }
+import ./recording { HeartRate, Recording, Sample, metre }
 import ./thresholds { Thresholds }
 
 // A stroke can take longer than a sample, so it's still pushing for this long after a push.
@@ -8,11 +8,16 @@ const stroke_time = 2s
 // Covering less than this in a second, with no push, is resting.
 const resting_speed = metre / 2
 
+// More coasting than this, with no push counted meanwhile, means that the counter has failed.
+const longest_coasting = 15m
+
+pub type Counter = working | failed | missing  // The most trusted is first.
+
 pub type Phase =
   | pushing
   | coasting
   | resting
-  | moving  // Pushing or coasting, by a device that doesn't count pushes.
+  | moving  // Pushing or coasting, by a device that wasn't counting pushes.
   | gap
 
 pub data Step {
@@ -83,7 +88,8 @@ pub fn steps_of(recording: Recording, levels: [Bool], thresholds: Thresholds) ->
   claim in_order(result) and every step in result { is_counted_by(step, recording) }
 
   samples = recording.samples
-  var steps = List<Step>(), last_push: Moment? = none, last_moved = recording.start()
+  phases = phases_of(recording, thresholds)
+  var steps = List<Step>(), last_moved = recording.start()
   for at in 1..samples.size {
     invariant in_order(steps) and every step in steps { step.end <= samples[at - 1].time }
 
@@ -91,21 +97,22 @@ pub fn steps_of(recording: Recording, levels: [Bool], thresholds: Thresholds) ->
     after = samples[at]
     distance = after.distance - before.distance
     pushes = after.pushes - before.pushes
-    is_gap = thresholds.is_gap(before, after)
-    if is_gap and distance == 0 and pushes == 0 { continue }
+    phase = phases[at - 1]
+    if phase == :gap and distance == 0 and pushes == 0 { continue }
 
-    is_rolling = distance * 1000 >= resting_speed * (after.time - before.time).ms()
-    is_mid_stroke = last_push is some(pushed) and after.time - pushed <= stroke_time
-    is_counted = recording.has_pushes and before.has_count and after.has_count
-    if pushes > 0 { last_push = after.time }
+    is_counted = recording.has_pushes and phase != :moving and before.has_count and after.has_count
     steps.push(Step {
       start: before.time,
       end: after.time,
-      phase: phase_of(is_gap, pushes > 0, is_rolling, recording.has_pushes, is_mid_stroke),
+      phase,
       distance,
       last_moved,
       pushes,
-      uncounted: if is_rolling and not is_counted { after.time - before.time } else { 0s },
+      uncounted: if is_rolling(before, after) and not is_counted {
+        after.time - before.time
+      } else {
+        0s
+      },
       heart_rate: after.heart_rate,
       is_level: if recording.has_heights { levels[at - 1] } else { none },
     })
@@ -114,6 +121,52 @@ pub fn steps_of(recording: Recording, levels: [Bool], thresholds: Thresholds) ->
   }
 
   steps
+}
+
+pub fn counter_of(recording: Recording, thresholds: Thresholds) -> Counter {
+  if not recording.has_pushes { return :missing }
+  if phases_of(recording, thresholds).has(:moving) { :failed } else { :working }
+}
+
+// Returns a phase for each pair of neighbouring samples.
+fn phases_of(recording: Recording, thresholds: Thresholds) -> List<Phase> {
+  samples = recording.samples
+  var phases = List<Phase>(), last_push: Moment? = none
+  var coasted = 0s, believed = List<Size>()  // The coasting since that push, and where it is.
+  for at in 0..samples.size - 1 {
+    before = samples[at]
+    after = samples[at + 1]
+    has_push = after.pushes > before.pushes
+    phases.push(
+      phase_of(
+        thresholds.is_gap(before, after),
+        has_push,
+        is_rolling(before, after),
+        recording.has_pushes,
+        last_push is some(pushed) and after.time - pushed <= stroke_time,
+      )
+    )
+
+    if has_push {
+      last_push = after.time
+      coasted = 0s
+      believed.clear()
+    } else if phases[at] == :coasting {
+      coasted += after.time - before.time
+      believed.push(at)
+    }
+
+    if coasted > longest_coasting {
+      for step in believed { phases[step] = :moving }
+      believed.clear()
+    }
+  }
+
+  phases
+}
+
+fn is_rolling(before: Sample, after: Sample) -> Bool {
+  (after.distance - before.distance) * 1000 >= resting_speed * (after.time - before.time).ms()
 }
 
 table phase_of(is_gap: Bool, pushed: Bool, rolling: Bool, counts: Bool, mid_stroke: Bool) -> Phase {

@@ -46,3 +46,8 @@ test "the heart rate is averaged over the time that has one" {
   expect (totals.time, totals.distance, totals.pushes) == (605s, 20_000, 4)
   expect Totals {}.heart_rate() is none
 }
+
+test "the stroke before a counter fails, and the coasting after it recovers, both stand" {
+  found = phases([Leg {}, Leg { steps: 903, pushes: 0 }, Leg {}, Leg { seconds: 5, pushes: 0 }])
+  expect found == "pushing ".repeat(3) + "moving ".repeat(901) + "pushing coasting"
+}
