@@ -476,3 +476,14 @@ test "a working counter is trusted before a longer recording's frozen one" with 
     expect run_command("frozen.csv good.csv --show sessions") == CommandResult { stdout: expected }
   })
 }
+
+test "a catch-up keeps the ground that the phone didn't measure" with scenarios {
+  with_tool(() => {
+    steady = Leg { steps: 10, seconds: 10, mm: 50_000, pushes: 10 }
+    tunnel = [Leg { seconds: 200, mm: 0, pushes: 0 }, Leg { ..steady, steps: 1, mm: 1_050_000 }]
+    write_file("watch.csv", file_of("track", [steady] + tunnel + [Leg { ..steady, steps: 19 }]))
+    write_file("phone.csv", file_of("track", [Leg { ..steady, steps: 50, pushes: 0 }], 200))
+    expect run_command("watch.csv phone.csv --show sessions").stdout
+      .contains("3.5     4:50      0:00     0:00     6:50    300+  150  watch.csv + phone.csv")
+  })
+}

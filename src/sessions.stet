@@ -4,7 +4,9 @@ import ./conditions { Conditions }
 import ./hills
 import ./recording { Recording }
 import ./thresholds { Thresholds }
-import ./timeline { Step, Totals, between, distance_in, in_order, is_counted_by, pushes_in }
+import ./timeline {
+  Step, Totals, between, distance_in, in_order, is_counted_by, never_catches_up, pushes_in,
+}
 
 pub type Session {
   pub readonly date: time.Date,
@@ -29,6 +31,12 @@ pub type Session {
   claim every step in @steps {
     step.phase == :gap or any recording in @recordings { is_counted_by(step, recording) }
   }
+
+  claim if every each in @recordings { never_catches_up(each) } { have_no_catch_up(@steps) }
+
+spec fn have_no_catch_up(steps: [Step]) -> Bool {
+  every step in steps { not step.catches_up() }
+}
 
 // If the devices' notes disagree, the most trusted one's stand.
 pub fn Session.conditions(self) -> Conditions { @recordings[0].conditions }
@@ -158,6 +166,8 @@ fn improve(kept: [Step], others: [Step]) -> List<Step> {
     step.phase == :gap or others.has(step) or counts_as_in(step, kept)
   }
 
+  claim if have_no_catch_up(kept) and have_no_catch_up(others) { have_no_catch_up(result) }
+
   var steps = List<Step>()
   for at, step in kept {
     invariant every done in steps {
@@ -196,12 +206,14 @@ fn fill_gap(gap: Step, others: [Step]) -> List<Step> {
   claim every step in result { step.phase == gap.phase or others.has(step) }
   claim pushes_in(result) == max(gap.pushes, pushes_in(between(others, gap.start, gap.end)))
   claim distance_in(result) == max(gap.distance, distance_in(between(others, gap.start, gap.end)))
+  claim if not gap.catches_up() and have_no_catch_up(others) { have_no_catch_up(result) }
 
   inside = between(others, gap.start, gap.end)
   pushes = inside.sum(step => step.pushes)
   distance = inside.sum(step => step.distance)
   is_same = pushes == gap.pushes and distance == gap.distance
   if pushes >= gap.pushes and distance >= gap.distance and not is_same { return inside }
+  moved = inside.first_where(step => step.distance > 0)
   seen = Totals.of(inside, _ => true)
   uncounted = max(0s, gap.uncounted - (seen.time - seen.uncounted))
   [
@@ -209,7 +221,11 @@ fn fill_gap(gap: Step, others: [Step]) -> List<Step> {
       ..gap,
       pushes: max(gap.pushes, pushes),
       distance: max(gap.distance, distance),
-      last_moved: if distance > gap.distance { inside[0].last_moved } else { gap.last_moved },
+      last_moved: if distance > gap.distance and moved is some(step) {
+        step.last_moved
+      } else {
+        gap.last_moved
+      },
       uncounted,
     },
   ]

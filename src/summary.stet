@@ -5,7 +5,7 @@ import ./efforts { Effort, are_efforts_of }
 import ./recording { Recording }
 import ./sessions { Session, are_apart, as_recorded, is_joined }
 import ./thresholds { Thresholds }
-import ./timeline { Phase, Totals, distance_in, pushes_in }
+import ./timeline { Phase, Totals, distance_in, never_catches_up, pushes_in }
 
 // Two devices are never started at once, so this much movement without a counter isn't remarked on.
 const uncounted_grace = 1m
@@ -45,13 +45,15 @@ spec fn is_faithful(summary: Summary, thresholds: Thresholds) -> Bool {
 }
 
 // True if each count is that of the session's steps, which never overlap, or else just one device's
-// higher count. The distance may be less than the steps', since two of them can be for one stretch.
+// higher count. The distance is less than the steps' only if a device catches up.
 spec fn counts_once(totals: Totals, session: Session) -> Bool {
   totals.pushes >= pushes_in(session.steps)
     and (totals.pushes == pushes_in(session.steps)
       or any each in session.recordings { totals.pushes == each.pushes() })
     and (totals.distance <= distance_in(session.steps)
       or any each in session.recordings { totals.distance == each.distance() })
+    and (totals.distance >= distance_in(session.steps)
+      or any each in session.recordings { not never_catches_up(each) })
 }
 
 // True if no device has taken away a push or a metre from what another gives alone.

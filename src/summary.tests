@@ -151,3 +151,15 @@ test "coasting is unknown just when over 15 minutes of it have no push" (drawn: 
   expect found.time_in(:pushing) == 10s * spells.count(spell => spell == :push)
   expect found.time_in(:resting) == 30s * spells.count(spell => spell == :rest)
 }
+
+test "a catch-up loses just what the other device measured meanwhile" (
+  unseen: Moves,
+  seen: Moves,
+  after: Moves,
+) {
+  whole = ride_of(unseen + seen + [Move.slow] + after)
+  var watch = part_of(whole, 0, unseen.size + seen.size + 1)
+  for at in 1..watch.samples.size - 1 { watch.samples[at].distance = 0 }
+  phone = Recording { ..part_of(whole, unseen.size, seen.size + 1 + after.size), has_pushes: false }
+  expect summary_of([watch, phone]).totals.distance == whole.distance()
+}

@@ -66,18 +66,50 @@ pub fn between(steps: [Step], start: Moment, end: Moment) -> [Step] {
   rest[..rest.partition_point(step => step.end <= end)]
 }
 
+// True if some of the step's distance may be for ground that she covered before it began.
+pub fn Step.catches_up(self) -> Bool { @distance > 0 and @last_moved < @start }
+
+// True if the device's distance never stands still and then moves again.
+pub spec fn never_catches_up(recording: Recording) -> Bool {
+  samples = recording.samples
+  every at in 2..samples.size {
+    samples[at - 2].distance < samples[at - 1].distance
+      or samples[at - 1].distance == samples[at].distance
+  }
+}
+
+// What the steps before this one measured since its own device's distance last moved.
+spec fn measured_meanwhile(steps: [Step], at: Int) -> Int {
+  step = steps.get(at) else return 0
+  steps[..at].sum(earlier => if earlier.end > step.last_moved { earlier.distance } else { 0 })
+}
+
 // The distance that devices caught up on after another had already measured it.
 pub fn repeated_distance(steps: [Step]) -> Int {
   claim 0 <= result <= distance_in(steps)
+  claim result == 0 or any step in steps { step.catches_up() }
 
-  var repeated = 0
-  for at, step in steps {
-    if step.distance == 0 or step.last_moved == step.start { continue }
-    first = steps[..at].partition_point(earlier => earlier.end <= step.last_moved)
-    repeated += min(step.distance, steps[first..at].sum(earlier => earlier.distance))
+  // A catch-up loses only what the other devices measured meanwhile.
+  claim if in_order(steps) {
+    result <= range_list(0, steps.size).sum(at => measured_meanwhile(steps, at))
   }
 
+  var repeated = 0
+  for at in 0..steps.size { repeated += repeated_in(steps, at) }
   repeated
+}
+
+fn repeated_in(steps: [Step], at: Size) -> Size {
+  require at < steps.size
+  claim result <= steps[at].distance and (result == 0 or steps[at].catches_up())
+  claim if in_order(steps) {
+    result == min(steps[at].distance, measured_meanwhile(steps, at))
+  }
+
+  step = steps[at]
+  if not step.catches_up() { return 0 }
+  first = steps[..at].partition_point(earlier => earlier.end <= step.last_moved)
+  min(step.distance, steps[first..at].sum(earlier => earlier.distance))
 }
 
 // A pause, which is a gap in which the device counted nothing, gets no step. `levels` has an entry
@@ -86,6 +118,9 @@ pub fn steps_of(recording: Recording, levels: [Bool], thresholds: Thresholds) ->
   // Each push and millimetre that the device counted is in one step, even if it fell in a gap.
   claim pushes_in(result) == recording.pushes() and distance_in(result) == recording.distance()
   claim in_order(result) and every step in result { is_counted_by(step, recording) }
+  claim if never_catches_up(recording) {
+    every step in result { not step.catches_up() }
+  }
 
   samples = recording.samples
   phases = phases_of(recording, thresholds)
