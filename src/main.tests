@@ -487,3 +487,13 @@ test "a catch-up keeps the ground that the phone didn't measure" with scenarios 
       .contains("3.5     4:50      0:00     0:00     6:50    300+  150  watch.csv + phone.csv")
   })
 }
+
+test "a watch that dies in the phone's gap loses none of what the phone counted" with scenarios {
+  with_tool(() => {
+    gap = Leg { seconds: 250, mm: 1_500_000, pushes: 250 }
+    write_file("watch.csv", file_of("track", [Leg { ..stride, steps: 30 }]))
+    write_file("phone.csv", file_of("track", [stride, gap, stride], 280))
+    expect run_command("watch.csv phone.csv --show sessions").stdout
+      .contains("3.3     5:10      0:00     0:00     4:00     550  150  watch.csv + phone.csv")
+  })
+}
