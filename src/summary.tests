@@ -163,3 +163,29 @@ test "a catch-up loses just what the other device measured meanwhile" (
   phone = Recording { ..part_of(whole, unseen.size, seen.size + 1 + after.size), has_pushes: false }
   expect summary_of([watch, phone]).totals.distance == whole.distance()
 }
+
+// Leaves out the samples between these two, which makes a gap through which the device counted.
+fn with_gap(recording: Recording, first: Int, last: Int) -> Recording {
+  Recording { ..recording, samples: recording.samples[..first + 1] + recording.samples[last..] }
+}
+
+test "devices that start and stop in another's gap have the whole ride between them" (
+  before: Moves,
+  both: Moves,
+  missed: Moves,
+  after: Moves,
+) {
+  in_gap = both + missed + [Move.silence] + missed + both
+  whole = ride_of(before + in_gap + after)
+  phone = without_heights(with_gap(part_of(whole, before.size, in_gap.size), 0, in_gap.size))
+  early = part_of(whole, 0, before.size + both.size)
+  middle = part_of(whole, before.size + both.size + missed.size, 1)
+  late = part_of(whole, before.size + in_gap.size - both.size, both.size + after.size)
+  for devices in 3..=4 {
+    found = summary_of([phone, early, late, middle][..devices])
+    expect (found.totals.pushes, found.totals.distance) == (whole.pushes(), whole.distance())
+  }
+
+  expect summary_of([phone, early]).elapsed == phone.end() - whole.start()
+  expect summary_of([phone, late]).elapsed == whole.end() - phone.start()
+}
