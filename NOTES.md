@@ -15,6 +15,7 @@ None.
 7. A week is marked as a sudden increase exactly when it's above the threshold.
 8. A recording with a stuck altimeter never gives me a best effort.
 9. No best effort of mine starts in a stall that ends above 15 km/h.
+10. Two devices never count the same push or metre twice.
 
 ## Other rules that a user would notice
 Files
@@ -38,7 +39,13 @@ Sessions
   or after its last. Blank push counts in the middle of a file get none.
 - Of two devices, the one with the better push counter is trusted (working, failed, none), then the one
   with heights, then the longer recording. The other fills the time that it missed, and missing heart
-  rates. What the other counted in the sample that straddles a changeover is left out.
+  rates. What the other counted in the sample that straddles a changeover is left out, unless it's a gap.
+- A gap that more trusted devices cover only in part adds what it counted, less all that the session has
+  in steps that overlap it, and never below zero, for pushes and distance each. That takes off a third
+  device's steps too, and what an overlapping gap has added. Time that no device covers is Unknown.
+- A catch-up at either end of such a gap takes off the ground that would otherwise count twice.
+- Such a gap's uncovered time counts toward the + if its device had no counter. If the gap has pushes,
+  none of its time does.
 - A device that overcounts sets the session's totals, even if it's the less trusted.
 - A gap gets the higher of the two devices' counts, of pushes and of distance each. It stays a gap
   unless the other counted more of one and no less of the other.

@@ -61,5 +61,12 @@ pub fn Recording.distance(self) -> Int {
   @samples[@samples.size - 1].distance - @samples[0].distance
 }
 
+// The running total in the last sample that isn't after this moment.
+pub fn Recording.distance_at(self, moment: Moment) -> Distance {
+  require moment >= @start()
+
+  @samples[@samples.partition_point(sample => sample.time <= moment) - 1].distance
+}
+
 // False if the distance never changed, as for a watch that's worn on rollers.
 pub fn Recording.has_odometer(self) -> Bool { @distance() > 0 }

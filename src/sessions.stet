@@ -3,6 +3,7 @@ import time
 import ./conditions { Conditions }
 import ./hills
 import ./recording { Recording }
+import ./remainders { Remainder, are_counted_by, are_left_by }
 import ./thresholds { Thresholds }
 import ./timeline {
   Step, Totals, between, distance_in, in_order, is_counted_by, never_catches_up, pushes_in,
@@ -12,6 +13,7 @@ pub type Session {
   pub readonly date: time.Date,
   pub readonly recordings: List<Recording>,  // The most trusted is first.
   pub readonly steps: List<Step>,
+  pub readonly remainders: List<Remainder>,
 } where recordings.size > 0
   claim in_order(@steps)
   claim any earliest in @recordings {
@@ -22,17 +24,23 @@ pub type Session {
   claim if @recordings.size == 1 {
     pushes_in(@steps) == @recordings[0].pushes()
       and distance_in(@steps) == @recordings[0].distance()
+      and @remainders.is_empty()
   }
 
   claim pushes_in(@steps) >= @recordings[0].pushes()
   claim distance_in(@steps) >= @recordings[0].distance()
 
   // Two devices' counts for the same time are never added together.
-  claim every step in @steps {
-    step.phase == :gap or any recording in @recordings { is_counted_by(step, recording) }
-  }
+  claim are_unmixed(@steps, @recordings)
+  claim are_left_by(@remainders, @steps, @recordings)
 
   claim if every each in @recordings { never_catches_up(each) } { have_no_catch_up(@steps) }
+
+spec fn are_unmixed(steps: [Step], recordings: [Recording]) -> Bool {
+  every step in steps {
+    step.phase == :gap or any recording in recordings { is_counted_by(step, recording) }
+  }
+}
 
 spec fn have_no_catch_up(steps: [Step]) -> Bool {
   every step in steps { not step.catches_up() }
@@ -121,14 +129,40 @@ pub fn Session.new(take recordings: List<Recording>, thresholds: Thresholds) -> 
   )
 
   date = recordings.min_by(recording => recording.start())?.date else panic("a group isn't empty")
-  levels = List.filled_by(recordings.size, source => levels_of(recordings, source, thresholds))
-  var steps = timeline.steps_of(recordings[0], levels[0], thresholds)
-  for source in 1..recordings.size {
-    others = timeline.steps_of(recordings[source], levels[source], thresholds)
-    steps = fill_in(improve(steps, others), others)
+  (steps, split_gaps) = merge(recordings, thresholds)
+  Session { date, remainders: remainders.of(recordings, split_gaps, steps), recordings, steps }
+}
+
+// Returns the session's steps, and each recording's gaps that more trusted ones cover only in part.
+fn merge(recordings: [Recording], thresholds: Thresholds) -> (List<Step>, List<List<Step>>) {
+  require recordings.size > 0
+  claim in_order(result.0) and are_counted_by(result.1, recordings)
+  claim pushes_in(result.0) >= recordings[0].pushes()
+  claim distance_in(result.0) >= recordings[0].distance()
+  claim if recordings.size == 1 {
+    pushes_in(result.0) == recordings[0].pushes()
+      and distance_in(result.0) == recordings[0].distance()
+      and every gaps in result.1 { gaps.is_empty() }
   }
 
-  Session { date, recordings, steps }
+  claim are_unmixed(result.0, recordings)
+  claim if every each in recordings { never_catches_up(each) } { have_no_catch_up(result.0) }
+
+  levels = List.filled_by(recordings.size, source => levels_of(recordings, source, thresholds))
+  var steps = timeline.steps_of(recordings[0], levels[0], thresholds)
+  var split_gaps: List<List<Step>> = [[]]
+  for source in 1..recordings.size {
+    others = timeline.steps_of(recordings[source], levels[source], thresholds)
+    kept = improve(steps, others)
+    split_gaps.push(others.filter(step => step.phase == :gap and is_partly_covered(step, kept)))
+    steps = fill_in(kept, others)
+  }
+
+  for gaps in split_gaps {
+    if not gaps.is_empty() { steps = add_time_of(gaps, steps) }
+  }
+
+  (steps, split_gaps)
 }
 
 // Level steps make up a month's speed, so a recording of another venue, or of no distance, has
@@ -270,4 +304,67 @@ fn fill_in(kept: [Step], others: [Step]) -> List<Step> {
   }
 
   steps
+}
+
+fn is_partly_covered(gap: Step, kept: [Step]) -> Bool {
+  covering = timeline.overlapping(kept, gap.start, gap.end)
+  not covering.is_empty() and not uncovered_parts([gap], covering).is_empty()
+}
+
+// Adds the time in these gaps that no step has, but none of their counts. A gap with pushes shows
+// that a counter was running, even where a step's own device had none.
+fn add_time_of(gaps: [Step], kept: [Step]) -> List<Step> {
+  proved require in_order(kept)
+  claim in_order(result)
+  claim pushes_in(result) >= pushes_in(kept) and distance_in(result) >= distance_in(kept)
+  claim every step in result { step.phase == :gap or counts_as_in(step, kept) }
+  claim if have_no_catch_up(kept) { have_no_catch_up(result) }
+
+  counted = kept.map(step => Step {
+    ..step,
+    uncounted: min(step.uncounted, step.duration() - time_counted(step, gaps)),
+  })
+
+  fill_in(counted, uncovered_parts(gaps, kept))
+}
+
+// How much of the step's time is in gaps that have pushes.
+fn time_counted(step: Step, gaps: [Step]) -> Duration {
+  var total = 0s
+  for gap in timeline.overlapping(gaps, step.start, step.end) {
+    if gap.pushes > 0 { total += min(step.end, gap.end) - max(step.start, gap.start) }
+  }
+
+  total
+}
+
+fn uncovered_parts(gaps: [Step], kept: [Step]) -> List<Step> {
+  claim in_order(result)
+  claim every part in result {
+    part.phase == :gap and part.pushes == 0 and part.distance == 0
+  }
+
+  var parts = List<Step>()
+  var reached = gaps.first()?.start else return parts
+  for gap in gaps {
+    invariant every part in parts { part.end <= reached }
+
+    reached = max(reached, gap.start)
+    for step in timeline.overlapping(kept, gap.start, gap.end) {
+      invariant every part in parts { part.end <= reached }
+
+      if reached < step.start { parts.push(empty_part(gap, reached, step.start)) }
+      reached = max(reached, step.end)
+    }
+
+    if reached < gap.end { parts.push(empty_part(gap, reached, gap.end)) }
+    reached = max(reached, gap.end)
+  }
+
+  parts
+}
+
+fn empty_part(gap: Step, start: Moment, end: Moment) -> Step {
+  uncounted = min(gap.uncounted, end - start)
+  Step { ..gap, start, end, phase: :gap, pushes: 0, distance: 0, uncounted }
 }

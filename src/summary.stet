@@ -44,15 +44,18 @@ spec fn is_faithful(summary: Summary, thresholds: Thresholds) -> Bool {
     and are_efforts_of(summary.efforts, session, thresholds)
 }
 
-// True if each count is that of the session's steps, which never overlap, or else just one device's
-// higher count. The distance is less than the steps' only if a device catches up.
+// True if each count is that of the session's steps, which never overlap, and its remainders, or
+// else just one device's higher count. The distance is less than theirs only if a device catches
+// up.
 spec fn counts_once(totals: Totals, session: Session) -> Bool {
-  totals.pushes >= pushes_in(session.steps)
-    and (totals.pushes == pushes_in(session.steps)
+  pushes = pushes_in(session.steps) + session.remainders.sum(each => each.pushes)
+  distance = distance_in(session.steps) + session.remainders.sum(each => each.distance)
+  totals.pushes >= pushes
+    and (totals.pushes == pushes
       or any each in session.recordings { totals.pushes == each.pushes() })
-    and (totals.distance <= distance_in(session.steps)
+    and (totals.distance <= distance
       or any each in session.recordings { totals.distance == each.distance() })
-    and (totals.distance >= distance_in(session.steps)
+    and (totals.distance >= distance
       or any each in session.recordings { not never_catches_up(each) })
 }
 
@@ -163,13 +166,15 @@ fn Summary.new(session: Session, thresholds: Thresholds) -> Summary {
   }
 }
 
-// The steps follow the most trusted device even if its counter failed, and leave out what straddles
-// a changeover, so one device alone may have counted more.
+// The steps follow the most trusted device even if it undercounts, and leave out a sample that
+// straddles a changeover, so one device alone may have counted more.
 fn totals_of(session: Session) -> Totals {
   claim counts_once(result, session) and loses_nothing(result, session)
 
   var totals = Totals.of(session.steps, _ => true)
   totals.distance -= timeline.repeated_distance(session.steps)
+  totals.pushes += session.remainders.sum(each => each.pushes)
+  totals.distance += session.remainders.sum(each => each.distance)
   for each in session.recordings {
     totals.pushes = max(totals.pushes, each.pushes())
     totals.distance = max(totals.distance, each.distance())

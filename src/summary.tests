@@ -1,3 +1,4 @@
+import random
 import ./conditions { Venue }
 import ./helpers { Leg, Move, Moves, day, part_of, record, ride_of, without_heights }
 import ./recording { Distance, Sample }
@@ -18,7 +19,7 @@ test "a longer recording whose counter failed takes away none of the other's pus
 test "a gap that began before the other device stopped keeps its pushes" {
   phone = record([Leg {}, Leg { seconds: 90, mm: 900_000, pushes: 180 }], 98)
   totals = summary_of([record([Leg { steps: 100 }]), phone]).totals
-  expect (totals.pushes, totals.distance) == (181, 905_000)
+  expect (totals.pushes, totals.distance) == (279, 1_395_000)
 }
 
 test "a tunnel counts once if one device measured it and the other caught up after it" {
@@ -188,4 +189,84 @@ test "devices that start and stop in another's gap have the whole ride between t
 
   expect summary_of([phone, early]).elapsed == phone.end() - whole.start()
   expect summary_of([phone, late]).elapsed == whole.end() - phone.start()
+}
+
+test "a gap adds what's left of its pushes and of its distance, and never less than none" {
+  (pushes, more_pushes) = each((5, 0), (30, 20))
+  (mm, more_mm) = each((20_000, 0), (150_000, 100_000))
+  found = summary_of([record([Leg { steps: 100 }]), record([Leg { seconds: 40, mm, pushes }], 90)])
+  expect (found.totals.pushes, found.totals.distance) == (100 + more_pushes, 500_000 + more_mm)
+  expect found.unknown_time() == 30s
+}
+
+test "the uncovered time of a gap gets a + just if it's over a minute with no counter" {
+  (seconds, pushes) = (each(70, 71), each(0, 70))
+  watch = record([Leg { steps: 100 }])
+  other = record([Leg { seconds, mm: 350_000, pushes }], 90)
+  phone = record([Leg { steps: seconds, pushes: 0 }], 90)
+  for devices in 2..=3 {
+    expect summary_of([watch, other, phone][..devices]).lacks_pushes
+      == (seconds > 70 and pushes == 0)
+  }
+}
+
+test "a gap's ground counts once, wherever the watch stalls in or around it" {
+  (start, stall) = (each(0, 30), each(5, 15, 35, 45))
+  legs = [
+    Leg { steps: stall },
+    Leg { steps: 10, mm: 0 },
+    Leg { mm: 55_000 },
+    Leg { steps: 50 - stall },
+  ]
+  gap = Leg { seconds: 50, mm: 250_000, pushes: 50 }
+  phone = without_heights(record([Leg { steps: 10 }, gap, Leg { steps: 10 }], 10))
+  found = summary_of([record(legs, start), phone])
+  seconds = if start == 0 { 80 } else { 81 }
+
+  // A step that overlaps the gap is taken off whole, even if it catches up for earlier ground.
+  straddled = if (start, stall) == (0, 15) { 25_000 } else { 0 }
+  expect (found.totals.pushes, found.totals.distance) == (seconds, 5000 * seconds - straddled)
+}
+
+test "a gap that catches up for its own stall adds only new ground" {
+  legs = [Leg { steps: 10, mm: 0 }, Leg { seconds: 40, mm: 250_000, pushes: 40 }]
+  expect summary_of([record([Leg { steps: 100 }]), record(legs, 80)]).totals.distance == 650_000
+}
+
+// Two or three devices each start late, stop early, miss rows and fall behind.
+test "no push or metre counts twice, however the devices' gaps overlap" (seed: Int) {
+  var rng = random.new(seed)
+  for _ in 0..200 {
+    whole = record(List.filled_by(12, _ => Leg {
+      seconds: 4,
+      mm: 10_000 * rng.below(4),
+      pushes: rng.below(2),
+    }))
+
+    var devices = List<Recording>()
+    for _ in 0..2 + rng.below(2) {
+      var samples = List<Sample>()
+      for sample in whole.samples {
+        match Row.all[rng.below(3)] {
+          :fresh => samples.push(sample)
+          :stale if samples.last() is some(last) =>
+            samples.push(Sample { ..sample, distance: last.distance })
+          else => {}
+        }
+      }
+
+      if samples.size >= 2 {
+        devices.push(Recording { ..whole, samples, has_heights: rng.below(2) == 0 })
+      }
+    }
+
+    for members in sessions.group(devices) {
+      ridden = whole.samples.filter(
+        sample => members.any(each => each.start() <= sample.time <= each.end())
+      )
+      truth = Recording { ..whole, samples: ridden }
+      totals = totals_of(Session(members, Thresholds {}))
+      expect totals.pushes <= truth.pushes() and totals.distance <= truth.distance()
+    }
+  }
 }

@@ -66,6 +66,12 @@ pub fn between(steps: [Step], start: Moment, end: Moment) -> [Step] {
   rest[..rest.partition_point(step => step.end <= end)]
 }
 
+// Returns the steps that have any of the time between two moments.
+pub fn overlapping(steps: [Step], start: Moment, end: Moment) -> [Step] {
+  rest = steps[steps.partition_point(step => step.end <= start)..]
+  rest[..rest.partition_point(step => step.start < end)]
+}
+
 // True if some of the step's distance may be for ground that she covered before it began.
 pub fn Step.catches_up(self) -> Bool { @distance > 0 and @last_moved < @start }
 
@@ -99,7 +105,8 @@ pub fn repeated_distance(steps: [Step]) -> Int {
   repeated
 }
 
-fn repeated_in(steps: [Step], at: Size) -> Size {
+// The part of that which is in one step.
+pub fn repeated_in(steps: [Step], at: Size) -> Size {
   require at < steps.size
   claim result <= steps[at].distance and (result == 0 or steps[at].catches_up())
   claim if in_order(steps) {
