@@ -21,3 +21,13 @@ grep -q 'no such file or folder' err
 
 "$PROGRAM" --help > out
 grep -q usage out
+
+# A link to a folder is skipped with a warning, though it leads outside what the program may read.
+mkdir log elsewhere
+cp a.csv log/
+sed s/04-06/04-07/ a.csv > elsewhere/b.csv
+"$PROGRAM" log > expected
+ln -s ../elsewhere log/may
+"$PROGRAM" log > out 2> err
+diff expected out
+grep -q '^season: log/may: .*skipped' err
