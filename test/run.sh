@@ -31,3 +31,30 @@ ln -s ../elsewhere log/may
 "$PROGRAM" log > out 2> err
 diff expected out
 grep -q '^season: log/may: .*skipped' err
+
+# Each link that may hide recordings is named, and no other.
+mkdir log/2026 log/.old
+touch log/plan.txt
+ln -s .. log/2026/up
+ln -s 2026 log/folder.csv
+ln -s loop log/loop
+ln -s 2026 log/.hidden
+ln -s ../../elsewhere log/2026/.hidden
+ln -s .. log/.old/up
+ln -s plan.txt log/plan
+ln -s nowhere log/broken
+"$PROGRAM" log/ > out 2> err
+diff expected out
+diff - err <<END
+season: log/2026/up: this link to a folder was skipped
+season: log/folder.csv: this link to a folder was skipped
+season: log/loop: this link was skipped, and may lead to a folder
+season: log/may: this link was skipped, and may lead to a folder
+END
+
+# A link to a recording is read, and so is a linked folder that the command line names.
+ln -s a.csv log/same.csv
+"$PROGRAM" log 2> err | grep -q 'log/a.csv + log/same.csv'
+"$PROGRAM" log/may > out 2> err
+grep -q log/may/b.csv out
+test ! -s err
