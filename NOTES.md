@@ -25,8 +25,10 @@ Files
   time beside one with a blank is a gap. Every row's height counts toward a hill.
 - A file is refused if a running total falls, or a time isn't later than the one before or is over
   12 hours later. A push counter that never moves is no counter, and a heart rate of 0 is no reading.
-- Notes are compared and shown in lower case. In a folder, hidden files and folders are passed over,
-  and so are links to other folders.
+- Notes are compared and shown in lower case. In a folder, hidden files and folders are passed over.
+- A link to a folder inside a folder is skipped with a warning, even if its name ends in .csv. The
+  program can't look outside the folders that it's given, so any link that leads there or has an
+  absolute target gets a warning too, unless its name ends in .csv. Then it's taken for a recording.
 
 Sessions
 - Recordings are one session when their times overlap, even by a second or during a pause, and whatever

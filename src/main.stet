@@ -2,6 +2,7 @@
 //
 // Reads the recordings, and prints their review. Only this module uses ports.
 import cli
+import file_details
 import io
 import system
 import ./recording { Recording }
@@ -46,8 +47,12 @@ fn Options.thresholds(self) -> Thresholds {
 
 fn millimetres(length: Metres) -> Size { length.units * 10 }
 
-// The recordings that were read, and a message for each file that couldn't be.
-data Loaded { recordings: List<Recording> = [], problems: List<Text> = [] }
+// The recordings that were read, and a message for each file that couldn't be or link that wasn't.
+data Loaded {
+  recordings: List<Recording> = [],
+  problems: List<Text> = [],
+  warnings: List<Text> = [],
+}
 
 fn Loaded.add_path(edit self, named: cli.File) {
   if io.stat(named.path())?.kind != :folder {
@@ -55,20 +60,43 @@ fn Loaded.add_path(edit self, named: cli.File) {
     return
   }
 
-  entries = io
-    .walk(named.path(), below => not is_hidden(below))
-    .filter(entry => entry.stat.kind != :folder and is_recording(entry.name))
-  if entries.is_empty() {
-    @problems.push("{named.text()}: this folder has no .csv files")
+  var has_recordings = false
+  for entry in io.walk(named.path(), below => not is_hidden(below)) {
+    if entry.stat.kind == :folder or is_hidden(entry.name) { continue }
+    name = "{named.text().trim_suffix("/")}/{entry.name}"
+    if link_warning(entry) is some(warning) {
+      @warnings.push("{name}: {warning}")
+    } else if is_recording(entry.name) {
+      @add_file(name, entry.path)
+      has_recordings = true
+    }
   }
 
-  for entry in entries {
-    @add_file("{named.text().trim_suffix("/")}/{entry.name}", entry.path)
+  if not has_recordings {
+    @problems.push("{named.text()}: this folder has no .csv files")
   }
 }
 
+// If a link that's named like a recording can't be followed, the attempt to read it says so.
+fn link_warning(entry: io.WalkEntry) -> Str? {
+  if entry.stat.kind != :link { return none }
+  match leads_to_folder(entry) {
+    some(true) => "this link to a folder was skipped"
+    none if not is_recording(entry.name) => "this link was skipped, and may lead to a folder"
+    else => none
+  }
+}
+
+// None if we can't tell. The limits forbid a look outside the named folder, so we don't try one.
+fn leads_to_folder(link: io.WalkEntry) -> Bool? {
+  target = file_details.link_target(link.path).utf8_lossy() catch _ { return none }
+  if target.starts_with("/") or target.count("..") > link.name.count("/") { return none }
+  found = io.stat(link.path) catch _ { return none }
+  found?.kind == :folder
+}
+
 fn is_hidden(path: Str) -> Bool { path.starts_with(".") or path.contains("/.") }
-fn is_recording(path: Str) -> Bool { path.lower_ascii().ends_with(".csv") and not is_hidden(path) }
+fn is_recording(path: Str) -> Bool { path.lower_ascii().ends_with(".csv") }
 
 fn Loaded.add_file(edit self, name: Str, path: Path) {
   @recordings.push(recording_file.parse(name, io.read_text(path))) catch e {
@@ -108,7 +136,8 @@ fn warn_of_disputes(season: [Summary]) {
 
 fn main() -> u8 {
   options = cli.read<Options>("season") catch e { return cli.report(e) }
-  Loaded { recordings, problems } = take load(options.paths)
+  Loaded { recordings, problems, warnings } = take load(options.paths)
+  for warning in warnings { warn(warning) }
 
   // A review with a session missing would show a false dip in one week and a false rise in the
   // next.
