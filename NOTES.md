@@ -1,7 +1,12 @@
 # Notes
 
 ## Open questions
-None.
+Each has the answer that the program gives today.
+
+- **Can a working altimeter overrule a stuck one's hill?** Yes, as it can any less trusted device's, on
+  ground that it recorded without a gap. Otherwise a height that fell to 0 and stuck would cost efforts.
+- **May the program look outside the folders that it's given?** No. So it can't tell whether a link that
+  leads there is to a folder, and warns of one to a file too.
 
 ## Rules that must always hold
 1. A best effort of mine never spans a gap in the recording.
@@ -26,9 +31,9 @@ Files
 - A file is refused if a running total falls, or a time isn't later than the one before or is over
   12 hours later. A push counter that never moves is no counter, and a heart rate of 0 is no reading.
 - Notes are compared and shown in lower case. In a folder, hidden files and folders are passed over.
-- A link to a folder inside a folder is skipped with a warning, even if its name ends in .csv. The
-  program can't look outside the folders that it's given, so any link that leads there or has an
-  absolute target gets a warning too, unless its name ends in .csv. Then it's taken for a recording.
+- A link to a folder inside a folder is skipped with a warning, even if its name ends in .csv. So is
+  any link that leads outside the named folder or has an absolute target, but one of those whose name
+  ends in .csv is taken for a recording.
 
 Sessions
 - Recordings are one session when their times overlap, even by a second or during a pause, and whatever
@@ -65,7 +70,7 @@ Efforts
   level, and rollers' heights are ignored.
 - A road of under 2 km whose height never changes is level, unless another device shows a hill.
 - Every row counts toward a stuck altimeter, even across a gap, and a blank height isn't a different
-  one. A stuck recording's hills count as any device's do, so a more trusted altimeter can overrule them.
+  one. A stuck recording's hills count as any device's do.
 - A session has at most one effort at each distance, from one device. A stretch that the more trusted
   device recorded whole, with heights, is timed by that device alone.
 - A hill that another of the session's devices recorded counts too, whatever its notes say, until

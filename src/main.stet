@@ -47,7 +47,8 @@ fn Options.thresholds(self) -> Thresholds {
 
 fn millimetres(length: Metres) -> Size { length.units * 10 }
 
-// The recordings that were read, and a message for each file that couldn't be or link that wasn't.
+// The recordings that were read, a problem for each file that couldn't be, and a warning for each
+// link that was skipped.
 data Loaded {
   recordings: List<Recording> = [],
   problems: List<Text> = [],
