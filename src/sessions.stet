@@ -347,8 +347,6 @@ fn uncovered_parts(gaps: [Step], kept: [Step]) -> List<Step> {
   var parts = List<Step>()
   var reached = gaps.first()?.start else return parts
   for gap in gaps {
-    invariant every part in parts { part.end <= reached }
-
     reached = max(reached, gap.start)
     for step in timeline.overlapping(kept, gap.start, gap.end) {
       invariant every part in parts { part.end <= reached }
