@@ -3,10 +3,8 @@
 ## Open questions
 Each has the answer that the program gives today.
 
-- **Can a working altimeter overrule a stuck one's hill?** Yes, as it can any less trusted device's, on
-  ground that it recorded without a gap. Otherwise a height that fell to 0 and stuck would cost efforts.
-- **May the program look outside the folders that it's given?** No. So it can't tell whether a link that
-  leads there is to a folder, and warns of one to a file too.
+- **Should a cadence's higher total beat a working counter's?** It does. The counter is trusted for the
+  time that it recorded, but by rule 4 the session never has fewer pushes than the export alone.
 
 ## Rules that must always hold
 1. A best effort of mine never spans a gap in the recording.
@@ -21,19 +19,43 @@ Each has the answer that the program gives today.
 8. A recording with a stuck altimeter never gives me a best effort.
 9. No best effort of mine starts in a stall that ends above 15 km/h.
 10. Two devices never count the same push or metre twice.
+11. An export alone gives the same review as a CSV with the same rows, counts and notes, apart from the +.
+12. Cadence gives me no pushes across more than `--max-gap` without a reading, and rounding loses less
+    than one push in a recording.
+13. No recording gets a surface or chair that neither it nor its diary line gave.
 
 ## Other rules that a user would notice
 Files
-- Only the plain CSV that README.md describes is read, and no device's own format.
+- A file that the command line names is read as CSV, unless its name ends in .tcx.
 - A row with a blank distance, height or push count is left out, unless the whole column is blank. The
   first and last rows are kept for the totals, as are the first and last with a push count, but the
   time beside one with a blank is a gap. Every row's height counts toward a hill.
 - A file is refused if a running total falls, or a time isn't later than the one before or is over
   12 hours later. A push counter that never moves is no counter, and a heart rate of 0 is no reading.
 - Notes are compared and shown in lower case. In a folder, hidden files and folders are passed over.
-- A link to a folder inside a folder is skipped with a warning, even if its name ends in .csv. So is
-  any link that leads outside the named folder or has an absolute target, but one of those whose name
-  ends in .csv is taken for a recording.
+- A link to a folder inside a folder is skipped with a warning, even if it's named like a recording. So
+  is any link that leads outside the named folder or has an absolute target, since the program may not
+  look there, but one of those whose name ends in .csv or .tcx is taken for a recording.
+
+Exports
+- Each `Activity` outside courses and extensions is a recording, even in a multisport session. One that's
+  skipped keeps its number. If no recording is left, the review is empty and the exit code is 0.
+- Only the time is checked in a trackpoint that's passed over, or in an activity that's skipped.
+- As in a CSV, a time needs its offset or Z, rollers' heights aren't checked, and an activity with just
+  one distance is refused. An empty element is a blank cell, and of a repeated one the last counts.
+- A cadence that never adds up to a push is no counter, and one that stays at 0 fails as a counter does.
+- A lapse is more than `--max-gap` between two cadence readings. The parts of it in which she was
+  rolling, from each row with a distance to the next, count toward the +, unless another device was
+  counting then.
+
+The diary
+- A time in `from` is HH:MM or HH:MM:SS, after a space or a T, and `to` has none. Times are the wall
+  clock's, so both passes of the hour that repeats in autumn get the same line.
+- A note with nothing after its colon is one that the recording lacks. A surface is taken whole, so a
+  recording's own "road" doesn't get the diary's "wet".
+- Other columns are ignored. If the diary is bad, its first bad line is named and no recording is read.
+- The diary is passed over under any name or link. A folder with nothing else is refused as empty.
+- A zone's name is case-sensitive. Its rules are built in, so a change in the law needs a new build.
 
 Sessions
 - Recordings are one session when their times overlap, even by a second or during a pause, and whatever
@@ -43,16 +65,17 @@ Sessions
   0.5 m/s or more, and resting below that. Gaps, and movement with no counter, are "Unknown".
 - Pushes and distance that a device counted during a gap are in the totals.
 - Pushes get a + if she rolled for over a minute with no counter, as before a file's first push count
-  or after its last. Blank push counts in the middle of a file get none.
-- Of two devices, the one with the better push counter is trusted (working, failed, none), then the one
-  with heights, then the longer recording. The other fills the time that it missed, and missing heart
-  rates. What the other counted in the sample that straddles a changeover is left out, unless it's a gap.
+  or after its last. Blank push counts in the middle of a CSV get none.
+- Of two devices, the one with the better push count is trusted (a working counter, a working cadence, a
+  failed one of either, none), then the one with heights, then the longer recording. The other fills the
+  time that it missed, and missing heart rates. What the other counted in the sample that straddles a
+  changeover is left out, unless it's a gap.
 - A gap that more trusted devices cover only in part adds what it counted, less all that the session has
   in steps that overlap it, and never below zero, for pushes and distance each. That takes off a third
   device's steps too, and what an overlapping gap has added. Time that no device covers is Unknown.
 - A catch-up at either end of such a gap takes off the ground that would otherwise count twice.
 - Such a gap's uncovered time counts toward the + if its device had no counter. If the gap has pushes,
-  none of its time does.
+  none of its time does, apart from a lapse in its cadence.
 - A device that overcounts sets the session's totals, even if it's the less trusted.
 - A gap gets the higher of the two devices' counts, of pushes and of distance each. It stays a gap
   unless the other counted more of one and no less of the other.
@@ -61,7 +84,8 @@ Sessions
   under the trusted device's chair. One that names another venue gives no efforts and no level speed.
   If one measured a track's heights, one that didn't gives no efforts.
 - A device whose distance never changes gives no level speed, and leaves the efforts to the other.
-- A session belongs to the day that it began, by the offset in its file. Weeks begin on Monday.
+- A session belongs to the day that it began, by a CSV's own offset or an export's `--zone`. Weeks begin
+  on Monday.
 
 Efforts
 - The allowed descent limits the greatest fall from any point to any later one, and not just start to
@@ -70,7 +94,7 @@ Efforts
   level, and rollers' heights are ignored.
 - A road of under 2 km whose height never changes is level, unless another device shows a hill.
 - Every row counts toward a stuck altimeter, even across a gap, and a blank height isn't a different
-  one. A stuck recording's hills count as any device's do.
+  one. A stuck recording's hills count, and can be overruled, as any device's.
 - A session has at most one effort at each distance, from one device. A stretch that the more trusted
   device recorded whole, with heights, is timed by that device alone.
 - A hill that another of the session's devices recorded counts too, whatever its notes say, until
