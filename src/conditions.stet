@@ -1,4 +1,5 @@
 // What a session was done on and in, which decides what it may be compared with.
+import unicode
 
 pub table Venue | title: Str {
   track         | "Track"
@@ -16,3 +17,20 @@ pub data Conditions {
 pub fn Conditions.surface_note(self) -> Text {
   if @surface.is_empty() { @venue.name } else { "{@venue.name}, {@surface}" }
 }
+
+// A spreadsheet pads a note's line with separators when it saves the file.
+const padding = ascii_set(",; \t\r")
+
+pub fn note_key(note: Str) -> Text { unicode.name_key(note.trim_chars(padding)) }
+
+pub data Surface { venue: Venue, detail: Text }
+
+// Reads a note such as "Road, wet".
+pub fn Surface.parse(note: Str) -> Surface? {
+  key = note_key(note)
+  (kind, detail) = key.cut(',')
+  Surface { venue: try Venue.from_name(kind.trim()), detail: (detail else "").trim() }
+}
+
+// What a recording says of its own conditions.
+pub data Notes { surface: Surface? = none, chair: Text? = none }

@@ -1,8 +1,7 @@
 // Reads a recording's file: lines of notes that begin with #, and then a CSV table of samples.
 import csv
 import time
-import unicode
-import ./conditions { Conditions, Venue }
+import ./conditions { Conditions, Surface, Venue, note_key }
 import ./recording {
   Distance, HeartRate, Height, Point, Pushes, Recording, Sample, kilometre, metre,
 }
@@ -29,11 +28,16 @@ pub table Problem | message: Str {
   distance_fell   | "the distance is a running total, so it can't fall"
   pushes_fell     | "the pushes are a running total, so they can't fall"
   too_short       | "a recording needs at least two rows with a distance"
+  diary_columns   | "the diary needs the columns from, to, surface and chair"
+  bad_from        | "'from' must be like 2026-04-07 or 2026-04-07 16:00"
+  bad_to          | "'to' must be blank, or like 2026-04-07"
+  ends_too_soon   | "this line ends before it begins"
+  blank_chair     | "this line needs a chair"
 }
 
 pub data Damage { line: Int, message: Text }
 
-fn Problem.at(self, line: Int) -> Damage { Damage { line, message: @message } }
+pub fn Problem.at(self, line: Int) -> Damage { Damage { line, message: @message } }
 
 pub fn parse(file: Str, text: Str) -> Recording fails Damage {
   (notes, sheet) = split_notes(text.trim_prefix("\u{feff}"))
@@ -73,16 +77,13 @@ fn split_notes(text: Str) -> (List<Str>, Str) {
 
 data Note { line: Int, value: Text }
 
-// A spreadsheet pads a note's line with separators when it saves the file.
-const padding = ascii_set(",; \t\r")
-
 fn find_note(notes: [Str], name: Str) -> Note? {
   var found: Note? = none
   for index, note in notes {
     (key, some(value)) = note.trim_prefix("#").cut(':') else continue
     if not key.trim().equals_no_case_ascii(name) { continue }
     if found is not none { fail Problem.repeated_note.at(index + 1) }
-    found = Note { line: index + 1, value: unicode.name_key(value.trim_chars(padding)) }
+    found = Note { line: index + 1, value: note_key(value) }
   }
 
   found
@@ -92,9 +93,9 @@ fn parse_conditions(notes: [Str]) -> Conditions {
   surface = find_note(notes, "surface") else fail Problem.no_surface.at(1)
   chair = find_note(notes, "chair") else fail Problem.no_chair.at(1)
   if chair.value.is_empty() { fail Problem.no_chair.at(chair.line) }
-  (kind, detail) = surface.value.cut(',')
-  venue = Venue.from_name(kind.trim()) else fail Problem.bad_surface.at(surface.line)
-  Conditions { venue, surface: (detail else "").trim(), chair: chair.value }
+  Surface { venue, detail } =
+    Surface.parse(surface.value) else fail Problem.bad_surface.at(surface.line)
+  Conditions { venue, surface: detail, chair: chair.value }
 }
 
 // A row of the table, with none for each blank cell.
@@ -108,9 +109,14 @@ data Row {
   pushes: Pushes? = none,
 }
 
-fn parse_rows(sheet: Str, lines_above: Size, venue: Venue) -> List<Row> {
+pub fn table_reader(sheet: Str) -> csv.Reader {
   var reader = csv.named_reader(sheet, csv.guess_separator(sheet))
   reader.rename_columns(name => name.trim().lower_ascii().replace(" ", "_"))
+  reader
+}
+
+fn parse_rows(sheet: Str, lines_above: Size, venue: Venue) -> List<Row> {
+  var reader = table_reader(sheet)
   if not reader.names.has("time") or not reader.names.has("distance") {
     fail Problem.missing_column.at(lines_above + 1)
   }
@@ -153,7 +159,7 @@ fn parse_row(reader: csv.Reader, line: Int, venue: Venue) -> Row {
 }
 
 // Returns none if the cell is blank, or the table has no such column.
-fn cell(reader: csv.Reader, column: Str) -> Str? {
+pub fn cell(reader: csv.Reader, column: Str) -> Str? {
   text = (try reader.get(column)).trim()
   if text.is_empty() { none } else { text }
 }
