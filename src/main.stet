@@ -5,6 +5,8 @@ import cli
 import file_details
 import io
 import system
+import ./diary { Entry, MissingNotes }
+import ./diary_file
 import ./recording { Recording }
 import ./recording_file { Damage }
 import ./report { Section }
@@ -14,6 +16,7 @@ import ./thresholds { Thresholds }
 // Reviews a wheelchair racer's training season.
 data Options {
   paths: Paths,              // a recording, or a folder with .csv recordings anywhere below it
+  diary: cli.File?,          // a CSV of from,to,surface,chair, for the notes that recordings lack
   show: List<Section>,       // print just this section, and repeat it for more
   max_gap: Gap = 10s,        // a longer time between two samples is a gap
   descent: Metres = 1,       // an effort may descend this far for each kilometre
@@ -47,6 +50,15 @@ fn Options.thresholds(self) -> Thresholds {
 
 fn millimetres(length: Metres) -> Size { length.units * 10 }
 
+// What it takes to read a recording, besides its file.
+data Context { diary_file: cli.File?, diary: List<Entry> }
+
+// If a path can't be looked at, the attempt to read it says so.
+fn Context.is_diary(self, path: Path) -> Bool {
+  file = @diary_file else return false
+  io.is_same_file(path, file.path()) catch _ { false }
+}
+
 // The recordings that were read, a problem for each file that couldn't be, and a warning for each
 // link that was skipped.
 data Loaded {
@@ -55,9 +67,9 @@ data Loaded {
   warnings: List<Text> = [],
 }
 
-fn Loaded.add_path(edit self, named: cli.File) {
+fn Loaded.add_path(edit self, named: cli.File, context: Context) {
   if io.stat(named.path())?.kind != :folder {
-    @add_file(named.text(), named.path())
+    if not context.is_diary(named.path()) { @add_file(named.text(), named.path(), context) }
     return
   }
 
@@ -67,8 +79,8 @@ fn Loaded.add_path(edit self, named: cli.File) {
     name = "{named.text().trim_suffix("/")}/{entry.name}"
     if link_warning(entry) is some(warning) {
       @warnings.push("{name}: {warning}")
-    } else if is_recording(entry.name) {
-      @add_file(name, entry.path)
+    } else if is_recording(entry.name) and not context.is_diary(entry.path) {
+      @add_file(name, entry.path, context)
       has_recordings = true
     }
   }
@@ -99,19 +111,32 @@ fn leads_to_folder(link: io.WalkEntry) -> Bool? {
 fn is_hidden(path: Str) -> Bool { path.starts_with(".") or path.contains("/.") }
 fn is_recording(path: Str) -> Bool { path.lower_ascii().ends_with(".csv") }
 
-fn Loaded.add_file(edit self, name: Str, path: Path) {
-  @recordings.push(recording_file.parse(name, io.read_text(path))) catch e {
+fn Loaded.add_file(edit self, name: Str, path: Path, context: Context) {
+  @recordings.push(recording_file.parse(name, io.read_text(path), context.diary)) catch e {
     @problems.push(match e {
-      Damage(damage) => "{name}: line {damage.line}: {damage.message}"
+      Damage(damage) => damage.in_file(name)
+      MissingNotes(missing) => "{name}: {missing.message()}"
       io.Error(failure) => "{failure.unquoted()}"
     })
   }
 }
 
-fn load(paths: [cli.File]) -> Loaded {
-  var loaded = Loaded {}
-  for named in paths {
-    loaded.add_path(named) catch e { loaded.problems.push("{e.unquoted()}") }
+fn load(options: Options) -> Loaded {
+  var loaded = Loaded {}, context = Context { diary_file: options.diary, diary: [] }
+  if options.diary is some(file) {
+    context.diary = diary_file.parse(io.read_text(file.path())) catch e {
+      loaded.problems.push(match e {
+        Damage(damage) => damage.in_file(file.text())
+        io.Error(failure) => "{failure.unquoted()}"
+      })
+
+      // Going on would bury this under a line for each recording with no notes.
+      return loaded
+    }
+  }
+
+  for named in options.paths {
+    loaded.add_path(named, context) catch e { loaded.problems.push("{e.unquoted()}") }
   }
 
   loaded
@@ -137,7 +162,7 @@ fn warn_of_disputes(season: [Summary]) {
 
 fn main() -> u8 {
   options = cli.read<Options>("season") catch e { return cli.report(e) }
-  Loaded { recordings, problems, warnings } = take load(options.paths)
+  Loaded { recordings, problems, warnings } = take load(options)
   for warning in warnings { warn(warning) }
 
   // A review with a session missing would show a false dip in one week and a false rise in the

@@ -497,3 +497,43 @@ test "a watch that dies in the phone's gap loses none of what the phone counted"
       .contains("3.3     5:10      0:00     0:00     4:00     550  150  watch.csv + phone.csv")
   })
 }
+
+const diary_header = "from,to,surface,chair\n"
+
+fn without_notes(file: Str) -> Text {
+  file.lines().filter(line => not line.starts_with("#")).join("\n")
+}
+
+test "a CSV takes the notes that it lacks from the diary, by its own offset" with scenarios {
+  with_tool(() => {
+    write_file("diary", diary_header + "2026-04-06 09:00,,roller,alu\n2026-04-06 09:01,,road,old")
+    file = file_of("track", hill).replace("Z,", "-11:00,")
+    write_file("a", without_notes(file).replace(",-5,", ",rain,"))
+    write_file("b", file.replace("# chair: carbon", ""))
+    expect run_command("a --diary diary").stdout.contains("2026-04-06  roller   alu ")
+    expect run_command("b --diary diary").stdout.contains("2026-04-06  track    alu ")
+  })
+}
+
+test "the diary is never read as a recording, however it's named" with scenarios {
+  with_tool(() => {
+    expected = run_command("log")
+    write_file("log/diary.csv", diary_header)
+    expect run_command("log --diary log/diary.csv") == expected
+    expect run_command("log log/diary.csv --diary ./log/diary.csv") == expected
+    expect run_command("log").exit_code == 1
+  })
+}
+
+test "a diary that's bad or missing is named, even if no recording needs it" with scenarios {
+  with_tool(() => {
+    write_file("diary", diary_header + "2026-04-07,2026-04-06,road,alu")
+    expect run_command("log --diary diary") == CommandResult {
+      exit_code: 1,
+      stderr: "season: diary: line 2: this line ends before it begins\n",
+    }
+
+    expect run_command("log --diary lost")
+      == CommandResult { exit_code: 1, stderr: "season: lost: no such file or folder\n" }
+  })
+}

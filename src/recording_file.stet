@@ -1,7 +1,9 @@
 // Reads a recording's file: lines of notes that begin with #, and then a CSV table of samples.
 import csv
 import time
-import ./conditions { Conditions, Surface, Venue, note_key }
+import zone { LocalTime }
+import ./conditions { Conditions, Notes, Surface, Venue, note_key }
+import ./diary { Entry, MissingNotes }
 import ./recording {
   Distance, HeartRate, Height, Point, Pushes, Recording, Sample, kilometre, metre,
 }
@@ -13,8 +15,6 @@ const max_silence = 12h
 const stuck_distance = 2 * kilometre
 
 pub table Problem | message: Str {
-  no_surface      | "expected a note such as '# surface: road' above the table"
-  no_chair        | "expected a note such as '# chair: carbon' above the table"
   repeated_note   | "this note was already given"
   bad_surface     | "the surface must be track, road or roller, with any detail after a comma"
   missing_column  | "the table needs the columns time and distance"
@@ -37,22 +37,60 @@ pub table Problem | message: Str {
 
 pub data Damage { line: Int, message: Text }
 
+pub fn Damage.in_file(self, file: Str) -> Text { "{file}: line {@line}: {@message}" }
+
 pub fn Problem.at(self, line: Int) -> Damage { Damage { line, message: @message } }
 
-pub fn parse(file: Str, text: Str) -> Recording fails Damage {
+pub fn parse(file: Str, text: Str, entries: [Entry] = []) -> Recording fails Damage | MissingNotes {
   (notes, sheet) = split_notes(text.trim_prefix("\u{feff}"))
-  conditions = parse_conditions(notes)
-  rows = parse_rows(sheet, notes.size, conditions.venue) catch csv.ParseError(e) {
+  parse_table(file, sheet, notes.size, parse_notes(notes), entries) catch csv.ParseError(e) {
     fail Damage { line: notes.size + e.line, message: "{e.kind.message()}" }
   }
+}
 
-  if rows.count(row => row.distance is not none) < 2 { fail Problem.too_short.at(notes.size + 1) }
+fn parse_table(
+  file: Str,
+  sheet: Str,
+  lines_above: Size,
+  own: Notes,
+  entries: [Entry],
+) -> Recording {
+  header_line = lines_above + 1
+  var reader = table_reader(sheet)
+  if not reader.names.has("time") or not reader.names.has("distance") {
+    fail Problem.missing_column.at(header_line)
+  }
+
+  // The first row's time settles the venue, which says how to read the heights.
+  if not reader.next() { fail Problem.too_short.at(header_line) }
+  (moment, offset) = parse_time(cell(reader, "time"), lines_above + reader.line)
+  wall = moment + 1m * offset
+  start = LocalTime { date: time.date(wall), time: time.time_of_day(wall) }
+  conditions = diary.complete(own, entries, start)
+  var rows = List<Row>()
+  loop {
+    rows.push(parse_row(reader, lines_above + reader.line, conditions.venue))
+    if not reader.next() { break }
+  }
+
+  to_recording(file, start.date, conditions, rows, header_line)
+}
+
+// `line` is the one to blame if there are too few rows.
+fn to_recording(
+  file: Str,
+  date: time.Date,
+  conditions: Conditions,
+  rows: [Row],
+  line: Int,
+) -> Recording {
+  if rows.count(row => row.distance is not none) < 2 { fail Problem.too_short.at(line) }
   samples = to_samples(rows)
   is_road = conditions.venue == :road
   is_stuck = is_road and has_stuck_height(rows)
   Recording {
     file,
-    date: time.date(rows[0].time + 1m * rows[0].offset),
+    date,
     has_heights: not is_road or (not is_stuck and rows.any(row => row.height is not none)),
     is_stuck,
     has_pushes: samples.any(sample => sample.pushes > samples[0].pushes),
@@ -86,23 +124,23 @@ fn find_note(notes: [Str], name: Str) -> Note? {
     found = Note { line: index + 1, value: note_key(value) }
   }
 
-  found
+  if found?.value == "" { none } else { found }
 }
 
-fn parse_conditions(notes: [Str]) -> Conditions {
-  surface = find_note(notes, "surface") else fail Problem.no_surface.at(1)
-  chair = find_note(notes, "chair") else fail Problem.no_chair.at(1)
-  if chair.value.is_empty() { fail Problem.no_chair.at(chair.line) }
-  Surface { venue, detail } =
-    Surface.parse(surface.value) else fail Problem.bad_surface.at(surface.line)
-  Conditions { venue, surface: detail, chair: chair.value }
+fn parse_notes(notes: [Str]) -> Notes {
+  var own = Notes {}
+  if find_note(notes, "surface") is some(note) {
+    own.surface = Surface.parse(note.value) else fail Problem.bad_surface.at(note.line)
+  }
+
+  own.chair = find_note(notes, "chair")?.value
+  own
 }
 
 // A row of the table, with none for each blank cell.
 data Row {
   line: Int,
   time: Moment,
-  offset: time.Offset,
   distance: Distance? = none,
   height: Height? = none,
   heart_rate: HeartRate? = none,
@@ -115,24 +153,15 @@ pub fn table_reader(sheet: Str) -> csv.Reader {
   reader
 }
 
-fn parse_rows(sheet: Str, lines_above: Size, venue: Venue) -> List<Row> {
-  var reader = table_reader(sheet)
-  if not reader.names.has("time") or not reader.names.has("distance") {
-    fail Problem.missing_column.at(lines_above + 1)
-  }
-
-  var rows = List<Row>()
-  while reader.next() {
-    rows.push(parse_row(reader, lines_above + reader.line, venue))
-  }
-
-  rows
+// Returns the moment, to the millisecond, and the offset that it was written with.
+fn parse_time(text: Str?, line: Int) -> (Moment, time.Offset) {
+  written = text else fail Problem.bad_time.at(line)
+  (stamp, offset) = time.Timestamp.parse_zoned(written) catch _ { fail Problem.bad_time.at(line) }
+  (Moment.from_ms(stamp.moment().ms()), offset)
 }
 
 fn parse_row(reader: csv.Reader, line: Int, venue: Venue) -> Row {
-  written = cell(reader, "time") else fail Problem.bad_time.at(line)
-  (stamp, offset) = time.Timestamp.parse_zoned(written) catch _ { fail Problem.bad_time.at(line) }
-  var row = Row { line, time: Moment.from_ms(stamp.moment().ms()), offset }
+  var row = Row { line, time: parse_time(cell(reader, "time"), line).0 }
   if cell(reader, "distance") is some(text) {
     length = parse_length(text) else fail Problem.bad_distance.at(line)
     row.distance = Distance.of(length) else fail Problem.bad_distance.at(line)

@@ -11,7 +11,7 @@ fn file_of(rows: [Str], surface: Str = "road") -> Text {
 }
 
 fn damage_in(text: Str) -> Damage? {
-  _ = parse("a.csv", text) catch damage { return damage }
+  _ = parse("a.csv", text) catch Damage(damage) { return damage }
   none
 }
 
@@ -83,18 +83,32 @@ test "a bad row is refused with its line" {
 
 test "bad notes, times and tables are refused" {
   good = file_of(["0,1,90,0", "5,1,90,1"])
-  expect damage_in("") == Problem.no_surface.at(1)
+  expect damage_in("") == Problem.missing_column.at(1)
   expect damage_in(good.replace("road", "gravel")) == Problem.bad_surface.at(1)
-  expect damage_in(good.replace("chair", "seat")) == Problem.no_chair.at(1)
-  expect damage_in(good.replace("carbon", "")) == Problem.no_chair.at(2)
   expect damage_in("# chair: old\n" + good) == Problem.repeated_note.at(3)
   expect damage_in(good.replace("distance", "km")) == Problem.missing_column.at(3)
   expect damage_in(good.replace(":01Z", ":01")) == Problem.bad_time.at(5)
   expect damage_in(good.replace(":01Z", ":00Z")) == Problem.time_not_later.at(5)
   expect damage_in(good.replace("09:00:01", "21:00:01")) == Problem.long_silence.at(5)
   expect damage_in(good.replace("09:00:01", "21:00:00")) is none
+  expect damage_in(file_of([])) == Problem.too_short.at(3)
   expect damage_in(file_of(["0,1,90,0"])) == Problem.too_short.at(3)
   expect damage_in(file_of(["0,1,90,0", "5,1"]))?.line == 5
+}
+
+test "with no diary, a file is refused if a note is missing or blank" {
+  (word, other, lacking) = each(
+    ("surface", "ground", "surface"),
+    ("road", "", "surface"),
+    ("chair", "seat", "chair"),
+    ("carbon", "", "chair"),
+  )
+  var message = ""
+  _ = parse("a", file_of(["0,1,90,0", "5,1,90,1"]).replace(word, other)) catch MissingNotes(e) {
+    message = e.message()
+  }
+
+  expect message == "no note or diary line gives a {lacking} for 2026-04-06 09:00"
 }
 
 test "only a road can be stuck, and only from 2 km on" {
