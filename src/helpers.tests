@@ -69,3 +69,27 @@ pub fn at_height(take recording: Recording, height: Height) -> Recording {
 pub fn without_heights(recording: Recording) -> Recording {
   Recording { ..recording, profile: [], has_heights: false }
 }
+
+// Each row is "second,distance,height,heart rate,cadence", and a blank cell gets no element.
+pub fn activity_of(rows: [Str], start: Moment = at_second(0)) -> Text {
+  var text = "<Activity><Lap><Track>\n"
+  for row in rows {
+    cells = row.split(',').list()
+    stamp = cells[0].to_int().map(second => time.format(start + 1s * second)) else ""
+    text.add("<Trackpoint>" + element("Time", stamp) + element("AltitudeMeters", cells[2]))
+    text.add(
+      element("DistanceMeters", cells[1]) + element("HeartRateBpm", element("Value", cells[3]))
+    )
+    text.add(element("Cadence", cells[4]) + "</Trackpoint>\n")
+  }
+
+  text + "</Track></Lap></Activity>\n"
+}
+
+fn element(name: Str, content: Str) -> Text {
+  if content.is_empty() { "" } else { "<{name}>{content}</{name}>" }
+}
+
+pub fn export_of(activities: [Text]) -> Text {
+  element("TrainingCenterDatabase", element("Activities", "\n" + activities.join("")))
+}

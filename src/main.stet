@@ -5,24 +5,29 @@ import cli
 import file_details
 import io
 import system
+import tzdata
+import zone { Zone }
 import ./diary { Entry, MissingNotes }
 import ./diary_file
+import ./exports
 import ./recording { Recording }
 import ./recording_file { Damage }
 import ./report { Section }
 import ./summary { Summary }
+import ./tcx
 import ./thresholds { Thresholds }
 
 // Reviews a wheelchair racer's training season.
 data Options {
-  paths: Paths,              // a recording, or a folder with .csv recordings anywhere below it
-  diary: cli.File?,          // a CSV of from,to,surface,chair, for the notes that recordings lack
-  show: List<Section>,       // print just this section, and repeat it for more
-  max_gap: Gap = 10s,        // a longer time between two samples is a gap
-  descent: Metres = 1,       // an effort may descend this far for each kilometre
+  paths: Paths,  // a recording, or a folder with .csv or .tcx files anywhere below it
+  diary: cli.File?,  // a CSV of from,to,surface,chair, for the notes that recordings lack
+  zone: Text = "Europe/Zurich",  // the time zone of the exports
+  show: List<Section>,  // print just this section, and repeat it for more
+  max_gap: Gap = 10s,  // a longer time between two samples is a gap
+  descent: Metres = 1,  // an effort may descend this far for each kilometre
   height_noise: Metres = 1,  // and this much further, for the altimeter's error
-  top: Places = 3,           // rank this many efforts at each distance
-  spike: Percent = 30,       // a greater rise in weekly pushes is sudden
+  top: Places = 3,  // rank this many efforts at each distance
+  spike: Percent = 30,  // a greater rise in weekly pushes is sudden
 }
 
 type Paths = List<cli.File> where it.size > 0, "name at least one recording or folder"
@@ -33,6 +38,7 @@ type Places = Int where it >= 1
 
 Options is cli.Cli {
   paths as "PATH",
+  zone as "--zone NAME",
   show as "--show",
   descent as "--descent METRES",
   height_noise as "--height-noise METRES"
@@ -51,7 +57,7 @@ fn Options.thresholds(self) -> Thresholds {
 fn millimetres(length: Metres) -> Size { length.units * 10 }
 
 // What it takes to read a recording, besides its file.
-data Context { diary_file: cli.File?, diary: List<Entry> }
+data Context { diary_file: cli.File?, diary: List<Entry> = [], zone: Zone }
 
 // If a path can't be looked at, the attempt to read it says so.
 fn Context.is_diary(self, path: Path) -> Bool {
@@ -60,7 +66,7 @@ fn Context.is_diary(self, path: Path) -> Bool {
 }
 
 // The recordings that were read, a problem for each file that couldn't be, and a warning for each
-// link that was skipped.
+// link or activity that was skipped.
 data Loaded {
   recordings: List<Recording> = [],
   problems: List<Text> = [],
@@ -86,7 +92,7 @@ fn Loaded.add_path(edit self, named: cli.File, context: Context) {
   }
 
   if not has_recordings {
-    @problems.push("{named.text()}: this folder has no .csv files")
+    @problems.push("{named.text()}: this folder has no .csv files or .tcx exports to review")
   }
 }
 
@@ -109,10 +115,11 @@ fn leads_to_folder(link: io.WalkEntry) -> Bool? {
 }
 
 fn is_hidden(path: Str) -> Bool { path.starts_with(".") or path.contains("/.") }
-fn is_recording(path: Str) -> Bool { path.lower_ascii().ends_with(".csv") }
+fn is_recording(path: Str) -> Bool { path.lower_ascii().ends_with(".csv") or is_export(path) }
+fn is_export(path: Str) -> Bool { path.lower_ascii().ends_with(".tcx") }
 
 fn Loaded.add_file(edit self, name: Str, path: Path, context: Context) {
-  @recordings.push(recording_file.parse(name, io.read_text(path), context.diary)) catch e {
+  @read_file(name, path, context) catch e {
     @problems.push(match e {
       Damage(damage) => damage.in_file(name)
       MissingNotes(missing) => "{name}: {missing.message()}"
@@ -121,8 +128,33 @@ fn Loaded.add_file(edit self, name: Str, path: Path, context: Context) {
   }
 }
 
-fn load(options: Options) -> Loaded {
-  var loaded = Loaded {}, context = Context { diary_file: options.diary, diary: [] }
+fn Loaded.read_file(edit self, name: Str, path: Path, context: Context) {
+  if is_export(name) {
+    @add_activities(name, tcx.activities(io.read(path)), context)
+  } else {
+    @recordings.push(recording_file.parse(name, io.read_text(path), context.diary))
+  }
+}
+
+fn Loaded.add_activities(edit self, file: Str, activities: [tcx.Activity], context: Context) {
+  for at, activity in activities {
+    name: Text = if activities.size == 1 { file } else { "{file}#{at + 1}" }
+    found = exports.to_recording(
+      name, activity, context.diary, context.zone,
+    ) catch MissingNotes(missing) {
+      @problems.push("{name}: {missing.message()}")
+      continue
+    }
+
+    match take found {
+      some(recording) => @recordings.push(recording)
+      none => @warnings.push("{name}: this activity has under two rows, and was skipped")
+    }
+  }
+}
+
+fn load(options: Options, local: Zone) -> Loaded {
+  var loaded = Loaded {}, context = Context { diary_file: options.diary, zone: local }
   if options.diary is some(file) {
     context.diary = diary_file.parse(io.read_text(file.path())) catch e {
       loaded.problems.push(match e {
@@ -162,7 +194,11 @@ fn warn_of_disputes(season: [Summary]) {
 
 fn main() -> u8 {
   options = cli.read<Options>("season") catch e { return cli.report(e) }
-  Loaded { recordings, problems, warnings } = take load(options)
+  local = tzdata.load(options.zone) else return cli.report(
+    cli.invalid("season", "--zone {options.zone} isn't a known time zone, such as Europe/Zurich")
+  )
+
+  Loaded { recordings, problems, warnings } = take load(options, local)
   for warning in warnings { warn(warning) }
 
   // A review with a session missing would show a false dip in one week and a false rise in the

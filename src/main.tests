@@ -2,7 +2,7 @@
 import time
 import server/scenarios { CommandResult, run_command, write_file }
 import ./efforts
-import ./helpers { Leg, Move, Moves, day, legs_of, part_of, record }
+import ./helpers { Leg, Move, Moves, activity_of, day, export_of, legs_of, part_of, record }
 import ./hills { Hills }
 import ./sessions { Session }
 
@@ -194,7 +194,7 @@ test "names every file that it can't read, and prints no review" with scenarios 
     expected = """
       season: log/bad.csv: line 6: the pushes are a running total, so they can't fall
       season: nowhere: no such file or folder
-      season: empty: this folder has no .csv files
+      season: empty: this folder has no .csv files or .tcx exports to review
 
       """
     expect run_command("log/ nowhere empty") == CommandResult { exit_code: 1, stderr: expected }
@@ -535,5 +535,58 @@ test "a diary that's bad or missing is named, even if no recording needs it" wit
 
     expect run_command("log --diary lost")
       == CommandResult { exit_code: 1, stderr: "season: lost: no such file or folder\n" }
+  })
+}
+
+const season_diary = "from,to,surface,chair\n2026-03-01,2026-10-31,road,carbon\n"
+
+fn moment(written: Str) -> Moment { time.parse(written) else panic("that's a time") }
+
+// 100 m in 20 s.
+fn dash_at(start: Str) -> Text {
+  activity_of(["0,0,500,140,60", "10,50,500,140,60", "20,100,500,140,60"], moment(start))
+}
+
+test "names each recording that has no notes, with its local time" with scenarios {
+  with_tool(() => {
+    write_file("diary.csv", season_diary)
+    starts = ["2026-10-31T23:00:00Z", "2026-10-31T22:59:59Z", "2026-12-01T08:30:00-05:00"]
+    write_file("log/late.Tcx", export_of(starts.map(start => dash_at(start))))
+    write_file("log/old.csv", without_notes(file_of("road", hill, -40 * day)))
+    expected = """
+      season: log/late.Tcx#1: no note or diary line gives a surface or chair for 2026-11-01 00:00
+      season: log/late.Tcx#3: no note or diary line gives a surface or chair for 2026-12-01 14:30
+      season: log/old.csv: no note or diary line gives a surface or chair for 2026-02-25 09:00
+
+      """
+    expect run_command("log --diary diary.csv") == CommandResult { exit_code: 1, stderr: expected }
+  })
+}
+
+test "an export that was cut short is named, and gives no review" with scenarios {
+  with_tool(() => {
+    write_file("diary.csv", season_diary)
+    write_file("cut.tcx", export_of([dash_at("2026-04-06T07:00:00Z")]).cut_text("</Activities>").0)
+    expect run_command("log cut.tcx --diary diary.csv") == CommandResult {
+      exit_code: 1,
+      stderr: "season: cut.tcx: line 7: this isn't well-formed XML: the document ends too soon\n",
+    }
+  })
+}
+
+test "if every activity is skipped, the review is empty" with scenarios {
+  with_tool(() => {
+    write_file("new/a.tcx", export_of([activity_of([])]))
+    outcome = run_command("new")
+    expect outcome.exit_code == 0 and outcome.stdout.contains("WEEKLY LOAD")
+    expect outcome.stderr
+      == "season: new/a.tcx: this activity has under two rows, and was skipped\n"
+  })
+}
+
+test "an unknown zone exits with 2" with scenarios {
+  with_tool(() => {
+    outcome = run_command("log --zone Europe/Nottwil")
+    expect outcome.exit_code == 2 and outcome.stdout == "" and outcome.stderr.contains("Nottwil")
   })
 }

@@ -71,7 +71,7 @@ fn parse_table(
   conditions = diary.complete(own, entries, start)
   var rows = List<Row>()
   loop {
-    rows.push(parse_row(reader, lines_above + reader.line, conditions.venue))
+    rows.push(parse_row(cells_of(reader, lines_above + reader.line), conditions.venue))
     if not reader.next() { break }
   }
 
@@ -79,7 +79,7 @@ fn parse_table(
 }
 
 // `line` is the one to blame if there are too few rows.
-fn to_recording(
+pub fn to_recording(
   file: Str,
   date: time.Date,
   conditions: Conditions,
@@ -140,7 +140,7 @@ fn parse_notes(notes: [Str]) -> Notes {
 }
 
 // A row of the table, with none for each blank cell.
-data Row {
+pub data Row {
   line: Int,
   time: Moment,
   distance: Distance? = none,
@@ -156,32 +156,54 @@ pub fn table_reader(sheet: Str) -> csv.Reader {
 }
 
 // Returns the moment, to the millisecond, and the offset that it was written with.
-fn parse_time(text: Str?, line: Int) -> (Moment, time.Offset) {
+pub fn parse_time(text: Str?, line: Int) -> (Moment, time.Offset) {
   written = text else fail Problem.bad_time.at(line)
   (stamp, offset) = time.Timestamp.parse_zoned(written) catch _ { fail Problem.bad_time.at(line) }
   (Moment.from_ms(stamp.moment().ms()), offset)
 }
 
-fn parse_row(reader: csv.Reader, line: Int, venue: Venue) -> Row {
-  var row = Row { line, time: parse_time(cell(reader, "time"), line).0 }
-  if cell(reader, "distance") is some(text) {
+// A row of which only the time has been read.
+pub data Cells {
+  line: Int,
+  time: Moment,
+  distance: Str?,
+  height: Str?,
+  heart_rate: Str?,
+  pushes: Str?,
+}
+
+fn cells_of(reader: csv.Reader, line: Int) -> Cells {
+  Cells {
+    line,
+    time: parse_time(cell(reader, "time"), line).0,
+    distance: cell(reader, "distance"),
+    height: cell(reader, "height"),
+    heart_rate: cell(reader, "heart_rate"),
+    pushes: cell(reader, "pushes"),
+  }
+}
+
+pub fn parse_row(cells: Cells, venue: Venue) -> Row {
+  line = cells.line
+  var row = Row { line, time: cells.time }
+  if cells.distance is some(text) {
     length = parse_length(text) else fail Problem.bad_distance.at(line)
     row.distance = Distance.of(length) else fail Problem.bad_distance.at(line)
   }
 
   // Rollers go nowhere, so a change in height there is only the weather.
-  if venue != :roller and cell(reader, "height") is some(text) {
+  if venue != :roller and cells.height is some(text) {
     length = parse_length(text) else fail Problem.bad_height.at(line)
     row.height = Height.of(length) else fail Problem.bad_height.at(line)
   }
 
   // A strap that has lost contact reports 0.
-  if cell(reader, "heart_rate") is some(text) and text != "0" {
+  if cells.heart_rate is some(text) and text != "0" {
     beats = text.to_int() else fail Problem.bad_heart_rate.at(line)
     row.heart_rate = HeartRate.of(beats) else fail Problem.bad_heart_rate.at(line)
   }
 
-  if cell(reader, "pushes") is some(text) {
+  if cells.pushes is some(text) {
     count = text.to_int() else fail Problem.bad_pushes.at(line)
     row.pushes = Pushes.of(count) else fail Problem.bad_pushes.at(line)
   }
@@ -190,8 +212,10 @@ fn parse_row(reader: csv.Reader, line: Int, venue: Venue) -> Row {
 }
 
 // Returns none if the cell is blank, or the table has no such column.
-pub fn cell(reader: csv.Reader, column: Str) -> Str? {
-  text = (try reader.get(column)).trim()
+pub fn cell(reader: csv.Reader, column: Str) -> Str? { filled(try reader.get(column)) }
+
+pub fn filled(written: Str) -> Str? {
+  text = written.trim()
   if text.is_empty() { none } else { text }
 }
 

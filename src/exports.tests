@@ -1,0 +1,48 @@
+import ./diary_file
+import ./helpers { activity_of, export_of }
+import ./recording_file { Problem }
+
+// The rows are as `activity_of` takes them, and begin on line 3.
+fn read(rows: [Str], surface: Str = "road") -> Recording? {
+  entries = diary_file.parse("from,to,surface,chair\n2026-04-06,,{surface},carbon")
+  to_recording("a", tcx.activities(export_of([activity_of(rows)]))[0], entries, Zone.new_utc())
+}
+
+fn damage_in(rows: [Str], surface: Str = "road") -> Damage? {
+  _ = read(rows, surface) catch Damage(damage) { return damage }
+  none
+}
+
+test "a trackpoint that repeats the time before is passed over, whatever it holds" {
+  expect read(["0,0,1,90,", "1,5,1,90,", "1,2,x,,", "1,9,,,", "2,10,1,90,"])
+    == read(["0,0,1,90,", "1,5,1,90,", "2,10,1,90,"])
+}
+
+test "an activity with under two rows is no recording, and needs no notes" {
+  expect read([]) is none
+  expect read(["86400,0,1,90,", "86400,5,1,90,"]) is none
+}
+
+test "an activity with no distances has 0 throughout, but just one is too few" {
+  found = read(["0,,,90,", "1,,,90,", "2, ,,90,"]) else panic("it has rows")
+  expect found.samples.size == 3
+    and found.samples.all(each => each.distance == 0 and not each.is_partial)
+  expect damage_in(["0,,,90,", "1,5,,90,"]) == Problem.too_short.at(2)
+}
+
+test "a value that a CSV would refuse is refused, with its trackpoint's line" {
+  (row, problem) = each(
+    ("6,-1,1,90,", Problem.bad_distance),
+    ("6,9,NaN,90,", Problem.bad_height),
+    ("6,9,1,301,", Problem.bad_heart_rate),
+    ("6,4,1,90,", Problem.distance_fell),
+    (",9,1,90,", Problem.bad_time),
+    ("4,9,1,90,60", Problem.time_not_later),
+    ("43206,9,1,90,", Problem.long_silence),
+  )
+  expect damage_in(["5,5,1,90,60", row]) == problem.at(4)
+}
+
+test "rollers' heights are ignored, as in a CSV" {
+  expect damage_in(["0,0,1,90,", "1,5,NaN,90,"], "roller") is none
+}
