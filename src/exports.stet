@@ -1,24 +1,33 @@
 // Makes a recording of an exported activity, by the rules for a CSV's rows.
 import zone { Zone }
-import ./conditions { Notes }
+import ./cadence
+import ./conditions { Notes, Venue }
 import ./diary { Entry, MissingNotes }
-import ./recording { Recording }
-import ./recording_file { Cells, Damage, Row, filled, parse_row, parse_time }
+import ./recording { Cadence, Pushes, Recording }
+import ./recording_file { Cells, Damage, Problem, Row, check_time, filled, parse_row, parse_time }
 import ./tcx { Activity, Trackpoint }
 
 // Returns none if the activity has under two rows.
-pub fn to_recording(name: Str, activity: Activity, entries: [Entry], local: Zone) -> Recording?
-    fails Damage | MissingNotes {
+pub fn to_recording(
+  name: Str,
+  activity: Activity,
+  entries: [Entry],
+  local: Zone,
+  max_gap: Duration,
+) -> Recording? fails Damage | MissingNotes {
   points = without_repeats(activity.trackpoints)
   if points.size < 2 { return none }
   start = local.to_local(points[0].time)
   conditions = diary.complete(Notes {}, entries, start)
-  var rows = points.map(point => parse_row(point.cells(), conditions.venue))
+  var rows = points.map(point => point.to_row(conditions.venue))
   if rows.all(row => row.distance is none) {
     for edit row in rows { row.distance = 0 }
   }
 
-  recording_file.to_recording(name, start.date, conditions, rows, activity.line)
+  count_pushes(edit rows, max_gap)
+  var recording = recording_file.to_recording(name, start.date, conditions, rows, activity.line)
+  recording.is_estimated = true
+  recording
 }
 
 data Timed { time: Moment, point: read Trackpoint }
@@ -34,13 +43,31 @@ fn without_repeats(points: [Trackpoint]) -> List<Timed> {
   kept
 }
 
-fn Timed.cells(self) -> Cells {
-  Cells {
+fn Timed.to_row(self, venue: Venue) -> Row {
+  cells = Cells {
     line: @point.line,
     time: @time,
     distance: filled(@point.distance),
     height: filled(@point.height),
     heart_rate: filled(@point.heart_rate),
     pushes: none,
+  }
+
+  var row = parse_row(cells, venue)
+  if filled(@point.cadence) is some(text) {
+    rate = text.to_int() else fail Problem.bad_cadence.at(row.line)
+    row.cadence = Cadence.of(rate) else fail Problem.bad_cadence.at(row.line)
+  }
+
+  row
+}
+
+fn count_pushes(edit rows: List<Row>, max_gap: Duration) {
+  for at, count in cadence.counts(rows, max_gap) {
+    // A wrong time gives a wrong count, and it's the time that she has to correct.
+    if at > 0 { check_time(rows[at - 1], rows[at]) }
+    if count is some(pushes) {
+      rows[at].pushes = Pushes.of(pushes) else fail Problem.bad_pushes.at(rows[at].line)
+    }
   }
 }

@@ -5,7 +5,7 @@ import ./recording_file { Problem }
 // The rows are as `activity_of` takes them, and begin on line 3.
 fn read(rows: [Str], surface: Str = "road") -> Recording? {
   entries = diary_file.parse("from,to,surface,chair\n2026-04-06,,{surface},carbon")
-  to_recording("a", tcx.activities(export_of([activity_of(rows)]))[0], entries, Zone.new_utc())
+  to_recording("a", tcx.activities(export_of([activity_of(rows)]))[0], entries, Zone.new_utc(), 10s)
 }
 
 fn damage_in(rows: [Str], surface: Str = "road") -> Damage? {
@@ -30,11 +30,14 @@ test "an activity with no distances has 0 throughout, but just one is too few" {
   expect damage_in(["0,,,90,", "1,5,,90,"]) == Problem.too_short.at(2)
 }
 
-test "a value that a CSV would refuse is refused, with its trackpoint's line" {
+test "a bad cadence, or a value that a CSV would refuse, is refused with its line" {
   (row, problem) = each(
     ("6,-1,1,90,", Problem.bad_distance),
     ("6,9,NaN,90,", Problem.bad_height),
     ("6,9,1,301,", Problem.bad_heart_rate),
+    ("6,9,1,90,255", Problem.bad_cadence),
+    ("6,9,1,90,-1", Problem.bad_cadence),
+    ("6,9,1,90,60.5", Problem.bad_cadence),
     ("6,4,1,90,", Problem.distance_fell),
     (",9,1,90,", Problem.bad_time),
     ("4,9,1,90,60", Problem.time_not_later),

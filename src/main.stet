@@ -57,7 +57,11 @@ fn Options.thresholds(self) -> Thresholds {
 fn millimetres(length: Metres) -> Size { length.units * 10 }
 
 // What it takes to read a recording, besides its file.
-data Context { diary_file: cli.File?, diary: List<Entry> = [], zone: Zone }
+data Context { diary_file: cli.File?, diary: List<Entry> = [], zone: Zone, max_gap: Duration }
+
+fn Context.recording_of(self, name: Str, activity: tcx.Activity) -> Recording? {
+  exports.to_recording(name, activity, @diary, @zone, @max_gap)
+}
 
 // If a path can't be looked at, the attempt to read it says so.
 fn Context.is_diary(self, path: Path) -> Bool {
@@ -139,9 +143,7 @@ fn Loaded.read_file(edit self, name: Str, path: Path, context: Context) {
 fn Loaded.add_activities(edit self, file: Str, activities: [tcx.Activity], context: Context) {
   for at, activity in activities {
     name: Text = if activities.size == 1 { file } else { "{file}#{at + 1}" }
-    found = exports.to_recording(
-      name, activity, context.diary, context.zone,
-    ) catch MissingNotes(missing) {
+    found = context.recording_of(name, activity) catch MissingNotes(missing) {
       @problems.push("{name}: {missing.message()}")
       continue
     }
@@ -154,7 +156,8 @@ fn Loaded.add_activities(edit self, file: Str, activities: [tcx.Activity], conte
 }
 
 fn load(options: Options, local: Zone) -> Loaded {
-  var loaded = Loaded {}, context = Context { diary_file: options.diary, zone: local }
+  var loaded = Loaded {}
+  var context = Context { diary_file: options.diary, zone: local, max_gap: options.max_gap }
   if options.diary is some(file) {
     context.diary = diary_file.parse(io.read_text(file.path())) catch e {
       loaded.problems.push(match e {

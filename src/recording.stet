@@ -10,6 +10,7 @@ pub type Distance = Int where 0 <= it <= 1_000_000 * kilometre
 pub type Height = Int where -10 * kilometre <= it <= 10 * kilometre
 pub type Pushes = Int where 0 <= it <= 1_000_000_000
 pub type HeartRate = Int where 1 <= it <= 300
+pub type Cadence = Int where 0 <= it <= 254  // Pushes a minute.
 
 pub data Sample {
   time: Moment,
@@ -40,6 +41,7 @@ pub data Recording {
   has_pushes: Bool,   // False if the counter never moved, as when it was not fitted.
   samples: List<Sample>,
   profile: List<Point>,
+  is_estimated: Bool = false,  // Its pushes come from a cadence.
 }
   where samples.size >= 2
     and not (is_stuck and has_heights)

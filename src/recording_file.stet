@@ -5,7 +5,7 @@ import zone { LocalTime }
 import ./conditions { Conditions, Notes, Surface, Venue, note_key }
 import ./diary { Entry, MissingNotes }
 import ./recording {
-  Distance, HeartRate, Height, Point, Pushes, Recording, Sample, kilometre, metre,
+  Cadence, Distance, HeartRate, Height, Point, Pushes, Recording, Sample, kilometre, metre,
 }
 
 // Without this, one row with a wrong date would overlap a whole season and make it one session.
@@ -23,6 +23,7 @@ pub table Problem | message: Str {
   bad_height      | "the height must be from -10,000 to 10,000 metres"
   bad_heart_rate  | "the heart rate must be a whole number from 0 to 300"
   bad_pushes      | "the pushes must be a whole number from 0 to 1,000,000,000"
+  bad_cadence     | "the cadence must be a whole number from 0 to 254"
   time_not_later  | "the time must be later than in the row before"
   long_silence    | "this is over 12 hours after the row before, so correct it or split the file"
   distance_fell   | "the distance is a running total, so it can't fall"
@@ -147,6 +148,7 @@ pub data Row {
   height: Height? = none,
   heart_rate: HeartRate? = none,
   pushes: Pushes? = none,
+  cadence: Cadence? = none,  // Only an export has one.
 }
 
 pub fn table_reader(sheet: Str) -> csv.Reader {
@@ -321,7 +323,7 @@ fn has_stuck_height(rows: [Row]) -> Bool {
   false
 }
 
-fn check_time(before: Row, row: Row) {
+pub fn check_time(before: Row, row: Row) {
   if row.time <= before.time { fail Problem.time_not_later.at(row.line) }
   if row.time - before.time > max_silence { fail Problem.long_silence.at(row.line) }
 }

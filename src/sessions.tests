@@ -139,3 +139,15 @@ test "a failed counter is trusted after a working one and before none, whatever 
   recordings = join([missing, Recording { ..frozen, has_heights: false }, working])[0].recordings
   expect recordings.map(each => each.file) == ["working", "failed", "missing"]
 }
+
+test "a working cadence is trusted after a working counter, and a failed one like any other" {
+  counter = Recording { ..record([Leg {}], file: "counter"), has_heights: false }
+  cadence = Recording { ..record([Leg { steps: 2 }], file: "cadence"), is_estimated: true }
+  frozen = Leg { steps: 91, seconds: 10, pushes: 0 }
+  is_estimated = each(true, false)
+  long = Recording { ..record([frozen, Leg { steps: 2 }], file: "long"), is_estimated }
+  short = Recording { ..record([frozen, Leg {}], file: "short"), is_estimated: not is_estimated }
+  missing = Recording { ..record([frozen, frozen], file: "missing"), is_estimated }
+  expect join([missing, short, long, cadence, counter])[0].recordings.map(each => each.file)
+    == ["counter", "cadence", "long", "short", "missing"]
+}

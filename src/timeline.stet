@@ -11,7 +11,7 @@ const resting_speed = metre / 2
 // More coasting than this, with no push counted meanwhile, means that the counter has failed.
 const longest_coasting = 15m
 
-pub type Counter = working | failed | missing  // The most trusted is first.
+pub type Counter = working | estimated | failed | missing  // The most trusted is first.
 
 pub type Phase =
   | pushing
@@ -167,7 +167,8 @@ pub fn steps_of(recording: Recording, levels: [Bool], thresholds: Thresholds) ->
 
 pub fn counter_of(recording: Recording, thresholds: Thresholds) -> Counter {
   if not recording.has_pushes { return :missing }
-  if phases_of(recording, thresholds).has(:moving) { :failed } else { :working }
+  if phases_of(recording, thresholds).has(:moving) { return :failed }
+  if recording.is_estimated { :estimated } else { :working }
 }
 
 // Returns a phase for each pair of neighbouring samples.
