@@ -1,5 +1,7 @@
 // Estimates an export's pushes from its cadence.
 import ./recording_file { Row }
+import ./spans { Span, without }
+import ./timeline { is_rolling_speed }
 
 // Fractions are kept exactly, in parts of which a cadence of 1 adds one each millisecond.
 const parts_per_push = 60_000
@@ -68,4 +70,28 @@ spec fn is_lapse(rows: [Row], first: Int, last: Int, max_gap: Duration) -> Bool 
     and rows[last].cadence is not none
     and rows[last].time - rows[first].time > max_gap
     and every at in first + 1..last { rows[at].cadence is none }
+}
+
+// The times between two readings that are too long to add any pushes.
+pub fn lapses(rows: [Row], max_gap: Duration) -> List<Span> {
+  readings = rows.filter(row => row.cadence is not none)
+  var found = List<Span>()
+  for at in 1..readings.size {
+    (start, end) = (readings[at - 1].time, readings[at].time)
+    if end - start > max_gap { found.push(Span { start, end }) }
+  }
+
+  found
+}
+
+// The parts of these times in which she was rolling, from each row with a distance to the next.
+pub fn rolled_in(times: [Span], rows: [Row]) -> List<Span> {
+  places = rows.filter_map(row => (row.time, try row.distance))
+  var rolling = List<Span>()
+  for at in 1..places.size {
+    ((start, from), (end, to)) = (places[at - 1], places[at])
+    if is_rolling_speed(to - from, end - start) { rolling.push(Span { start, end }) }
+  }
+
+  without(times, without(times, rolling))
 }

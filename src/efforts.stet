@@ -4,7 +4,8 @@ import ./conditions { Conditions, Venue }
 import ./hills { Hills, is_clear }
 import ./recording { Stretch, kilometre }
 import ./sessions { Session }
-import ./stretches { Span, counts }
+import ./spans { Span }
+import ./stretches { counts }
 import ./thresholds { Thresholds }
 import ./timeline { Totals }
 

@@ -27,6 +27,8 @@ pub fn to_recording(
   count_pushes(edit rows, max_gap)
   var recording = recording_file.to_recording(name, start.date, conditions, rows, activity.line)
   recording.is_estimated = true
+  recording.lapses = cadence.lapses(rows, max_gap)
+  recording.rolled_in_lapses = cadence.rolled_in(recording.lapses, rows)
   recording
 }
 

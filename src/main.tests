@@ -721,3 +721,26 @@ test "an export's descent doesn't count, and is dated in --zone" with scenarios 
       == CommandResult { stdout: expected }
   })
 }
+
+test "a lapse in the cadence adds no pushes, and gets a +" with scenarios {
+  with_tool(() => {
+    rows = List.filled_by(8, at => "{at},{5 * at},500,140,50") + [
+      "17,85,500,140,0", "137,685,500,140,80", "141,705,500,140,", "147,735,500,140,80",
+      "148,740,500,140,50",
+    ]
+    write_file("ride.tcx", export_of([activity_of(rows.map(row => row[..]))]))
+    write_file("diary.csv", season_diary)
+    expected = """
+      SESSIONS
+
+      Date        Surface  Chair    km  Pushing  Coasting  Resting  Unknown  Pushes   HR  Files
+      2026-04-06  road     carbon  0.7     0:17      0:11     0:00     2:00     20+  140  ride.tcx
+
+      A + after the pushes means that some of the time had no push counter.
+
+      """
+    expect run_command("ride.tcx --diary diary.csv --show sessions")
+      == CommandResult { stdout: expected }
+    expect run_command("ride.tcx --diary diary.csv --max-gap 2m").stdout.contains(" 180  140 ")
+  })
+}

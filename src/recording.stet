@@ -1,6 +1,7 @@
 // What one device recorded. Throughout the program, lengths are whole millimetres.
 import time
 import ./conditions { Conditions }
+import ./spans { Span }
 
 pub const metre = 1000
 pub const kilometre = 1000 * metre
@@ -41,7 +42,9 @@ pub data Recording {
   has_pushes: Bool,   // False if the counter never moved, as when it was not fitted.
   samples: List<Sample>,
   profile: List<Point>,
-  is_estimated: Bool = false,  // Its pushes come from a cadence.
+  is_estimated: Bool = false,         // Its pushes come from a cadence.
+  lapses: List<Span> = [],            // Each time that's too long between two cadence readings.
+  rolled_in_lapses: List<Span> = [],  // The parts of those in which she was rolling.
 }
   where samples.size >= 2
     and not (is_stuck and has_heights)

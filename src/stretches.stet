@@ -1,12 +1,11 @@
 // Finds the fastest fair stretch of a given length in one recording.
 import ./hills { Hills, is_clear }
 import ./recording { Recording, Sample, Stretch }
+import ./spans { Span }
 import ./thresholds { Thresholds, has_no_gap, is_faster_than, is_unbroken }
 
 // A standing start is no faster than this in its first step, so a faster one is a catch-up.
 const max_starting_km_per_hour = 15
-
-pub data Span { start: Moment, end: Moment }
 
 // True if its time runs until `length` was covered, at a steady speed within its last step, rounded
 // up to a millisecond.

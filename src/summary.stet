@@ -2,6 +2,7 @@
 import time
 import ./conditions { Conditions }
 import ./efforts { Effort, are_efforts_of }
+import ./lapses
 import ./recording { Recording }
 import ./sessions { Session, are_apart, as_recorded, is_joined }
 import ./thresholds { Thresholds }
@@ -156,6 +157,7 @@ fn Summary.new(session: Session, thresholds: Thresholds) -> Summary {
       step => step.phase == :pushing and step.is_level == true,
     ),
     lacks_pushes: totals.uncounted > uncounted_grace
+      or (lapses.uncounted_time(session, thresholds) is some(rolled) and rolled > uncounted_grace)
       or not session.recordings.any(each => each.has_pushes),
     phase_times: Phase.all.map(phase => Totals.of(session.steps, step => step.phase == phase).time),
     lacks_heights: not session.recordings.any(

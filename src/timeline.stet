@@ -209,7 +209,11 @@ fn phases_of(recording: Recording, thresholds: Thresholds) -> List<Phase> {
 }
 
 fn is_rolling(before: Sample, after: Sample) -> Bool {
-  (after.distance - before.distance) * 1000 >= resting_speed * (after.time - before.time).ms()
+  is_rolling_speed(after.distance - before.distance, after.time - before.time)
+}
+
+pub fn is_rolling_speed(distance: Int, time: Duration) -> Bool {
+  distance * 1000 >= resting_speed * time.ms()
 }
 
 table phase_of(is_gap: Bool, pushed: Bool, rolling: Bool, counts: Bool, mid_stroke: Bool) -> Phase {
