@@ -1,6 +1,10 @@
+import random
+import time
 import ./diary_file
-import ./helpers { activity_of, export_of }
-import ./recording_file { Problem }
+import ./helpers { activity_of, at_second, export_of }
+import ./report { Section }
+import ./summary
+import ./thresholds { Thresholds }
 
 // The rows are as `activity_of` takes them, and begin on line 3.
 fn read(rows: [Str], surface: Str = "road") -> Recording? {
@@ -48,4 +52,45 @@ test "a bad cadence, or a value that a CSV would refuse, is refused with its lin
 
 test "rollers' heights are ignored, as in a CSV" {
   expect damage_in(["0,0,1,90,", "1,5,NaN,90,"], "roller") is none
+}
+
+// Returns the whole review without any +, and whether it had one.
+fn review(recording: Recording) -> (Text, Bool) {
+  var season = summary.summarize([recording], Thresholds {})
+  had_plus = replace(edit season[0].lacks_pushes, false)
+  (report.render(season, Section.all, 3, 30), had_plus)
+}
+
+fn sometimes_blank(value: Int, edit rng: random.Rng) -> Text {
+  if rng.below(12) == 0 { "" } else { "{value}" }
+}
+
+test "an export has the review of a CSV with the same rows and counts, but for the +" (seed: Int) {
+  surface = each("road", "track", "roller")
+  var rng = random.new(seed), rows = List<Text>()
+  var sheet = "# surface: {surface}\n# chair: carbon\ntime,distance,height,heart_rate,pushes\n"
+  var second = 0, metres = 0, height = 500, sixtieths = 0, last_read = -99
+  for _ in 0..80 {
+    seconds = if rng.below(20) == 0 { 10 + rng.below(30) } else { 1 + rng.below(4) }
+    second += seconds
+    metres += seconds * rng.below(12)
+    if rng.below(15) == 0 { height += rng.below(5) - 2 }
+    cells =
+      [metres, height, 70 * rng.below(3)].map(value => sometimes_blank(value, edit rng)).join(",")
+    written = sometimes_blank(127 * rng.below(3), edit rng)
+    var count = ""
+    if written.to_int() is some(rate) {
+      if second - last_read <= 10 { sixtieths += rate * (second - last_read) }
+      last_read = second
+      count = "{sixtieths / 60}"
+    }
+
+    rows.push("{second},{cells},{written}")
+    sheet.add("{time.format(at_second(second))},{cells},{count}\n")
+  }
+
+  exported = review(read(rows.map(row => row[..]), surface) else panic("it has rows"))
+  typed = review(recording_file.parse("a", sheet))
+  expect exported.0 == typed.0
+  expect exported.1 or not typed.1
 }
