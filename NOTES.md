@@ -54,7 +54,8 @@ The diary
 - A note with nothing after its colon is one that the recording lacks. A surface is taken whole, so a
   recording's own "road" doesn't get the diary's "wet".
 - Other columns are ignored. If the diary is bad, its first bad line is named and no recording is read.
-- The diary is passed over under any name or link. A folder with nothing else is refused as empty.
+- The diary is passed over under any name, but a link that leads outside the named folder has to be what
+  `--diary` names, spelled alike. A folder with nothing but the diary is refused as empty.
 - A zone's name is case-sensitive. Its rules are built in, so a change in the law needs a new build.
 
 Sessions

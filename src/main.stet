@@ -63,10 +63,11 @@ fn Context.recording_of(self, name: Str, activity: tcx.Activity) -> Recording? {
   exports.to_recording(name, activity, @diary, @zone, @max_gap)
 }
 
-// If a path can't be looked at, the attempt to read it says so.
-fn Context.is_diary(self, path: Path) -> Bool {
+// The name is all there is to go by for a link that leads outside its folder. If another path can't
+// be looked at, the attempt to read it says so.
+fn Context.is_diary(self, name: Str, path: Path) -> Bool {
   file = @diary_file else return false
-  io.is_same_file(path, file.path()) catch _ { false }
+  name == file.text() or (io.is_same_file(path, file.path()) catch _ { false })
 }
 
 // The recordings that were read, a problem for each file that couldn't be, and a warning for each
@@ -79,7 +80,10 @@ data Loaded {
 
 fn Loaded.add_path(edit self, named: cli.File, context: Context) {
   if io.stat(named.path())?.kind != :folder {
-    if not context.is_diary(named.path()) { @add_file(named.text(), named.path(), context) }
+    if not context.is_diary(named.text(), named.path()) {
+      @add_file(named.text(), named.path(), context)
+    }
+
     return
   }
 
@@ -89,7 +93,7 @@ fn Loaded.add_path(edit self, named: cli.File, context: Context) {
     name = "{named.text().trim_suffix("/")}/{entry.name}"
     if link_warning(entry) is some(warning) {
       @warnings.push("{name}: {warning}")
-    } else if is_recording(entry.name) and not context.is_diary(entry.path) {
+    } else if is_recording(entry.name) and not context.is_diary(name, entry.path) {
       @add_file(name, entry.path, context)
       has_recordings = true
     }

@@ -28,6 +28,10 @@ ln -s diary.csv log/alias.csv
 test "$(grep -c ' road  *carbon  *21.6  *1:00:00 .* 4,230  140 ' out)" = 200
 test ! -s err
 
-# The diary may be outside the folders that are named.
+# The diary may be outside the folders that are named, and linked into one.
 mv log/diary.csv diary.csv
 "$PROGRAM" log/2026-03-01.tcx --diary diary.csv | grep -q ' 4,230 '
+mkdir march
+mv log/2026-03-01.tcx march/
+ln -s ../diary.csv march/diary.csv
+"$PROGRAM" march --diary march/diary.csv | grep -q ' 4,230 '
