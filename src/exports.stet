@@ -2,7 +2,7 @@
 import zone { Zone }
 import ./cadence
 import ./conditions { Notes, Venue }
-import ./diary { Entry, MissingNotes }
+import ./diary { Entry, MissingNotes, are_given }
 import ./recording { Cadence, Pushes, Recording }
 import ./recording_file { Cells, Damage, Problem, Row, check_time, filled, parse_row, parse_time }
 import ./tcx { Activity, Trackpoint }
@@ -15,6 +15,11 @@ pub fn to_recording(
   local: Zone,
   max_gap: Duration,
 ) -> Recording? fails Damage | MissingNotes {
+  claim if succeeds and result is some(found) {
+    found.date == local.to_local(found.start()).date
+      and are_given(found.conditions, Notes {}, entries, local.to_local(found.start()))
+  }
+
   points = without_repeats(activity.trackpoints)
   if points.size < 2 { return none }
   start = local.to_local(points[0].time)

@@ -3,7 +3,7 @@ import csv
 import time
 import zone { LocalTime }
 import ./conditions { Conditions, Notes, Surface, Venue, note_key }
-import ./diary { Entry, MissingNotes }
+import ./diary { Entry, MissingNotes, are_given }
 import ./recording {
   Cadence, Distance, HeartRate, Height, Point, Pushes, Recording, Sample, kilometre, metre,
 }
@@ -58,6 +58,12 @@ fn parse_table(
   own: Notes,
   entries: [Entry],
 ) -> Recording {
+  claim if succeeds {
+    any began: LocalTime {
+      began.date == result.date and are_given(result.conditions, own, entries, began)
+    }
+  }
+
   header_line = lines_above + 1
   var reader = table_reader(sheet)
   if not reader.names.has("time") or not reader.names.has("distance") {
@@ -87,6 +93,10 @@ pub fn to_recording(
   rows: [Row],
   line: Int,
 ) -> Recording {
+  claim if succeeds {
+    result.date == date and result.conditions == conditions and result.start() == rows[0].time
+  }
+
   if rows.count(row => row.distance is not none) < 2 { fail Problem.too_short.at(line) }
   samples = to_samples(rows)
   is_road = conditions.venue == :road
@@ -256,6 +266,8 @@ fn to_samples(rows: [Row]) -> List<Sample> {
     }
   }
 
+  claim if succeeds { result.first()?.time == rows.first()?.time }
+
   has_heights = rows.any(row => row.height is not none)
   first_pushes = rows.first_where(row => row.pushes is not none)?.pushes
   first_count = rows.find_where(row => row.pushes is not none)
@@ -266,6 +278,7 @@ fn to_samples(rows: [Row]) -> List<Sample> {
   samples.reserve(rows.size)
   for index, row in rows {
     invariant first_pushes is not none or pushes == 0
+    invariant if index == 0 { samples.is_empty() } else { samples.first()?.time == rows[0].time }
 
     if index > 0 { check_time(rows[index - 1], row) }
     if row.distance is some(total) and total < distance { fail Problem.distance_fell.at(row.line) }
