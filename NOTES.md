@@ -40,6 +40,8 @@ Files
 Exports
 - Each `Activity` outside courses and extensions is a recording, even in a multisport session. One that's
   skipped keeps its number. If no recording is left, the review is empty and the exit code is 0.
+- An export is in UTF-8, in UTF-16 with a byte-order mark, or in an ISO-8859 or Windows encoding that it
+  declares. A prefix needn't be declared. A DOCTYPE is skipped, so using an entity of its own is refused.
 - Only the time is checked in a trackpoint that's passed over, or in an activity that's skipped.
 - As in a CSV, a time needs its offset or Z, rollers' heights aren't checked, and an activity with just
   one distance is refused. An empty element is a blank cell, and of a repeated one the last counts.

@@ -29,7 +29,7 @@ pub table Problem | message: Str {
   distance_fell   | "the distance is a running total, so it can't fall"
   pushes_fell     | "the pushes are a running total, so they can't fall"
   too_short       | "a recording needs at least two rows with a distance"
-  bad_encoding    | "the file isn't in the encoding that it declares, or else in UTF-8"
+  bad_encoding    | "the file isn't in UTF-8, UTF-16 or an 8-bit encoding that it declares"
   no_activity     | "this export has no activity"
   diary_columns   | "the diary needs the columns from, to, surface and chair"
   bad_from        | "'from' must be like 2026-04-07 or 2026-04-07 16:00"
