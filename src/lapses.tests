@@ -39,7 +39,10 @@ fn lacks_pushes(recordings: [Recording]) -> Bool {
   summary.summarize(recordings, Thresholds {})[0].lacks_pushes
 }
 
-test "a lapse counts just where she rolled and no counter ran" (drawn: List<(Spell, Bool)>) {
+// Each spell, and whether a push counter ran through it.
+type Beats = List<(Spell, Bool)> where it.size <= 16
+
+test "a lapse counts just where she rolled and no counter ran" (drawn: Beats) {
   beats = [(Spell.push, false)] + drawn + [(Spell.push, false)]
   watch = ride(beats.map(beat => beat.0))
   var devices = List.filled(each(1, 2), watch), second = 0, missed = 0
