@@ -3,8 +3,9 @@
 ## Open questions
 Each has the answer that the program gives today.
 
-- **Should a cadence's higher total beat a working counter's?** It does. The counter is trusted for the
-  time that it recorded, but by rule 4 the session never has fewer pushes than the export alone.
+- **Should a struck recording's hills still count against my other device?** They do. `--strike` was to
+  find the efforts as if that recording weren't there, but rule 2 holds even on ground that only my other
+  device recorded, and outranks it. So false heights in a struck recording can still cost me an effort.
 
 ## Rules that must always hold
 1. A best effort of mine never spans a gap in the recording.
@@ -23,6 +24,8 @@ Each has the answer that the program gives today.
 12. Cadence gives me no pushes across more than `--max-gap` without a reading, and rounding loses less
     than one push in a recording.
 13. No recording gets a surface or chair that neither it nor its diary line gave.
+14. A struck recording never gives me a best effort or a downhill row.
+15. Striking a recording never changes a session's or a week's totals.
 
 ## Other rules that a user would notice
 Files
@@ -79,7 +82,8 @@ Sessions
 - A catch-up at either end of such a gap takes off the ground that would otherwise count twice.
 - Such a gap's uncovered time counts toward the + if its device had no counter. If the gap has pushes,
   none of its time does, apart from a lapse in its cadence.
-- A device that overcounts sets the session's totals, even if it's the less trusted.
+- A device that overcounts sets the session's totals, even if it's the less trusted. So a cadence's
+  higher total beats a working counter's, though the counter is trusted for the time that it recorded.
 - A gap gets the higher of the two devices' counts, of pushes and of distance each. It stays a gap
   unless the other counted more of one and no less of the other.
 - When a device's distance moves again, what the other measured meanwhile is taken off that step.
@@ -111,6 +115,16 @@ Efforts
   session.
 - A distance that repeats across a gap or a pause is a stall too. The first after blank ones isn't.
 - A hill that no device recorded, as before they were started, isn't held against an effort.
+
+Striking
+- A struck recording's hills count as the least trusted device's do, and are overruled in the same way.
+  They never show in a Descent or a downhill row, so a stretch that only they rule out isn't listed.
+- A session isn't split by striking the recording that joins it, and keeps one effort at each distance.
+  A recording that names another venue than the session's still gives none.
+- A track recording with no heights is level again once each that measured the track is struck.
+- A name is matched by its spelling, so ./a.csv isn't a.csv, and a copy or a link needs its own
+  `--strike`. A folder, a skipped activity and the #1 of an export with one activity match nothing.
+- "Struck out" counts the recordings' different names, even of those that had no effort to give.
 
 Trends
 - Ground is level if its last 500 m neither rose nor fell by more than a 500 m effort may descend. The
