@@ -2,6 +2,7 @@
 import time
 import ./conditions { Conditions, Venue }
 import ./hills { Hills, is_clear }
+import ./lineup { Lineup }
 import ./recording { Stretch, kilometre }
 import ./sessions { Session }
 import ./spans { Span }
@@ -25,7 +26,7 @@ pub data Effort {
   race: Race,
   date: time.Date,
   conditions: Conditions,
-  source: Size,  // Which of its session's recordings the stretch is in.
+  source: Size,  // Which of its lineup's recordings the stretch is in.
   stretch: Stretch,
   descent: Int,
   pushes_per_minute: Int?,
@@ -35,22 +36,30 @@ pub data Effort {
 // True if this stretch of the recording at `source` counts, and no hill is held against it.
 spec fn counts_in(
   session: Session,
+  lineup: Lineup,
   source: Int,
   stretch: Stretch,
   race: Race,
   allowed: Int,
   max_gap: Duration,
 ) -> Bool {
-  session.recordings.get(source) is some(recording)
+  source < lineup.standing
+    and lineup.recordings.get(source) is some(recording)
     and recording.conditions.venue == session.recordings[0].conditions.venue
     and counts(recording, stretch, race.length, max_gap)
-    and is_clear(session.recordings, source, stretch, allowed, max_gap)
+    and is_clear(lineup.recordings, source, stretch, allowed, max_gap)
 }
 
-spec fn is_fair(effort: Effort, session: Session, allowed: Int, max_gap: Duration) -> Bool {
+spec fn is_fair(
+  effort: Effort,
+  session: Session,
+  lineup: Lineup,
+  allowed: Int,
+  max_gap: Duration,
+) -> Bool {
   effort.date == session.date
     and effort.conditions == session.recordings[0].conditions
-    and counts_in(session, effort.source, effort.stretch, effort.race, allowed, max_gap)
+    and counts_in(session, lineup, effort.source, effort.stretch, effort.race, allowed, max_gap)
 }
 
 spec fn allowance(race: Race, thresholds: Thresholds) -> Int {
@@ -58,26 +67,39 @@ spec fn allowance(race: Race, thresholds: Thresholds) -> Int {
 }
 
 // True if these are fair efforts of this session, with no two at the same distance. The most
-// trusted recording has no faster stretch that counts.
-pub spec fn are_efforts_of(efforts: [Effort], session: Session, thresholds: Thresholds) -> Bool {
+// trusted recording that stands has no faster stretch that counts.
+pub spec fn are_efforts_of(
+  efforts: [Effort],
+  session: Session,
+  lineup: Lineup,
+  thresholds: Thresholds,
+) -> Bool {
   efforts.all_distinct(effort => effort.race)
     and (every effort in efforts {
-      is_fair(effort, session, allowance(effort.race, thresholds), thresholds.max_gap)
+      is_fair(effort, session, lineup, allowance(effort.race, thresholds), thresholds.max_gap)
     })
     and every race: Race {
       every stretch: Stretch {
-        if counts_in(session, 0, stretch, race, allowance(race, thresholds), thresholds.max_gap) {
+        if counts_in(
+          session,
+          lineup,
+          0,
+          stretch,
+          race,
+          allowance(race, thresholds),
+          thresholds.max_gap,
+        ) {
           any effort in efforts { effort.race == race and effort.stretch.time <= stretch.time }
         }
       }
     }
 }
 
-pub fn best_efforts(session: Session, thresholds: Thresholds) -> List<Effort> {
-  claim are_efforts_of(result, session, thresholds)
+pub fn best_efforts(session: Session, lineup: Lineup, thresholds: Thresholds) -> List<Effort> {
+  claim are_efforts_of(result, session, lineup, thresholds)
 
   Race.all.filter_map(
-    race => best_at(session, race, thresholds.allowed_descent(race.length), thresholds)
+    race => best_at(session, lineup, race, thresholds.allowed_descent(race.length), thresholds)
   )
 }
 
@@ -85,30 +107,36 @@ pub fn best_efforts(session: Session, thresholds: Thresholds) -> List<Effort> {
 const any_descent = 20 * kilometre
 
 // The stretches that would have been best efforts but for their descent.
-pub fn downhill_runs(session: Session, thresholds: Thresholds) -> List<Effort> {
+pub fn downhill_runs(session: Session, lineup: Lineup, thresholds: Thresholds) -> List<Effort> {
   Race.all
-    .filter_map(race => best_at(session, race, any_descent, thresholds))
+    .filter_map(race => best_at(session, lineup, race, any_descent, thresholds))
     .filter(run => run.descent > thresholds.allowed_descent(run.race.length))
 }
 
 // A stretch is never pieced together from two devices, whose heights and clocks differ. One that a
 // more trusted device recorded is left to it, or the more flattering device would always win.
-fn best_at(session: Session, race: Race, allowed: Size, thresholds: Thresholds) -> Effort? {
+fn best_at(
+  session: Session,
+  lineup: Lineup,
+  race: Race,
+  allowed: Size,
+  thresholds: Thresholds,
+) -> Effort? {
   claim if result is some(effort) {
-    effort.race == race and is_fair(effort, session, allowed, thresholds.max_gap)
+    effort.race == race and is_fair(effort, session, lineup, allowed, thresholds.max_gap)
   }
 
   claim every stretch: Stretch {
-    if counts_in(session, 0, stretch, race, allowed, thresholds.max_gap) {
+    if counts_in(session, lineup, 0, stretch, race, allowed, thresholds.max_gap) {
       result is some(effort) and effort.stretch.time <= stretch.time
     }
   }
 
   var best: Effort? = none, searched = List<Span>()
-  for source, recording in session.recordings {
+  for source, recording in lineup.recordings[..lineup.standing] {
     invariant source > 0 or searched.is_empty()
     invariant source == 0 or every stretch: Stretch {
-      if counts_in(session, 0, stretch, race, allowed, thresholds.max_gap) {
+      if counts_in(session, lineup, 0, stretch, race, allowed, thresholds.max_gap) {
         best is some(effort) and effort.stretch.time <= stretch.time
       }
     }
@@ -117,24 +145,30 @@ fn best_at(session: Session, race: Race, allowed: Size, thresholds: Thresholds) 
       continue
     }
 
-    hills = Hills(session.recordings, source, allowed, thresholds)
+    hills = Hills(lineup.recordings, source, allowed, thresholds)
     found = stretches.fastest(hills, race.length, searched)
-    is_last = source == session.recordings.size - 1
+    is_last = source == lineup.standing - 1
     if not is_last and recording.has_odometer() {
       searched.append(stretches.unbroken_spans(recording, thresholds))
     }
 
     stretch = found else continue
     if best is some(effort) and effort.stretch.time <= stretch.time { continue }
-    best = Effort(session, race, hills, stretch)
+    best = Effort(session, lineup, race, hills, stretch)
   }
 
   best
 }
 
-fn Effort.new(session: Session, race: Race, hills: Hills, stretch: Stretch) -> Effort {
+fn Effort.new(
+  session: Session,
+  lineup: Lineup,
+  race: Race,
+  hills: Hills,
+  stretch: Stretch,
+) -> Effort {
   source = hills.source
-  samples = session.recordings[source].samples
+  samples = lineup.recordings[source].samples
   steps = timeline.between(session.steps, samples[stretch.first].time, samples[stretch.last].time)
   Effort {
     race,
@@ -142,7 +176,7 @@ fn Effort.new(session: Session, race: Race, hills: Hills, stretch: Stretch) -> E
     conditions: session.conditions(),
     source,
     stretch,
-    descent: hills.descent(stretch),
+    descent: hills.descent(stretch, lineup.standing),
     pushes_per_minute: Totals.of(steps, step => step.phase != :moving).pushes_per_minute(),
     heart_rate: Totals.of(steps, _ => true).heart_rate(),
   }

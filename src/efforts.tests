@@ -2,7 +2,13 @@ import ./helpers { Leg, Moves, at_height, day, part_of, record, ride_of }
 import ./recording { Height, Recording }
 
 fn efforts_of(recordings: [Recording]) -> List<Effort> {
-  best_efforts(Session(recordings, Thresholds {}), Thresholds {})
+  thresholds = Thresholds {}
+  best_efforts(Session(recordings, thresholds), Lineup(recordings, [], thresholds), thresholds)
+}
+
+fn runs_of(recordings: [Recording]) -> List<Effort> {
+  thresholds = Thresholds {}
+  downhill_runs(Session(recordings, thresholds), Lineup(recordings, [], thresholds), thresholds)
 }
 
 fn times(recordings: [Recording]) -> List<Duration> {
@@ -21,7 +27,7 @@ test "the allowed descent grows with the distance" {
   ride = record([Leg { rise: -fall }, Leg { steps: 39 }])
   expect efforts_of([ride]).map(effort => effort.race.name).join(" ") == races
   expect efforts_of([ride]).all(effort => effort.descent == fall)
-  expect downhill_runs(Session([ride], Thresholds {}), Thresholds {}).size == 2 - times([ride]).size
+  expect runs_of([ride]).size == 2 - times([ride]).size
 }
 
 test "a second device can't flatter a stretch, but it can cover a gap" {
@@ -52,8 +58,8 @@ test "a track isn't taken to be level once another device has measured it" {
 
 test "a downhill run shows the greater of the two devices' falls" {
   slope = record([Leg { steps: 10, rise: -200 }])
-  session = Session([slope, record([Leg { steps: 20, rise: -10, pushes: 0 }])], Thresholds {})
-  expect downhill_runs(session, Thresholds {}).map(run => run.descent) == [2000]
+  phone = record([Leg { steps: 20, rise: -10, pushes: 0 }])
+  expect runs_of([slope, phone]).map(run => run.descent) == [2000]
 }
 
 test "a wheel sensor doesn't hide the hill on the way to the track" {
@@ -73,7 +79,7 @@ test "a hill counts against an effort at its foot, though only the other device 
   below = record([Leg { steps: 15, mm: 10_000, pushes }], 30)
   expect times([below]) == [10s]
   expect times([above, below]).is_empty()
-  runs = downhill_runs(Session([above, below], Thresholds {}), Thresholds {})
+  runs = runs_of([above, below])
   expect runs.all(run => run.descent > 1000) and runs.size == 2
 
   rolled_out = record([Leg { steps: 50, mm: 10_000, pushes }, Leg { steps: 20, pushes }], 30)
@@ -132,8 +138,7 @@ test "each venue is ranked by itself, and a tie goes to the earlier day" {
 }
 
 fn results(recordings: [Recording]) -> List<(Race, Duration)> {
-  session = Session(recordings, Thresholds {})
-  efforts = best_efforts(session, Thresholds {})
+  efforts = efforts_of(recordings)
   expect efforts.all(effort => effort.descent <= 1000 + effort.race.length / 1000)
   efforts.map(effort => (effort.race, effort.stretch.time))
 }

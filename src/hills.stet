@@ -271,10 +271,10 @@ proof fn falls_are_found(
   claim keeps_descent(own, witness, stretch, allowed, max_gap) == (since <= first)
 }
 
-// The greatest fall that any device holds against the stretch.
-pub fn Hills.descent(self, stretch: Stretch) -> Int {
+// The greatest fall that any of the first `devices` holds against the stretch.
+pub fn Hills.descent(self, stretch: Stretch, devices: Size) -> Int {
   var greatest = 0
-  for other, witness in @recordings {
+  for other, witness in @recordings[..devices] {
     last = point_at(witness, @recordings[@source].samples[stretch.last].time) else continue
     first = @first_held(other, stretch) else continue
     greatest = max(greatest, terrain.greatest_fall(witness.profile[first..last + 1]))

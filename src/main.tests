@@ -1,10 +1,8 @@
 // These tests run the real main on a simulated machine.
 import time
 import server/scenarios { CommandResult, run_command, write_file }
-import ./efforts
 import ./helpers { Leg, Move, Moves, activity_of, day, export_of, legs_of, part_of, record }
 import ./hills { Hills }
-import ./sessions { Session }
 
 fn file_of(surface: Str, legs: [Leg], start: Int = 0) -> Text {
   var text = "# surface: {surface}\n# chair: carbon\ntime,distance,height,heart_rate,pushes\n"
@@ -251,8 +249,7 @@ test "no blank cells let an effort past a hill" (before: Moves, blank: Moves, af
   file = file_of("road", legs_of(before + blank + after))
   blanked = with_blanks(file, each(1, 4), before.size, before.size + blank.size - 1)
   whole = [recording_file.parse("a", file)]
-  session = Session([recording_file.parse("a", blanked)], Thresholds {})
-  for effort in efforts.best_efforts(session, Thresholds {}) {
+  for effort in summary.summarize([recording_file.parse("a", blanked)], Thresholds {})[0].efforts {
     var stretch = copy effort.stretch
     if stretch.first >= before.size { stretch.first += blank.size }
     if stretch.last >= before.size { stretch.last += blank.size }

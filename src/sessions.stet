@@ -117,6 +117,14 @@ pub fn Session.new(take recordings: List<Recording>, thresholds: Thresholds) -> 
     not each.has_heights or each.has_altimeter() or (old recordings).has(each)
   }
 
+  ranked = by_trust(recordings, thresholds)
+  date = ranked.min_by(recording => recording.start())?.date else panic("a group isn't empty")
+  (steps, split_gaps) = merge(ranked, thresholds)
+  Session { date, remainders: remainders.of(ranked, split_gaps, steps), recordings: ranked, steps }
+}
+
+// Returns the recordings of one session, with the most trusted first.
+pub fn by_trust(take recordings: List<Recording>, thresholds: Thresholds) -> List<Recording> {
   doubt_level_track(edit recordings)
   recordings.sort_by(
     recording => (
@@ -128,9 +136,7 @@ pub fn Session.new(take recordings: List<Recording>, thresholds: Thresholds) -> 
     )
   )
 
-  date = recordings.min_by(recording => recording.start())?.date else panic("a group isn't empty")
-  (steps, split_gaps) = merge(recordings, thresholds)
-  Session { date, remainders: remainders.of(recordings, split_gaps, steps), recordings, steps }
+  recordings
 }
 
 // Returns the session's steps, and each recording's gaps that more trusted ones cover only in part.

@@ -3,6 +3,7 @@ import time
 import ./conditions { Conditions }
 import ./efforts { Effort, are_efforts_of }
 import ./lapses
+import ./lineup { Lineup }
 import ./recording { Recording }
 import ./sessions { Session, are_apart, as_recorded, is_joined }
 import ./thresholds { Thresholds }
@@ -13,6 +14,7 @@ const uncounted_grace = 1m
 
 pub data Summary {
   session: ProofOnly<Session>,  // Only claims can read this, so its samples take no memory.
+  lineup: ProofOnly<Lineup>,
   date: time.Date,
   conditions: Conditions,
   files: List<Text>,
@@ -42,7 +44,7 @@ spec fn is_faithful(summary: Summary, thresholds: Thresholds) -> Bool {
     and summary.files == session.recordings.map(each => each.file)
     and counts_once(summary.totals, session)
     and loses_nothing(summary.totals, session)
-    and are_efforts_of(summary.efforts, session, thresholds)
+    and are_efforts_of(summary.efforts, session, summary.lineup, thresholds)
 }
 
 // True if each count is that of the session's steps, which never overlap, and its remainders, or
@@ -71,8 +73,13 @@ spec fn recordings_of(summary: Summary) -> List<Recording> {
   summary.session.recordings.map(as_recorded)
 }
 
-// Returns a summary for each session, earliest first.
-pub fn summarize(take recordings: List<Recording>, thresholds: Thresholds) -> List<Summary> {
+// Returns a summary for each session, earliest first. The recordings that `struck` names count in
+// everything but the efforts.
+pub fn summarize(
+  take recordings: List<Recording>,
+  thresholds: Thresholds,
+  struck: [Text] = [],
+) -> List<Summary> {
   claim every summary in result { is_faithful(summary, thresholds) }
 
   // Each recording is in exactly one summary, along with just those that it's joined to in time.
@@ -95,7 +102,8 @@ pub fn summarize(take recordings: List<Recording>, thresholds: Thresholds) -> Li
       have_same_times(recordings_of(summary), all[done])
     }
 
-    summary = Summary(Session(members, thresholds), thresholds)
+    lineup = Lineup(members, struck, thresholds)
+    summary = Summary(Session(members, thresholds), lineup, thresholds)
     proof times_are_kept(recordings_of(summary), all[at])
     summaries.push(summary)
   }
@@ -135,13 +143,14 @@ proof fn stay_apart(kept: [List<Recording>], given: [List<Recording>]) {
   claim are_apart(kept)
 }
 
-fn Summary.new(session: Session, thresholds: Thresholds) -> Summary {
-  claim result.session == session and is_faithful(result, thresholds)
+fn Summary.new(session: Session, lineup: Lineup, thresholds: Thresholds) -> Summary {
+  claim result.session == session and result.lineup == lineup and is_faithful(result, thresholds)
 
   conditions = session.conditions()
   totals = totals_of(session)
   Summary {
     session: proof_only(session),
+    lineup: proof_only(lineup),
     date: session.date,
     conditions,
     files: session.recordings.map(each => each.file),
@@ -163,8 +172,8 @@ fn Summary.new(session: Session, thresholds: Thresholds) -> Summary {
     lacks_heights: not session.recordings.any(
       each => each.has_heights and each.conditions.venue == conditions.venue
     ),
-    efforts: efforts.best_efforts(session, thresholds),
-    downhill_runs: efforts.downhill_runs(session, thresholds),
+    efforts: efforts.best_efforts(session, lineup, thresholds),
+    downhill_runs: efforts.downhill_runs(session, lineup, thresholds),
   }
 }
 

@@ -1,0 +1,131 @@
+import ./conditions { Venue }
+import ./efforts { Effort }
+import ./helpers { Leg, Moves, at_height, legs_of, part_of, record, ride_of, without_heights }
+import ./summary { Summary }
+import ./weeks
+
+// Reviews one session, with the recording that's named "bad" struck out.
+fn with_strike(recordings: [Recording]) -> Summary {
+  [only] = summary.summarize(recordings, Thresholds {}, ["bad"]) else panic("these overlap")
+  only
+}
+
+fn times(efforts: [Effort]) -> List<Duration> { efforts.map(effort => effort.stretch.time) }
+
+test "a struck recording gives no effort and no downhill run" {
+  found =
+    with_strike([record([Leg { steps: 30 }, Leg { steps: 30, mm: 9000, rise: -500 }], 0, "bad")])
+  expect found.efforts.is_empty() and found.downhill_runs.is_empty() and not found.lacks_heights
+}
+
+test "the other device times a struck stretch, with the whole session's pushes" {
+  watch = record([Leg { steps: 20, mm: 9000, pushes: 2 }], 0, "bad")
+  found = with_strike([watch, record([Leg { steps: 20, pushes: 0 }])])
+  expect times(found.efforts) == [20s] and found.efforts[0].pushes_per_minute == 120
+}
+
+test "a hill that only the struck device recorded still rules out an effort at its foot" {
+  above = record([Leg { steps: 8, mm: 10_000, rise: -1000, pushes: each(0, 1) }, Leg {}], 0, "bad")
+  fast = Leg { steps: 50, mm: 10_000, rise: 1 }
+  found = with_strike([above, record([fast], 8)])
+  expect found.efforts.is_empty() and found.downhill_runs.is_empty()
+  expect times(with_strike([above, record([fast, Leg { steps: 20 }], 8)]).efforts) == [20s]
+}
+
+test "a struck device's fall is overruled only by an altimeter that saw the same ground" {
+  watch = record([Leg { steps: 30, rise: -500 }], 0, "bad")
+  phone = record([Leg { steps: 30, rise: 1, pushes: 0 }])
+  expect times(with_strike([watch, phone]).efforts) == [20s]
+  expect with_strike([watch, at_height(phone, 0)]).efforts.is_empty()
+}
+
+test "a struck device's fall isn't shown as a descent" {
+  watch = record([Leg { rise: -900 }, Leg {}], 0, "bad")
+  expect with_strike([watch, record([Leg { steps: 20 }], 1)]).efforts[0].descent == 0
+}
+
+test "a track is level again once the device that measured it is struck, unless it saw a hill" {
+  sensor = Recording { ..record([Leg { steps: 30 }], venue: :track), profile: [] }
+  rise = each(10, -500)
+  watch = record([Leg { steps: 30, rise, pushes: 0 }], 0, "bad", :track)
+  expect times(with_strike([sensor, watch]).efforts) == if rise > 0 { [20s] } else { [] }
+}
+
+test "a session keeps a struck recording's date and notes, and takes no effort of another venue" {
+  watch = record([Leg { steps: 40 }], 15 * 3600 - 5, "bad")
+  venue = each(Venue.all)
+  var phone = record([Leg { steps: 20, pushes: 0 }], 15 * 3600 + 5, venue: venue)
+  phone.conditions.chair = "alu"
+  kept = with_strike([watch, phone]).efforts.map(effort => (effort.date, effort.conditions))
+  expect kept == if venue == :road { [(watch.date, watch.conditions)] } else { [] }
+}
+
+test "a session that a struck recording joins keeps one effort at each distance" {
+  watch = record([Leg { steps: 100 }], 0, "bad")
+  halves = [record([Leg { steps: 20 }]), record([Leg { steps: 20, mm: 6250 }], 50)]
+  expect times(with_strike([watch, halves[0], halves[1]]).efforts) == [16s]
+}
+
+type Sensors = all | no_counter | no_heights
+
+fn device(file: Str, moves: Moves, sensors: Sensors, venue: Venue) -> Recording {
+  whole = record(legs_of(moves), 0, file, venue)
+  match sensors {
+    :all => whole
+    :no_counter => Recording { ..whole, has_pushes: false }
+    :no_heights => Recording { ..without_heights(whole), has_heights: venue != :road }
+  }
+}
+
+fn results(efforts: [Effort]) -> List<Text> {
+  efforts.map(effort => "{effort.race} {effort.stretch} {effort.descent}")
+}
+
+test "but for its hills, the efforts are as if a struck recording weren't there" (
+  moves: [Moves; 3],
+  sensors: [Sensors; 3],
+  venue: Venue,
+) {
+  others = [device("a", moves[0], sensors[0], venue), device("b", moves[1], sensors[1], venue)]
+  without = summary.summarize(others, Thresholds {})[0]
+  var bad = device("bad", moves[2], sensors[2], venue)
+  expect results(with_strike([bad, others[0], others[1]]).downhill_runs)
+    == results(without.downhill_runs)
+
+  // Now it never falls by more than a metre.
+  for edit point in bad.profile { point.height = point.height.floor_mod(1000) }
+  expect results(with_strike([bad, others[0], others[1]]).efforts) == results(without.efforts)
+}
+
+test "a strike lets no effort past a hill of the real ride" (
+  before: Moves,
+  both: Moves,
+  after: Moves,
+) {
+  whole = ride_of(before + both + after)
+  early = Recording { ..part_of(whole, 0, before.size + both.size), file: "bad" }
+  late = part_of(whole, before.size, both.size + after.size)
+  unstruck = summary.summarize([early, late], Thresholds {})[0].efforts
+  for effort in with_strike([early, late]).efforts {
+    expect unstruck.any(
+      fair => fair.race == effort.race and fair.stretch.time <= effort.stretch.time
+    )
+  }
+}
+
+test "a strike changes nothing in a session or a week but the efforts" (
+  moves: [Moves; 2],
+  sensors: [Sensors; 2],
+  venues: [Venue; 2],
+) {
+  both = [
+    device("a", moves[0], sensors[0], venues[0]),
+    device("bad", moves[1], sensors[1], venues[1]),
+  ]
+  (plain, struck) = (summary.summarize(both, Thresholds {})[0], with_strike(both))
+  expect struck.totals == plain.totals and struck.level_pushing == plain.level_pushing
+  expect struck.phase_times == plain.phase_times and struck.lacks_pushes == plain.lacks_pushes
+  expect struck.files == plain.files and struck.disputed_files == plain.disputed_files
+  expect struck.conditions == plain.conditions and struck.lacks_heights == plain.lacks_heights
+  expect weeks.of([struck]) == weeks.of([plain])
+}
