@@ -13,6 +13,7 @@ import ./exports
 import ./recording { Recording }
 import ./recording_file { Damage }
 import ./report { Section }
+import ./strikes
 import ./summary { Summary }
 import ./tcx
 import ./thresholds { Thresholds }
@@ -23,6 +24,7 @@ data Options {
   diary: cli.File?,  // a CSV of from,to,surface,chair, for the notes that recordings lack
   zone: Text = "Europe/Zurich",  // the time zone of the exports
   show: List<Section>,  // print just this section, and repeat it for more
+  strike: List<Text>,  // take no efforts from the recording of this name, and repeat it for more
   max_gap: Gap = 10s,  // a longer time between two samples is a gap
   descent: Metres = 1,  // an effort may descend this far for each kilometre
   height_noise: Metres = 1,  // and this much further, for the altimeter's error
@@ -40,6 +42,7 @@ Options is cli.Cli {
   paths as "PATH",
   zone as "--zone NAME",
   show as "--show",
+  strike as "--strike NAME",
   descent as "--descent METRES",
   height_noise as "--height-noise METRES"
 
@@ -153,7 +156,7 @@ fn Loaded.add_activities(edit self, file: Str, activities: [tcx.Activity], conte
     }
 
     match take found {
-      some(recording) => @recordings.push(recording)
+      some(recording) => @recordings.push(Recording { ..recording, export: file })
       none => @warnings.push("{name}: this activity has under two rows, and was skipped")
     }
   }
@@ -213,11 +216,20 @@ fn main() -> u8 {
   for problem in problems { warn(problem) }
   if not problems.is_empty() { return 1 }
 
+  unmatched = strikes.unmatched(options.strike, recordings)
+  for name in unmatched {
+    warn("--strike {name} matches no recording's name in the Files column")
+  }
+
+  if not unmatched.is_empty() { return 2 }
+
   warn_of_stuck_altimeters(recordings)
-  season = summary.summarize(recordings, options.thresholds())
+  struck = strikes.struck(options.strike, recordings)
+  season = summary.summarize(recordings, options.thresholds(), struck)
   warn_of_disputes(season)
   sections = Section.all.filter(section => options.show.is_empty() or options.show.has(section))
-  io.with_stdout(add => add(report.render(season, sections, options.top, options.spike))) catch e {
+  review = report.render(season, sections, options.top, options.spike, struck.size)
+  io.with_stdout(add => add(review)) catch e {
     return io.report(3, "season: the output is incomplete: {e}")
   }
 

@@ -42,6 +42,7 @@ pub data Recording {
   has_pushes: Bool,   // False if the counter never moved, as when it was not fitted.
   samples: List<Sample>,
   profile: List<Point>,
+  export: Text? = none,               // Its file's name, if it's an activity of an export.
   is_estimated: Bool = false,         // Its pushes come from a cadence.
   lapses: List<Span> = [],            // Each time that's too long between two cadence readings.
   rolled_in_lapses: List<Span> = [],  // The parts of those in which she was rolling.

@@ -15,16 +15,28 @@ pub table Section | title: Str {
   weeks           | "WEEKLY LOAD"
 }
 
-pub fn render(season: [Summary], sections: [Section], places: Int, spike_percent: Size) -> Text {
+pub fn render(
+  season: [Summary],
+  sections: [Section],
+  places: Int,
+  spike_percent: Size,
+  struck: Size = 0,
+) -> Text {
   sections
-    .map(section => "{section.title}\n\n{body(section, season, places, spike_percent)}")
+    .map(section => "{section.title}\n\n{body(section, season, places, spike_percent, struck)}")
     .join("\n")
 }
 
-fn body(section: Section, season: [Summary], places: Int, spike_percent: Size) -> Text {
+fn body(
+  section: Section,
+  season: [Summary],
+  places: Int,
+  spike_percent: Size,
+  struck: Size,
+) -> Text {
   match section {
     :sessions => session_list(season)
-    :best => rankings(season, places)
+    :best => rankings(season, places) + struck_note(struck)
     :months => month_by_month(season)
     :weeks => weekly_load(season, spike_percent)
   }
@@ -111,6 +123,14 @@ fn rankings(season: [Summary], places: Int) -> Text {
   }
 
   if blocks.is_empty() { "No stretch of 100 m counts as an effort.\n" } else { blocks.join("\n") }
+}
+
+fn struck_note(struck: Size) -> Text {
+  if struck == 0 {
+    ""
+  } else {
+    "\nStruck out: {struck.with_noun("recording", "recordings")}.\n"
+  }
 }
 
 fn effort_row(place: Str, effort: Effort) -> List<Text> {

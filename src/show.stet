@@ -67,3 +67,6 @@ pub fn grid(columns: [Column], rows: [List<Text>]) -> Text {
   lines.extend(rows)
   unicode.format_table(lines, columns.map(column => column.align))
 }
+
+// A grid replaces control characters, and leaves out some invisible ones.
+pub fn as_cell(text: Str) -> Text { grid([left(text)], []).trim_suffix("\n") }

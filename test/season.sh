@@ -18,3 +18,11 @@ diff expected found
 awk '$2 == "m" && $11 == "road" {
   if ($3 == "downhill") { fast += $5 > 40 } else { ranked++; unfair += $5 > 27 }
 } END { exit !(ranked == 18 && fast > 0 && unfair == 0) }' best
+
+# With every recording struck out, nothing is ranked, and no session or week changes.
+"$PROGRAM" log --show sessions --show weeks > totals
+for file in $(grep -o 'log/[^ ]*' totals); do set -- "$@" --strike "$file"; done
+"$PROGRAM" log --show sessions --show weeks "$@" | diff totals -
+"$PROGRAM" log --show best "$@" > struck
+test "$(tail -n 1 struck)" = "Struck out: $(($# / 2)) recordings."
+test "$(grep -c ' 20[0-9][0-9]-' struck)" = 0
