@@ -108,6 +108,12 @@ const any_descent = 20 * kilometre
 
 // The stretches that would have been best efforts but for their descent.
 pub fn downhill_runs(session: Session, lineup: Lineup, thresholds: Thresholds) -> List<Effort> {
+  claim every run in result {
+    is_fair(run, session, lineup, any_descent, thresholds.max_gap)
+  }
+
+  claim every run in result { run.source < lineup.standing }
+
   Race.all
     .filter_map(race => best_at(session, lineup, race, any_descent, thresholds))
     .filter(run => run.descent > thresholds.allowed_descent(run.race.length))

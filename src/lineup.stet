@@ -1,19 +1,34 @@
 // Says which of a session's recordings may time its efforts, and how far each is trusted.
 import ./recording { Recording }
-import ./sessions
+import ./sessions { as_recorded }
 import ./thresholds { Thresholds }
 
 // The first `standing` recordings may time an effort, and are trusted as they would be without the
 // rest. The rest are struck. They stay, as the least trusted, because a hill that only a struck
 // device recorded is still a hill.
-pub type Lineup { pub readonly recordings: List<Recording>, pub readonly standing: Size }
-  where standing <= recordings.size
+pub data Lineup { recordings: List<Recording>, standing: Size } where standing <= recordings.size
+
+// True if it has each of the recordings, so that no hill is lost, and just the unstruck ones stand.
+pub spec fn is_lineup_of(lineup: Lineup, members: [Recording], struck: [Text]) -> Bool {
+  is_permutation(lineup.recordings.map(as_recorded), members.map(as_recorded))
+    and every at, each in lineup.recordings { (at < lineup.standing) == not struck.has(each.file) }
+}
 
 // `struck` has the names of the recordings that are struck out.
 pub fn Lineup.new(members: [Recording], struck: [Text], thresholds: Thresholds) -> Lineup {
-  standing = sessions.by_trust(members.filter(each => not struck.has(each.file)), thresholds)
-  Lineup {
-    standing: standing.size,
-    recordings: standing + members.filter(each => struck.has(each.file)),
+  claim is_lineup_of(result, members, struck)
+  claim result.recordings[..result.standing]
+    == sessions.by_trust(members.filter(each => not struck.has(each.file)), thresholds)
+
+  claim if every each in members { not struck.has(each.file) } {
+    result.recordings == sessions.by_trust(members, thresholds)
   }
+
+  standing = sessions.by_trust(members.filter(each => not struck.has(each.file)), thresholds)
+  witnesses = members.filter(each => struck.has(each.file))
+  spec kept = members.filter(each => not struck.has(each.file))
+  prove is_permutation(kept + witnesses, members)
+  prove is_permutation((kept + witnesses).map(as_recorded), members.map(as_recorded))
+  prove is_permutation((standing + witnesses).map(as_recorded), (kept + witnesses).map(as_recorded))
+  Lineup { standing: standing.size, recordings: standing + witnesses }
 }

@@ -117,6 +117,8 @@ pub fn Session.new(take recordings: List<Recording>, thresholds: Thresholds) -> 
     not each.has_heights or each.has_altimeter() or (old recordings).has(each)
   }
 
+  claim result.recordings == by_trust(old recordings, thresholds)
+
   ranked = by_trust(recordings, thresholds)
   date = ranked.min_by(recording => recording.start())?.date else panic("a group isn't empty")
   (steps, split_gaps) = merge(ranked, thresholds)
@@ -125,6 +127,11 @@ pub fn Session.new(take recordings: List<Recording>, thresholds: Thresholds) -> 
 
 // Returns the recordings of one session, with the most trusted first.
 pub fn by_trust(take recordings: List<Recording>, thresholds: Thresholds) -> List<Recording> {
+  claim is_permutation(result.map(as_recorded), (old recordings).map(as_recorded))
+  claim every each in result {
+    not each.has_heights or each.has_altimeter() or (old recordings).has(each)
+  }
+
   doubt_level_track(edit recordings)
   recordings.sort_by(
     recording => (

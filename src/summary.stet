@@ -3,7 +3,7 @@ import time
 import ./conditions { Conditions }
 import ./efforts { Effort, are_efforts_of }
 import ./lapses
-import ./lineup { Lineup }
+import ./lineup { Lineup, is_lineup_of }
 import ./recording { Recording }
 import ./sessions { Session, are_apart, as_recorded, is_joined }
 import ./thresholds { Thresholds }
@@ -45,6 +45,20 @@ spec fn is_faithful(summary: Summary, thresholds: Thresholds) -> Bool {
     and counts_once(summary.totals, session)
     and loses_nothing(summary.totals, session)
     and are_efforts_of(summary.efforts, session, summary.lineup, thresholds)
+    and every run in summary.downhill_runs { run.source < summary.lineup.standing }
+}
+
+// True if the efforts were found from the session's own recordings, which keep their order of trust
+// unless one is struck.
+spec fn is_lined_up(summary: Summary, struck: [Text]) -> Bool {
+  recordings = summary.session.recordings
+  is_lineup_of(summary.lineup, recordings, struck)
+    and (summary.lineup.recordings == recordings
+      or any each in recordings { struck.has(each.file) })
+}
+
+spec fn is_unstruck(effort: Effort, summary: Summary, struck: [Text]) -> Bool {
+  summary.lineup.recordings.get(effort.source) is some(timer) and not struck.has(timer.file)
 }
 
 // True if each count is that of the session's steps, which never overlap, and its remainders, or
@@ -81,6 +95,19 @@ pub fn summarize(
   struck: [Text] = [],
 ) -> List<Summary> {
   claim every summary in result { is_faithful(summary, thresholds) }
+  claim every summary in result { is_lined_up(summary, struck) }
+
+  // A struck recording times nothing.
+  claim every summary in result {
+    (every effort in summary.efforts { is_unstruck(effort, summary, struck) })
+      and every run in summary.downhill_runs { is_unstruck(run, summary, struck) }
+  }
+
+  // Nothing else depends on what's struck.
+  claim result.size == sessions.group(old recordings).size
+  claim every at, members in sessions.group(old recordings) {
+    have_same_load(result[at], load_of(Session(members, thresholds), thresholds))
+  }
 
   // Each recording is in exactly one summary, along with just those that it's joined to in time.
   claim is_permutation(result.flat_map(recordings_of), (old recordings).map(as_recorded))
@@ -97,6 +124,10 @@ pub fn summarize(
       all[..at].flat_map(each => each).map(as_recorded),
     )
 
+    invariant every done, summary in summaries {
+      have_same_load(summary, load_of(Session(all[done], thresholds), thresholds))
+    }
+
     // A session reorders its group, but keeps the times that make it joined and apart.
     invariant every done, summary in summaries {
       have_same_times(recordings_of(summary), all[done])
@@ -104,6 +135,7 @@ pub fn summarize(
 
     lineup = Lineup(members, struck, thresholds)
     summary = Summary(Session(members, thresholds), lineup, thresholds)
+    proof stays_lined_up(summary, all[at], struck)
     proof times_are_kept(recordings_of(summary), all[at])
     summaries.push(summary)
   }
@@ -114,6 +146,36 @@ pub fn summarize(
 
   proof stay_apart(summaries.map(recordings_of), all)
   summaries
+}
+
+// True if they differ in nothing that the review shows, but for their efforts and downhill runs.
+spec fn have_same_load(a: Summary, b: Summary) -> Bool {
+  (a.date, a.conditions, a.files, a.disputed_files)
+      == (b.date, b.conditions, b.files, b.disputed_files)
+    and (a.elapsed, a.totals, a.level_pushing, a.phase_times)
+      == (b.elapsed, b.totals, b.level_pushing, b.phase_times)
+    and (a.lacks_pushes, a.lacks_heights) == (b.lacks_pushes, b.lacks_heights)
+}
+
+pub proof fn striking_keeps_the_load(
+  recordings: List<Recording>,
+  thresholds: Thresholds,
+  struck: [Text],
+) {
+  claim if summarize(recordings, thresholds) returns plain {
+    if summarize(recordings, thresholds, struck) returns season {
+      season.size == plain.size
+        and every at, summary in season { have_same_load(summary, plain[at]) }
+    }
+  }
+}
+
+proof fn stays_lined_up(summary: Summary, members: [Recording], struck: [Text]) {
+  require is_lineup_of(summary.lineup, members, struck)
+  require is_permutation(recordings_of(summary), members.map(as_recorded))
+  require summary.lineup.recordings == summary.session.recordings
+    or any each in members { struck.has(each.file) }
+  claim is_lined_up(summary, struck)
 }
 
 spec fn is_timed_as_one_of(recording: Recording, others: [Recording]) -> Bool {
@@ -145,12 +207,23 @@ proof fn stay_apart(kept: [List<Recording>], given: [List<Recording>]) {
 
 fn Summary.new(session: Session, lineup: Lineup, thresholds: Thresholds) -> Summary {
   claim result.session == session and result.lineup == lineup and is_faithful(result, thresholds)
+  claim have_same_load(result, load_of(session, thresholds))
 
+  Summary {
+    ..load_of(session, thresholds),
+    lineup: proof_only(lineup),
+    efforts: efforts.best_efforts(session, lineup, thresholds),
+    downhill_runs: efforts.downhill_runs(session, lineup, thresholds),
+  }
+}
+
+// A summary with no efforts, which is the part that no strike can change.
+fn load_of(session: Session, thresholds: Thresholds) -> Summary {
   conditions = session.conditions()
   totals = totals_of(session)
   Summary {
     session: proof_only(session),
-    lineup: proof_only(lineup),
+    lineup: proof_only(Lineup { recordings: [], standing: 0 }),
     date: session.date,
     conditions,
     files: session.recordings.map(each => each.file),
@@ -172,8 +245,8 @@ fn Summary.new(session: Session, lineup: Lineup, thresholds: Thresholds) -> Summ
     lacks_heights: not session.recordings.any(
       each => each.has_heights and each.conditions.venue == conditions.venue
     ),
-    efforts: efforts.best_efforts(session, lineup, thresholds),
-    downhill_runs: efforts.downhill_runs(session, lineup, thresholds),
+    efforts: [],
+    downhill_runs: [],
   }
 }
 
