@@ -89,3 +89,81 @@ README.md or NOTES.md names each of these gaps. I tried them, and each can misle
   1,200, with no warning.
 - **A second's overlap files a whole ride under other conditions.** A road ride in one chair became part
   of a track session in another, and gave no road efforts. There is a warning.
+
+## 2027-01-08, of e801897
+
+The code is the same as above, so I looked elsewhere: other sampling rates, sensors that update less often
+than the rows, heart rates and Pushes/min, the edges of the +, the diary, split trackpoints and speed. I
+also ran 500 generated seasons, with rides around midnight, New Year and the clock changes, against a
+model of the weeks and the months' level pushing. They all agreed, and nothing panicked. The slowest run
+was 18 s, for a two-hour descent at 100 rows a second, which takes 0.5 s if it's level.
+
+The inputs have the same defaults as above. Every run under Bugs exits with 0, and gives no warning.
+
+### Bugs, worst first
+
+1. **A best effort can start at the first row of a stall,** if the distance stuck between two rows.
+   - Input: a row every 5 s, for t = 0 to 120. The distance sticks at t = 21, so it's 105 at t = 25, 30
+     and 35, and has caught up to 200 at t = 40. No cell is blank.
+   - Right: 100 m in 0:20.0, as when it sticks at exactly t = 20. Rule 9 says that no effort starts in a
+     stall that ends above 15 km/h, and the samples show this one. README.md's own rule is narrower, and
+     bars only the rows that repeat a distance.
+   - Got: **0:16.0** in first place, and 0:36.0 for 200 m. With a row each second, and a distance of 100.5
+     from t = 21 to 25, it's 0:19.1.
+
+2. **A distance that updates less often than the rows inflates the month's speed, and rolling is called
+   resting.** April has one ride of t = 0 to 1200. May has the same ride at a steady 18 km/h, so it should
+   show 18.0 km/h, 0.0% and no resting. Its best 100 m is still 0:20.0 in each case.
+   - The distance updates every other second (0, 0, 10, 10, 20), and she makes 45 pushes a minute.
+     Got: **24.0 km/h, +33.3%**, and 5:00 of resting.
+   - There are five rows a second, and the distance counts whole turns of a 2.1 m wheel.
+     Got: **31.0 km/h, +72.1%**, and 8:23 of resting.
+   - There are five rows a second, and the distance updates once a second.
+     Got: **90.0 km/h, +400.0%**, and 16:00 of resting.
+
+3. **A rest takes away the + from pushes that weren't counted.**
+   - Input: t = 0 to 4500. The pushes are blank after t = 600. She rolls on until t = 900, and then
+     stands still for an hour with the device on.
+   - Right: 600+, as it gives if the file ends at t = 1200. NOTES.md gives a + for over a minute of
+     rolling after a file's last push count, and the rows show five.
+   - Got: **600 with no +**, for the session and for its week. It's the same for an export whose cadence
+     ends at t = 600.
+
+4. **The other device's heart rate can be lost.** NOTES.md says that it fills missing heart rates. In each
+   case the counter has no heart rate, the phone has t = 0 to 1200, and the phone alone gives the right 150.
+   - The counter has no rows from t = 301 to 900, but counts on. The phone reads 180 from t = 301 to 901,
+     and otherwise 120. Got: **120** for the session, and 120 beside the 5000 m, which is mostly at 180.
+   - The counter has a row every 15 s, and the phone reads 150 throughout. Got: **no heart rate**.
+   - The counter has a row every 5 s, and the phone reads 150 at just those times. Got: **no heart rate**.
+
+5. **An effort's Pushes/min takes time with no counter for time with no pushes.**
+   - Input: an export has t = 0 to 1200 and a cadence of 60, which is missing from t = 201 to 799. A phone
+     has the whole ride.
+   - Right: 60 beside the 5000 m, which is every reading, and what it gives if the phone measures `5.01t`.
+   - Got: **24**.
+
+### For the owner to decide
+
+README.md or NOTES.md names each of these gaps, and the review above doesn't list them. I tried each.
+
+- **A car ride can be a best effort.** The phone went on for 100 s at 79 km/h, and gave a best 100 m of
+  0:04.6. A counter with no distance was running beside it, and showed no push. Should that rule it out?
+- **A catch-up that takes several rows is believed.** After a stall of 8 s, four rows of 15 m each turned
+  a true 0:20.0 into 0:14.0.
+- **A sensor that drops out takes the efforts with it.** An export with a cadence in just its first four
+  rows gets "No stretch of 100 m counts as an effort." With no cadence at all, it gets six efforts.
+- **So can a second device.** A watch whose distance moved by 1 m in all left the phone's 6 km with no
+  effort. So did a counter with heights and no distance, beside a phone with no heights on the track.
+  The review doesn't say why.
+- **A leap in a running total is believed, however large.** A first row of 0, and then a sensor's lifetime
+  totals, gave 20 minutes with 2,506 km and 481,200 pushes. There's no warning, and a strike can't mend it.
+- **A counter that's left on joins days.** Sunday's and Monday's rides became one session, and all of their
+  pushes went to Sunday's week, with no warning.
+- **Lost pushes can get no +.** A counter that was blank for ten minutes, and resumed at the same count,
+  gave 600 for 1,200. One with a row every 15 s that froze after a minute gave 60 for an hour's 18 km.
+- **A count that updates every 5 s passes as coasting.** Steady pushing showed 8:02 of coasting in 20:00,
+  and 2.99 m/push for a true 5.00.
+- **A CSV in UTC is looked up in the diary in UTC.** A track ride at 16:30 in Zurich, written as 14:30Z,
+  missed the diary's line for 16:00 and was ranked as a road ride. Should `--zone` apply to it?
+- **An export that splits its readings over trackpoints loses some.** With two for each second, and the
+  distance in the second of them, 6 km became 0.0. Heart rates in trackpoints of their own were all lost.
