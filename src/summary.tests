@@ -1,7 +1,8 @@
 import random
 import ./conditions { Venue }
-import ./helpers { Leg, Move, Moves, day, part_of, record, ride_of, without_heights }
-import ./recording { Distance, Sample }
+import ./helpers { Leg, Move, Moves, day, legs_of, part_of, record, ride_of, without_heights }
+import ./hills { Hills }
+import ./recording { Distance, Sample, Stretch }
 
 fn summary_of(recordings: [Recording]) -> Summary { summarize(recordings, Thresholds {})[0] }
 
@@ -269,4 +270,34 @@ test "no push or metre counts twice, however the devices' gaps overlap" (seed: I
       expect totals.pushes <= truth.pushes() and totals.distance <= truth.distance()
     }
   }
+}
+
+type Pause = Int where 0 <= it <= 120
+
+test "a restart hides no hill from an effort or from level ground" (
+  before: Moves,
+  after: Moves,
+  pause: Pause,
+) {
+  onward = legs_of(after).map(leg => Leg { ..leg, rise: 0 })
+  whole = record(legs_of(before) + onward)
+  stopped = before.sum(move => move.seconds)
+  var files: List<Recording> = [
+    record(legs_of(before), 0, "first"),
+    record(onward, stopped + pause, "second", each(Venue.road, :track)),
+  ]
+
+  // A false start in between is a session of its own.
+  if pause > 0 and each(true, false) { files.push(record([Leg { mm: 0 }], stopped)) }
+  season = summarize(files, Thresholds {}, [each("first", "none")])
+  expect season.size == files.size
+  found = season[season.size - 1]
+  for effort in found.efforts {
+    (first, last) = (before.size + effort.stretch.first, before.size + effort.stretch.last)
+    unsplit = Hills([whole], 0, Thresholds {}.allowed_descent(effort.race.length), Thresholds {})
+    expect unsplit.allow(Stretch { ..effort.stretch, first, last })
+  }
+
+  levels = hills.level_steps([whole], 0, Thresholds {})[before.size..]
+  expect found.level_pushing.pushes <= levels.count(is_level => is_level)
 }
