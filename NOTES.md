@@ -1,16 +1,13 @@
 # Notes
 
 ## Open questions
-Each has the answer that the program gives today.
-
-- **Should a struck recording's hills still count against my other device?** They do. `--strike` was to
-  find the efforts as if that recording weren't there, but rule 2 holds even on ground that only my other
-  device recorded, and outranks it. So false heights in a struck recording can still cost me an effort.
+None.
 
 ## Rules that must always hold
 1. A best effort of mine never spans a gap in the recording.
 2. A best effort of mine never drops more than the allowed descent, and nor does its run-up, even on
-   ground that only my other device recorded.
+   ground that only my other device recorded, or a struck recording, or one that ended up to two minutes
+   before the session.
 3. My track, road and roller results are never ranked against each other.
 4. A session that two devices recorded counts once, and never has fewer pushes or metres than either
    gives alone.
@@ -108,6 +105,8 @@ Efforts
   either device has measured 500 m since. A less trusted device is overruled only if the effort's own
   has a height that changes, and no gap in what the other recorded of the effort and its run-up.
   It's then overruled however large its fall. Otherwise its hill counts, even if it's a phone's noise.
+- A recording that ended just before a session is less trusted than the session's own, and is never
+  overruled, since they didn't see its ground. Each recording's own end counts, and not its session's.
 - What a device counted in a gap is no part of the 500 m, since it may be catching up for the hill.
 - Each fall is measured by one device, so two small ones on either side of a changeover aren't added.
 - An effort starts at a sample, includes any rests, and needs a push if its device counts them, even
@@ -128,7 +127,7 @@ Striking
 
 Trends
 - Ground is level if its last 500 m neither rose nor fell by more than a 500 m effort may descend. The
-  other devices' hills count as they do for an effort.
+  other recordings' hills count as they do for an effort.
 - A month needs a minute of level pushing to have a speed, and is compared with the last that has one.
 - A week with no sessions is in later weeks' averages as 0, but weeks before the first session aren't.
   Any pushes after four weeks with none are a sudden increase. Only counted pushes are compared, so a

@@ -182,7 +182,7 @@ fn Effort.new(
     conditions: session.conditions(),
     source,
     stretch,
-    descent: hills.descent(stretch, lineup.standing),
+    descent: hills.descent(stretch, lineup.struck),
     pushes_per_minute: Totals.of(steps, step => step.phase != :moving).pushes_per_minute(),
     heart_rate: Totals.of(steps, _ => true).heart_rate(),
   }

@@ -1,4 +1,4 @@
-// Holds the hills that any of a session's devices recorded against a stretch of one of them.
+// Holds the hills that were recorded in a session, or just before it, against a stretch of it.
 import ./recording { Recording, Sample, Stretch }
 import ./terrain { is_after_fall, is_gentle, run_up }
 import ./thresholds { Thresholds, has_no_gap, is_unbroken }
@@ -109,7 +109,7 @@ pub spec fn is_clear(
   }
 }
 
-// What a session's recordings say about stretches of the one at `source`.
+// What some recordings say about stretches of the one at `source`.
 pub type Hills {
   pub readonly recordings: [Recording],  // The most trusted is first.
   pub readonly source: Size,
@@ -271,10 +271,11 @@ proof fn falls_are_found(
   claim keeps_descent(own, witness, stretch, allowed, max_gap) == (since <= first)
 }
 
-// The greatest fall that any of the first `devices` holds against the stretch.
-pub fn Hills.descent(self, stretch: Stretch, devices: Size) -> Int {
+// The greatest fall that any recording holds against the stretch, apart from those named `struck`.
+pub fn Hills.descent(self, stretch: Stretch, struck: [Text]) -> Int {
   var greatest = 0
-  for other, witness in @recordings[..devices] {
+  for other, witness in @recordings {
+    if struck.has(witness.file) { continue }
     last = point_at(witness, @recordings[@source].samples[stretch.last].time) else continue
     first = @first_held(other, stretch) else continue
     greatest = max(greatest, terrain.greatest_fall(witness.profile[first..last + 1]))

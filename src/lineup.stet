@@ -4,24 +4,34 @@ import ./sessions { as_recorded }
 import ./thresholds { Thresholds }
 
 // The first `standing` recordings may time an effort, and are trusted as they would be without the
-// rest. The rest are struck. They stay, as the least trusted, because a hill that only a struck
-// device recorded is still a hill.
-pub data Lineup { recordings: List<Recording>, standing: Size } where standing <= recordings.size
+// rest. The rest are the session's struck ones, and then those that ended just before it. They're
+// here, as the least trusted, because a hill that only one of them recorded is still a hill.
+pub data Lineup {
+  recordings: List<Recording>,
+  standing: Size,
+  struck: List<Text>,  // The names of the recordings that are struck out.
+} where standing <= recordings.size
 
-// True if it has each of the recordings, so that no hill is lost, and just the unstruck ones stand.
+// True if it has each of the members, so that no hill is lost, and just the unstruck ones stand.
 pub spec fn is_lineup_of(lineup: Lineup, members: [Recording], struck: [Text]) -> Bool {
-  is_permutation(lineup.recordings.map(as_recorded), members.map(as_recorded))
-    and every at, each in lineup.recordings { (at < lineup.standing) == not struck.has(each.file) }
+  if not lineup.standing <= members.size <= lineup.recordings.size { return false }
+  own = lineup.recordings[..members.size]
+  is_permutation(own.map(as_recorded), members.map(as_recorded))
+    and every at, each in own { (at < lineup.standing) == not struck.has(each.file) }
 }
 
-// `struck` has the names of the recordings that are struck out.
-pub fn Lineup.new(members: [Recording], struck: [Text], thresholds: Thresholds) -> Lineup {
-  claim is_lineup_of(result, members, struck)
+pub fn Lineup.new(
+  members: [Recording],
+  struck: [Text],
+  thresholds: Thresholds,
+  earlier: [Recording] = [],
+) -> Lineup {
+  claim is_lineup_of(result, members, struck) and result.recordings[members.size..] == earlier
   claim result.recordings[..result.standing]
     == sessions.by_trust(members.filter(each => not struck.has(each.file)), thresholds)
 
   claim if every each in members { not struck.has(each.file) } {
-    result.recordings == sessions.by_trust(members, thresholds)
+    result.recordings[..members.size] == sessions.by_trust(members, thresholds)
   }
 
   standing = sessions.by_trust(members.filter(each => not struck.has(each.file)), thresholds)
@@ -30,5 +40,5 @@ pub fn Lineup.new(members: [Recording], struck: [Text], thresholds: Thresholds) 
   prove is_permutation(kept + witnesses, members)
   prove is_permutation((kept + witnesses).map(as_recorded), members.map(as_recorded))
   prove is_permutation((standing + witnesses).map(as_recorded), (kept + witnesses).map(as_recorded))
-  Lineup { standing: standing.size, recordings: standing + witnesses }
+  Lineup { standing: standing.size, recordings: standing + witnesses + earlier, struck }
 }

@@ -129,3 +129,12 @@ test "a strike changes nothing in a session or a week but the efforts" (
   expect struck.conditions == plain.conditions and struck.lacks_heights == plain.lacks_heights
   expect weeks.of([struck]) == weeks.of([plain])
 }
+
+test "a struck recording's hill counts against the next session, but isn't shown there" {
+  above = record([Leg { steps: 8, rise: -1000 }], 0, each("bad", "good"))
+  below = record([Leg { steps: 20 }], 60)
+  found = summary.summarize([above, below], Thresholds {}, ["bad"])[1]
+  expect found.efforts.is_empty() and found.level_pushing.time == 0s
+  expect found.downhill_runs.map(run => run.descent)
+    == if above.file == "bad" { [] } else { [8000] }
+}

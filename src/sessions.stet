@@ -9,6 +9,10 @@ import ./timeline {
   Step, Totals, between, distance_in, in_order, is_counted_by, never_catches_up, pushes_in,
 }
 
+// A restart that takes no longer than this may leave her with the speed of the last recording's
+// hill.
+const longest_restart = 2m
+
 pub type Session {
   pub readonly date: time.Date,
   pub readonly recordings: List<Recording>,  // The most trusted is first.
@@ -108,8 +112,30 @@ pub spec fn are_apart(groups: [List<Recording>]) -> Bool {
   }
 }
 
+// True if the recording ended two minutes or less before the first of these began.
+pub spec fn is_just_before(recording: Recording, members: [Recording]) -> Bool {
+  (every member in members { recording.end() <= member.start() })
+    and any member in members { member.start() - recording.end() <= 120s }
+}
+
+// Returns the other sessions' recordings whose hills count against the session of these members.
+pub fn just_before(members: [Recording], groups: [List<Recording>]) -> List<Recording> {
+  claim every each in result { is_just_before(each, members) }
+  claim every others in groups {
+    every each in others { not is_just_before(each, members) or result.has(each) }
+  }
+
+  start = members.map(member => member.start()).min() else panic("a group isn't empty")
+  groups.flat_map(others => others.filter(each => start - longest_restart <= each.end() <= start))
+}
+
 // The most trusted device speaks for the time that it recorded, and the others fill in the rest.
-pub fn Session.new(take recordings: List<Recording>, thresholds: Thresholds) -> Session {
+// The `earlier` recordings give it nothing but their hills.
+pub fn Session.new(
+  take recordings: List<Recording>,
+  thresholds: Thresholds,
+  earlier: [Recording] = [],
+) -> Session {
   claim is_permutation(result.recordings.map(as_recorded), (old recordings).map(as_recorded))
 
   // No recording is given heights that it didn't have.
@@ -121,7 +147,7 @@ pub fn Session.new(take recordings: List<Recording>, thresholds: Thresholds) -> 
 
   ranked = by_trust(recordings, thresholds)
   date = ranked.min_by(recording => recording.start())?.date else panic("a group isn't empty")
-  (steps, split_gaps) = merge(ranked, thresholds)
+  (steps, split_gaps) = merge(ranked, earlier, thresholds)
   Session { date, remainders: remainders.of(ranked, split_gaps, steps), recordings: ranked, steps }
 }
 
@@ -147,7 +173,11 @@ pub fn by_trust(take recordings: List<Recording>, thresholds: Thresholds) -> Lis
 }
 
 // Returns the session's steps, and each recording's gaps that more trusted ones cover only in part.
-fn merge(recordings: [Recording], thresholds: Thresholds) -> (List<Step>, List<List<Step>>) {
+fn merge(
+  recordings: [Recording],
+  earlier: [Recording],
+  thresholds: Thresholds,
+) -> (List<Step>, List<List<Step>>) {
   require recordings.size > 0
   claim in_order(result.0) and are_counted_by(result.1, recordings)
   claim pushes_in(result.0) >= recordings[0].pushes()
@@ -161,7 +191,8 @@ fn merge(recordings: [Recording], thresholds: Thresholds) -> (List<Step>, List<L
   claim are_unmixed(result.0, recordings)
   claim if every each in recordings { never_catches_up(each) } { have_no_catch_up(result.0) }
 
-  levels = List.filled_by(recordings.size, source => levels_of(recordings, source, thresholds))
+  witnesses = recordings + earlier
+  levels = List.filled_by(recordings.size, source => levels_of(witnesses, source, thresholds))
   var steps = timeline.steps_of(recordings[0], levels[0], thresholds)
   var split_gaps: List<List<Step>> = [[]]
   for source in 1..recordings.size {

@@ -5,7 +5,7 @@ import ./efforts { Effort, are_efforts_of }
 import ./lapses
 import ./lineup { Lineup, is_lineup_of }
 import ./recording { Recording }
-import ./sessions { Session, are_apart, as_recorded, is_joined }
+import ./sessions { Session, are_apart, as_recorded, is_joined, is_just_before }
 import ./thresholds { Thresholds }
 import ./timeline { Phase, Totals, distance_in, never_catches_up, pushes_in }
 
@@ -53,8 +53,18 @@ spec fn is_faithful(summary: Summary, thresholds: Thresholds) -> Bool {
 spec fn is_lined_up(summary: Summary, struck: [Text]) -> Bool {
   recordings = summary.session.recordings
   is_lineup_of(summary.lineup, recordings, struck)
-    and (summary.lineup.recordings == recordings
+    and (summary.lineup.recordings[..recordings.size] == recordings
       or any each in recordings { struck.has(each.file) })
+}
+
+// True if the other hills that count against its efforts are those of just the recordings that
+// ended two minutes or less before it.
+spec fn looks_back(summary: Summary, season: [Recording]) -> Bool {
+  own = summary.session.recordings
+  if summary.lineup.recordings.size < own.size { return false }
+  earlier = summary.lineup.recordings[own.size..]
+  (every each in earlier { is_just_before(each, own) })
+    and every each in season { not is_just_before(each, own) or earlier.has(each) }
 }
 
 spec fn is_unstruck(effort: Effort, summary: Summary, struck: [Text]) -> Bool {
@@ -96,6 +106,7 @@ pub fn summarize(
 ) -> List<Summary> {
   claim every summary in result { is_faithful(summary, thresholds) }
   claim every summary in result { is_lined_up(summary, struck) }
+  claim every summary in result { looks_back(summary, old recordings) }
 
   // A struck recording times nothing.
   claim every summary in result {
@@ -106,7 +117,10 @@ pub fn summarize(
   // Nothing else depends on what's struck.
   claim result.size == sessions.group(old recordings).size
   claim every at, members in sessions.group(old recordings) {
-    have_same_load(result[at], load_of(Session(members, thresholds), thresholds))
+    have_same_load(
+      result[at],
+      load_of(session_of(members, sessions.group(old recordings), thresholds), thresholds),
+    )
   }
 
   // Each recording is in exactly one summary, along with just those that it's joined to in time.
@@ -115,37 +129,45 @@ pub fn summarize(
   claim every summary in result { is_joined(recordings_of(summary)) }
 
   groups = sessions.group(recordings)
-  spec all = groups
   var summaries = List<Summary>()
-  for at, members in take groups {
+  for at, members in groups {
     invariant summaries.size == at
     invariant is_permutation(
       summaries.flat_map(recordings_of),
-      all[..at].flat_map(each => each).map(as_recorded),
+      groups[..at].flat_map(each => each).map(as_recorded),
     )
 
     invariant every done, summary in summaries {
-      have_same_load(summary, load_of(Session(all[done], thresholds), thresholds))
+      have_same_load(summary, load_of(session_of(groups[done], groups, thresholds), thresholds))
     }
 
     // A session reorders its group, but keeps the times that make it joined and apart.
     invariant every done, summary in summaries {
-      have_same_times(recordings_of(summary), all[done])
+      have_same_times(recordings_of(summary), groups[done])
     }
 
-    lineup = Lineup(members, struck, thresholds)
-    summary = Summary(Session(members, thresholds), lineup, thresholds)
-    proof stays_lined_up(summary, all[at], struck)
-    proof times_are_kept(recordings_of(summary), all[at])
+    earlier = sessions.just_before(members, groups)
+    lineup = Lineup(members, struck, thresholds, earlier)
+    summary = Summary(Session(members, thresholds, earlier), lineup, thresholds)
+    proof stays_lined_up(summary, members, struck)
+    proof times_are_kept(recordings_of(summary), members)
     summaries.push(summary)
   }
 
   prove every at, summary in summaries { is_joined(recordings_of(summary)) } by {
-    stays_joined(recordings_of(summary), all[at])
+    stays_joined(recordings_of(summary), groups[at])
   }
 
-  proof stay_apart(summaries.map(recordings_of), all)
+  proof stay_apart(summaries.map(recordings_of), groups)
   summaries
+}
+
+spec fn session_of(
+  members: [Recording],
+  groups: [List<Recording>],
+  thresholds: Thresholds,
+) -> Session {
+  Session(members, thresholds, sessions.just_before(members, groups))
 }
 
 // True if they differ in nothing that the review shows, but for their efforts and downhill runs.
@@ -173,7 +195,7 @@ pub proof fn striking_keeps_the_load(
 proof fn stays_lined_up(summary: Summary, members: [Recording], struck: [Text]) {
   require is_lineup_of(summary.lineup, members, struck)
   require is_permutation(recordings_of(summary), members.map(as_recorded))
-  require summary.lineup.recordings == summary.session.recordings
+  require summary.lineup.recordings[..members.size] == summary.session.recordings
     or any each in members { struck.has(each.file) }
   claim is_lined_up(summary, struck)
 }
@@ -223,7 +245,7 @@ fn load_of(session: Session, thresholds: Thresholds) -> Summary {
   totals = totals_of(session)
   Summary {
     session: proof_only(session),
-    lineup: proof_only(Lineup { recordings: [], standing: 0 }),
+    lineup: proof_only(Lineup { recordings: [], standing: 0, struck: [] }),
     date: session.date,
     conditions,
     files: session.recordings.map(each => each.file),

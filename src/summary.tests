@@ -301,3 +301,14 @@ test "a restart hides no hill from an effort or from level ground" (
   levels = hills.level_steps([whole], 0, Thresholds {})[before.size..]
   expect found.level_pushing.pushes <= levels.count(is_level => is_level)
 }
+
+test "each recording's own end says whether its hill counts, and it gives nothing else" {
+  ended = each(9, 10)
+  hill = record([Leg { steps: ended, rise: -1000, pushes: 0 }], venue: :track)
+  counter = without_heights(record([Leg { steps: 100 }], venue: :track))
+  sensor = Recording { ..record([Leg { steps: 120 }], 130, venue: :track), profile: [] }
+  found = summarize([hill, counter, sensor], Thresholds {})[1]
+  expect found.level_pushing.time == if ended == 10 { 20s } else { 120s }
+  expect found.efforts.size == if ended == 10 { 1 } else { 3 }
+  expect found.totals == summary_of([sensor]).totals and found.files.size == 1
+}
