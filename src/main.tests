@@ -986,3 +986,22 @@ test "a hill counts if its recording ended 120 s before the session, but not 121
       == CommandResult { stdout: expected }
   })
 }
+
+test "a watch's drifting height doesn't make the rollers downhill" with scenarios {
+  with_tool(() => {
+    write_file("rollers.csv", file_of("roller", [Leg { ..cruise, steps: 3 }]))
+    write_file("watch.csv", file_of("road", [Leg { ..cruise, steps: 3, rise: -1000, pushes: 0 }]))
+    expected = """
+      BEST EFFORTS
+
+      Indoor roller
+      Distance  Place    Time  km/h  Descent  Pushes/min   HR  Date        Surface  Chair
+      100 m         1  0:20.0  18.0    0.0 m          60  150  2026-04-06  roller   carbon
+
+      """
+    expect run_command("rollers.csv watch.csv --show best") == CommandResult {
+      stdout: expected,
+      stderr: "season: watch.csv overlaps rollers.csv but has other notes, which were ignored\n",
+    }
+  })
+}
