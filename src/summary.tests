@@ -312,3 +312,14 @@ test "each recording's own end says whether its hill counts, and it gives nothin
   expect found.efforts.size == if ended == 10 { 1 } else { 3 }
   expect found.totals == summary_of([sensor]).totals and found.files.size == 1
 }
+
+test "no other recording's heights change a roller session's results" (own: Moves, other: Moves) {
+  rollers = Recording { ..ride_on(:roller, own), profile: [] }
+  legs = legs_of(other).map(leg => Leg { ..leg, pushes: 0 })
+  start = each(0, -other.sum(move => move.seconds))
+  watch = record(legs, start, "watch", each(Venue.road, :track))
+  season = summarize([watch, rollers], Thresholds {}, [each("watch", "none")])
+  (found, alone) = (season[season.size - 1], summary_of([rollers]))
+  expect found.efforts == alone.efforts and found.downhill_runs.is_empty()
+  expect found.level_pushing == alone.level_pushing and not found.lacks_heights
+}
