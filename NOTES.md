@@ -5,9 +5,9 @@ None.
 
 ## Rules that must always hold
 1. A best effort of mine never spans a gap in the recording.
-2. A best effort of mine never drops more than the allowed descent, and nor does its run-up, even on
-   ground that only my other device recorded, or a struck recording, or one that ended up to two minutes
-   before the session.
+2. A best effort of mine on road or track never drops more than the allowed descent, and nor does its
+   run-up, even on ground that only my other device recorded, or a struck recording, or one that ended up
+   to two minutes before the session.
 3. My track, road and roller results are never ranked against each other.
 4. A session that two devices recorded counts once, and never has fewer pushes or metres than either
    gives alone.
@@ -86,7 +86,7 @@ Sessions
 - When a device's distance moves again, what the other measured meanwhile is taken off that step.
 - If their notes differ, the trusted one's stand, with a warning, so a ride in another chair is filed
   under the trusted device's chair. One that names another venue gives no efforts and no level speed.
-  If one measured a track's heights, one that didn't gives no efforts.
+  If one measured a track's heights, one that didn't gives no efforts, unless it's on rollers.
 - A device whose distance never changes gives no level speed, and leaves the efforts to the other.
 - A session belongs to the day that it began, by a CSV's own offset or an export's `--zone`. Weeks begin
   on Monday.
@@ -95,7 +95,7 @@ Efforts
 - The allowed descent limits the greatest fall from any point to any later one, and not just start to
   finish. The 500 m before the stretch count too, even if she stopped there.
 - A track's heights count, since the recording may include the way there. A track with no heights is
-  level, and rollers' heights are ignored.
+  level, and rollers' heights are ignored. No recording's hill counts against a roller session.
 - A road of under 2 km whose height never changes is level, unless another device shows a hill.
 - Every row counts toward a stuck altimeter, even across a gap, and a blank height isn't a different
   one. A stuck recording's hills count, and can be overruled, as any device's.

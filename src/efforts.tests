@@ -103,10 +103,10 @@ test "a watch that catches up after a downhill tunnel hasn't left the hill behin
   expect times([ride]) == [20s]
 }
 
-test "a hill counts whatever the other device's notes say" {
+test "a hill counts whatever the other device's notes say, but not against rollers" {
   sensor = record([Leg { steps: 30 }], venue: each(Venue.all))
   watch = record([Leg { steps: 25, rise: -500, pushes: 0 }], 2)
-  expect times([sensor, watch]).is_empty()
+  expect times([sensor, watch]) == if sensor.conditions.venue == :roller { [20s] } else { [] }
 }
 
 test "a phone's noise takes no effort from a more trusted altimeter that saw the same ground" {

@@ -97,6 +97,7 @@ spec fn is_clear_of(
     or (source < other and saw_it_all(own, witness, stretch, max_gap))
 }
 
+// True if the stretch is on rollers, or no recording holds a hill against it.
 pub spec fn is_clear(
   recordings: [Recording],
   source: Int,
@@ -104,7 +105,7 @@ pub spec fn is_clear(
   allowed: Int,
   max_gap: Duration,
 ) -> Bool {
-  every other in 0..recordings.size {
+  recordings.get(source)?.conditions.venue == :roller or every other in 0..recordings.size {
     is_clear_of(recordings, source, other, stretch, allowed, max_gap)
   }
 }
@@ -218,6 +219,7 @@ fn find_unbroken_since(samples: [Sample], thresholds: Thresholds) -> List<Size> 
 pub fn Hills.allow(self, stretch: Stretch) -> Bool {
   claim result == is_clear(@recordings, @source, stretch, @allowed, @thresholds.max_gap)
 
+  if @recordings[@source].is_on_rollers() { return true }
   for other in 0..@recordings.size {
     if not @is_clear_of(other, stretch) { return false }
   }
@@ -306,8 +308,9 @@ pub fn level_steps(recordings: [Recording], source: Size, thresholds: Thresholds
   })
 }
 
-// The first of a device's points that's held against the stretch, or none if it's overruled.
+// The first of a device's points that's held against the stretch, or none if it has no say.
 fn Hills.first_held(self, other: Size, stretch: Stretch) -> Size? {
+  if @recordings[@source].is_on_rollers() { return none }
   first = @run_up_start(other, stretch)
   if @overrules(other, stretch, @recordings[other].profile[first].time) { none } else { first }
 }

@@ -55,6 +55,9 @@ pub data Recording {
 pub fn Recording.start(self) -> Moment { @samples[0].time }
 pub fn Recording.end(self) -> Moment { @samples[@samples.size - 1].time }
 
+// Rollers go nowhere, so no device's heights say anything about them.
+pub fn Recording.is_on_rollers(self) -> Bool { @conditions.venue == :roller }
+
 // A height that never changes may be a stuck reading, or one that the device made up.
 pub fn Recording.has_altimeter(self) -> Bool {
   not @is_stuck and @profile.any(point => point.height != @profile[0].height)

@@ -158,11 +158,12 @@ pub fn by_trust(take recordings: List<Recording>, thresholds: Thresholds) -> Lis
     not each.has_heights or each.has_altimeter() or (old recordings).has(each)
   }
 
-  doubt_level_track(edit recordings)
+  is_measured = recordings.any(each => each.conditions.venue == :track and each.has_altimeter())
+  if is_measured { doubt_level_track(edit recordings) }
   recordings.sort_by(
     recording => (
       Int(timeline.counter_of(recording, thresholds)),
-      not recording.has_heights,
+      not if is_measured { recording.has_altimeter() } else { recording.has_heights },
       -(recording.end() - recording.start()).ms(),
       -recording.samples.size,
       recording.file[..],
@@ -228,11 +229,17 @@ pub spec fn as_recorded(recording: Recording) -> Recording {
 // A track with no heights is taken to be level, but not if another device measured the ground.
 fn doubt_level_track(edit recordings: List<Recording>) {
   claim recordings.map(as_recorded) == (old recordings).map(as_recorded)
-  claim recordings == old recordings
-    or every each in recordings { each.has_heights == each.has_altimeter() }
+  claim every at, each in recordings {
+    if each.is_on_rollers() {
+      each == (old recordings)[at]
+    } else {
+      each.has_heights == each.has_altimeter()
+    }
+  }
 
-  if not recordings.any(each => each.conditions.venue == :track and each.has_altimeter()) { return }
-  for edit each in recordings { each.has_heights = each.has_altimeter() }
+  for edit each in recordings {
+    if not each.is_on_rollers() { each.has_heights = each.has_altimeter() }
+  }
 }
 
 // Adds what the other device knows about the time that the kept steps cover.

@@ -151,3 +151,8 @@ test "a working cadence is trusted after a working counter, and a failed one lik
   expect join([missing, short, long, cadence, counter])[0].recordings.map(each => each.file)
     == ["counter", "cadence", "long", "short", "missing"]
 }
+
+test "a watch that measured a track is trusted before rollers that measured no heights" {
+  rollers = Recording { ..record([Leg { steps: 2 }], venue: :roller), profile: [] }
+  expect join([rollers, record([Leg { rise: 1 }], venue: :track)])[0].conditions().venue == :track
+}
