@@ -1005,3 +1005,36 @@ test "a watch's drifting height doesn't make the rollers downhill" with scenario
     }
   })
 }
+
+test "no effort starts in a stall that began between two rows, or has blank heights"
+    with scenarios {
+  with_tool(() => {
+    five = Leg { seconds: 5, mm: 25_000, pushes: 5 }
+    write_file("between.csv", file_of("road", [
+      Leg { ..five, steps: 4 },
+      Leg { ..five, mm: 5000 },
+      Leg { ..five, steps: 2, mm: 0 },
+      Leg { ..five, mm: 95_000 },
+      Leg { ..five, steps: 2 },
+    ]))
+    two = Leg { seconds: 2, mm: 10_000, pushes: 2 }
+    legs = [
+      Leg { ..two, steps: 5 },
+      Leg { ..two, steps: 3, mm: 0 },
+      Leg { ..two, mm: 40_000 },
+      Leg { ..two, steps: 10 },
+    ]
+    write_file("blank.csv", with_blanks(file_of("road", legs, day), 2, 5, 7))
+    expected = """
+      BEST EFFORTS
+
+      Road
+      Distance  Place    Time  km/h  Descent  Pushes/min   HR  Date        Surface  Chair
+      100 m         1  0:20.0  18.0    0.0 m          60  150  2026-04-06  road     carbon
+      100 m         2  0:20.0  18.0    0.0 m          60  150  2026-04-07  road     carbon
+      200 m         1  0:40.0  18.0    0.0 m          60  150  2026-04-06  road     carbon
+
+      """
+    expect run_command("between.csv blank.csv --show best") == CommandResult { stdout: expected }
+  })
+}
