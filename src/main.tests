@@ -1038,3 +1038,36 @@ test "no effort starts in a stall that began between two rows, or has blank heig
     expect run_command("between.csv blank.csv --show best") == CommandResult { stdout: expected }
   })
 }
+
+type Lag = Int where 0 <= it <= 5000  // Millimetres.
+type Repeats = Int where 1 <= it <= 5
+type Blanks = Int where 0 <= it <= 6
+
+// After a true row, the distance sticks `lag` short of the next, repeats, and then catches up. The
+// first `blanks` of the stalled rows have a blank cell.
+data Stall { lag: Lag, repeats: Repeats, blanks: Blanks }
+type Stalls = List<Stall> where it.size <= 6
+
+test "wherever a distance sticks, and whatever is blank, no time is faster than she rode" (
+  stalls: Stalls,
+) {
+  var legs = List<Leg>(), blanks = List<(Int, Int)>()
+  for stall in stalls {
+    first = legs.sum(leg => leg.steps) + 2
+    blanks.push((first, first + min(stall.blanks - 1, stall.repeats)))
+    legs.append([
+      Leg {},
+      Leg { mm: 5000 - stall.lag },
+      Leg { steps: stall.repeats, mm: 0 },
+      Leg { mm: 5000 * (stall.repeats + 1) + stall.lag },
+    ])
+  }
+
+  (column, rise) = (each(2, 4), each(0, -200))
+  var file = file_of("road", (legs + [Leg { steps: 20 }]).map(leg => Leg { ..leg, rise }))
+  for (first, last) in blanks { file = with_blanks(file, column, first, last) }
+  found = summary.summarize([recording_file.parse("a", file)], Thresholds {})[0]
+  timed = found.efforts + found.downhill_runs
+  expect timed.any(effort => effort.race == :m100)
+  expect timed.all(effort => 5 * effort.stretch.time.ms() >= effort.race.length)
+}
