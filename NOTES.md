@@ -15,7 +15,8 @@ None.
 6. My months are compared only in the same chair and on the same surface, and leave out no session.
 7. A week is marked as a sudden increase exactly when it's above the threshold.
 8. A recording with a stuck altimeter never gives me a best effort.
-9. No best effort of mine starts in a stall that ends above 15 km/h.
+9. No best effort of mine starts in a stall that ends above 15 km/h, even at its first row, unless the
+   row before that repeated a distance.
 10. Two devices never count the same push or metre twice.
 11. An export alone gives the same review as a CSV with the same rows, counts and notes, apart from the +.
 12. Cadence gives me no pushes across more than `--max-gap` without a reading, and rounding loses less
@@ -112,7 +113,8 @@ Efforts
 - An effort starts at a sample, includes any rests, and needs a push if its device counts them, even
   if that counter failed. Its time is shown rounded up to a tenth. An exact tie goes to the earlier
   session.
-- A distance that repeats across a gap or a pause is a stall too. The first after blank ones isn't.
+- A distance that repeats across a gap or a pause is a stall too. Rows with a blank distance are passed
+  over, so they don't make a stall or split one, and "the row before" is the last with a distance.
 - A hill that no device recorded, as before they were started, isn't held against an effort.
 
 Striking

@@ -1,7 +1,7 @@
 // Builds recordings for the other modules' tests.
 import time
 import ./conditions { Conditions, Venue }
-import ./recording { Height, Point, Recording, Sample }
+import ./recording { Height, Mark, Point, Recording, Sample }
 
 // Some steps that are all alike. The lengths and the pushes are each step's.
 pub data Leg { steps: Int = 1, seconds: Int = 1, mm: Int = 5000, rise: Int = 0, pushes: Int = 1 }
@@ -34,7 +34,16 @@ pub fn record(legs: [Leg], start: Int = 0, file: Str = "a", venue: Venue = :road
     has_pushes: legs.any(leg => leg.pushes > 0),
     samples,
     profile,
+    marks: marks_of(samples),
   }
+}
+
+fn marks_of(samples: [Sample]) -> List<Mark> {
+  samples.map(sample => Mark { time: sample.time, distance: sample.distance })
+}
+
+pub fn with_samples(recording: Recording, samples: [Sample]) -> Recording {
+  Recording { ..recording, samples, marks: marks_of(samples) }
 }
 
 // The steps are long, so that a few of them outlast a run-up.
@@ -58,7 +67,7 @@ pub fn ride_of(moves: [Move]) -> Recording { record(legs_of(moves)) }
 // What a second device recorded if it ran for just these steps of the ride.
 pub fn part_of(whole: Recording, first: Int, steps: Int) -> Recording {
   end = first + steps + 1
-  Recording { ..whole, samples: whole.samples[first..end], profile: whole.profile[first..end] }
+  Recording { ..with_samples(whole, whole.samples[first..end]), profile: whole.profile[first..end] }
 }
 
 pub fn at_height(take recording: Recording, height: Height) -> Recording {

@@ -418,7 +418,7 @@ test "a standing start counts, at up to 15 km/h in its first step" with scenario
 
 test "a downhill row doesn't start in a stall either" with scenarios {
   with_tool(() => {
-    legs = [Leg { steps: 5, mm: 0, rise: -1000 }, Leg { mm: 30_000 }, Leg { steps: 14 }]
+    legs = [Leg {}, Leg { steps: 5, mm: 0, rise: -1000 }, Leg { mm: 30_000 }, Leg { steps: 14 }]
     write_file("a", file_of("road", legs))
     expect run_command("a --show best").stdout.contains("100 m     downhill  0:20.0")
   })
@@ -427,6 +427,14 @@ test "a downhill row doesn't start in a stall either" with scenarios {
 test "the first distance after a blank one is no stall" with scenarios {
   with_tool(() => {
     write_file("a", with_blanks(file_of("road", [Leg { steps: 21 }]), 1, 0, 0))
+    expect run_command("a --show best").stdout.contains("100 m         1  0:20.0")
+  })
+}
+
+test "a blank distance doesn't split a stall" with scenarios {
+  with_tool(() => {
+    legs = [Leg {}, Leg { steps: 2, mm: 0 }, Leg { mm: 15_000 }, Leg { steps: 17 }]
+    write_file("a", with_blanks(file_of("road", legs), 1, 2, 2))
     expect run_command("a --show best").stdout.contains("100 m         1  0:20.0")
   })
 }

@@ -18,9 +18,8 @@ pub data Sample {
   distance: Distance,  // A running total, as pushes is.
   pushes: Pushes,
   heart_rate: HeartRate? = none,
-  is_partial: Bool = false,   // Its row had a blank, which was filled from another row.
-  has_count: Bool = true,     // False if its row had no push count.
-  has_distance: Bool = true,  // False if no row had given a distance yet.
+  is_partial: Bool = false,  // Its row had a blank, which was filled from another row.
+  has_count: Bool = true,    // False if its row had no push count.
 }
 
 fn Sample.follows(self, before: Sample) -> Bool {
@@ -29,6 +28,11 @@ fn Sample.follows(self, before: Sample) -> Bool {
 
 // Heights are kept apart from samples, since a row that gives no sample may still show a hill.
 pub data Point { time: Moment, height: Height }
+
+// So is each row's distance, since such a row may still show that it stood still.
+pub data Mark { time: Moment, distance: Distance }
+
+fn Mark.follows(self, before: Mark) -> Bool { @time > before.time and @distance >= before.distance }
 
 // A stretch starts at sample `first`, and finishes at sample `last` or on the way to it.
 pub data Stretch { first: Size, last: Size, time: Duration }
@@ -42,6 +46,7 @@ pub data Recording {
   has_pushes: Bool,   // False if the counter never moved, as when it was not fitted.
   samples: List<Sample>,
   profile: List<Point>,
+  marks: List<Mark>,
   export: Text? = none,               // Its file's name, if it's an activity of an export.
   is_estimated: Bool = false,         // Its pushes come from a cadence.
   lapses: List<Span> = [],            // Each time that's too long between two cadence readings.
@@ -50,6 +55,7 @@ pub data Recording {
   where samples.size >= 2
     and not (is_stuck and has_heights)
     and (every at in 1..samples.size { samples[at].follows(samples[at - 1]) })
+    and (every at in 1..marks.size { marks[at].follows(marks[at - 1]) })
     and every at in 1..profile.size { profile[at - 1].time < profile[at].time }
 
 pub fn Recording.start(self) -> Moment { @samples[0].time }

@@ -5,7 +5,7 @@ import zone { LocalTime }
 import ./conditions { Conditions, Notes, Surface, Venue, note_key }
 import ./diary { Entry, MissingNotes, are_given }
 import ./recording {
-  Cadence, Distance, HeartRate, Height, Point, Pushes, Recording, Sample, kilometre, metre,
+  Cadence, Distance, HeartRate, Height, Mark, Point, Pushes, Recording, Sample, kilometre, metre,
 }
 
 // Without this, one row with a wrong date would overlap a whole season and make it one session.
@@ -110,6 +110,7 @@ pub fn to_recording(
     conditions,
     samples,
     profile: to_profile(rows),
+    marks: to_marks(rows),
   }
 }
 
@@ -274,7 +275,7 @@ fn to_samples(rows: [Row]) -> List<Sample> {
   last_count = rows.find_last_where(row => row.pushes is not none)
   var distance: Distance = rows.first_where(row => row.distance is not none)?.distance else 0
   var pushes: Pushes = first_pushes else 0
-  var samples = List<Sample>(), has_distance = false
+  var samples = List<Sample>()
   samples.reserve(rows.size)
   for index, row in rows {
     invariant first_pushes is not none or pushes == 0
@@ -285,7 +286,6 @@ fn to_samples(rows: [Row]) -> List<Sample> {
     if row.pushes is some(total) and total < pushes { fail Problem.pushes_fell.at(row.line) }
     distance = row.distance else distance
     pushes = row.pushes else pushes
-    has_distance = has_distance or row.distance is not none
 
     is_partial = row.distance is none
       or (row.height is none and has_heights)
@@ -299,7 +299,6 @@ fn to_samples(rows: [Row]) -> List<Sample> {
       heart_rate: row.heart_rate,
       is_partial,
       has_count: row.pushes is not none,
-      has_distance,
     })
   }
 
@@ -313,6 +312,15 @@ fn to_profile(rows: [Row]) -> List<Point> {
   }
 
   rows.filter_map(row => Point { time: row.time, height: try row.height })
+}
+
+fn to_marks(rows: [Row]) -> List<Mark> {
+  // No distance is lost, whatever else its row lacks.
+  claim every row in rows {
+    if row.distance is some(distance) { result.has(Mark { time: row.time, distance }) }
+  }
+
+  rows.filter_map(row => Mark { time: row.time, distance: try row.distance })
 }
 
 // True if two rows that are `stuck_distance` apart have the same height, and no row between has

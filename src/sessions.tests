@@ -1,4 +1,4 @@
-import ./helpers { Leg, Moves, at_height, part_of, record, ride_of }
+import ./helpers { Leg, Moves, at_height, part_of, record, ride_of, with_samples }
 import ./recording { Height, Sample }
 import ./timeline { Totals }
 
@@ -104,7 +104,7 @@ test "devices that each miss parts of a ride never count more than she did" (bea
       if beat.is_sampled[device] { samples.push(whole.samples[at + 2]) }
     }
 
-    if samples.size >= 2 { devices.push(Recording { ..whole, samples }) }
+    if samples.size >= 2 { devices.push(with_samples(whole, samples)) }
   }
 
   for session in join(devices) {

@@ -2,10 +2,8 @@
 import ./hills { Hills, is_clear }
 import ./recording { Recording, Sample, Stretch }
 import ./spans { Span }
-import ./thresholds { Thresholds, has_no_gap, is_faster_than, is_unbroken }
-
-// A standing start is no faster than this in its first step, so a faster one is a catch-up.
-const max_starting_km_per_hour = 15
+import ./standstills { is_in_stall, is_stalled }
+import ./thresholds { Thresholds, has_no_gap, is_unbroken }
 
 // True if its time runs until `length` was covered, at a steady speed within its last step, rounded
 // up to a millisecond.
@@ -21,18 +19,6 @@ spec fn is_timed(samples: [Sample], stretch: Stretch, length: Int) -> Bool {
         + 1000 * ((after.time - before.time).ms() * rest).ceil_div(step)
 }
 
-// True if sample `at` repeats the distance before it, and that next moves at over 15 km in an hour.
-spec fn is_in_stall(samples: [Sample], at: Int) -> Bool {
-  at > 0
-    and samples[at - 1].has_distance
-    and samples[at - 1].distance == samples[at].distance
-    and any next in at + 1..samples.size {
-      samples[next - 1].distance == samples[at].distance
-        and (samples[next].distance - samples[at].distance) * 3_600_000
-          > 15_000_000 * (samples[next].time - samples[next - 1].time).ms()
-    }
-}
-
 // True if the stretch counts as an effort, unless a hill is held against it.
 pub spec fn counts(recording: Recording, stretch: Stretch, length: Int, max_gap: Duration) -> Bool {
   samples = recording.samples
@@ -40,7 +26,7 @@ pub spec fn counts(recording: Recording, stretch: Stretch, length: Int, max_gap:
     and not recording.is_stuck
     and stretch.first < stretch.last < samples.size
     and is_timed(samples, stretch, length)
-    and not is_in_stall(samples, stretch.first)
+    and not is_in_stall(recording.marks, samples[stretch.first].time)
     and has_no_gap(samples, stretch.first, stretch.last, max_gap)
     and (not recording.has_pushes or samples[stretch.last].pushes != samples[stretch.first].pushes)
 }
@@ -128,7 +114,7 @@ pub fn fastest(hills: Hills, length: Size, searched: [Span]) -> Stretch? {
     }
 
     if best is some(found) and found.time <= time { continue }
-    if is_stalled(recording, first) { continue }
+    if is_stalled(recording, start.time) { continue }
     stretch = Stretch { first, last, time }
     if is_within(stretch, samples, searched) or not hills.allow(stretch) { continue }
     prove is_timed(samples, stretch, length)
@@ -136,22 +122,6 @@ pub fn fastest(hills: Hills, length: Size, searched: [Span]) -> Stretch? {
   }
 
   best
-}
-
-// A stretch that began at such a sample would be given ground that she had already covered.
-fn is_stalled(recording: Recording, at: Size) -> Bool {
-  require at < recording.samples.size
-  claim result == is_in_stall(recording.samples, at)
-
-  samples = recording.samples
-  distance = samples[at].distance
-  before = samples.get(at - 1) else return false
-  if not before.has_distance or before.distance != distance { return false }
-
-  proof never_falls(recording)
-  next = samples.partition_point(sample => sample.distance <= distance)
-  moved = samples.get(next) else return false
-  is_faster_than(max_starting_km_per_hour, samples[next - 1], moved)
 }
 
 proof fn never_falls(recording: Recording) {

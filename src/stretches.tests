@@ -97,7 +97,9 @@ fn plain_time(moves: [Move], first: Int, metres: Int) -> Int? {
   if moves[first..end].any(move => move is :silence | :leap) { return none }
   next = try moves[first..].first_where(move => move.metres > 0)
   is_repeat = first > 0 and moves[first - 1].metres == 0
-  if is_repeat and next.metres * 3600 > 15_000 * next.seconds { return none }
+  updates_slowly = first > 1 and moves[first - 2].metres == 0
+  is_first = moves[first].metres == 0 and not updates_slowly
+  if (is_repeat or is_first) and next.metres * 3600 > 15_000 * next.seconds { return none }
   has_counter = moves.any(move => move.pushes > 0)
   if has_counter and moves[first..end].all(move => move.pushes == 0) { return none }
   for high in 0..end {
@@ -144,7 +146,18 @@ test "however its distance stalls, a steady ride has no time faster than she rod
 }
 
 test "a stretch may run through a stall, but not start in one that ends above 15 km/h" {
-  (mm, time) = each((25_000, 16s), (25_001, 18s))
-  legs = [Leg { steps: 2, mm: 0 }, Leg { seconds: 6, mm }, Leg { seconds: 10, mm: 100_000 - mm }]
+  (mm, time) = each((25_000, 16s), (25_001, 19s))
+  legs = [
+    Leg { mm: 1 },
+    Leg { steps: 2, mm: 0 },
+    Leg { seconds: 6, mm },
+    Leg { seconds: 10, mm: 100_000 - mm },
+  ]
   expect best_time(legs) == time
+}
+
+test "a distance that updates slowly has efforts from each update, but not from its first row" {
+  update = [Leg { steps: 4, mm: 0 }, Leg { mm: 25_000 }]
+  expect best_time(List.filled(4, update).flat_map(legs => legs)) is none
+  expect best_time(List.filled(5, update).flat_map(legs => legs)) == 20s
 }

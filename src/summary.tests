@@ -1,6 +1,8 @@
 import random
 import ./conditions { Venue }
-import ./helpers { Leg, Move, Moves, day, legs_of, part_of, record, ride_of, without_heights }
+import ./helpers {
+  Leg, Move, Moves, day, legs_of, part_of, record, ride_of, with_samples, without_heights,
+}
 import ./hills { Hills }
 import ./recording { Distance, Sample, Stretch }
 
@@ -80,7 +82,7 @@ test "a device that measured no distance has no say in times or speeds" (
   ride = Recording { ..ride_on(:roller, moves), has_pushes: each(true, false), profile: [] }
   longer = ride_on(:roller, moves + [Move.slow])
   samples = longer.samples.map(sample => Sample { ..sample, distance: stuck })
-  watch = Recording { ..longer, samples, profile: [] }
+  watch = Recording { ..with_samples(longer, samples), profile: [] }
   (alone, both) = (summary_of([ride]), summary_of([ride, watch]))
   expect both.efforts.map(each => each.stretch) == alone.efforts.map(each => each.stretch)
 
@@ -106,7 +108,7 @@ test "devices that fall behind and catch up never measure more than she rode" (b
       }
     }
 
-    devices.push(Recording { ..whole, samples })
+    devices.push(with_samples(whole, samples))
   }
 
   expect summary_of(devices).totals.distance <= whole.distance()
@@ -162,13 +164,14 @@ test "a catch-up loses just what the other device measured meanwhile" (
   whole = ride_of(unseen + seen + [Move.slow] + after)
   var watch = part_of(whole, 0, unseen.size + seen.size + 1)
   for at in 1..watch.samples.size - 1 { watch.samples[at].distance = 0 }
+  watch = with_samples(watch, watch.samples)
   phone = Recording { ..part_of(whole, unseen.size, seen.size + 1 + after.size), has_pushes: false }
   expect summary_of([watch, phone]).totals.distance == whole.distance()
 }
 
 // Leaves out the samples between these two, which makes a gap through which the device counted.
 fn with_gap(recording: Recording, first: Int, last: Int) -> Recording {
-  Recording { ..recording, samples: recording.samples[..first + 1] + recording.samples[last..] }
+  with_samples(recording, recording.samples[..first + 1] + recording.samples[last..])
 }
 
 test "devices that start and stop in another's gap have the whole ride between them" (
@@ -257,7 +260,7 @@ test "no push or metre counts twice, however the devices' gaps overlap" (seed: I
       }
 
       if samples.size >= 2 {
-        devices.push(Recording { ..whole, samples, has_heights: rng.below(2) == 0 })
+        devices.push(Recording { ..with_samples(whole, samples), has_heights: rng.below(2) == 0 })
       }
     }
 

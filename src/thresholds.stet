@@ -32,11 +32,12 @@ pub spec fn has_no_gap(samples: [Sample], first: Int, last: Int, max_gap: Durati
 pub fn Thresholds.is_gap(self, before: Sample, after: Sample) -> Bool {
   claim result == not is_unbroken(before, after, @max_gap)
 
-  is_leap = is_faster_than(max_km_per_hour, before, after)
+  is_leap =
+    is_faster_than(max_km_per_hour, after.distance - before.distance, after.time - before.time)
   after.time - before.time > @max_gap or is_leap or before.is_partial or after.is_partial
 }
 
-pub fn is_faster_than(km_per_hour: u8, before: Sample, after: Sample) -> Bool {
+pub fn is_faster_than(km_per_hour: u8, distance: Int, time: Duration) -> Bool {
   // A millimetre in a millisecond is 3.6 km/h.
-  (after.distance - before.distance) * 36 > (after.time - before.time).ms() * km_per_hour * 10
+  distance * 36 > time.ms() * km_per_hour * 10
 }
