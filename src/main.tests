@@ -1079,3 +1079,66 @@ test "wherever a distance sticks, and whatever is blank, no time is faster than 
   expect timed.any(effort => effort.race == :m100)
   expect timed.all(effort => 5 * effort.stretch.time.ms() >= effort.race.length)
 }
+
+test "a distance that updates every 5 s is taken to have rolled evenly" with scenarios {
+  with_tool(() => {
+    write_file("april.csv", file_of("road", [Leg { ..cruise, steps: 8 }]))
+    slow = List.filled_by(105, at => Leg {
+      mm: if at % 5 == 4 { 25_000 } else { 0 },
+      pushes: 1 - at % 2,
+    })
+
+    write_file("slow.csv", file_of("road", slow, 30 * day))
+    expected = """
+      SESSIONS
+
+      Date        Surface  Chair    km  Pushing  Coasting  Resting  Unknown  Pushes   HR  Files
+      2026-04-06  road     carbon  0.4     1:20      0:00     0:00     0:00      80  150  april.csv
+      2026-05-06  road     carbon  0.5     1:45      0:00     0:00     0:00      53  150  slow.csv
+
+      MONTH BY MONTH
+
+      Surface: road. Chair: carbon.
+      Month    Sessions  Level pushing  km/h  Change  m/push   HR
+      2026-04         1           1:20  18.0       -    5.00  150
+      2026-05         1           1:45  18.0    0.0%    9.91  150
+
+      Best of   100 m   200 m   400 m
+      2026-04  0:20.0  0:40.0  1:20.0
+      2026-05  0:20.0  0:40.0  1:20.0
+
+      The speed, metres per push and heart rate are only from pushing on level ground.
+
+      """
+    expect run_command("april.csv slow.csv --show sessions --show months")
+      == CommandResult { stdout: expected }
+  })
+}
+
+test "a tunnel, and a counter with no distance, are left out of a month's speed" with scenarios {
+  with_tool(() => {
+    write_file("april.csv", file_of("road", [Leg { ..cruise, steps: 7 }]))
+    tunnel: List<Leg> = [Leg { ..cruise, steps: 7, mm: 0 }, Leg { ..cruise, mm: 400_000 }]
+    legs = [Leg { ..cruise, steps: 6 }] + tunnel + [Leg { ..cruise, steps: 3 }]
+    write_file("tunnel.csv", file_of("road", legs, 30 * day))
+    write_file("phone.csv", file_of("road", [Leg { ..cruise, steps: 7, pushes: 0 }], 31 * day))
+    write_file("counter.csv", with_blanks(file_of("road", tunnel[..1], 31 * day), 2, 0, 7))
+    expected = """
+      MONTH BY MONTH
+
+      Surface: road. Chair: carbon.
+      Month    Sessions  Level pushing  km/h  Change  m/push   HR
+      2026-04         1           1:10  18.0       -    5.00  150
+      2026-05         2           1:30  18.0    0.0%    5.00  150
+
+      Best of   100 m   200 m
+      2026-04  0:20.0  0:40.0
+      2026-05  0:20.0  0:40.0
+
+      The speed, metres per push and heart rate are only from pushing on level ground.
+
+      """
+    expect run_command("april.csv tunnel.csv phone.csv counter.csv --show months")
+      == CommandResult { stdout: expected }
+  })
+}
