@@ -1,7 +1,9 @@
 // These tests run the real main on a simulated machine.
 import time
 import server/scenarios { CommandResult, run_command, write_file }
-import ./helpers { Leg, Move, Moves, activity_of, day, export_of, legs_of, part_of, record }
+import ./helpers {
+  Leg, Move, Moves, activity_of, day, export_of, legs_of, part_of, record, without_heights,
+}
 import ./hills { Hills }
 
 fn file_of(surface: Str, legs: [Leg], start: Int = 0) -> Text {
@@ -1141,4 +1143,46 @@ test "a tunnel, and a counter with no distance, are left out of a month's speed"
     expect run_command("april.csv tunnel.csv phone.csv counter.csv --show months")
       == CommandResult { stdout: expected }
   })
+}
+
+// The distance moves once, at the end of these seconds. The rows before that, from the one at which
+// it last moved, may have blank heights.
+type Wait = Int where 1 <= it <= 6
+data Update { seconds: Wait, is_blank: Bool }
+type Updates = List<Update> where it.size <= 12
+
+test "however often its distance updates, a steady ride has its true speed and no rest" (
+  drawn: Updates,
+) {
+  has_counter = each(true, false)
+  updates = drawn + [Update { seconds: 1, is_blank: false }]
+  var legs: List<Leg> = [Leg {}]
+  for update in updates {
+    legs.append([Leg { steps: update.seconds - 1, mm: 0 }, Leg { mm: 5000 * update.seconds }])
+  }
+
+  var file = file_of("road", legs), second = 1
+  if not has_counter { file = file.replace("pushes", "other") }
+  for update in updates {
+    if update.is_blank {
+      file = with_blanks(file, 2, second + 1, second + update.seconds - 1)
+    }
+
+    second += update.seconds
+  }
+
+  // A sensor with no heights has its ground from a phone, whose own distance has no say.
+  watch = recording_file.parse("watch", file)
+  sensor = without_heights(record([Leg { steps: second }]))
+  found = summary.summarize([watch], Thresholds {})[0]
+  long = updates.filter(update => update.seconds > 5)
+  measured = if has_counter { second - long.sum(update => update.seconds) } else { 0 }
+  expect (found.level_pushing.time, found.level_pushing.distance)
+    == (1s * measured, 5000 * measured)
+  expect (found.totals.distance, found.elapsed) == (5000 * second, 1s * second)
+  expect found.time_in(:resting)
+    == if has_counter { 0s } else { 5s * long.count(each => not each.is_blank) }
+  if not has_counter {
+    expect summary.summarize([watch, sensor], Thresholds {})[0].level_pushing.time == 1s * second
+  }
 }
