@@ -24,6 +24,7 @@ None.
 13. No recording gets a surface or chair that neither it nor its diary line gave.
 14. A struck recording never gives me a best effort or a downhill row.
 15. Striking a recording never changes a session's or a week's totals.
+16. Time in which my distance stood still for over 5 s is never in a month's speed.
 
 ## Other rules that a user would notice
 Files
@@ -67,6 +68,8 @@ Sessions
 - A gap is more than `--max-gap` between two samples, or a leap in distance at over 120 km/h.
 - She's pushing when a push is counted, and for 2 s more if she's rolling. Otherwise she's coasting at
   0.5 m/s or more, and resting below that. Gaps, and movement with no counter, are "Unknown".
+- Rolling evenly through a slow distance is rolling for the + too, and its coasting can fail a counter,
+  which is then trusted less.
 - Pushes and distance that a device counted during a gap are in the totals.
 - Pushes get a + if she rolled for over a minute with no counter, as before a file's first push count
   or after its last. Blank push counts in the middle of a CSV get none.
@@ -130,6 +133,8 @@ Striking
 Trends
 - Ground is level if its last 500 m neither rose nor fell by more than a 500 m effort may descend. The
   other recordings' hills count as they do for an effort.
+- A standstill, like a stall, is found from every row with a distance. A step that has any of its time is
+  left out of level pushing, and so is a standstill at the end of a recording, however short.
 - A month needs a minute of level pushing to have a speed, and is compared with the last that has one.
 - A week with no sessions is in later weeks' averages as 0, but weeks before the first session aren't.
   Any pushes after four weeks with none are a sudden increase. Only counted pushes are compared, so a

@@ -1,7 +1,7 @@
 // Estimates an export's pushes from its cadence.
 import ./recording_file { Row }
 import ./spans { Span, without }
-import ./timeline { is_rolling_speed }
+import ./thresholds { is_rolling_speed }
 
 // Fractions are kept exactly, in parts of which a cadence of 1 adds one each millisecond.
 const parts_per_push = 60_000

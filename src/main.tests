@@ -1186,3 +1186,15 @@ test "however often its distance updates, a steady ride has its true speed and n
     expect summary.summarize([watch, sensor], Thresholds {})[0].level_pushing.time == 1s * second
   }
 }
+
+test "a standstill that only rows with a blank show is left out of level pushing" {
+  legs = [
+    Leg { steps: 10 },
+    Leg { steps: 6, mm: 0 },
+    Leg { seconds: 2, mm: 40_000 },
+    Leg { steps: 10 },
+  ]
+  file = with_blanks(file_of("road", legs), each(2, 4), 10, 15)
+  level = summary.summarize([recording_file.parse("a", file)], Thresholds {})[0].level_pushing
+  expect (level.time, level.distance) == (19s, 95_000)
+}

@@ -7,7 +7,7 @@ import ./lineup { Lineup, is_lineup_of }
 import ./recording { Recording }
 import ./sessions { Session, are_apart, as_recorded, is_joined, is_just_before }
 import ./thresholds { Thresholds }
-import ./timeline { Phase, Totals, distance_in, never_catches_up, pushes_in }
+import ./timeline { Phase, Step, Totals, distance_in, never_catches_up, pushes_in }
 
 // Two devices are never started at once, so this much movement without a counter isn't remarked on.
 const uncounted_grace = 1m
@@ -256,10 +256,7 @@ fn load_of(session: Session, thresholds: Thresholds) -> Summary {
     }),
     elapsed: session.elapsed(),
     totals,
-    level_pushing: Totals.of(
-      session.steps,
-      step => step.phase == :pushing and step.is_level == true,
-    ),
+    level_pushing: level_pushing(session.steps),
     lacks_pushes: totals.uncounted > uncounted_grace
       or (lapses.uncounted_time(session, thresholds) is some(rolled) and rolled > uncounted_grace)
       or not session.recordings.any(each => each.has_pushes),
@@ -270,6 +267,11 @@ fn load_of(session: Session, thresholds: Thresholds) -> Summary {
     efforts: [],
     downhill_runs: [],
   }
+}
+
+fn level_pushing(steps: [Step]) -> Totals {
+  measured = steps.filter_map(step => Step { ..step, distance: try step.ground })
+  Totals.of(measured, step => step.phase == :pushing and step.is_level == true)
 }
 
 // The steps follow the most trusted device even if it undercounts, and leave out a sample that

@@ -4,6 +4,9 @@ import ./recording { Sample, kilometre, metre }
 // No chair goes faster than this. A device that says so has lost its place and is catching up.
 const max_km_per_hour = 120
 
+// Covering less than this in a second, with no push, is resting.
+const resting_speed = metre / 2
+
 pub data Thresholds {
   max_gap: Duration = 10s,
   descent_per_km: Size = metre,
@@ -40,4 +43,8 @@ pub fn Thresholds.is_gap(self, before: Sample, after: Sample) -> Bool {
 pub fn is_faster_than(km_per_hour: u8, distance: Int, time: Duration) -> Bool {
   // A millimetre in a millisecond is 3.6 km/h.
   distance * 36 > time.ms() * km_per_hour * 10
+}
+
+pub fn is_rolling_speed(distance: Int, time: Duration) -> Bool {
+  distance * 1000 >= resting_speed * time.ms()
 }

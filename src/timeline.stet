@@ -1,12 +1,10 @@
 // Says what the racer was doing from each sample to the next, and adds that up.
-import ./recording { HeartRate, Recording, Sample, metre }
+import ./recording { HeartRate, Recording }
+import ./standstills { Motion }
 import ./thresholds { Thresholds }
 
 // A stroke can take longer than a sample, so it's still pushing for this long after a push.
 const stroke_time = 2s
-
-// Covering less than this in a second, with no push, is resting.
-const resting_speed = metre / 2
 
 // More coasting than this, with no push counted meanwhile, means that the counter has failed.
 const longest_coasting = 15m
@@ -26,6 +24,7 @@ pub data Step {
   phase: Phase,
   distance: Size,
   last_moved: Moment,  // Its distance may be catching up for any of the time since then.
+  ground: Size?,       // What it adds to level pushing, or none if its distance stood still.
   pushes: Size,
   uncounted: Duration,  // The part in which she was rolling with no push counter.
   heart_rate: HeartRate?,
@@ -130,7 +129,8 @@ pub fn steps_of(recording: Recording, levels: [Bool], thresholds: Thresholds) ->
   }
 
   samples = recording.samples
-  phases = phases_of(recording, thresholds)
+  motions = standstills.motions(recording, thresholds)
+  phases = phases_of(recording, motions, thresholds)
   var steps = List<Step>(), last_moved = recording.start()
   for at in 1..samples.size {
     invariant in_order(steps) and every step in steps { step.end <= samples[at - 1].time }
@@ -149,8 +149,9 @@ pub fn steps_of(recording: Recording, levels: [Bool], thresholds: Thresholds) ->
       phase,
       distance,
       last_moved,
+      ground: motions[at - 1].ground,
       pushes,
-      uncounted: if is_rolling(before, after) and not is_counted {
+      uncounted: if motions[at - 1].is_rolling and not is_counted {
         after.time - before.time
       } else {
         0s
@@ -167,12 +168,13 @@ pub fn steps_of(recording: Recording, levels: [Bool], thresholds: Thresholds) ->
 
 pub fn counter_of(recording: Recording, thresholds: Thresholds) -> Counter {
   if not recording.has_pushes { return :missing }
-  if phases_of(recording, thresholds).has(:moving) { return :failed }
+  motions = standstills.motions(recording, thresholds)
+  if phases_of(recording, motions, thresholds).has(:moving) { return :failed }
   if recording.is_estimated { :estimated } else { :working }
 }
 
 // Returns a phase for each pair of neighbouring samples.
-fn phases_of(recording: Recording, thresholds: Thresholds) -> List<Phase> {
+fn phases_of(recording: Recording, motions: [Motion], thresholds: Thresholds) -> List<Phase> {
   samples = recording.samples
   var phases = List<Phase>(), last_push: Moment? = none
   var coasted = 0s, believed = List<Size>()  // The coasting since that push, and where it is.
@@ -184,7 +186,7 @@ fn phases_of(recording: Recording, thresholds: Thresholds) -> List<Phase> {
       phase_of(
         thresholds.is_gap(before, after),
         has_push,
-        is_rolling(before, after),
+        motions[at].is_rolling,
         recording.has_pushes,
         last_push is some(pushed) and after.time - pushed <= stroke_time,
       )
@@ -206,14 +208,6 @@ fn phases_of(recording: Recording, thresholds: Thresholds) -> List<Phase> {
   }
 
   phases
-}
-
-fn is_rolling(before: Sample, after: Sample) -> Bool {
-  is_rolling_speed(after.distance - before.distance, after.time - before.time)
-}
-
-pub fn is_rolling_speed(distance: Int, time: Duration) -> Bool {
-  distance * 1000 >= resting_speed * time.ms()
 }
 
 table phase_of(is_gap: Bool, pushed: Bool, rolling: Bool, counts: Bool, mid_stroke: Bool) -> Phase {

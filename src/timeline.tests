@@ -51,3 +51,33 @@ test "the stroke before a counter fails, and the coasting after it recovers, bot
   found = phases([Leg {}, Leg { steps: 903, pushes: 0 }, Leg {}, Leg { seconds: 5, pushes: 0 }])
   expect found == "pushing ".repeat(3) + "moving ".repeat(901) + "pushing coasting"
 }
+
+fn grounds(legs: [Leg]) -> List<Size?> { steps_in(record(legs)).map(step => step.ground) }
+
+test "a slow distance is shared out by time, and loses nothing to rounding" {
+  expect grounds([Leg { mm: 0 }, Leg { seconds: 2, mm: 10_000 }, Leg {}])
+    == [some(3333), some(6667), some(5000)]
+}
+
+test "a standstill has no ground if it's over 5 s, has a gap or never ends" {
+  still = Leg { mm: 0 }
+  expect grounds([Leg {}, still, Leg { seconds: 5 }, Leg {}])
+    == [some(5000), none, none, some(5000)]
+  expect grounds([Leg {}, still, Leg { mm: 40_000 }, Leg {}])
+    == [some(5000), none, none, some(5000)]
+  expect grounds([Leg {}, Leg { seconds: 60, mm: 0, pushes: 0 }, Leg {}]) == [some(5000), none]
+  expect grounds([Leg {}, still]) == [some(5000), none]
+}
+
+test "a slow distance is rolling or resting by its speed over the whole update" {
+  (mm, phase) = each((2500, "coasting"), (2499, "resting"))
+  found = phases([Leg { steps: 4, mm: 0, pushes: 0 }, Leg { mm, pushes: 0 }, Leg {}])
+  expect found == "{phase} ".repeat(5) + "pushing"
+}
+
+test "a counter can fail beside a slow distance, and all of that time is uncounted" {
+  update = [Leg { steps: 4, mm: 0, pushes: 0 }, Leg { mm: 25_000, pushes: 0 }]
+  ride = record(List.filled(181, update).flat_map(legs => legs) + [Leg {}])
+  expect counter_of(ride, Thresholds {}) == :failed
+  expect Totals.of(steps_in(ride), _ => true).uncounted == 905s
+}
