@@ -326,3 +326,35 @@ test "no other recording's heights change a roller session's results" (own: Move
   expect found.efforts == alone.efforts and found.downhill_runs.is_empty()
   expect found.level_pushing == alone.level_pushing and not found.lacks_heights
 }
+
+type Few = Int where 0 <= it <= 9
+data File { start: Few, length: Few, pushes: Few, metres: Few }
+type Files = List<File> where it.size <= 6
+
+test "a device that undercounts leaves a session the most that any files apart give" (
+  drawn: Files,
+) {
+  files = drawn.map(
+    file => record(
+      [Leg { steps: file.length + 1, mm: file.metres * 1000, pushes: file.pushes }],
+      file.start,
+    )
+  )
+
+  // This tries every set of the files.
+  var pushes = 1, distance = 0
+  for set in 0..2.pow(files.size) {
+    var chosen = List<Recording>()
+    for at, file in files {
+      if set / 2.pow(at) % 2 == 1 { chosen.push(file) }
+    }
+
+    if sessions.group(chosen).size < chosen.size { continue }
+    pushes = max(pushes, chosen.sum(file => file.pushes()))
+    distance = max(distance, chosen.sum(file => file.distance()))
+  }
+
+  frozen = record([Leg { mm: 0 }, Leg { steps: 20, mm: 0, pushes: 0 }])
+  totals = summary_of([frozen] + files).totals
+  expect (totals.pushes, totals.distance) == (pushes, distance)
+}
