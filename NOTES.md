@@ -9,8 +9,8 @@ None.
    run-up, even on ground that only my other device recorded, or a struck recording, or one that ended up
    to two minutes before the session.
 3. My track, road and roller results are never ranked against each other.
-4. A session that two devices recorded counts once, and never has fewer pushes or metres than either
-   gives alone.
+4. A session that two devices recorded counts once, and never has fewer pushes or metres than its
+   recordings that don't overlap give together.
 5. A week's pushes are exactly the sum of its sessions' pushes.
 6. My months are compared only in the same chair and on the same surface, and leave out no session.
 7. A week is marked as a sudden increase exactly when it's above the threshold.
@@ -85,6 +85,8 @@ Sessions
   none of its time does, apart from a lapse in its cadence.
 - A device that overcounts sets the session's totals, even if it's the less trusted. So a cadence's
   higher total beats a working counter's, though the counter is trusted for the time that it recorded.
+- Two recordings don't overlap if one begins at the very moment that the other ends. Those that give a
+  session its least pushes needn't be one device's, or the same as those that give its least distance.
 - A gap gets the higher of the two devices' counts, of pushes and of distance each. It stays a gap
   unless the other counted more of one and no less of the other.
 - When a device's distance moves again, what the other measured meanwhile is taken off that step.

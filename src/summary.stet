@@ -6,6 +6,7 @@ import ./lapses
 import ./lineup { Lineup, is_lineup_of }
 import ./recording { Recording }
 import ./sessions { Session, are_apart, as_recorded, is_joined, is_just_before }
+import ./tallies { covers, is_given_by, most_apart, of_distance, of_pushes }
 import ./thresholds { Thresholds }
 import ./timeline { Phase, Step, Totals, distance_in, never_catches_up, pushes_in }
 
@@ -72,25 +73,27 @@ spec fn is_unstruck(effort: Effort, summary: Summary, struck: [Text]) -> Bool {
 }
 
 // True if each count is that of the session's steps, which never overlap, and its remainders, or
-// else just one device's higher count. The distance is less than theirs only if a device catches
-// up.
+// else just a higher one from recordings that don't overlap. The distance is less than theirs only
+// if a device catches up.
 spec fn counts_once(totals: Totals, session: Session) -> Bool {
   pushes = pushes_in(session.steps) + session.remainders.sum(each => each.pushes)
   distance = distance_in(session.steps) + session.remainders.sum(each => each.distance)
   totals.pushes >= pushes
-    and (totals.pushes == pushes
-      or any each in session.recordings { totals.pushes == each.pushes() })
+    and (totals.pushes == pushes or is_given_by(totals.pushes, session.recordings.map(of_pushes)))
     and (totals.distance <= distance
-      or any each in session.recordings { totals.distance == each.distance() })
+      or is_given_by(totals.distance, session.recordings.map(of_distance)))
     and (totals.distance >= distance
       or any each in session.recordings { not never_catches_up(each) })
 }
 
-// True if no device has taken away a push or a metre from what another gives alone.
+// True if no device has taken away a push or a metre from what a recording gives alone, or from
+// what those that don't overlap give together.
 spec fn loses_nothing(totals: Totals, session: Session) -> Bool {
-  every each in session.recordings {
+  (every each in session.recordings {
     totals.pushes >= each.pushes() and totals.distance >= each.distance()
-  }
+  })
+    and covers(totals.pushes, session.recordings.map(of_pushes))
+    and covers(totals.distance, session.recordings.map(of_distance))
 }
 
 spec fn recordings_of(summary: Summary) -> List<Recording> {
@@ -275,7 +278,7 @@ fn level_pushing(steps: [Step]) -> Totals {
 }
 
 // The steps follow the most trusted device even if it undercounts, and leave out a sample that
-// straddles a changeover, so one device alone may have counted more.
+// straddles a changeover, so recordings that don't overlap may have counted more.
 fn totals_of(session: Session) -> Totals {
   claim counts_once(result, session) and loses_nothing(result, session)
 
@@ -283,10 +286,7 @@ fn totals_of(session: Session) -> Totals {
   totals.distance -= timeline.repeated_distance(session.steps)
   totals.pushes += session.remainders.sum(each => each.pushes)
   totals.distance += session.remainders.sum(each => each.distance)
-  for each in session.recordings {
-    totals.pushes = max(totals.pushes, each.pushes())
-    totals.distance = max(totals.distance, each.distance())
-  }
-
+  totals.pushes = max(totals.pushes, most_apart(session.recordings.map(of_pushes)))
+  totals.distance = max(totals.distance, most_apart(session.recordings.map(of_distance)))
   totals
 }
