@@ -1229,3 +1229,35 @@ test "a ride in two files has both, beside a counter that ran through them" with
     expect run_command("{files} --show sessions") == CommandResult { stdout: expected }
   })
 }
+
+test "a catch-up after a gap that the other device recorded counts once" with scenarios {
+  with_tool(() => {
+    (out, gap) = (Leg { ..cruise, steps: 10 }, Leg { seconds: 60, mm: 300_000, pushes: 0 })
+    write_file("lag.csv", file_of("road", [
+      out,
+      gap,
+      Leg { ..cruise, pushes: 70 },
+      Leg { ..cruise, steps: 3 },
+    ]))
+    write_file("other.csv", file_of("road", [Leg { ..cruise, steps: 18 }], 10))
+    behind = [Leg { seconds: 210, mm: 450_000, pushes: 210 }, Leg { ..cruise, mm: 650_000 }]
+    write_file("behind.csv", file_of("road", behind, day))
+    write_file(
+      "ahead.csv",
+      file_of("road", [Leg { seconds: 190, mm: 950_000, pushes: 190 }], day + 20),
+    )
+    write_file("paused.csv", file_of("road", [out, gap, Leg { ..cruise, steps: 4 }], 2 * day))
+    write_file("spare.csv", file_of("road", [Leg { ..cruise, steps: 18 }], 2 * day + 10))
+    expected = """
+      SESSIONS
+
+      Date        Surface  Chair    km  Pushing  Coasting  Resting  Unknown  Pushes   HR  Files
+      2026-04-06  road     carbon  1.0     3:20      0:00     0:00     0:00     200  150  lag.csv + other.csv
+      2026-04-07  road     carbon  1.1     0:00      0:00     0:00     3:40     220    -  behind.csv + ahead.csv
+      2026-04-08  road     carbon  1.0     3:20      0:00     0:00     0:00     200  150  paused.csv + spare.csv
+
+      """
+    files = "lag.csv other.csv behind.csv ahead.csv paused.csv spare.csv"
+    expect run_command("{files} --show sessions") == CommandResult { stdout: expected }
+  })
+}
