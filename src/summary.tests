@@ -358,3 +358,35 @@ test "a device that undercounts leaves a session the most that any files apart g
   totals = summary_of([frozen] + files).totals
   expect (totals.pushes, totals.distance) == (pushes, distance)
 }
+
+type Behind = Int where 0 <= it <= 5  // In tens of seconds.
+
+// The watch has a gap from second 50 to 100, in which it falls behind, and catches up a second
+// later. The phone rides through it, perhaps with a gap of its own in which it counts truly.
+test "a ride counts just once, however far a device fell behind in a gap" (
+  pushes: Behind,
+  metres: Behind,
+) {
+  whole = record([Leg { steps: 200 }])
+  after = each(0, 29)
+  watch = record([
+    Leg { steps: 50 },
+    Leg { seconds: 50, mm: 250_000 - 50_000 * metres, pushes: 50 - 10 * pushes },
+    Leg { mm: 5000 + 50_000 * metres, pushes: 1 + 10 * pushes },
+    Leg { steps: after },
+  ])
+
+  end = each(100, 101, 200)
+  (first, last) = each((10, 11), (20, 50), (45, 100), (60, 90), (100, 150))
+  var phone = part_of(whole, 10, end - 10)
+  if last <= end { phone = with_gap(phone, first - 10, last - 10) }
+  devices: List<Recording> = if each(true, false) {
+    [watch, without_heights(phone)]
+  } else {
+    [without_heights(watch), phone]
+  }
+
+  totals = summary_of(List.filled(each(1, 2), devices).flat_map(copies => copies)).totals
+  seconds = max(end, 101 + after)
+  expect (totals.pushes, totals.distance) == (seconds, 5000 * seconds)
+}
