@@ -90,6 +90,10 @@ Sessions
 - A gap gets the higher of the two devices' counts, of pushes and of distance each. It stays a gap
   unless the other counted more of one and no less of the other.
 - When a device's distance moves again, what the other measured meanwhile is taken off that step.
+- An impossibly fast step after a gap loses what the session has for the gap, beyond its own device's
+  count. That holds for a pause too, and whichever device is trusted. A step that straddles the gap's start
+  counts whole, as does what another device's gap adds if it ends in this one. It comes off before the step
+  is weighed against a trusted device's gap, and doesn't change m/push or Pushes/min.
 - If their notes differ, the trusted one's stand, with a warning, so a ride in another chair is filed
   under the trusted device's chair. One that names another venue gives no efforts and no level speed.
   If one measured a track's heights, one that didn't gives no efforts, unless it's on rollers.

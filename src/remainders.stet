@@ -1,4 +1,5 @@
 // Finds what a device adds to a session from a gap that more trusted ones cover only in part.
+import ./catch_ups
 import ./recording { Recording }
 import ./timeline { Step, in_order, is_counted_by, overlapping }
 
@@ -7,7 +8,7 @@ import ./timeline { Step, in_order, is_counted_by, overlapping }
 pub data Remainder { gap: Step, pushes: Size, distance: Size }
 
 // True if each remainder is from a device's gap, and has just the pushes that are left of that gap
-// by the steps and the earlier remainders that overlap it.
+// by the steps and the earlier remainders that overlap it, less at most its own catch-up.
 pub spec fn are_left_by(remainders: [Remainder], steps: [Step], recordings: [Recording]) -> Bool {
   every at, remainder in remainders {
     (any each in recordings { is_counted_by(remainder.gap, each) })
@@ -15,11 +16,17 @@ pub spec fn are_left_by(remainders: [Remainder], steps: [Step], recordings: [Rec
   }
 }
 
-spec fn is_left_by(remainder: Remainder, steps: [Step], earlier: [Remainder]) -> Bool {
-  gap = remainder.gap
+spec fn left_by(gap: Step, steps: [Step], earlier: [Remainder]) -> Int {
   counted = steps.sum(step => if share_time(step, gap) { step.pushes } else { 0 })
     + earlier.sum(other => if share_time(other.gap, gap) { other.pushes } else { 0 })
-  remainder.pushes == max(0, gap.pushes - counted) and remainder.distance <= gap.distance
+  max(0, gap.pushes - counted)
+}
+
+spec fn is_left_by(remainder: Remainder, steps: [Step], earlier: [Remainder]) -> Bool {
+  gap = remainder.gap
+  left = left_by(gap, steps, earlier)
+  left - (gap.push_catch_up?.count else 0) <= remainder.pushes <= left
+    and remainder.distance <= gap.distance
 }
 
 spec fn share_time(a: Step, b: Step) -> Bool { max(a.start, b.start) < min(a.end, b.end) }
@@ -36,10 +43,11 @@ pub fn of(recordings: [Recording], gaps: [List<Step>], steps: [Step]) -> List<Re
   ground = Ground(steps)
   for source, own in gaps {
     for gap in own {
+      net = catch_ups.net_step(gap, steps, found)
       found.push(Remainder {
         gap,
-        pushes: pushes_left(gap, steps, found),
-        distance: ground.left_of(gap, recordings[source], found),
+        pushes: pushes_left(net, steps, found),
+        distance: ground.left_of(net, recordings[source], found),
       })
     }
   }
@@ -55,7 +63,7 @@ pub spec fn are_counted_by(gaps: [List<Step>], recordings: [Recording]) -> Bool 
 
 fn pushes_left(gap: Step, steps: [Step], earlier: [Remainder]) -> Size {
   proved require in_order(steps)
-  claim is_left_by(Remainder { gap, pushes: result, distance: 0 }, steps, earlier)
+  claim result == left_by(gap, steps, earlier)
 
   counted = overlapping(steps, gap.start, gap.end).sum(step => step.pushes)
     + earlier.sum(other => if overlaps(other.gap, gap) { other.pushes } else { 0 })

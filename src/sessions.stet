@@ -1,5 +1,6 @@
 // Joins the recordings that overlap in time into one session, in which each moment counts once.
 import time
+import ./catch_ups { are_net_of }
 import ./conditions { Conditions }
 import ./hills
 import ./recording { Recording }
@@ -17,6 +18,7 @@ pub type Session {
   pub readonly date: time.Date,
   pub readonly recordings: List<Recording>,  // The most trusted is first.
   pub readonly steps: List<Step>,
+  pub readonly net_steps: List<Step>,  // The same, without what's caught up on twice after a gap.
   pub readonly remainders: List<Remainder>,
 } where recordings.size > 0
   claim in_order(@steps)
@@ -36,7 +38,8 @@ pub type Session {
 
   // Two devices' counts for the same time are never added together.
   claim are_unmixed(@steps, @recordings)
-  claim are_left_by(@remainders, @steps, @recordings)
+  claim are_net_of(@net_steps, @steps)
+  claim are_left_by(@remainders, @net_steps, @recordings)
 
   claim if every each in @recordings { never_catches_up(each) } { have_no_catch_up(@steps) }
 
@@ -148,7 +151,17 @@ pub fn Session.new(
   ranked = by_trust(recordings, thresholds)
   date = ranked.min_by(recording => recording.start())?.date else panic("a group isn't empty")
   (steps, split_gaps) = merge(ranked, earlier, thresholds)
-  Session { date, remainders: remainders.of(ranked, split_gaps, steps), recordings: ranked, steps }
+
+  // A remainder may be what a later step catches up on, and has to leave out what an earlier one
+  // did.
+  net_steps = catch_ups.net_steps(steps, remainders.of(ranked, split_gaps, steps))
+  Session {
+    date,
+    remainders: remainders.of(ranked, split_gaps, net_steps),
+    recordings: ranked,
+    steps,
+    net_steps,
+  }
 }
 
 // Returns the recordings of one session, with the most trusted first.
@@ -269,7 +282,11 @@ fn improve(kept: [Step], others: [Step]) -> List<Step> {
       is_level: step.is_level else other?.is_level,
     }
 
-    if step.phase == :gap { steps.append(fill_gap(improved, others)) } else { steps.push(improved) }
+    if step.phase == :gap {
+      steps.append(fill_gap(improved, others, steps))
+    } else {
+      steps.push(improved)
+    }
   }
 
   steps
@@ -283,19 +300,26 @@ spec fn counts_as_in(step: Step, steps: [Step]) -> Bool {
 }
 
 // The other device's steps replace a gap if they have more of one count and no less of the other.
-// Otherwise it stays a gap, with the higher of each count.
-fn fill_gap(gap: Step, others: [Step]) -> List<Step> {
+// Otherwise it stays a gap, with the higher of each count. What the first of them catches up on
+// from the session's `earlier` steps is no part of their counts.
+fn fill_gap(gap: Step, others: [Step], earlier: [Step]) -> List<Step> {
   proved require in_order(others)
   claim in_order(result)
     and every step in result { gap.start <= step.start and step.end <= gap.end }
   claim every step in result { step.phase == gap.phase or others.has(step) }
-  claim pushes_in(result) == max(gap.pushes, pushes_in(between(others, gap.start, gap.end)))
-  claim distance_in(result) == max(gap.distance, distance_in(between(others, gap.start, gap.end)))
+  spec within = between(others, gap.start, gap.end)
+  claim gap.pushes <= pushes_in(result) <= max(gap.pushes, pushes_in(within))
+  claim gap.distance <= distance_in(result) <= max(gap.distance, distance_in(within))
+  claim pushes_in(result) >= pushes_in(within) - (within.first()?.push_catch_up?.count else 0)
+  claim distance_in(result)
+    >= distance_in(within) - (within.first()?.distance_catch_up?.count else 0)
   claim if not gap.catches_up() and have_no_catch_up(others) { have_no_catch_up(result) }
 
   inside = between(others, gap.start, gap.end)
-  pushes = inside.sum(step => step.pushes)
-  distance = inside.sum(step => step.distance)
+  first = inside.first() else return [gap]
+  net = catch_ups.net_step(first, earlier, [])
+  pushes = net.pushes + inside[1..].sum(step => step.pushes)
+  distance = net.distance + inside[1..].sum(step => step.distance)
   is_same = pushes == gap.pushes and distance == gap.distance
   if pushes >= gap.pushes and distance >= gap.distance and not is_same { return inside }
   moved = inside.first_where(step => step.distance > 0)

@@ -72,12 +72,12 @@ spec fn is_unstruck(effort: Effort, summary: Summary, struck: [Text]) -> Bool {
   summary.lineup.recordings.get(effort.source) is some(timer) and not struck.has(timer.file)
 }
 
-// True if each count is that of the session's steps, which never overlap, and its remainders, or
-// else just a higher one from recordings that don't overlap. The distance is less than theirs only
-// if a device catches up.
+// True if each count is that of the session's net steps, which never overlap, and its remainders,
+// or else just a higher one from recordings that don't overlap. The distance is less than theirs
+// only if a device catches up.
 spec fn counts_once(totals: Totals, session: Session) -> Bool {
-  pushes = pushes_in(session.steps) + session.remainders.sum(each => each.pushes)
-  distance = distance_in(session.steps) + session.remainders.sum(each => each.distance)
+  pushes = pushes_in(session.net_steps) + session.remainders.sum(each => each.pushes)
+  distance = distance_in(session.net_steps) + session.remainders.sum(each => each.distance)
   totals.pushes >= pushes
     and (totals.pushes == pushes or is_given_by(totals.pushes, session.recordings.map(of_pushes)))
     and (totals.distance <= distance
@@ -282,8 +282,8 @@ fn level_pushing(steps: [Step]) -> Totals {
 fn totals_of(session: Session) -> Totals {
   claim counts_once(result, session) and loses_nothing(result, session)
 
-  var totals = Totals.of(session.steps, _ => true)
-  totals.distance -= timeline.repeated_distance(session.steps)
+  var totals = Totals.of(session.net_steps, _ => true)
+  totals.distance -= timeline.repeated_distance(session.net_steps)
   totals.pushes += session.remainders.sum(each => each.pushes)
   totals.distance += session.remainders.sum(each => each.distance)
   totals.pushes = max(totals.pushes, most_apart(session.recordings.map(of_pushes)))

@@ -4,6 +4,9 @@ import ./recording { Sample, kilometre, metre }
 // No chair goes faster than this. A device that says so has lost its place and is catching up.
 const max_km_per_hour = 120
 
+// Nor does anyone push faster than this.
+const max_pushes_per_minute = 300
+
 // Covering less than this in a second, with no push, is resting.
 const resting_speed = metre / 2
 
@@ -35,9 +38,18 @@ pub spec fn has_no_gap(samples: [Sample], first: Int, last: Int, max_gap: Durati
 pub fn Thresholds.is_gap(self, before: Sample, after: Sample) -> Bool {
   claim result == not is_unbroken(before, after, @max_gap)
 
-  is_leap =
-    is_faster_than(max_km_per_hour, after.distance - before.distance, after.time - before.time)
-  after.time - before.time > @max_gap or is_leap or before.is_partial or after.is_partial
+  after.time - before.time > @max_gap
+    or distance_leaps(before, after)
+    or before.is_partial
+    or after.is_partial
+}
+
+pub fn distance_leaps(before: Sample, after: Sample) -> Bool {
+  is_faster_than(max_km_per_hour, after.distance - before.distance, after.time - before.time)
+}
+
+pub fn pushes_leap(before: Sample, after: Sample) -> Bool {
+  (after.pushes - before.pushes) * 60_000 > max_pushes_per_minute * (after.time - before.time).ms()
 }
 
 pub fn is_faster_than(km_per_hour: u8, distance: Int, time: Duration) -> Bool {

@@ -1,7 +1,7 @@
 // Says what the racer was doing from each sample to the next, and adds that up.
 import ./recording { HeartRate, Recording }
 import ./standstills { Motion }
-import ./thresholds { Thresholds }
+import ./thresholds { Thresholds, distance_leaps, pushes_leap }
 
 // A stroke can take longer than a sample, so it's still pushing for this long after a push.
 const stroke_time = 2s
@@ -18,6 +18,13 @@ pub type Phase =
   | moving  // Pushing or coasting, by a device that wasn't counting pushes.
   | gap
 
+// An impossibly fast count in the step after a gap, which may be for the gap's time too.
+pub data CatchUp {
+  since: Moment,  // When the gap began.
+  in_gap: Size,   // What the device counted in it.
+  count: Size,
+}
+
 pub data Step {
   start: Moment,
   end: Moment,
@@ -29,6 +36,8 @@ pub data Step {
   uncounted: Duration,  // The part in which she was rolling with no push counter.
   heart_rate: HeartRate?,
   is_level: Bool?,  // None if the device has no heights.
+  push_catch_up: CatchUp? = none,
+  distance_catch_up: CatchUp? = none,
 } where start < end
 
 pub fn Step.duration(self) -> Duration { @end - @start }
@@ -143,6 +152,7 @@ pub fn steps_of(recording: Recording, levels: [Bool], thresholds: Thresholds) ->
     if phase == :gap and distance == 0 and pushes == 0 { continue }
 
     is_counted = recording.has_pushes and phase != :moving and before.has_count and after.has_count
+    gap_start = if at > 1 and phases[at - 2] == :gap { some(samples[at - 2]) } else { none }
     steps.push(Step {
       start: before.time,
       end: after.time,
@@ -158,6 +168,16 @@ pub fn steps_of(recording: Recording, levels: [Bool], thresholds: Thresholds) ->
       },
       heart_rate: after.heart_rate,
       is_level: if recording.has_heights { levels[at - 1] } else { none },
+      push_catch_up: if gap_start is some(first) and pushes_leap(before, after) {
+        CatchUp { since: first.time, in_gap: before.pushes - first.pushes, count: pushes }
+      } else {
+        none
+      },
+      distance_catch_up: if gap_start is some(first) and distance_leaps(before, after) {
+        CatchUp { since: first.time, in_gap: before.distance - first.distance, count: distance }
+      } else {
+        none
+      },
     })
 
     if distance > 0 { last_moved = after.time }
