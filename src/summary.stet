@@ -144,6 +144,8 @@ pub fn summarize(
       have_same_load(summary, load_of(session_of(groups[done], groups, thresholds), thresholds))
     }
 
+    invariant every summary in summaries { looks_back(summary, old recordings) }
+
     // A session reorders its group, but keeps the times that make it joined and apart.
     invariant every done, summary in summaries {
       have_same_times(recordings_of(summary), groups[done])
@@ -154,6 +156,7 @@ pub fn summarize(
     summary = Summary(Session(members, thresholds, earlier), lineup, thresholds)
     proof stays_lined_up(summary, members, struck)
     proof times_are_kept(recordings_of(summary), members)
+    proof still_looks_back(summary, members, earlier, groups, old recordings)
     summaries.push(summary)
   }
 
@@ -201,6 +204,35 @@ proof fn stays_lined_up(summary: Summary, members: [Recording], struck: [Text]) 
   require summary.lineup.recordings[..members.size] == summary.session.recordings
     or any each in members { struck.has(each.file) }
   claim is_lined_up(summary, struck)
+}
+
+proof fn still_looks_back(
+  summary: Summary,
+  members: [Recording],
+  earlier: [Recording],
+  groups: [List<Recording>],
+  season: [Recording],
+) {
+  require is_permutation(recordings_of(summary), members.map(as_recorded))
+  require members.size <= summary.lineup.recordings.size
+    and summary.lineup.recordings[members.size..] == earlier
+  require is_permutation(groups.flat_map(each => each), season)
+  require every each in earlier { is_just_before(each, members) }
+  require every others in groups {
+    every each in others { not is_just_before(each, members) or earlier.has(each) }
+  }
+
+  claim looks_back(summary, season)
+
+  times_are_kept(recordings_of(summary), members)
+  prove have_same_times(summary.session.recordings, members)
+  prove every each: Recording {
+    is_just_before(each, summary.session.recordings) == is_just_before(each, members)
+  }
+
+  prove every each in season {
+    any others in groups { others.has(each) }
+  }
 }
 
 spec fn is_timed_as_one_of(recording: Recording, others: [Recording]) -> Bool {
