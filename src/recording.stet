@@ -55,6 +55,7 @@ pub data Recording {
   where samples.size >= 2
     and not (is_stuck and has_heights)
     and (every at in 1..samples.size { samples[at].follows(samples[at - 1]) })
+    and (marks.is_empty() or samples[0].time <= marks[0].time)
     and (every at in 1..marks.size { marks[at].follows(marks[at - 1]) })
     and every at in 1..profile.size { profile[at - 1].time < profile[at].time }
 

@@ -294,8 +294,8 @@ fn improve(kept: [Step], others: [Step]) -> List<Step> {
 
 spec fn counts_as_in(step: Step, steps: [Step]) -> Bool {
   any each in steps {
-    (each.start, each.end, each.phase, each.pushes, each.distance)
-      == (step.start, step.end, step.phase, step.pushes, step.distance)
+    (each.start, each.end, each.phase, each.pushes, each.distance, each.ground)
+      == (step.start, step.end, step.phase, step.pushes, step.distance, step.ground)
   }
 }
 

@@ -54,6 +54,25 @@ fn repeats(marks: [Mark], at: Int) -> Bool {
   0 < at < marks.size and marks[at - 1].distance == marks[at].distance
 }
 
+// When the distance of row `last` next has a chance to move, or else that row's own time.
+spec fn next_time(marks: [Mark], last: Int) -> Moment? {
+  (marks.get(last + 1) else marks.get(last))?.time
+}
+
+// True if any of the time between two moments is in more than 5 s from a row whose distance repeats
+// to the row that ends that.
+pub spec fn stood_still(marks: [Mark], start: Moment, end: Moment) -> Bool {
+  any last in 0..marks.size {
+    any first in 0..last {
+      marks[first].distance == marks[last].distance
+        and next_time(marks, last) is some(until)
+        and until - marks[first].time > 5s
+        and marks[first].time < end
+        and start < until
+    }
+  }
+}
+
 // From when a repeated distance last moved to when it next does, or else to its last row.
 data Standstill {
   start: Moment,
@@ -62,10 +81,37 @@ data Standstill {
   update: Size?,  // How far she rolled evenly in that time, if the distance was only slow.
 }
 
+// True if they're in order, and have each distance that repeats in the first `rows`.
+spec fn are_found(standstills: [Standstill], marks: [Mark], rows: Int) -> Bool {
+  (every later, still in standstills {
+    still.start < still.end
+      and (still.update is none or still.end - still.start <= 5s)
+      and every at in 0..later { standstills[at].end <= still.start }
+  })
+    and rows <= marks.size
+    and every last in 0..rows {
+      every first in 0..last {
+        marks[first].distance != marks[last].distance or any still in standstills {
+          still.start <= marks[first].time
+            and next_time(marks, last) is some(until)
+            and until <= still.end
+        }
+      }
+    }
+}
+
 fn standstills_of(recording: Recording, thresholds: Thresholds) -> List<Standstill> {
+  claim are_found(result, recording.marks, recording.marks.size)
+
   marks = recording.marks
   var found = List<Standstill>(), first: Size = 0
   for last, mark in marks {
+    invariant first <= last and are_found(found, marks, first)
+    invariant first == last or (last < marks.size and marks[first].distance == marks[last].distance)
+    invariant first == 0 or first == marks.size or marks[first - 1].distance < marks[first].distance
+    invariant first > 0 or found.is_empty()
+    invariant first == marks.size or every still in found { still.end <= marks[first].time }
+
     next = marks.get(last + 1)
     if next?.distance == mark.distance { continue }
     if first < last {
@@ -106,6 +152,16 @@ pub data Motion {
 
 // Returns a motion for each pair of neighbouring samples.
 pub fn motions(recording: Recording, thresholds: Thresholds) -> List<Motion> {
+  claim result.size == recording.samples.size - 1
+  claim every at, each in result {
+    each.ground is none
+      or not stood_still(
+        recording.marks,
+        recording.samples[at].time,
+        recording.samples[at + 1].time,
+      )
+  }
+
   samples = recording.samples
   standstills = standstills_of(recording, thresholds)
   List.filled_by(samples.size - 1, at => {

@@ -45,6 +45,7 @@ spec fn is_faithful(summary: Summary, thresholds: Thresholds) -> Bool {
     and summary.files == session.recordings.map(each => each.file)
     and counts_once(summary.totals, session)
     and loses_nothing(summary.totals, session)
+    and is_level_pushing_of(summary.level_pushing, session.steps)
     and are_efforts_of(summary.efforts, session, summary.lineup, thresholds)
     and every run in summary.downhill_runs { run.source < summary.lineup.standing }
 }
@@ -94,6 +95,18 @@ spec fn loses_nothing(totals: Totals, session: Session) -> Bool {
   })
     and covers(totals.pushes, session.recordings.map(of_pushes))
     and covers(totals.distance, session.recordings.map(of_distance))
+}
+
+// True if it has just the ground of the level pushing steps that have one, and no more than their
+// time.
+spec fn is_level_pushing_of(level: Totals, steps: [Step]) -> Bool {
+  level.time.micros()
+      <= steps.sum(step => if is_in_speed(step) { (step.end - step.start).micros() } else { 0 })
+    and level.distance == steps.sum(step => if is_in_speed(step) { step.ground else 0 } else { 0 })
+}
+
+spec fn is_in_speed(step: Step) -> Bool {
+  step.phase == :pushing and step.is_level == true and step.ground is not none
 }
 
 spec fn recordings_of(summary: Summary) -> List<Recording> {
@@ -305,8 +318,12 @@ fn load_of(session: Session, thresholds: Thresholds) -> Summary {
 }
 
 fn level_pushing(steps: [Step]) -> Totals {
-  measured = steps.filter_map(step => Step { ..step, distance: try step.ground })
-  Totals.of(measured, step => step.phase == :pushing and step.is_level == true)
+  claim is_level_pushing_of(result, steps)
+
+  level = steps.filter(
+    step => step.phase == :pushing and step.is_level == true and step.ground is not none
+  )
+  Totals { ..Totals.of(level, _ => true), distance: level.sum(step => step.ground else 0) }
 }
 
 // The steps follow the most trusted device even if it undercounts, and leave out a sample that

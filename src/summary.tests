@@ -268,7 +268,7 @@ test "no push or metre counts twice, however the devices' gaps overlap" (seed: I
       ridden = whole.samples.filter(
         sample => members.any(each => each.start() <= sample.time <= each.end())
       )
-      truth = Recording { ..whole, samples: ridden }
+      truth = with_samples(whole, ridden)
       totals = totals_of(Session(members, Thresholds {}))
       expect totals.pushes <= truth.pushes() and totals.distance <= truth.distance()
     }

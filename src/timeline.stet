@@ -1,6 +1,6 @@
 // Says what the racer was doing from each sample to the next, and adds that up.
 import ./recording { HeartRate, Recording }
-import ./standstills { Motion }
+import ./standstills { Motion, stood_still }
 import ./thresholds { Thresholds, distance_leaps, pushes_leap }
 
 // A stroke can take longer than a sample, so it's still pushing for this long after a push.
@@ -52,15 +52,17 @@ pub spec fn in_order(steps: [Step]) -> Bool {
 pub spec fn pushes_in(steps: [Step]) -> Int { steps.sum(step => step.pushes) }
 pub spec fn distance_in(steps: [Step]) -> Int { steps.sum(step => step.distance) }
 
-// True if the step has just what the device counted from one of its samples to the next.
+// True if the step has just what the device counted from one of its samples to the next, and no
+// ground if the device's distance stood still for over 5 s.
 pub spec fn is_counted_by(step: Step, recording: Recording) -> Bool {
   samples = recording.samples
-  any at in 1..samples.size {
-    step.start == samples[at - 1].time
-      and step.end == samples[at].time
-      and step.pushes == samples[at].pushes - samples[at - 1].pushes
-      and step.distance == samples[at].distance - samples[at - 1].distance
-  }
+  (step.ground is none or not stood_still(recording.marks, step.start, step.end))
+    and any at in 1..samples.size {
+      step.start == samples[at - 1].time
+        and step.end == samples[at].time
+        and step.pushes == samples[at].pushes - samples[at - 1].pushes
+        and step.distance == samples[at].distance - samples[at - 1].distance
+    }
 }
 
 // Returns the steps that lie wholly between two moments.
@@ -127,12 +129,20 @@ pub fn repeated_in(steps: [Step], at: Size) -> Size {
   min(step.distance, steps[first..at].sum(earlier => earlier.distance))
 }
 
+// True if just a count of over 300 pushes a minute, or of over 120 km in an hour, is a catch-up.
+spec fn is_marked_fairly(step: Step) -> Bool {
+  ms = (step.end - step.start).ms()
+  (step.push_catch_up is none or step.pushes * 60_000 > 300 * ms)
+    and (step.distance_catch_up is none or step.distance * 3_600_000 > 120_000_000 * ms)
+}
+
 // A pause, which is a gap in which the device counted nothing, gets no step. `levels` has an entry
 // for each pair of neighbouring samples.
 pub fn steps_of(recording: Recording, levels: [Bool], thresholds: Thresholds) -> List<Step> {
   // Each push and millimetre that the device counted is in one step, even if it fell in a gap.
   claim pushes_in(result) == recording.pushes() and distance_in(result) == recording.distance()
   claim in_order(result) and every step in result { is_counted_by(step, recording) }
+  claim every step in result { is_marked_fairly(step) }
   claim if never_catches_up(recording) {
     every step in result { not step.catches_up() }
   }
@@ -249,8 +259,12 @@ pub data Totals {
 }
 
 pub fn Totals.of(steps: [Step], include: fn(Step) -> Bool) -> Totals {
+  claim result.time.micros() <= steps.sum(step => (step.end - step.start).micros())
+
   var totals = Totals {}
-  for step in steps {
+  for at, step in steps {
+    invariant totals.time.micros() <= steps[..at].sum(each => (each.end - each.start).micros())
+
     if not include(step) { continue }
     totals.time += step.duration()
     totals.distance += step.distance
