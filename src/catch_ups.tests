@@ -62,3 +62,11 @@ test "a catch-up that the trusted device covers in part comes off what it adds" 
   behind = watch([Leg { seconds: 5, mm: 320_000, pushes: 64 }])
   expect totals([trusted, without_heights(behind)]) == (175, 875)
 }
+
+test "a gap that spans one catch-up, and ends in the next gap, counts once" {
+  pause = Leg { seconds: 30, mm: 0, pushes: 0 }
+  catch_up = Leg { mm: 155_000, pushes: 31 }
+  ride = record([Leg { steps: 20 }, pause, catch_up, Leg { steps: 9 }, pause, catch_up])
+  other = record([Leg { steps: 35 }, Leg { seconds: 25, mm: 125_000, pushes: 25 }], 15)
+  expect totals([ride, without_heights(other)]) == (91, 455)
+}
