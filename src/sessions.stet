@@ -152,9 +152,9 @@ pub fn Session.new(
   date = ranked.min_by(recording => recording.start())?.date else panic("a group isn't empty")
   (steps, split_gaps) = merge(ranked, earlier, thresholds)
 
-  // A remainder may be what a later step catches up on, and has to leave out what an earlier one
-  // did.
-  net_steps = catch_ups.net_steps(steps, remainders.of(ranked, split_gaps, steps))
+  // A remainder is what's left by the net steps, and may itself be what a later step catches up on.
+  drafts = remainders.of(ranked, split_gaps, catch_ups.net_steps(steps, []))
+  net_steps = catch_ups.net_steps(steps, drafts)
   Session {
     date,
     remainders: remainders.of(ranked, split_gaps, net_steps),
