@@ -132,10 +132,10 @@ pub fn summarize(
 
   // Nothing else depends on what's struck.
   claim result.size == sessions.group(old recordings).size
-  claim every at, members in sessions.group(old recordings) {
+  claim every at in 0..result.size {
     have_same_load(
       result[at],
-      load_of(session_of(members, sessions.group(old recordings), thresholds), thresholds),
+      load_of(session_of(sessions.group(old recordings), at, thresholds), thresholds),
     )
   }
 
@@ -154,7 +154,7 @@ pub fn summarize(
     )
 
     invariant every done, summary in summaries {
-      have_same_load(summary, load_of(session_of(groups[done], groups, thresholds), thresholds))
+      have_same_load(summary, load_of(session_of(groups, done, thresholds), thresholds))
     }
 
     invariant every summary in summaries { looks_back(summary, old recordings) }
@@ -164,9 +164,9 @@ pub fn summarize(
       have_same_times(recordings_of(summary), groups[done])
     }
 
-    earlier = sessions.just_before(members, groups)
+    earlier = sessions.just_before(groups, at)
     lineup = Lineup(members, struck, thresholds, earlier)
-    summary = Summary(Session(members, thresholds, earlier), lineup, thresholds)
+    summary = Summary(session_of(groups, at, thresholds), lineup, thresholds)
     proof stays_lined_up(summary, members, struck)
     proof times_are_kept(recordings_of(summary), members)
     proof still_looks_back(summary, members, earlier, groups, old recordings)
@@ -181,12 +181,10 @@ pub fn summarize(
   summaries
 }
 
-spec fn session_of(
-  members: [Recording],
-  groups: [List<Recording>],
-  thresholds: Thresholds,
-) -> Session {
-  Session(members, thresholds, sessions.just_before(members, groups))
+fn session_of(groups: [List<Recording>], at: Size, thresholds: Thresholds) -> Session {
+  require at < groups.size
+
+  Session(groups[at], thresholds, sessions.just_before(groups, at))
 }
 
 // True if they differ in nothing that the review shows, but for their efforts and downhill runs.
