@@ -40,8 +40,6 @@ pub fn Lineup.new(
   prove is_permutation(kept + witnesses, members)
   prove is_permutation((kept + witnesses).map(as_recorded), members.map(as_recorded))
   prove is_permutation((standing + witnesses).map(as_recorded), (kept + witnesses).map(as_recorded))
-  own = standing + witnesses
   prove every each in standing { not struck.has(each.file) }
-  prove (own + earlier)[..members.size] == own
-  Lineup { standing: standing.size, recordings: own + earlier, struck }
+  Lineup { standing: standing.size, recordings: standing + witnesses + earlier, struck }
 }

@@ -40,19 +40,12 @@ pub fn is_stalled(recording: Recording, moment: Moment) -> Bool {
   proof are_in_order(recording)
   at = marks.partition_point(mark => mark.time < moment)
   if marks.get(at)?.time != moment { return false }
-  prove every other, mark in marks { mark.time != moment or other == at }
 
   // A distance that updates slowly is always standing still, but is fresh each time that it moves.
   is_first = repeats(marks, at + 1) and not repeats(marks, at - 1)
   if not repeats(marks, at) and not is_first { return false }
 
   next = marks.partition_point(mark => mark.distance <= marks[at].distance)
-  prove every later in at + 1..marks.size {
-    later == next
-      or marks[later - 1].distance != marks[at].distance
-      or marks[later].distance == marks[at].distance
-  }
-
   moved = marks.get(next) else return false
   last = marks[next - 1]
   is_faster_than(max_starting_km_per_hour, moved.distance - last.distance, moved.time - last.time)

@@ -237,10 +237,6 @@ proof fn still_looks_back(
 
   times_are_kept(recordings_of(summary), members)
   prove have_same_times(summary.session.recordings, members)
-  prove every each: Recording {
-    is_just_before(each, summary.session.recordings) == is_just_before(each, members)
-  }
-
   prove every each in season {
     any others in groups { others.has(each) }
   }
