@@ -1,7 +1,12 @@
 # Notes
 
 ## Open questions
-None.
+Each has the answer that the program gives today.
+
+- **Should a slow distance be able to fail a push counter?** It can. Rolling evenly decides what's coasting,
+  and over 15 minutes of that fails a counter. My other device is then trusted first, which can change a
+  total or an effort, though rolling evenly was to change neither. Otherwise a frozen counter would
+  outrank a working one just because its distance updates slowly.
 
 ## Rules that must always hold
 1. A best effort of mine never spans a gap in the recording.
@@ -68,8 +73,7 @@ Sessions
 - A gap is more than `--max-gap` between two samples, or a leap in distance at over 120 km/h.
 - She's pushing when a push is counted, and for 2 s more if she's rolling. Otherwise she's coasting at
   0.5 m/s or more, and resting below that. Gaps, and movement with no counter, are "Unknown".
-- Rolling evenly through a slow distance is rolling for the + too, and its coasting can fail a counter,
-  which is then trusted less.
+- Rolling evenly through a slow distance is rolling for the + too.
 - Pushes and distance that a device counted during a gap are in the totals.
 - Pushes get a + if she rolled for over a minute with no counter, as before a file's first push count
   or after its last. Blank push counts in the middle of a CSV get none.

@@ -1,5 +1,9 @@
 # Reviews
 
+Still open are bug 6 and the metres in bug 5 of the review of a0f5c80, and bugs 3 to 5 of the review of
+e801897. The other bugs are fixed, within the limits that README.md gives. Of the gaps for the owner to
+decide, one is settled: a struck recording's hills still count.
+
 ## 2027-01-08, of a0f5c80
 
 I tried the built program on stopped sensors, back-to-back files, strikes, cut and doubled files,
