@@ -2,16 +2,17 @@
 import time
 import server/scenarios { CommandResult, run_command, write_file }
 import ./helpers {
-  Leg, Move, Moves, activity_of, day, export_of, legs_of, part_of, record, without_heights,
+  Leg, Move, Moves, activity_of, at_second, day, export_of, legs_of, part_of, record,
+  without_heights,
 }
 import ./hills { Hills }
 
-fn file_of(surface: Str, legs: [Leg], start: Int = 0) -> Text {
+fn file_of(surface: Str, legs: [Leg], start: Int = 0, heart_rate: Int = 150) -> Text {
   var text = "# surface: {surface}\n# chair: carbon\ntime,distance,height,heart_rate,pushes\n"
   ride = record(legs, start)
   for at, sample in ride.samples {
     lengths = "{F64(sample.distance) / 1000.0},{F64(ride.profile[at].height) / 1000.0}"
-    text.add("{time.format(sample.time)},{lengths},150,{sample.pushes}\n")
+    text.add("{time.format(sample.time)},{lengths},{heart_rate},{sample.pushes}\n")
   }
 
   text
@@ -1259,5 +1260,294 @@ test "a catch-up after a gap that the other device recorded counts once" with sc
       """
     files = "lag.csv other.csv behind.csv ahead.csv paused.csv spare.csv"
     expect run_command("{files} --show sessions") == CommandResult { stdout: expected }
+  })
+}
+
+// The same legs, on ground that's 0.1 m higher at every other row.
+fn rippled(legs: [Leg]) -> List<Leg> {
+  steps = legs.flat_map(leg => List.filled(leg.steps, Leg { ..leg, steps: 1 }))
+  List.filled_by(steps.size, at => Leg { ..steps[at], rise: if at % 2 == 0 { 100 } else { -100 } })
+}
+
+test "prints all four sections, with unlike conditions apart" with scenarios {
+  with_tool(() => {
+    minute = Leg { ..cruise, steps: 6 }
+    write_file("road.csv", file_of("road", rippled([minute])))
+    write_file("may.csv", file_of("road", rippled([Leg { ..minute, mm: 60_000 }]), 28 * day, 155))
+    wet = file_of("Road, Wet", rippled([Leg { ..cruise, steps: 3, mm: 40_000 }]), 29 * day)
+    write_file("alu.csv", wet.replace("carbon", "Alu"))
+    track = file_of("track", [Leg { ..cruise, steps: 2, mm: 80_000 }], day, 170)
+    write_file("track.csv", with_blanks(track, 2, 0, 2))
+    rollers = file_of("roller", [Leg { ..cruise, mm: 100_000 }], 2 * day, 160)
+    write_file("rollers.csv", with_blanks(rollers, 2, 0, 1))
+    expected = """
+      SESSIONS
+
+      Date        Surface    Chair    km  Pushing  Coasting  Resting  Unknown  Pushes   HR  Files
+      2026-04-06  road       carbon  0.3     1:00      0:00     0:00     0:00      60  150  road.csv
+      2026-04-07  track      carbon  0.2     0:20      0:00     0:00     0:00      20  170  track.csv
+      2026-04-08  roller     carbon  0.1     0:10      0:00     0:00     0:00      10  160  rollers.csv
+      2026-05-04  road       carbon  0.4     1:00      0:00     0:00     0:00      60  155  may.csv
+      2026-05-05  road, wet  alu     0.1     0:30      0:00     0:00     0:00      30  150  alu.csv
+
+      BEST EFFORTS
+
+      Track
+      Distance  Place    Time  km/h  Descent  Pushes/min   HR  Date        Surface  Chair
+      100 m         1  0:12.5  28.8    0.0 m          60  170  2026-04-07  track    carbon
+
+      Road
+      Distance  Place    Time  km/h  Descent  Pushes/min   HR  Date        Surface  Chair
+      100 m         1  0:16.7  21.6    0.1 m          60  155  2026-05-04  road     carbon
+      200 m         1  0:33.4  21.6    0.1 m          60  155  2026-05-04  road     carbon
+
+      Indoor roller
+      Distance  Place    Time  km/h  Descent  Pushes/min   HR  Date        Surface  Chair
+      100 m         1  0:10.0  36.0    0.0 m          60  160  2026-04-08  roller   carbon
+
+      MONTH BY MONTH
+
+      Surface: track. Chair: carbon.
+      Month    Sessions  Level pushing  km/h  Change  m/push  HR
+      2026-04         1           0:20
+
+      Best of   100 m
+      2026-04  0:12.5
+
+      Surface: road. Chair: carbon.
+      Month    Sessions  Level pushing  km/h  Change  m/push   HR
+      2026-04         1           1:00  18.0       -    5.00  150
+      2026-05         1           1:00  21.6  +20.0%    6.00  155
+
+      Best of   100 m   200 m
+      2026-04  0:20.0  0:40.0
+      2026-05  0:16.7  0:33.4
+
+      Surface: road, wet. Chair: alu.
+      Month    Sessions  Level pushing  km/h  Change  m/push  HR
+      2026-05         1           0:30
+
+      Best of   100 m
+      2026-05  0:25.0
+
+      Surface: roller. Chair: carbon.
+      Month    Sessions  Level pushing  km/h  Change  m/push  HR
+      2026-04         1           0:10
+
+      Best of   100 m
+      2026-04  0:10.0
+
+      The speed, metres per push and heart rate are only from pushing on level ground.
+
+      WEEKLY LOAD
+
+      Week of     Sessions   km  Pushing  Pushes  Change
+      2026-04-06         3  0.6     1:30      90       -
+      (3 weeks)          0
+      2026-05-04         2  0.5     1:30      90   +300%  << SUDDEN INCREASE
+
+      Change compares the pushes with the average of up to 4 weeks before. Above +30% is sudden.
+
+      """
+    expect run_command("road.csv may.csv alu.csv track.csv rollers.csv --top 1")
+      == CommandResult { stdout: expected }
+  })
+}
+
+test "a ride past Sunday midnight is in its own week, and just --spike isn't sudden"
+    with scenarios {
+  with_tool(() => {
+    ride = Leg { ..cruise, steps: 4 }
+    write_file("a.csv", file_of("road", rippled([ride])))
+    late = file_of("road", rippled([Leg { ..ride, pushes: 15 }]), 13 * day + 15 * 3600 - 20)
+    write_file("sunday.csv", late.replace("Z,", "+02:00,"))
+    harder = [Leg { ..cruise, pushes: 12 }, Leg { ..cruise, steps: 3, pushes: 13 }]
+    write_file("b.csv", file_of("road", rippled(harder), 21 * day))
+    write_file("c.csv", file_of("road", rippled([Leg { ..ride, pushes: 5 }]), 56 * day))
+    expected = """
+      WEEKLY LOAD
+
+      Week of     Sessions   km  Pushing  Pushes  Change
+      2026-04-06         1  0.2     0:40      40       -
+      2026-04-13         1  0.2     0:40      60    +50%
+      (1 week)           0
+      2026-04-27         1  0.2     0:40      51    +53%  << SUDDEN INCREASE
+      (4 weeks)          0
+      2026-06-01         1  0.2     0:40      20       -  << SUDDEN INCREASE, from none
+
+      Change compares the pushes with the average of up to 4 weeks before. Above +50% is sudden.
+
+      """
+    expect run_command("a.csv sunday.csv b.csv c.csv --show weeks --spike 50")
+      == CommandResult { stdout: expected }
+  })
+}
+
+test "an effort may have just the gap and the descent that the options allow" with scenarios {
+  with_tool(() => {
+    last = Leg { seconds: 5, mm: 25_000, pushes: 5 }
+    gap = Leg { seconds: 15, mm: 75_000, pushes: 15 }
+    write_file("gap15.csv", file_of("road", rippled([gap, last])))
+    longer = [
+      Leg { seconds: 16, mm: 96_000, pushes: 16 },
+      Leg { seconds: 4, mm: 24_000, pushes: 4 },
+    ]
+    write_file("gap16.csv", file_of("road", rippled(longer), day))
+    for (name, days, seconds, fall) in [("fall70.csv", 2, 8, 700), ("fall71.csv", 3, 5, 710)] {
+      down = Leg { seconds, mm: 50_000, rise: -fall, pushes: seconds }
+      write_file(name, file_of("road", [down, Leg { ..down, rise: fall }], days * day))
+    }
+
+    expected = """
+      BEST EFFORTS
+
+      Road
+      Distance     Place    Time  km/h  Descent  Pushes/min   HR  Date        Surface  Chair
+      100 m            1  0:16.0  22.5    0.7 m          60  150  2026-04-08  road     carbon
+      100 m            2  0:20.0  18.0    0.1 m          60  150  2026-04-06  road     carbon
+      100 m     downhill  0:10.0  36.0    0.7 m          60  150  2026-04-09  road     carbon
+
+      A downhill row doesn't count. Its descent, which includes the run-up, is too great.
+
+      """
+    options = "--show best --max-gap 15s --descent 2 --height-noise 0.5"
+    expect run_command("gap15.csv gap16.csv fall70.csv fall71.csv {options}")
+      == CommandResult { stdout: expected }
+  })
+}
+
+test "a slow distance can fail a counter, so that the other device is trusted" with scenarios {
+  with_tool(() => {
+    var slow = List<Leg>()
+    for update in 0..184 {
+      (pushes, rise) = (if update < 2 { 1 } else { 0 }, [0, 100, 0, -100][update % 4])
+      slow.append([Leg { seconds: 4, mm: 0, pushes: 4 * pushes }, Leg { mm: 25_000, rise, pushes }])
+    }
+
+    write_file("slow.csv", file_of("road", slow))
+    write_file("spare.csv", file_of("road", rippled([Leg { ..cruise, steps: 6 }])))
+    expected = """
+      SESSIONS
+
+      Date        Surface  Chair    km  Pushing  Coasting  Resting  Unknown  Pushes   HR  Files
+      2026-04-06  road     carbon  4.6     1:00      0:00     0:00    14:20     60+  150  spare.csv + slow.csv
+
+      A + after the pushes means that some of the time had no push counter.
+
+      """
+    expect run_command("slow.csv spare.csv --show sessions") == CommandResult { stdout: expected }
+  })
+}
+
+test "two catch-ups each lose just what the phone has of their pause" with scenarios {
+  with_tool(() => {
+    pause = Leg { seconds: 300, mm: 0, pushes: 0 }
+    catch_up = Leg { seconds: 10, mm: 1_550_000, pushes: 310 }
+    watch = [
+      Leg { ..cruise, steps: 20 },
+      pause,
+      catch_up,
+      Leg { ..cruise, steps: 9 },
+      pause,
+      catch_up,
+      cruise,
+    ]
+    write_file("watch.csv", file_of("road", rippled(watch)))
+    phone = [Leg { ..cruise, steps: 35 }, Leg { seconds: 250, mm: 1_250_000, pushes: 250 }]
+    write_file("phone.csv", with_blanks(file_of("road", phone, 150), 2, 0, 36))
+    expected = """
+      SESSIONS
+
+      Date        Surface  Chair    km  Pushing  Coasting  Resting  Unknown  Pushes   HR  Files
+      2026-04-06  road     carbon  4.6    10:00      0:00     0:00     5:20     920  150  watch.csv + phone.csv
+
+      """
+    expect run_command("watch.csv phone.csv --show sessions") == CommandResult { stdout: expected }
+  })
+}
+
+test "a struck hill counts after a restart, and a track's hill not against rollers" with scenarios {
+  with_tool(() => {
+    write_file("hill.csv", file_of("road", [
+      Leg { ..cruise, steps: 2, mm: 150_000, rise: -10_000 },
+    ]))
+    slowing = [Leg { ..cruise, mm: 100_000 }, Leg { ..cruise, steps: 13 }]
+    write_file(
+      "foot.csv",
+      file_of("road", rippled(slowing).map(leg => Leg { ..leg, rise: -leg.rise }), 30),
+    )
+    rollers = file_of("roller", [Leg { ..cruise, steps: 3, mm: 80_000 }], day)
+    write_file("rollers.csv", with_blanks(rollers, 2, 0, 3))
+    watch = file_of("track", [Leg { ..cruise, steps: 3, rise: -2000 }], day)
+    write_file("watch.csv", with_blanks(watch, 4, 0, 3))
+    expected = """
+      BEST EFFORTS
+
+      Road
+      Distance  Place    Time  km/h  Descent  Pushes/min   HR  Date        Surface  Chair
+      100 m         1  0:20.0  18.0    0.1 m          60  150  2026-04-06  road     carbon
+      200 m         1  0:40.0  18.0    0.1 m          60  150  2026-04-06  road     carbon
+
+      Indoor roller
+      Distance  Place    Time  km/h  Descent  Pushes/min   HR  Date        Surface  Chair
+      100 m         1  0:12.5  28.8    0.0 m          60  150  2026-04-07  roller   carbon
+      200 m         1  0:25.0  28.8    0.0 m          60  150  2026-04-07  roller   carbon
+
+      Struck out: 1 recording.
+
+      """
+    expect run_command("hill.csv foot.csv rollers.csv watch.csv --show best --strike hill.csv")
+      == CommandResult {
+        stdout: expected,
+        stderr: "season: watch.csv overlaps rollers.csv but has other notes, which were ignored\n",
+      }
+  })
+}
+
+test "a lapse gets a + only if a counter leaves over a minute of it" with scenarios {
+  with_tool(() => {
+    rows = List.filled_by(
+      19,
+      at => "{10 * at},{50 * at},500.{at % 2},140,{if 3 < at < 15 { "" } else { "60" }}",
+    )
+    activities = [0, day].map(start => activity_of(rows.map(row => row[..]), at_second(start)))
+    write_file("watch.tcx", export_of(activities))
+    write_file("monday.csv", file_of("road", rippled([Leg { ..cruise, steps: 6 }]), 30))
+    write_file("tuesday.csv", file_of("road", rippled([Leg { ..cruise, steps: 5 }]), day + 30))
+    write_file("diary.csv", diary_header + "2026-04-06,2026-04-07,road,carbon\n")
+    expected = """
+      SESSIONS
+
+      Date        Surface  Chair    km  Pushing  Coasting  Resting  Unknown  Pushes   HR  Files
+      2026-04-06  road     carbon  0.9     2:00      0:00     0:00     1:00     120  145  monday.csv + watch.tcx#1
+      2026-04-07  road     carbon  0.9     1:50      0:00     0:00     1:10    110+  145  tuesday.csv + watch.tcx#2
+
+      A + after the pushes means that some of the time had no push counter.
+
+      WEEKLY LOAD
+
+      Week of     Sessions   km  Pushing  Pushes  Change
+      2026-04-06         2  1.8     3:50    230+       -
+
+      Change compares the pushes with the average of up to 4 weeks before. Above +30% is sudden.
+
+      A + after the pushes means that some of the time had no push counter.
+
+      """
+    options = "--show sessions --show weeks --diary diary.csv"
+    expect run_command("watch.tcx monday.csv tuesday.csv {options}")
+      == CommandResult { stdout: expected }
+  })
+}
+
+test "a diary's bad line is named, though a good one comes before it" with scenarios {
+  with_tool(() => {
+    write_file("ride.csv", file_of("road", rippled([Leg { ..cruise, steps: 2 }])))
+    lines = "2026-04-01,2026-10-31,road,carbon\n2026-04-09,2026-04-08,track,carbon\n"
+    write_file("diary.csv", diary_header + lines)
+    expect run_command("ride.csv --diary diary.csv") == CommandResult {
+      exit_code: 1,
+      stderr: "season: diary.csv: line 3: this line ends before it begins\n",
+    }
   })
 }
