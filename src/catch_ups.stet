@@ -38,7 +38,7 @@ pub fn net_step(step: Step, others: [Step], remainders: [Remainder]) -> Step {
   }
 
   // If the distance stood still in the gap, `repeated_in` takes all of this off already.
-  if step.distance_catch_up is some(catch_up) and not step.catches_up() {
+  if step.distance_catch_up is some(catch_up) and not step.ends_standstill() {
     (_, distance) = counted_in_gap(catch_up.since, step.start, others, remainders)
     net.distance -= min(step.distance, repeated(catch_up, distance))
   }

@@ -97,7 +97,7 @@ test "a hill counts if the other device recorded it while this one was paused" {
   expect times([paused, Recording { ..over_the_top, has_pushes: false }])[0] == 20s
 }
 
-test "a watch that catches up after a downhill tunnel hasn't left the hill behind" {
+test "a watch whose distance leaps after a downhill tunnel hasn't left the hill behind" {
   tunnel = [Leg { steps: 60, mm: 0, rise: -800 }, Leg { seconds: each(1, 30), mm: 840_000 }]
   ride = record([Leg { steps: 20 }] + tunnel + [Leg { steps: 10, mm: 13_000 }])
   expect times([ride]) == [20s]

@@ -4,7 +4,7 @@ import ./terrain { is_after_fall, is_gentle, run_up }
 import ./thresholds { Thresholds, has_no_gap, is_unbroken }
 
 // How far the device saw her roll up to sample `last`. What it counted in a gap is left out, since
-// that may be a catch-up for ground that she covered earlier, such as the hill itself.
+// that may be for ground that she covered earlier, such as the hill itself.
 spec fn rolled(samples: [Sample], last: Int, max_gap: Duration) -> Int {
   if last <= 0 or last >= samples.size { return 0 }
   step = samples[last].distance - samples[last - 1].distance

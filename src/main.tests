@@ -381,7 +381,7 @@ test "a stuck watch is trusted after a phone with heights, but its hill still co
   expect found.downhill_runs.map(run => run.descent) == [8000] and found.level_pushing.time == 0s
 }
 
-test "a distance that stalls and catches up gives no false best" with scenarios {
+test "a distance that stalls gives no false best" with scenarios {
   with_tool(() => {
     stall = [Leg { steps: 30 }, Leg { steps: 5, mm: 0 }, Leg { mm: 30_000 }, Leg { steps: 24 }]
     write_file("stall.csv", file_of("road", stall))
@@ -485,7 +485,8 @@ test "a working counter is trusted before a longer recording's frozen one" with 
   })
 }
 
-test "a catch-up keeps the ground that the phone didn't measure" with scenarios {
+test "the step that ends a standstill keeps the ground that the phone didn't measure"
+    with scenarios {
   with_tool(() => {
     steady = Leg { steps: 10, seconds: 10, mm: 50_000, pushes: 10 }
     tunnel = [Leg { seconds: 200, mm: 0, pushes: 0 }, Leg { ..steady, steps: 1, mm: 1_050_000 }]
@@ -1054,8 +1055,8 @@ type Lag = Int where 0 <= it <= 5000  // Millimetres.
 type Repeats = Int where 1 <= it <= 5
 type Blanks = Int where 0 <= it <= 6
 
-// After a true row, the distance sticks `lag` short of the next, repeats, and then catches up. The
-// first `blanks` of the stalled rows have a blank cell.
+// After a true row, the distance sticks `lag` short of the next, repeats, and then is true again.
+// The first `blanks` of the stalled rows have a blank cell.
 data Stall { lag: Lag, repeats: Repeats, blanks: Blanks }
 type Stalls = List<Stall> where it.size <= 6
 

@@ -73,7 +73,7 @@ fn pushes_left(gap: Step, steps: [Step], earlier: [Remainder]) -> Size {
 fn overlaps(a: Step, b: Step) -> Bool { a.start < b.end and b.start < a.end }
 
 // A session's steps, each with just the distance that it adds to the total.
-data Ground { steps: List<Step>, catch_ups: List<Step> }
+data Ground { steps: List<Step>, standstill_ends: List<Step> }
 
 fn Ground.new(counted: [Step]) -> Ground {
   steps = List.filled_by(counted.size, at => Step {
@@ -81,7 +81,7 @@ fn Ground.new(counted: [Step]) -> Ground {
     distance: counted[at].distance - timeline.repeated_in(counted, at),
   })
 
-  Ground { catch_ups: steps.filter(step => step.catches_up()), steps }
+  Ground { standstill_ends: steps.filter(step => step.ends_standstill()), steps }
 }
 
 fn Ground.left_of(self, gap: Step, own: Recording, earlier: [Remainder]) -> Size {
@@ -90,13 +90,13 @@ fn Ground.left_of(self, gap: Step, own: Recording, earlier: [Remainder]) -> Size
   if gap.distance == 0 { return 0 }
   in_steps = overlapping(@steps, gap.last_moved, gap.end).sum(step => step.distance)
   in_others = earlier.sum(other => if shares_ground(other.gap, gap) { other.distance } else { 0 })
-  max(0, gap.distance - in_steps - in_others - @caught_up_after(gap, own))
+  max(0, gap.distance - in_steps - in_others - @repeated_after(gap, own))
 }
 
-// A catch-up after the gap may hold some of the gap's ground. That's what the session has from the
-// gap to the catch-up's end, beyond what the gap's own device measured in that time.
-fn Ground.caught_up_after(self, gap: Step, own: Recording) -> Size {
-  last = @catch_ups.last_where(step => step.last_moved < gap.end <= step.start) else return 0
+// A standstill that ends after the gap may hold some of its ground. That's what the session has
+// from the gap to the standstill's end, beyond what the gap's own device measured in that time.
+fn Ground.repeated_after(self, gap: Step, own: Recording) -> Size {
+  last = @standstill_ends.last_where(step => step.last_moved < gap.end <= step.start) else return 0
   counted = timeline.between(@steps, gap.end, last.end).sum(step => step.distance)
   max(0, counted - (own.distance_at(last.end) - own.distance_at(gap.end)))
 }

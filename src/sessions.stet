@@ -7,7 +7,7 @@ import ./recording { Recording }
 import ./remainders { Remainder, are_counted_by, are_left_by }
 import ./thresholds { Thresholds }
 import ./timeline {
-  Step, Totals, between, distance_in, in_order, is_counted_by, never_catches_up, pushes_in,
+  Step, Totals, between, distance_in, in_order, is_counted_by, ends_no_standstill, pushes_in,
 }
 
 // A restart that takes no longer than this may leave her with the speed of the last recording's
@@ -41,7 +41,7 @@ pub type Session {
   claim are_net_of(@net_steps, @steps)
   claim are_left_by(@remainders, @net_steps, @recordings)
 
-  claim if every each in @recordings { never_catches_up(each) } { have_no_catch_up(@steps) }
+  claim if every each in @recordings { ends_no_standstill(each) } { none_ends_standstill(@steps) }
 
 spec fn are_unmixed(steps: [Step], recordings: [Recording]) -> Bool {
   every step in steps {
@@ -49,8 +49,8 @@ spec fn are_unmixed(steps: [Step], recordings: [Recording]) -> Bool {
   }
 }
 
-spec fn have_no_catch_up(steps: [Step]) -> Bool {
-  every step in steps { not step.catches_up() }
+spec fn none_ends_standstill(steps: [Step]) -> Bool {
+  every step in steps { not step.ends_standstill() }
 }
 
 // If the devices' notes disagree, the most trusted one's stand.
@@ -218,7 +218,7 @@ fn merge(
   }
 
   claim are_unmixed(result.0, recordings)
-  claim if every each in recordings { never_catches_up(each) } { have_no_catch_up(result.0) }
+  claim if every each in recordings { ends_no_standstill(each) } { none_ends_standstill(result.0) }
 
   witnesses = recordings + earlier
   levels = List.filled_by(recordings.size, source => levels_of(witnesses, source, thresholds))
@@ -279,7 +279,9 @@ fn improve(kept: [Step], others: [Step]) -> List<Step> {
     step.phase == :gap or others.has(step) or counts_as_in(step, kept)
   }
 
-  claim if have_no_catch_up(kept) and have_no_catch_up(others) { have_no_catch_up(result) }
+  claim if none_ends_standstill(kept) and none_ends_standstill(others) {
+    none_ends_standstill(result)
+  }
 
   var steps = List<Step>()
   for at, step in kept {
@@ -328,7 +330,9 @@ fn fill_gap(gap: Step, others: [Step], earlier: [Step]) -> List<Step> {
   claim pushes_in(result) >= pushes_in(within) - (within.first()?.push_catch_up?.count else 0)
   claim distance_in(result)
     >= distance_in(within) - (within.first()?.distance_catch_up?.count else 0)
-  claim if not gap.catches_up() and have_no_catch_up(others) { have_no_catch_up(result) }
+  claim if not gap.ends_standstill() and none_ends_standstill(others) {
+    none_ends_standstill(result)
+  }
 
   inside = between(others, gap.start, gap.end)
   first = inside.first() else return [gap]
@@ -408,7 +412,7 @@ fn add_time_of(gaps: [Step], kept: [Step]) -> List<Step> {
   claim in_order(result)
   claim pushes_in(result) >= pushes_in(kept) and distance_in(result) >= distance_in(kept)
   claim every step in result { step.phase == :gap or counts_as_in(step, kept) }
-  claim if have_no_catch_up(kept) { have_no_catch_up(result) }
+  claim if none_ends_standstill(kept) { none_ends_standstill(result) }
 
   counted = kept.map(step => Step {
     ..step,

@@ -3,7 +3,7 @@
 import ./recording { Distance, Mark, Recording, Sample }
 import ./thresholds { Thresholds, is_faster_than, is_rolling_speed }
 
-// A standing start is no faster than this in its first step, so a faster one is a catch-up.
+// A standing start is no faster than this in its first step, so a faster one ends a stall.
 const max_starting_km_per_hour = 15
 
 // A distance that moves again within this time is only slow to update.

@@ -8,7 +8,7 @@ import ./recording { Recording }
 import ./sessions { Session, are_apart, as_recorded, is_joined, is_just_before }
 import ./tallies { covers, is_given_by, most_apart, of_distance, of_pushes }
 import ./thresholds { Thresholds }
-import ./timeline { Phase, Step, Totals, distance_in, never_catches_up, pushes_in }
+import ./timeline { Phase, Step, Totals, distance_in, ends_no_standstill, pushes_in }
 
 // Two devices are never started at once, so this much movement without a counter isn't remarked on.
 const uncounted_grace = 1m
@@ -75,7 +75,7 @@ spec fn is_unstruck(effort: Effort, summary: Summary, struck: [Text]) -> Bool {
 
 // True if each count is that of the session's net steps, which never overlap, and its remainders,
 // or else just a higher one from recordings that don't overlap. The distance is less than theirs
-// only if a device catches up.
+// only if a device's distance stands still and then moves again.
 spec fn counts_once(totals: Totals, session: Session) -> Bool {
   pushes = pushes_in(session.net_steps) + session.remainders.sum(each => each.pushes)
   distance = distance_in(session.net_steps) + session.remainders.sum(each => each.distance)
@@ -84,7 +84,7 @@ spec fn counts_once(totals: Totals, session: Session) -> Bool {
     and (totals.distance <= distance
       or is_given_by(totals.distance, session.recordings.map(of_distance)))
     and (totals.distance >= distance
-      or any each in session.recordings { not never_catches_up(each) })
+      or any each in session.recordings { not ends_no_standstill(each) })
 }
 
 // True if no device has taken away a push or a metre from what a recording gives alone, or from

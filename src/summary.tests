@@ -25,7 +25,7 @@ test "a gap that began before the other device stopped keeps its pushes" {
   expect (totals.pushes, totals.distance) == (279, 1_395_000)
 }
 
-test "a tunnel counts once if one device measured it and the other caught up after it" {
+test "a tunnel counts once if one device measured it and the other's distance stood still in it" {
   watch = record([Leg {}, Leg { seconds: 200, mm: 0, pushes: each(0, 200) }, Leg { mm: 1_005_000 }])
   expect summary_of([watch, record([Leg { steps: 201 }])]).totals.distance == 1_010_000
 }
@@ -94,7 +94,7 @@ test "a device that measured no distance has no say in times or speeds" (
 type Row = fresh | stale | missing
 data Beat { move: Move, rows: [Row; 2] }
 
-test "devices that fall behind and catch up never measure more than she rode" (beats: List<Beat>) {
+test "devices whose distances stand still never measure more than she rode" (beats: List<Beat>) {
   whole = ride_of([Move.slow] + beats.map(beat => beat.move))
   var devices = List<Recording>()
   for device in 0..2 {
@@ -156,7 +156,7 @@ test "coasting is unknown just when over 15 minutes of it have no push" (drawn: 
   expect found.time_in(:resting) == 30s * spells.count(spell => spell == :rest)
 }
 
-test "a catch-up loses just what the other device measured meanwhile" (
+test "the step that ends a standstill loses just what the other device measured meanwhile" (
   unseen: Moves,
   seen: Moves,
   after: Moves,
@@ -227,12 +227,12 @@ test "a gap's ground counts once, wherever the watch stalls in or around it" {
   found = summary_of([record(legs, start), phone])
   seconds = if start == 0 { 80 } else { 81 }
 
-  // A step that overlaps the gap is taken off whole, even if it catches up for earlier ground.
+  // A step that overlaps the gap is taken off whole, even if it has earlier ground too.
   straddled = if (start, stall) == (0, 15) { 25_000 } else { 0 }
   expect (found.totals.pushes, found.totals.distance) == (seconds, 5000 * seconds - straddled)
 }
 
-test "a gap that catches up for its own stall adds only new ground" {
+test "a gap that ends its own device's standstill adds only new ground" {
   legs = [Leg { steps: 10, mm: 0 }, Leg { seconds: 40, mm: 250_000, pushes: 40 }]
   expect summary_of([record([Leg { steps: 100 }]), record(legs, 80)]).totals.distance == 650_000
 }
@@ -390,7 +390,7 @@ test "a ride counts just once, however far a device fell behind in a gap" (
   totals = summary_of(List.filled(each(1, 2), devices).flat_map(copies => copies)).totals
   seconds = max(end, 101 + after)
 
-  // A distance that stood still has an older rule: its catch-up takes the place of a trusted gap's
+  // The step that ends a standstill has another rule: it takes the place of a trusted gap's
   // lower count, and then loses what was measured meanwhile. That leaves just the phone's total.
   is_replaced = metres == 5 and not trusts_watch and first == 100 and last <= end
   distance = if is_replaced { phone.distance() } else { 5000 * seconds }

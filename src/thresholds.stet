@@ -1,7 +1,7 @@
 // The lines that the review draws, which the racer can move.
 import ./recording { Sample, kilometre, metre }
 
-// No chair goes faster than this. A device that says so has lost its place and is catching up.
+// No chair goes faster than this. A device that says so had lost its place.
 const max_km_per_hour = 120
 
 // Nor does anyone push faster than this.

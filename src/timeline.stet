@@ -30,7 +30,7 @@ pub data Step {
   end: Moment,
   phase: Phase,
   distance: Size,
-  last_moved: Moment,  // Its distance may be catching up for any of the time since then.
+  last_moved: Moment,  // Its distance may be for any of the time since then.
   ground: Size?,       // What it adds to level pushing, or none if its distance stood still.
   pushes: Size,
   uncounted: Duration,  // The part in which she was rolling with no push counter.
@@ -82,11 +82,11 @@ pub fn overlapping(steps: [Step], start: Moment, end: Moment) -> [Step] {
   rest[..rest.partition_point(step => step.start < end)]
 }
 
-// True if some of the step's distance may be for ground that she covered before it began.
-pub fn Step.catches_up(self) -> Bool { @distance > 0 and @last_moved < @start }
+// True if the distance stood still before this step, so that some of it may be for earlier ground.
+pub fn Step.ends_standstill(self) -> Bool { @distance > 0 and @last_moved < @start }
 
 // True if the device's distance never stands still and then moves again.
-pub spec fn never_catches_up(recording: Recording) -> Bool {
+pub spec fn ends_no_standstill(recording: Recording) -> Bool {
   samples = recording.samples
   every at in 2..samples.size {
     samples[at - 2].distance < samples[at - 1].distance
@@ -100,12 +100,12 @@ spec fn measured_meanwhile(steps: [Step], at: Int) -> Int {
   steps[..at].sum(earlier => if earlier.end > step.last_moved { earlier.distance } else { 0 })
 }
 
-// The distance that devices caught up on after another had already measured it.
+// The distance that devices gave after a standstill, when another had already measured it.
 pub fn repeated_distance(steps: [Step]) -> Int {
   claim 0 <= result <= distance_in(steps)
-  claim result == 0 or any step in steps { step.catches_up() }
+  claim result == 0 or any step in steps { step.ends_standstill() }
 
-  // A catch-up loses only what the other devices measured meanwhile.
+  // The step that ends a standstill loses only what the other devices measured meanwhile.
   claim if in_order(steps) {
     result <= range_list(0, steps.size).sum(at => measured_meanwhile(steps, at))
   }
@@ -118,13 +118,13 @@ pub fn repeated_distance(steps: [Step]) -> Int {
 // The part of that which is in one step.
 pub fn repeated_in(steps: [Step], at: Size) -> Size {
   require at < steps.size
-  claim result <= steps[at].distance and (result == 0 or steps[at].catches_up())
+  claim result <= steps[at].distance and (result == 0 or steps[at].ends_standstill())
   claim if in_order(steps) {
     result == min(steps[at].distance, measured_meanwhile(steps, at))
   }
 
   step = steps[at]
-  if not step.catches_up() { return 0 }
+  if not step.ends_standstill() { return 0 }
   first = steps[..at].partition_point(earlier => earlier.end <= step.last_moved)
   min(step.distance, steps[first..at].sum(earlier => earlier.distance))
 }
@@ -143,8 +143,8 @@ pub fn steps_of(recording: Recording, levels: [Bool], thresholds: Thresholds) ->
   claim pushes_in(result) == recording.pushes() and distance_in(result) == recording.distance()
   claim in_order(result) and every step in result { is_counted_by(step, recording) }
   claim every step in result { is_marked_fairly(step) }
-  claim if never_catches_up(recording) {
-    every step in result { not step.catches_up() }
+  claim if ends_no_standstill(recording) {
+    every step in result { not step.ends_standstill() }
   }
 
   samples = recording.samples
