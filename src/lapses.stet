@@ -34,7 +34,7 @@ fn spans_of(steps: [Step], include: fn(Step) -> Bool) -> List<Span> {
 // False if the session left out a device's step for straddling the end of a more trusted one.
 fn is_used(step: Step, session: Session) -> Bool {
   timeline.overlapping(session.steps, step.start, step.end).any(kept => is_within(step, kept))
-    or (step.phase == :gap and session.remainders.any(each => is_within(step, each.gap)))
+    or (step.phase == :gap and session.split_gaps.any(own => own.any(gap => is_within(step, gap))))
 }
 
 fn is_within(step: Step, other: Step) -> Bool {

@@ -1,10 +1,9 @@
 // Joins the recordings that overlap in time into one session, in which each moment counts once.
 import time
-import ./catch_ups { are_net_of }
 import ./conditions { Conditions }
 import ./hills
+import ./ledger { Ledger, are_counted_by, counts_once, less_catch_up, loses_nothing }
 import ./recording { Recording }
-import ./remainders { Remainder, are_counted_by, are_left_by }
 import ./thresholds { Thresholds }
 import ./timeline {
   Step, Totals, between, distance_in, in_order, is_counted_by, ends_no_standstill, pushes_in,
@@ -18,8 +17,10 @@ pub type Session {
   pub readonly date: time.Date,
   pub readonly recordings: List<Recording>,  // The most trusted is first.
   pub readonly steps: List<Step>,
-  pub readonly net_steps: List<Step>,  // The same, without what's caught up on twice after a gap.
-  pub readonly remainders: List<Remainder>,
+  // For each recording, those that others cover in part.
+  pub readonly split_gaps: List<List<Step>>,
+  pub readonly pushes: Ledger,
+  pub readonly distance: Ledger,
 } where recordings.size > 0
   claim in_order(@steps)
   claim any earliest in @recordings {
@@ -30,7 +31,8 @@ pub type Session {
   claim if @recordings.size == 1 {
     pushes_in(@steps) == @recordings[0].pushes()
       and distance_in(@steps) == @recordings[0].distance()
-      and @remainders.is_empty()
+      and @pushes.remainders.is_empty()
+      and @distance.remainders.is_empty()
   }
 
   claim pushes_in(@steps) >= @recordings[0].pushes()
@@ -38,8 +40,11 @@ pub type Session {
 
   // Two devices' counts for the same time are never added together.
   claim are_unmixed(@steps, @recordings)
-  claim are_net_of(@net_steps, @steps)
-  claim are_left_by(@remainders, @net_steps, @recordings)
+  claim counts_once(@pushes, :pushes, @recordings, @steps)
+  claim counts_once(@distance, :distance, @recordings, @steps)
+
+  claim loses_nothing(@pushes, :pushes, @recordings)
+  claim loses_nothing(@distance, :distance, @recordings)
 
   claim if every each in @recordings { ends_no_standstill(each) } { none_ends_standstill(@steps) }
 
@@ -166,16 +171,13 @@ pub fn Session.new(
   ranked = by_trust(recordings, thresholds)
   date = ranked.min_by(recording => recording.start())?.date else panic("a group isn't empty")
   (steps, split_gaps) = merge(ranked, earlier, thresholds)
-
-  // A remainder is what's left by the net steps, and may itself be what a later step catches up on.
-  drafts = remainders.of(ranked, split_gaps, catch_ups.net_steps(steps, []))
-  net_steps = catch_ups.net_steps(steps, drafts)
   Session {
     date,
-    remainders: remainders.of(ranked, split_gaps, net_steps),
+    pushes: Ledger(:pushes, ranked, steps, split_gaps),
+    distance: Ledger(:distance, ranked, steps, split_gaps),
     recordings: ranked,
     steps,
-    net_steps,
+    split_gaps,
   }
 }
 
@@ -336,9 +338,8 @@ fn fill_gap(gap: Step, others: [Step], earlier: [Step]) -> List<Step> {
 
   inside = between(others, gap.start, gap.end)
   first = inside.first() else return [gap]
-  net = catch_ups.net_step(first, earlier, [])
-  pushes = net.pushes + inside[1..].sum(step => step.pushes)
-  distance = net.distance + inside[1..].sum(step => step.distance)
+  pushes = less_catch_up(first, :pushes, earlier) + inside[1..].sum(step => step.pushes)
+  distance = less_catch_up(first, :distance, earlier) + inside[1..].sum(step => step.distance)
   is_same = pushes == gap.pushes and distance == gap.distance
   if pushes >= gap.pushes and distance >= gap.distance and not is_same { return inside }
   moved = inside.first_where(step => step.distance > 0)

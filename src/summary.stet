@@ -6,9 +6,8 @@ import ./lapses
 import ./lineup { Lineup, is_lineup_of }
 import ./recording { Recording }
 import ./sessions { Session, are_apart, as_recorded, is_joined, is_just_before }
-import ./tallies { covers, is_given_by, most_apart, of_distance, of_pushes }
 import ./thresholds { Thresholds }
-import ./timeline { Phase, Step, Totals, distance_in, ends_no_standstill, pushes_in }
+import ./timeline { Phase, Step, Totals }
 
 // Two devices are never started at once, so this much movement without a counter isn't remarked on.
 const uncounted_grace = 1m
@@ -43,8 +42,8 @@ spec fn is_faithful(summary: Summary, thresholds: Thresholds) -> Bool {
   summary.date == session.date
     and summary.conditions == session.recordings[0].conditions
     and summary.files == session.recordings.map(each => each.file)
-    and counts_once(summary.totals, session)
-    and loses_nothing(summary.totals, session)
+    and summary.totals.pushes == session.pushes.total
+    and summary.totals.distance == session.distance.total
     and is_level_pushing_of(summary.level_pushing, session.steps)
     and are_efforts_of(summary.efforts, session, summary.lineup, thresholds)
     and every run in summary.downhill_runs { run.source < summary.lineup.standing }
@@ -71,30 +70,6 @@ spec fn looks_back(summary: Summary, season: [Recording]) -> Bool {
 
 spec fn is_unstruck(effort: Effort, summary: Summary, struck: [Text]) -> Bool {
   summary.lineup.recordings.get(effort.source) is some(timer) and not struck.has(timer.file)
-}
-
-// True if each count is that of the session's net steps, which never overlap, and its remainders,
-// or else just a higher one from recordings that don't overlap. The distance is less than theirs
-// only if a device's distance stands still and then moves again.
-spec fn counts_once(totals: Totals, session: Session) -> Bool {
-  pushes = pushes_in(session.net_steps) + session.remainders.sum(each => each.pushes)
-  distance = distance_in(session.net_steps) + session.remainders.sum(each => each.distance)
-  totals.pushes >= pushes
-    and (totals.pushes == pushes or is_given_by(totals.pushes, session.recordings.map(of_pushes)))
-    and (totals.distance <= distance
-      or is_given_by(totals.distance, session.recordings.map(of_distance)))
-    and (totals.distance >= distance
-      or any each in session.recordings { not ends_no_standstill(each) })
-}
-
-// True if no device has taken away a push or a metre from what a recording gives alone, or from
-// what those that don't overlap give together.
-spec fn loses_nothing(totals: Totals, session: Session) -> Bool {
-  (every each in session.recordings {
-    totals.pushes >= each.pushes() and totals.distance >= each.distance()
-  })
-    and covers(totals.pushes, session.recordings.map(of_pushes))
-    and covers(totals.distance, session.recordings.map(of_distance))
 }
 
 // True if it has just the ground of the level pushing steps that have one, and no more than their
@@ -284,7 +259,12 @@ fn Summary.new(session: Session, lineup: Lineup, thresholds: Thresholds) -> Summ
 // A summary with no efforts, which is the part that no strike can change.
 fn load_of(session: Session, thresholds: Thresholds) -> Summary {
   conditions = session.conditions()
-  totals = totals_of(session)
+  totals = Totals {
+    ..Totals.of(session.steps, _ => true),
+    pushes: session.pushes.total,
+    distance: session.distance.total,
+  }
+
   Summary {
     session: proof_only(session),
     lineup: proof_only(Lineup { recordings: [], standing: 0, struck: [] }),
@@ -318,18 +298,4 @@ fn level_pushing(steps: [Step]) -> Totals {
     step => step.phase == :pushing and step.is_level == true and step.ground is not none
   )
   Totals { ..Totals.of(level, _ => true), distance: level.sum(step => step.ground else 0) }
-}
-
-// The steps follow the most trusted device even if it undercounts, and leave out a sample that
-// straddles a changeover, so recordings that don't overlap may have counted more.
-fn totals_of(session: Session) -> Totals {
-  claim counts_once(result, session) and loses_nothing(result, session)
-
-  var totals = Totals.of(session.net_steps, _ => true)
-  totals.distance -= timeline.repeated_distance(session.net_steps)
-  totals.pushes += session.remainders.sum(each => each.pushes)
-  totals.distance += session.remainders.sum(each => each.distance)
-  totals.pushes = max(totals.pushes, most_apart(session.recordings.map(of_pushes)))
-  totals.distance = max(totals.distance, most_apart(session.recordings.map(of_distance)))
-  totals
 }

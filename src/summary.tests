@@ -269,7 +269,7 @@ test "no push or metre counts twice, however the devices' gaps overlap" (seed: I
         sample => members.any(each => each.start() <= sample.time <= each.end())
       )
       truth = with_samples(whole, ridden)
-      totals = totals_of(Session(members, Thresholds {}))
+      totals = summary_of(members).totals
       expect totals.pushes <= truth.pushes() and totals.distance <= truth.distance()
     }
   }

@@ -1,15 +1,16 @@
 // Finds the most that some recordings give together without overlapping.
 import ./recording { Recording }
+import ./timeline { Quantity }
 
 // All the pushes, or all the distance, of one recording.
 pub data Tally { start: Moment, end: Moment, count: Size } where start < end
 
-pub fn of_pushes(each: Recording) -> Tally {
-  Tally { start: each.start(), end: each.end(), count: each.pushes() }
-}
-
-pub fn of_distance(each: Recording) -> Tally {
-  Tally { start: each.start(), end: each.end(), count: each.distance() }
+pub fn tallies_of(recordings: [Recording], quantity: Quantity) -> List<Tally> {
+  recordings.map(each => Tally {
+    start: each.start(),
+    end: each.end(),
+    count: if quantity == :pushes { each.pushes() } else { each.distance() },
+  })
 }
 
 // True if these are some of the tallies, and each ends by the time that the next begins.

@@ -18,6 +18,9 @@ pub type Phase =
   | moving  // Pushing or coasting, by a device that wasn't counting pushes.
   | gap
 
+// The two things that a device keeps a running total of.
+pub type Quantity = pushes | distance
+
 // An impossibly fast count in the step after a gap, which may be for the gap's time too.
 pub data CatchUp {
   since: Moment,  // When the gap began.
@@ -92,41 +95,6 @@ pub spec fn ends_no_standstill(recording: Recording) -> Bool {
     samples[at - 2].distance < samples[at - 1].distance
       or samples[at - 1].distance == samples[at].distance
   }
-}
-
-// What the steps before this one measured since its own device's distance last moved.
-spec fn measured_meanwhile(steps: [Step], at: Int) -> Int {
-  step = steps.get(at) else return 0
-  steps[..at].sum(earlier => if earlier.end > step.last_moved { earlier.distance } else { 0 })
-}
-
-// The distance that devices gave after a standstill, when another had already measured it.
-pub fn repeated_distance(steps: [Step]) -> Int {
-  claim 0 <= result <= distance_in(steps)
-  claim result == 0 or any step in steps { step.ends_standstill() }
-
-  // The step that ends a standstill loses only what the other devices measured meanwhile.
-  claim if in_order(steps) {
-    result <= range_list(0, steps.size).sum(at => measured_meanwhile(steps, at))
-  }
-
-  var repeated = 0
-  for at in 0..steps.size { repeated += repeated_in(steps, at) }
-  repeated
-}
-
-// The part of that which is in one step.
-pub fn repeated_in(steps: [Step], at: Size) -> Size {
-  require at < steps.size
-  claim result <= steps[at].distance and (result == 0 or steps[at].ends_standstill())
-  claim if in_order(steps) {
-    result == min(steps[at].distance, measured_meanwhile(steps, at))
-  }
-
-  step = steps[at]
-  if not step.ends_standstill() { return 0 }
-  first = steps[..at].partition_point(earlier => earlier.end <= step.last_moved)
-  min(step.distance, steps[first..at].sum(earlier => earlier.distance))
 }
 
 // True if just a count of over 300 pushes a minute, or of over 120 km in an hour, is a catch-up.

@@ -1,5 +1,4 @@
 import ./helpers { Leg, record, without_heights }
-import ./recording { Recording }
 import ./summary
 import ./thresholds { Thresholds }
 
