@@ -9,6 +9,7 @@ import ./spans { Span }
 import ./stretches { counts }
 import ./thresholds { Thresholds }
 import ./timeline { Totals }
+import ./trust { is_ground_known, knows_ground }
 
 pub table Race | title: Str      | length: Size {
   m100         | "100 m"         | 100_000
@@ -46,6 +47,7 @@ spec fn counts_in(
   source < lineup.standing
     and lineup.recordings.get(source) is some(recording)
     and recording.conditions.venue == session.recordings[0].conditions.venue
+    and is_ground_known(recording, lineup.recordings[..lineup.standing])
     and counts(recording, stretch, race.length, max_gap)
     and is_clear(lineup.recordings, source, stretch, allowed, max_gap)
 }
@@ -147,9 +149,8 @@ fn best_at(
       }
     }
 
-    if not recording.has_heights or recording.conditions.venue != session.conditions().venue {
-      continue
-    }
+    if recording.conditions.venue != session.conditions().venue { continue }
+    if not knows_ground(recording, lineup.recordings[..lineup.standing]) { continue }
 
     hills = Hills(lineup.recordings, source, allowed, thresholds)
     found = stretches.fastest(hills, race.length, searched)

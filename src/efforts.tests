@@ -1,4 +1,4 @@
-import ./helpers { Leg, Moves, at_height, day, part_of, record, ride_of }
+import ./helpers { Leg, Moves, at_height, day, part_of, record, ride_of, without_heights }
 import ./recording { Height, Recording }
 
 fn efforts_of(recordings: [Recording]) -> List<Effort> {
@@ -22,6 +22,10 @@ test "a session has one effort at each distance that it reached" {
   expect efforts_of([ride])[0].pushes_per_minute == 60
 }
 
+test "a road with no heights gives no effort" {
+  expect times([without_heights(record([Leg { steps: 10, mm: 10_000 }]))]).is_empty()
+}
+
 test "the allowed descent grows with the distance" {
   (fall, races) = each((1100, "m100 m200"), (1101, "m200"), (1200, "m200"), (1201, ""))
   ride = record([Leg { rise: -fall }, Leg { steps: 39 }])
@@ -38,13 +42,13 @@ test "a second device can't flatter a stretch, but it can cover a gap" {
 }
 
 test "the watch's heights give an effort, and the wheel sensor its pushes" {
-  sensor = Recording { ..record([Leg { steps: 20, pushes: 2 }]), has_heights: false }
+  sensor = without_heights(record([Leg { steps: 20, pushes: 2 }]))
   watch = record([Leg { steps: 20, pushes: 0 }])
   expect efforts_of([sensor, watch]).map(effort => effort.pushes_per_minute) == [some(120)]
 }
 
 test "pushes a minute leave out the time that had no counter" {
-  sensor = Recording { ..record([Leg { steps: 10, pushes: 2 }]), has_heights: false }
+  sensor = without_heights(record([Leg { steps: 10, pushes: 2 }]))
   watch = record([Leg { steps: 20, pushes: 0 }])
   expect efforts_of([sensor, watch])[0].pushes_per_minute == 120
   expect efforts_of([watch])[0].pushes_per_minute is none

@@ -29,7 +29,6 @@ pub fn record(legs: [Leg], start: Int = 0, file: Str = "a", venue: Venue = :road
     file,
     date: time.date(at_second(start)),
     conditions: Conditions { venue, surface: "", chair: "carbon" },
-    has_heights: true,
     is_stuck: false,
     has_pushes: legs.any(leg => leg.pushes > 0),
     samples,
@@ -75,9 +74,7 @@ pub fn at_height(take recording: Recording, height: Height) -> Recording {
   recording
 }
 
-pub fn without_heights(recording: Recording) -> Recording {
-  Recording { ..recording, profile: [], has_heights: false }
-}
+pub fn without_heights(recording: Recording) -> Recording { Recording { ..recording, profile: [] } }
 
 // Each row is "second,distance,height,heart rate,cadence", and a blank cell gets no element.
 pub fn activity_of(rows: [Str], start: Moment = at_second(0)) -> Text {

@@ -24,7 +24,7 @@ pub fn uncounted_time(session: Session, thresholds: Thresholds) -> Duration? {
 }
 
 fn steps_of(recording: Recording, thresholds: Thresholds) -> List<Step> {
-  timeline.steps_of(recording, List.filled(recording.samples.size - 1, false), thresholds)
+  timeline.steps_of(recording, none, thresholds)
 }
 
 fn spans_of(steps: [Step], include: fn(Step) -> Bool) -> List<Span> {

@@ -73,7 +73,7 @@ fn device(file: Str, moves: Moves, sensors: Sensors, venue: Venue) -> Recording 
   match sensors {
     :all => whole
     :no_counter => Recording { ..whole, has_pushes: false }
-    :no_heights => Recording { ..without_heights(whole), has_heights: venue != :road }
+    :no_heights => without_heights(whole)
   }
 }
 

@@ -41,9 +41,8 @@ pub data Recording {
   file: Text,
   date: time.Date,  // The day that it began, by the device's own clock.
   conditions: Conditions,
-  has_heights: Bool,  // True if its profile is believed, or the venue is taken to be level.
-  is_stuck: Bool,     // Its altimeter stuck, so its profile can show a hill but can't rule one out.
-  has_pushes: Bool,   // False if the counter never moved, as when it was not fitted.
+  is_stuck: Bool,    // Its altimeter stuck, so its profile can show a hill but can't rule one out.
+  has_pushes: Bool,  // False if the counter never moved, as when it was not fitted.
   samples: List<Sample>,
   profile: List<Point>,
   marks: List<Mark>,
@@ -53,7 +52,7 @@ pub data Recording {
   rolled_in_lapses: List<Span> = [],  // The parts of those in which she was rolling.
 }
   where samples.size >= 2
-    and not (is_stuck and has_heights)
+    and (not is_stuck or conditions.venue == :road)
     and (every at in 1..samples.size { samples[at].follows(samples[at - 1]) })
     and (marks.is_empty() or samples[0].time <= marks[0].time)
     and (every at in 1..marks.size { marks[at].follows(marks[at - 1]) })
@@ -64,6 +63,8 @@ pub fn Recording.end(self) -> Moment { @samples[@samples.size - 1].time }
 
 // Rollers go nowhere, so no device's heights say anything about them.
 pub fn Recording.is_on_rollers(self) -> Bool { @conditions.venue == :roller }
+
+pub fn Recording.has_heights(self) -> Bool { not @is_stuck and not @profile.is_empty() }
 
 // A height that never changes may be a stuck reading, or one that the device made up.
 pub fn Recording.has_altimeter(self) -> Bool {

@@ -99,13 +99,10 @@ pub fn to_recording(
 
   if rows.count(row => row.distance is not none) < 2 { fail Problem.too_short.at(line) }
   samples = to_samples(rows)
-  is_road = conditions.venue == :road
-  is_stuck = is_road and has_stuck_height(rows)
   Recording {
     file,
     date,
-    has_heights: not is_road or (not is_stuck and rows.any(row => row.height is not none)),
-    is_stuck,
+    is_stuck: conditions.venue == :road and has_stuck_height(rows),
     has_pushes: samples.any(sample => sample.pushes > samples[0].pushes),
     conditions,
     samples,

@@ -1,3 +1,5 @@
+import ./trust { knows_ground }
+
 const header = "time,distance,height,heart_rate,pushes"
 
 // A file whose rows, which begin on line 4, are a second apart and have these other cells.
@@ -18,7 +20,7 @@ fn damage_in(text: Str) -> Damage? {
 test "reads notes and samples" {
   found = parse("a.csv", file_of(["0,504.2,0,0", "6.2504,-3,141,2"], "Road, WET"))
   expect found.conditions == Conditions { venue: :road, surface: "wet", chair: "carbon" }
-  expect found.has_heights and found.has_pushes
+  expect found.has_heights() and found.has_pushes
   start = time.parse("2026-04-06T09:00:00Z") else panic("that's a time")
   expect found.samples == [
     Sample { time: start, distance: 0, pushes: 0 },
@@ -48,8 +50,8 @@ test "a recording that passes midnight has the date that it began" {
 }
 
 test "only a road needs heights, and rollers ignore them" {
-  expect not parse("a", file_of(["0,,,0", "5,,,1"], "road")).has_heights
-  expect parse("a", file_of(["0,,,0", "5,,,1"], "track")).has_heights
+  expect not knows_ground(parse("a", file_of(["0,,,0", "5,,,1"], "road")), [])
+  expect knows_ground(parse("a", file_of(["0,,,0", "5,,,1"], "track")), [])
   expect parse("a", file_of(["0,9,,0", "5,2,,1"], "track")).profile[1].height == 2000
   expect parse("a", file_of(["0,9,,0", "5,2,,1"], "roller")).profile.is_empty()
 }
@@ -115,7 +117,7 @@ test "only a road can be stuck, and only from 2 km on" {
   (surface, metres) = (each("road, wet", "track", "roller"), each("2099.999", "2100"))
   found = parse("a", file_of(["0,8,,0", "100,9,,1", "{metres},9,,2", "2200,8,,3"], surface))
   expect found.is_stuck == (surface == "road, wet" and metres == "2100")
-  expect found.has_heights == not found.is_stuck
+  expect knows_ground(found, []) == not found.is_stuck
 }
 
 table Reading | cell: Str {

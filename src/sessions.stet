@@ -8,6 +8,7 @@ import ./thresholds { Thresholds }
 import ./timeline {
   Step, Totals, between, distance_in, in_order, is_counted_by, ends_no_standstill, pushes_in,
 }
+import ./trust { by_trust }
 
 // A restart that takes no longer than this may leave her with the speed of the last recording's
 // hill.
@@ -159,13 +160,7 @@ pub fn Session.new(
   thresholds: Thresholds,
   earlier: [Recording] = [],
 ) -> Session {
-  claim is_permutation(result.recordings.map(as_recorded), (old recordings).map(as_recorded))
-
-  // No recording is given heights that it didn't have.
-  claim every each in result.recordings {
-    not each.has_heights or each.has_altimeter() or (old recordings).has(each)
-  }
-
+  claim is_permutation(result.recordings, old recordings)
   claim result.recordings == by_trust(old recordings, thresholds)
 
   ranked = by_trust(recordings, thresholds)
@@ -179,28 +174,6 @@ pub fn Session.new(
     steps,
     split_gaps,
   }
-}
-
-// Returns the recordings of one session, with the most trusted first.
-pub fn by_trust(take recordings: List<Recording>, thresholds: Thresholds) -> List<Recording> {
-  claim is_permutation(result.map(as_recorded), (old recordings).map(as_recorded))
-  claim every each in result {
-    not each.has_heights or each.has_altimeter() or (old recordings).has(each)
-  }
-
-  is_measured = recordings.any(each => each.conditions.venue == :track and each.has_altimeter())
-  if is_measured { doubt_level_track(edit recordings) }
-  recordings.sort_by(
-    recording => (
-      Int(timeline.counter_of(recording, thresholds)),
-      not if is_measured { recording.has_altimeter() } else { recording.has_heights },
-      -(recording.end() - recording.start()).ms(),
-      -recording.samples.size,
-      recording.file[..],
-    )
-  )
-
-  recordings
 }
 
 // Returns the session's steps, and each recording's gaps that more trusted ones cover only in part.
@@ -223,7 +196,8 @@ fn merge(
   claim if every each in recordings { ends_no_standstill(each) } { none_ends_standstill(result.0) }
 
   witnesses = recordings + earlier
-  levels = List.filled_by(recordings.size, source => levels_of(witnesses, source, thresholds))
+  levels =
+    List.filled_by(recordings.size, source => levels_of(recordings, witnesses, source, thresholds))
   var steps = timeline.steps_of(recordings[0], levels[0], thresholds)
   var split_gaps: List<List<Step>> = [[]]
   for source in 1..recordings.size {
@@ -241,34 +215,19 @@ fn merge(
 }
 
 // Level steps make up a month's speed, so a recording of another venue, or of no distance, has
-// none.
-fn levels_of(recordings: [Recording], source: Size, thresholds: Thresholds) -> List<Bool> {
+// none. One that doesn't know its ground leaves the question to the other devices.
+fn levels_of(
+  recordings: [Recording],
+  witnesses: [Recording],
+  source: Size,
+  thresholds: Thresholds,
+) -> List<Bool>? {
   recording = recordings[source]
+  if not trust.knows_ground(recording, recordings) { return none }
   if recording.conditions.venue == recordings[0].conditions.venue and recording.has_odometer() {
-    hills.level_steps(recordings, source, thresholds)
+    hills.level_steps(witnesses, source, thresholds)
   } else {
     List.filled(recording.samples.size - 1, false)
-  }
-}
-
-// A session may change its mind about a recording's `has_heights`, but about nothing else in it.
-pub spec fn as_recorded(recording: Recording) -> Recording {
-  Recording { ..recording, has_heights: false }
-}
-
-// A track with no heights is taken to be level, but not if another device measured the ground.
-fn doubt_level_track(edit recordings: List<Recording>) {
-  claim recordings.map(as_recorded) == (old recordings).map(as_recorded)
-  claim every at, each in recordings {
-    if each.is_on_rollers() {
-      each == (old recordings)[at]
-    } else {
-      each.has_heights == each.has_altimeter()
-    }
-  }
-
-  for edit each in recordings {
-    if not each.is_on_rollers() { each.has_heights = each.has_altimeter() }
   }
 }
 

@@ -1,4 +1,4 @@
-import ./helpers { Leg, Moves, at_height, part_of, record, ride_of, with_samples }
+import ./helpers { Leg, Moves, at_height, part_of, record, ride_of, with_samples, without_heights }
 import ./recording { Height, Sample }
 import ./timeline { Totals }
 
@@ -39,7 +39,7 @@ test "the device with a push counter is trusted, and then the longer recording" 
 }
 
 test "heights are trusted before length, and then more samples before a name" {
-  long = Recording { ..record([Leg { steps: 20 }], file: "a"), has_heights: false }
+  long = without_heights(record([Leg { steps: 20 }], file: "a"))
   sparse = record([Leg { steps: 5, seconds: 2 }], file: "b")
   dense = record([Leg { steps: 10 }], file: "c")
   expect join([long, sparse, dense])[0].recordings.map(each => each.file) == ["c", "b", "a"]
@@ -81,7 +81,7 @@ test "a gap keeps the higher count of pushes and of distance, whichever device h
 }
 
 test "a wheel sensor's pushes get the watch's heart rate and ground" {
-  sensor = Recording { ..ride(0, 10), has_heights: false }
+  sensor = without_heights(ride(0, 10))
   var watch = record([Leg { steps: 3, seconds: 2, pushes: 0 }])
   for edit sample in watch.samples { sample.heart_rate = 150 }
   steps = join([watch, sensor])[0].steps
@@ -133,15 +133,15 @@ test "the same ground is level, whichever device speaks for it" (
 }
 
 test "a failed counter is trusted after a working one and before none, whatever else they have" {
-  working = Recording { ..record([Leg {}], file: "working"), has_heights: false }
+  working = without_heights(record([Leg {}], file: "working"))
   frozen = record([Leg { steps: 91, seconds: 10, pushes: 0 }, Leg {}], file: "failed")
   missing = record([Leg { steps: 100, seconds: 10, pushes: 0 }], file: "missing")
-  recordings = join([missing, Recording { ..frozen, has_heights: false }, working])[0].recordings
+  recordings = join([missing, without_heights(frozen), working])[0].recordings
   expect recordings.map(each => each.file) == ["working", "failed", "missing"]
 }
 
 test "a working cadence is trusted after a working counter, and a failed one like any other" {
-  counter = Recording { ..record([Leg {}], file: "counter"), has_heights: false }
+  counter = without_heights(record([Leg {}], file: "counter"))
   cadence = Recording { ..record([Leg { steps: 2 }], file: "cadence"), is_estimated: true }
   frozen = Leg { steps: 91, seconds: 10, pushes: 0 }
   is_estimated = each(true, false)

@@ -19,12 +19,10 @@ spec fn is_timed(samples: [Sample], stretch: Stretch, length: Int) -> Bool {
         + 1000 * ((after.time - before.time).ms() * rest).ceil_div(step)
 }
 
-// True if the stretch counts as an effort, unless a hill is held against it.
+// True if the stretch counts as an effort, as far as anything but its ground goes.
 pub spec fn counts(recording: Recording, stretch: Stretch, length: Int, max_gap: Duration) -> Bool {
   samples = recording.samples
-  recording.has_heights
-    and not recording.is_stuck
-    and stretch.first < stretch.last < samples.size
+  stretch.first < stretch.last < samples.size
     and is_timed(samples, stretch, length)
     and not is_in_stall(recording.marks, samples[stretch.first].time)
     and has_no_gap(samples, stretch.first, stretch.last, max_gap)
@@ -56,7 +54,7 @@ pub fn fastest(hills: Hills, length: Size, searched: [Span]) -> Stretch? {
   samples = recording.samples
   proof never_falls(recording)
   total = samples[samples.size - 1].distance
-  if not recording.has_heights or total - samples[0].distance < length { return none }
+  if total - samples[0].distance < length { return none }
 
   var best: Stretch? = none, last: Size = 0, unbroken_since: Size = 0
   for first, start in samples {

@@ -42,11 +42,9 @@ test "a stretch's descent includes the step that crosses the start of its run-up
   expect descent_of(Stretch { first: 52, last: 62, time: 10s }, ride) == 0
 }
 
-test "a climb counts, but not coasting or a road with no heights" {
+test "a climb counts, but not coasting" {
   expect best_time([Leg { ..steady, rise: 300 }]) == 20s
   expect best_time([Leg { ..sprint, pushes: 0 }, Leg { seconds: 60 }]) is none
-  unmeasured = Recording { ..record([sprint]), has_heights: false }
-  expect fastest_fair(unmeasured, 100_000) is none
 }
 
 test "a device with no push counter still gives a time" {

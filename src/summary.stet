@@ -5,9 +5,10 @@ import ./efforts { Effort, are_efforts_of }
 import ./lapses
 import ./lineup { Lineup, is_lineup_of }
 import ./recording { Recording }
-import ./sessions { Session, are_apart, as_recorded, is_joined, is_just_before }
+import ./sessions { Session, are_apart, is_joined, is_just_before }
 import ./thresholds { Thresholds }
 import ./timeline { Phase, Step, Totals }
+import ./trust
 
 // Two devices are never started at once, so this much movement without a counter isn't remarked on.
 const uncounted_grace = 1m
@@ -84,9 +85,7 @@ spec fn is_in_speed(step: Step) -> Bool {
   step.phase == :pushing and step.is_level == true and step.ground is not none
 }
 
-spec fn recordings_of(summary: Summary) -> List<Recording> {
-  summary.session.recordings.map(as_recorded)
-}
+spec fn recordings_of(summary: Summary) -> List<Recording> { summary.session.recordings }
 
 // Returns a summary for each session, earliest first. The recordings that `struck` names count in
 // everything but the efforts.
@@ -115,7 +114,7 @@ pub fn summarize(
   }
 
   // Each recording is in exactly one summary, along with just those that it's joined to in time.
-  claim is_permutation(result.flat_map(recordings_of), (old recordings).map(as_recorded))
+  claim is_permutation(result.flat_map(recordings_of), old recordings)
   claim are_apart(result.map(recordings_of))
   claim every summary in result { is_joined(recordings_of(summary)) }
 
@@ -123,10 +122,7 @@ pub fn summarize(
   var summaries = List<Summary>()
   for at, members in groups {
     invariant summaries.size == at
-    invariant is_permutation(
-      summaries.flat_map(recordings_of),
-      groups[..at].flat_map(each => each).map(as_recorded),
-    )
+    invariant is_permutation(summaries.flat_map(recordings_of), groups[..at].flat_map(each => each))
 
     invariant every done, summary in summaries {
       have_same_load(summary, load_of(session_of(groups, done, thresholds), thresholds))
@@ -186,7 +182,7 @@ pub proof fn striking_keeps_the_load(
 
 proof fn stays_lined_up(summary: Summary, members: [Recording], struck: [Text]) {
   require is_lineup_of(summary.lineup, members, struck)
-  require is_permutation(recordings_of(summary), members.map(as_recorded))
+  require is_permutation(recordings_of(summary), members)
   require summary.lineup.recordings[..members.size] == summary.session.recordings
     or any each in members { struck.has(each.file) }
   claim is_lined_up(summary, struck)
@@ -199,7 +195,7 @@ proof fn still_looks_back(
   groups: [List<Recording>],
   season: [Recording],
 ) {
-  require is_permutation(recordings_of(summary), members.map(as_recorded))
+  require is_permutation(recordings_of(summary), members)
   require members.size <= summary.lineup.recordings.size
     and summary.lineup.recordings[members.size..] == earlier
   require is_permutation(groups.flat_map(each => each), season)
@@ -229,7 +225,7 @@ spec fn have_same_times(a: [Recording], b: [Recording]) -> Bool {
 }
 
 proof fn times_are_kept(kept: [Recording], given: [Recording]) {
-  require is_permutation(kept, given.map(as_recorded))
+  require is_permutation(kept, given)
   claim have_same_times(kept, given)
 }
 
@@ -284,7 +280,8 @@ fn load_of(session: Session, thresholds: Thresholds) -> Summary {
       or not session.recordings.any(each => each.has_pushes),
     phase_times: Phase.all.map(phase => Totals.of(session.steps, step => step.phase == phase).time),
     lacks_heights: not session.recordings.any(
-      each => each.has_heights and each.conditions.venue == conditions.venue
+      each => each.conditions.venue == conditions.venue
+        and trust.knows_ground(each, session.recordings)
     ),
     efforts: [],
     downhill_runs: [],

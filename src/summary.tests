@@ -32,7 +32,7 @@ test "a tunnel counts once if one device measured it and the other's distance st
 
 test "a session lacks heights only if every device does" {
   watch = record([Leg {}])
-  sensor = Recording { ..watch, has_heights: false }
+  sensor = without_heights(watch)
   expect summary_of([sensor]).lacks_heights and not summary_of([sensor, watch]).lacks_heights
 }
 
@@ -260,7 +260,8 @@ test "no push or metre counts twice, however the devices' gaps overlap" (seed: I
       }
 
       if samples.size >= 2 {
-        devices.push(Recording { ..with_samples(whole, samples), has_heights: rng.below(2) == 0 })
+        device = with_samples(whole, samples)
+        devices.push(if rng.below(2) == 0 { device } else { without_heights(device) })
       }
     }
 

@@ -38,7 +38,7 @@ pub data Step {
   pushes: Size,
   uncounted: Duration,  // The part in which she was rolling with no push counter.
   heart_rate: HeartRate?,
-  is_level: Bool?,  // None if the device has no heights.
+  is_level: Bool?,  // None if the device doesn't know its ground.
   push_catch_up: CatchUp? = none,
   distance_catch_up: CatchUp? = none,
 } where start < end
@@ -105,8 +105,8 @@ spec fn is_marked_fairly(step: Step) -> Bool {
 }
 
 // A pause, which is a gap in which the device counted nothing, gets no step. `levels` has an entry
-// for each pair of neighbouring samples.
-pub fn steps_of(recording: Recording, levels: [Bool], thresholds: Thresholds) -> List<Step> {
+// for each pair of neighbouring samples, or is none if the recording's ground isn't known.
+pub fn steps_of(recording: Recording, levels: List<Bool>?, thresholds: Thresholds) -> List<Step> {
   // Each push and millimetre that the device counted is in one step, even if it fell in a gap.
   claim pushes_in(result) == recording.pushes() and distance_in(result) == recording.distance()
   claim in_order(result) and every step in result { is_counted_by(step, recording) }
@@ -145,7 +145,7 @@ pub fn steps_of(recording: Recording, levels: [Bool], thresholds: Thresholds) ->
         0s
       },
       heart_rate: after.heart_rate,
-      is_level: if recording.has_heights { levels[at - 1] } else { none },
+      is_level: if levels is some(known) { known[at - 1] } else { none },
       push_catch_up: if gap_start is some(first) and pushes_leap(before, after) {
         CatchUp { since: first.time, in_gap: before.pushes - first.pushes, count: pushes }
       } else {
