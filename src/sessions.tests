@@ -1,3 +1,4 @@
+import ./grouping { group }
 import ./helpers { Leg, Moves, at_height, part_of, record, ride_of, with_samples, without_heights }
 import ./recording { Height, Sample }
 import ./timeline { Totals }

@@ -2,10 +2,12 @@
 import time
 import ./conditions { Conditions }
 import ./efforts { Effort, are_efforts_of }
+import ./grouping { are_apart, group, is_joined }
 import ./lapses
 import ./lineup { Lineup, is_lineup_of }
 import ./recording { Recording }
-import ./sessions { Session, are_apart, is_joined, is_just_before }
+import ./restarts { is_just_before, just_before }
+import ./sessions { Session }
 import ./thresholds { Thresholds }
 import ./timeline { Phase, Step, Totals }
 import ./trust
@@ -105,11 +107,11 @@ pub fn summarize(
   }
 
   // Nothing else depends on what's struck.
-  claim result.size == sessions.group(old recordings).size
+  claim result.size == group(old recordings).size
   claim every at in 0..result.size {
     have_same_load(
       result[at],
-      load_of(session_of(sessions.group(old recordings), at, thresholds), thresholds),
+      load_of(session_of(group(old recordings), at, thresholds), thresholds),
     )
   }
 
@@ -118,7 +120,7 @@ pub fn summarize(
   claim are_apart(result.map(recordings_of))
   claim every summary in result { is_joined(recordings_of(summary)) }
 
-  groups = sessions.group(recordings)
+  groups = group(recordings)
   var summaries = List<Summary>()
   for at, members in groups {
     invariant summaries.size == at
@@ -135,7 +137,7 @@ pub fn summarize(
       have_same_times(recordings_of(summary), groups[done])
     }
 
-    earlier = sessions.just_before(groups, at)
+    earlier = just_before(groups, at)
     lineup = Lineup(members, struck, thresholds, earlier)
     summary = Summary(session_of(groups, at, thresholds), lineup, thresholds)
     proof stays_lined_up(summary, members, struck)
@@ -155,7 +157,7 @@ pub fn summarize(
 fn session_of(groups: [List<Recording>], at: Size, thresholds: Thresholds) -> Session {
   require at < groups.size
 
-  Session(groups[at], thresholds, sessions.just_before(groups, at))
+  Session(groups[at], thresholds, just_before(groups, at))
 }
 
 // True if they differ in nothing that the review shows, but for their efforts and downhill runs.

@@ -265,7 +265,7 @@ test "no push or metre counts twice, however the devices' gaps overlap" (seed: I
       }
     }
 
-    for members in sessions.group(devices) {
+    for members in group(devices) {
       ridden = whole.samples.filter(
         sample => members.any(each => each.start() <= sample.time <= each.end())
       )
@@ -350,7 +350,7 @@ test "a device that undercounts leaves a session the most that any files apart g
       if set / 2.pow(at) % 2 == 1 { chosen.push(file) }
     }
 
-    if sessions.group(chosen).size < chosen.size { continue }
+    if group(chosen).size < chosen.size { continue }
     pushes = max(pushes, chosen.sum(file => file.pushes()))
     distance = max(distance, chosen.sum(file => file.distance()))
   }
