@@ -3,7 +3,7 @@ import time
 import ./conditions { Conditions, Venue }
 import ./hills { Hills, is_clear }
 import ./lineup { Lineup }
-import ./recording { Stretch, kilometre }
+import ./recording { Recording, Stretch, kilometre }
 import ./sessions { Session }
 import ./spans { Span }
 import ./stretches { counts }
@@ -27,11 +27,15 @@ pub data Effort {
   race: Race,
   date: time.Date,
   conditions: Conditions,
-  source: Size,  // Which of its lineup's recordings the stretch is in.
+  source: Size,  // Which of its lineup's standing recordings the stretch is in.
   stretch: Stretch,
   descent: Int,
   pushes_per_minute: Int?,
   heart_rate: Int?,
+}
+
+spec fn everyone_in(lineup: Lineup) -> List<Recording> {
+  lineup.standing + lineup.earlier + lineup.struck + lineup.struck_earlier
 }
 
 // True if this stretch of the recording at `source` counts, and no hill is held against it.
@@ -44,12 +48,11 @@ spec fn counts_in(
   allowed: Int,
   max_gap: Duration,
 ) -> Bool {
-  source < lineup.standing
-    and lineup.recordings.get(source) is some(recording)
+  lineup.standing.get(source) is some(recording)
     and recording.conditions.venue == session.recordings[0].conditions.venue
-    and is_ground_known(recording, lineup.recordings[..lineup.standing])
+    and is_ground_known(recording, lineup.standing)
     and counts(recording, stretch, race.length, max_gap)
-    and is_clear(lineup.recordings, source, stretch, allowed, max_gap)
+    and is_clear(everyone_in(lineup), source, stretch, allowed, max_gap)
 }
 
 spec fn is_fair(
@@ -100,8 +103,16 @@ pub spec fn are_efforts_of(
 pub fn best_efforts(session: Session, lineup: Lineup, thresholds: Thresholds) -> List<Effort> {
   claim are_efforts_of(result, session, lineup, thresholds)
 
+  witnesses = lineup.witnesses()
   Race.all.filter_map(
-    race => best_at(session, lineup, race, thresholds.allowed_descent(race.length), thresholds)
+    race => best_at(
+      session,
+      lineup,
+      witnesses,
+      race,
+      thresholds.allowed_descent(race.length),
+      thresholds,
+    )
   )
 }
 
@@ -114,10 +125,11 @@ pub fn downhill_runs(session: Session, lineup: Lineup, thresholds: Thresholds) -
     is_fair(run, session, lineup, any_descent, thresholds.max_gap)
   }
 
-  claim every run in result { run.source < lineup.standing }
+  claim every run in result { run.source < lineup.standing.size }
 
+  witnesses = lineup.witnesses()
   Race.all
-    .filter_map(race => best_at(session, lineup, race, any_descent, thresholds))
+    .filter_map(race => best_at(session, lineup, witnesses, race, any_descent, thresholds))
     .filter(run => run.descent > thresholds.allowed_descent(run.race.length))
 }
 
@@ -126,10 +138,12 @@ pub fn downhill_runs(session: Session, lineup: Lineup, thresholds: Thresholds) -
 fn best_at(
   session: Session,
   lineup: Lineup,
+  witnesses: [Recording],
   race: Race,
   allowed: Size,
   thresholds: Thresholds,
 ) -> Effort? {
+  proved require witnesses == everyone_in(lineup)
   claim if result is some(effort) {
     effort.race == race and is_fair(effort, session, lineup, allowed, thresholds.max_gap)
   }
@@ -141,7 +155,7 @@ fn best_at(
   }
 
   var best: Effort? = none, searched = List<Span>()
-  for source, recording in lineup.recordings[..lineup.standing] {
+  for source, recording in lineup.standing {
     invariant source > 0 or searched.is_empty()
     invariant source == 0 or every stretch: Stretch {
       if counts_in(session, lineup, 0, stretch, race, allowed, thresholds.max_gap) {
@@ -150,11 +164,11 @@ fn best_at(
     }
 
     if recording.conditions.venue != session.conditions().venue { continue }
-    if not knows_ground(recording, lineup.recordings[..lineup.standing]) { continue }
+    if not knows_ground(recording, lineup.standing) { continue }
 
-    hills = Hills(lineup.recordings, source, allowed, thresholds)
+    hills = Hills(witnesses, source, allowed, thresholds)
     found = stretches.fastest(hills, race.length, searched)
-    is_last = source == lineup.standing - 1
+    is_last = source == lineup.standing.size - 1
     if not is_last and recording.has_odometer() {
       searched.append(stretches.unbroken_spans(recording, thresholds))
     }
@@ -175,7 +189,7 @@ fn Effort.new(
   stretch: Stretch,
 ) -> Effort {
   source = hills.source
-  samples = lineup.recordings[source].samples
+  samples = lineup.standing[source].samples
   steps = timeline.between(session.steps, samples[stretch.first].time, samples[stretch.last].time)
   Effort {
     race,
@@ -183,7 +197,7 @@ fn Effort.new(
     conditions: session.conditions(),
     source,
     stretch,
-    descent: hills.descent(stretch, lineup.struck),
+    descent: lineup.descent(hills, stretch),
     pushes_per_minute: Totals.of(steps, step => step.phase != :moving).pushes_per_minute(),
     heart_rate: Totals.of(steps, _ => true).heart_rate(),
   }

@@ -273,11 +273,10 @@ proof fn falls_are_found(
   claim keeps_descent(own, witness, stretch, allowed, max_gap) == (since <= first)
 }
 
-// The greatest fall that any recording holds against the stretch, apart from those named `struck`.
-pub fn Hills.descent(self, stretch: Stretch, struck: [Text]) -> Int {
+// The greatest fall that any of the first `witnesses` recordings holds against the stretch.
+pub fn Hills.descent(self, stretch: Stretch, witnesses: Size) -> Int {
   var greatest = 0
-  for other, witness in @recordings {
-    if struck.has(witness.file) { continue }
+  for other, witness in @recordings[..witnesses] {
     last = point_at(witness, @recordings[@source].samples[stretch.last].time) else continue
     first = @first_held(other, stretch) else continue
     greatest = max(greatest, terrain.greatest_fall(witness.profile[first..last + 1]))

@@ -1,44 +1,60 @@
-// Says which of a session's recordings may time its efforts, and how far each is trusted.
-import ./recording { Recording }
+// Says which recordings may time a session's efforts, and which only bear witness to a hill.
+import ./hills { Hills }
+import ./recording { Recording, Stretch }
 import ./thresholds { Thresholds }
 import ./trust { by_trust }
 
-// The first `standing` recordings may time an effort, and are trusted as they would be without the
-// rest. The rest are the session's struck ones, and then those that ended just before it. They're
-// here, as the least trusted, because a hill that only one of them recorded is still a hill.
+// Only the standing recordings may time an effort. The rest are here because a hill that only one
+// of them recorded is still a hill.
 pub data Lineup {
-  recordings: List<Recording>,
-  standing: Size,
-  struck: List<Text>,  // The names of the recordings that are struck out.
-} where standing <= recordings.size
-
-// True if it has each of the members, so that no hill is lost, and just the unstruck ones stand.
-pub spec fn is_lineup_of(lineup: Lineup, members: [Recording], struck: [Text]) -> Bool {
-  if not lineup.standing <= members.size <= lineup.recordings.size { return false }
-  own = lineup.recordings[..members.size]
-  is_permutation(own, members)
-    and every at, each in own { (at < lineup.standing) == not struck.has(each.file) }
+  standing: List<Recording> = [],  // The session's own that aren't struck, most trusted first.
+  struck: List<Recording> = [],    // The session's own that are.
+  earlier: List<Recording> = [],   // Those that ended just before the session, and aren't struck.
+  struck_earlier: List<Recording> = [],
 }
 
+// True if it has each of the members, so that no hill is lost, and just the unstruck ones stand.
+pub spec fn is_lineup_of(lineup: Lineup, members: [Recording], names: [Text]) -> Bool {
+  is_permutation(lineup.standing + lineup.struck, members)
+    and (every each in lineup.standing { not names.has(each.file) })
+    and every each in lineup.struck { names.has(each.file) }
+}
+
+// `names` are those of the struck recordings. The others are trusted as they would be without them.
 pub fn Lineup.new(
   members: [Recording],
-  struck: [Text],
+  names: [Text],
   thresholds: Thresholds,
   earlier: [Recording] = [],
 ) -> Lineup {
-  claim is_lineup_of(result, members, struck) and result.recordings[members.size..] == earlier
-  claim result.recordings[..result.standing]
-    == by_trust(members.filter(each => not struck.has(each.file)), thresholds)
-
-  claim if every each in members { not struck.has(each.file) } {
-    result.recordings[..members.size] == by_trust(members, thresholds)
+  claim is_lineup_of(result, members, names)
+  claim is_permutation(result.earlier + result.struck_earlier, earlier)
+  claim result.standing == by_trust(members.filter(each => not names.has(each.file)), thresholds)
+  claim if every each in members { not names.has(each.file) } {
+    result.standing == by_trust(members, thresholds)
   }
 
-  standing = by_trust(members.filter(each => not struck.has(each.file)), thresholds)
-  witnesses = members.filter(each => struck.has(each.file))
-  spec kept = members.filter(each => not struck.has(each.file))
-  prove is_permutation(kept + witnesses, members)
-  prove is_permutation(standing + witnesses, kept + witnesses)
-  prove every each in standing { not struck.has(each.file) }
-  Lineup { standing: standing.size, recordings: standing + witnesses + earlier, struck }
+  standing = by_trust(members.filter(each => not names.has(each.file)), thresholds)
+  struck = members.filter(each => names.has(each.file))
+  spec kept = members.filter(each => not names.has(each.file))
+  prove is_permutation(kept + struck, members)
+  prove is_permutation(standing + struck, kept + struck)
+  prove every each in standing { not names.has(each.file) }
+  Lineup {
+    standing,
+    struck,
+    earlier: earlier.filter(each => not names.has(each.file)),
+    struck_earlier: earlier.filter(each => names.has(each.file)),
+  }
+}
+
+// All whose hills count, in the order that `Hills` takes them. Each that stands is more trusted
+// than those after it, and keeps its position.
+pub fn Lineup.witnesses(self) -> List<Recording> {
+  @standing + @earlier + @struck + @struck_earlier
+}
+
+// The descent that's shown, which is never a struck recording's. `hills` must be of the witnesses.
+pub fn Lineup.descent(self, hills: Hills, stretch: Stretch) -> Int {
+  hills.descent(stretch, @standing.size + @earlier.size)
 }

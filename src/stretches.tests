@@ -6,7 +6,7 @@ fn fastest_fair(recording: Recording, length: Size) -> Stretch? {
 }
 
 fn descent_of(stretch: Stretch, recording: Recording) -> Int {
-  Hills([recording], 0, 1000, Thresholds {}).descent(stretch, struck: [])
+  Hills([recording], 0, 1000, Thresholds {}).descent(stretch, witnesses: 1)
 }
 
 fn best_time(legs: [Leg]) -> Duration? { fastest_fair(record(legs), 100_000)?.time }

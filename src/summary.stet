@@ -49,7 +49,7 @@ spec fn is_faithful(summary: Summary, thresholds: Thresholds) -> Bool {
     and summary.totals.distance == session.distance.total
     and is_level_pushing_of(summary.level_pushing, session.steps)
     and are_efforts_of(summary.efforts, session, summary.lineup, thresholds)
-    and every run in summary.downhill_runs { run.source < summary.lineup.standing }
+    and every run in summary.downhill_runs { run.source < summary.lineup.standing.size }
 }
 
 // True if the efforts were found from the session's own recordings, which keep their order of trust
@@ -57,22 +57,20 @@ spec fn is_faithful(summary: Summary, thresholds: Thresholds) -> Bool {
 spec fn is_lined_up(summary: Summary, struck: [Text]) -> Bool {
   recordings = summary.session.recordings
   is_lineup_of(summary.lineup, recordings, struck)
-    and (summary.lineup.recordings[..recordings.size] == recordings
-      or any each in recordings { struck.has(each.file) })
+    and (summary.lineup.standing == recordings or any each in recordings { struck.has(each.file) })
 }
 
 // True if the other hills that count against its efforts are those of just the recordings that
 // ended two minutes or less before it.
 spec fn looks_back(summary: Summary, season: [Recording]) -> Bool {
   own = summary.session.recordings
-  if summary.lineup.recordings.size < own.size { return false }
-  earlier = summary.lineup.recordings[own.size..]
+  earlier = summary.lineup.earlier + summary.lineup.struck_earlier
   (every each in earlier { is_just_before(each, own) })
     and every each in season { not is_just_before(each, own) or earlier.has(each) }
 }
 
 spec fn is_unstruck(effort: Effort, summary: Summary, struck: [Text]) -> Bool {
-  summary.lineup.recordings.get(effort.source) is some(timer) and not struck.has(timer.file)
+  summary.lineup.standing.get(effort.source) is some(timer) and not struck.has(timer.file)
 }
 
 // True if it has just the ground of the level pushing steps that have one, and no more than their
@@ -185,7 +183,7 @@ pub proof fn striking_keeps_the_load(
 proof fn stays_lined_up(summary: Summary, members: [Recording], struck: [Text]) {
   require is_lineup_of(summary.lineup, members, struck)
   require is_permutation(recordings_of(summary), members)
-  require summary.lineup.recordings[..members.size] == summary.session.recordings
+  require summary.lineup.standing == summary.session.recordings
     or any each in members { struck.has(each.file) }
   claim is_lined_up(summary, struck)
 }
@@ -198,8 +196,7 @@ proof fn still_looks_back(
   season: [Recording],
 ) {
   require is_permutation(recordings_of(summary), members)
-  require members.size <= summary.lineup.recordings.size
-    and summary.lineup.recordings[members.size..] == earlier
+  require is_permutation(summary.lineup.earlier + summary.lineup.struck_earlier, earlier)
   require is_permutation(groups.flat_map(each => each), season)
   require every each in earlier { is_just_before(each, members) }
   require every others in groups {
@@ -265,7 +262,7 @@ fn load_of(session: Session, thresholds: Thresholds) -> Summary {
 
   Summary {
     session: proof_only(session),
-    lineup: proof_only(Lineup { recordings: [], standing: 0, struck: [] }),
+    lineup: proof_only(Lineup {}),
     date: session.date,
     conditions,
     files: session.recordings.map(each => each.file),
