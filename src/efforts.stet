@@ -104,16 +104,18 @@ pub fn best_efforts(session: Session, lineup: Lineup, thresholds: Thresholds) ->
   claim are_efforts_of(result, session, lineup, thresholds)
 
   witnesses = lineup.witnesses()
-  Race.all.filter_map(
-    race => best_at(
-      session,
-      lineup,
-      witnesses,
-      race,
-      thresholds.allowed_descent(race.length),
-      thresholds,
-    )
-  )
+  var found = List<Effort>()
+  for at, race in Race.all {
+    invariant every effort in found { Int(effort.race) < at }
+    invariant found.all_distinct(effort => effort.race)
+
+    allowed = thresholds.allowed_descent(race.length)
+    if best_at(session, lineup, witnesses, race, allowed, thresholds) is some(effort) {
+      found.push(effort)
+    }
+  }
+
+  found
 }
 
 // No two heights are further apart than this.

@@ -3,7 +3,7 @@ import time
 import ./diary_file
 import ./helpers { activity_of, at_second, export_of }
 import ./report { Section }
-import ./summary
+import ./seasons
 import ./thresholds { Thresholds }
 
 // The rows are as `activity_of` takes them, and begin on line 3.
@@ -56,7 +56,7 @@ test "rollers' heights are ignored, as in a CSV" {
 
 // Returns the whole review without any +, and whether it had one.
 fn review(recording: Recording) -> (Text, Bool) {
-  var season = summary.summarize([recording], Thresholds {})
+  var season = seasons.summarize([recording], Thresholds {})
   had_plus = replace(edit season[0].lacks_pushes, false)
   (report.render(season, Section.all, 3, 30), had_plus)
 }

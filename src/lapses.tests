@@ -2,7 +2,7 @@ import zone { Zone }
 import ./diary_file
 import ./exports
 import ./helpers { Leg, activity_of, export_of, record }
-import ./summary
+import ./seasons
 import ./tcx
 
 // What a watch wrote for 10 s of a ride, or for a longer silence.
@@ -36,7 +36,7 @@ fn uncounted(recordings: [Recording]) -> Duration? {
 }
 
 fn lacks_pushes(recordings: [Recording]) -> Bool {
-  summary.summarize(recordings, Thresholds {})[0].lacks_pushes
+  seasons.summarize(recordings, Thresholds {})[0].lacks_pushes
 }
 
 // Each spell, and whether a push counter ran through it.

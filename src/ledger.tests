@@ -1,10 +1,10 @@
 import ./helpers { Leg, record, without_heights }
-import ./summary
+import ./seasons
 import ./thresholds { Thresholds }
 
 // The pushes and the whole metres of the one session.
 fn totals(recordings: [Recording]) -> (Int, Int) {
-  [only] = summary.summarize(recordings, Thresholds {}) else panic("these overlap")
+  [only] = seasons.summarize(recordings, Thresholds {}) else panic("these overlap")
   (only.totals.pushes, only.totals.distance / 1000)
 }
 

@@ -1,12 +1,13 @@
 import ./conditions { Venue }
 import ./efforts { Effort }
 import ./helpers { Leg, Moves, at_height, legs_of, part_of, record, ride_of, without_heights }
+import ./seasons
 import ./summary { Summary }
 import ./weeks
 
 // Reviews one session, with the recording that's named "bad" struck out.
 fn with_strike(recordings: [Recording]) -> Summary {
-  [only] = summary.summarize(recordings, Thresholds {}, ["bad"]) else panic("these overlap")
+  [only] = seasons.summarize(recordings, Thresholds {}, ["bad"]) else panic("these overlap")
   only
 }
 
@@ -87,7 +88,7 @@ test "but for its hills, the efforts are as if a struck recording weren't there"
   venue: Venue,
 ) {
   others = [device("a", moves[0], sensors[0], venue), device("b", moves[1], sensors[1], venue)]
-  without = summary.summarize(others, Thresholds {})[0]
+  without = seasons.summarize(others, Thresholds {})[0]
   var bad = device("bad", moves[2], sensors[2], venue)
   expect results(with_strike([bad, others[0], others[1]]).downhill_runs)
     == results(without.downhill_runs)
@@ -105,7 +106,7 @@ test "a strike lets no effort past a hill of the real ride" (
   whole = ride_of(before + both + after)
   early = Recording { ..part_of(whole, 0, before.size + both.size), file: "bad" }
   late = part_of(whole, before.size, both.size + after.size)
-  unstruck = summary.summarize([early, late], Thresholds {})[0].efforts
+  unstruck = seasons.summarize([early, late], Thresholds {})[0].efforts
   for effort in with_strike([early, late]).efforts {
     expect unstruck.any(
       fair => fair.race == effort.race and fair.stretch.time <= effort.stretch.time
@@ -122,7 +123,7 @@ test "a strike changes nothing in a session or a week but the efforts" (
     device("a", moves[0], sensors[0], venues[0]),
     device("bad", moves[1], sensors[1], venues[1]),
   ]
-  (plain, struck) = (summary.summarize(both, Thresholds {})[0], with_strike(both))
+  (plain, struck) = (seasons.summarize(both, Thresholds {})[0], with_strike(both))
   expect struck.totals == plain.totals and struck.level_pushing == plain.level_pushing
   expect struck.phase_times == plain.phase_times and struck.lacks_pushes == plain.lacks_pushes
   expect struck.files == plain.files and struck.disputed_files == plain.disputed_files
@@ -133,7 +134,7 @@ test "a strike changes nothing in a session or a week but the efforts" (
 test "a struck recording's hill counts against the next session, but isn't shown there" {
   above = record([Leg { steps: 8, rise: -1000 }], 0, each("bad", "good"))
   below = record([Leg { steps: 20 }], 60)
-  found = summary.summarize([above, below], Thresholds {}, ["bad"])[1]
+  found = seasons.summarize([above, below], Thresholds {}, ["bad"])[1]
   expect found.efforts.is_empty() and found.level_pushing.time == 0s
   expect found.downhill_runs.map(run => run.descent)
     == if above.file == "bad" { [] } else { [8000] }

@@ -13,6 +13,7 @@ import ./exports
 import ./recording { Recording }
 import ./recording_file { Damage }
 import ./report { Section }
+import ./seasons
 import ./strikes
 import ./summary { Summary }
 import ./tcx
@@ -225,7 +226,7 @@ fn main() -> u8 {
 
   warn_of_stuck_altimeters(recordings)
   struck = strikes.struck(options.strike, recordings)
-  season = summary.summarize(recordings, options.thresholds(), struck)
+  season = seasons.summarize(recordings, options.thresholds(), struck)
   warn_of_disputes(season)
   sections = Section.all.filter(section => options.show.is_empty() or options.show.has(section))
   review = report.render(season, sections, options.top, options.spike, struck.size)

@@ -252,7 +252,7 @@ test "no blank cells let an effort past a hill" (before: Moves, blank: Moves, af
   file = file_of("road", legs_of(before + blank + after))
   blanked = with_blanks(file, each(1, 4), before.size, before.size + blank.size - 1)
   whole = [recording_file.parse("a", file)]
-  for effort in summary.summarize([recording_file.parse("a", blanked)], Thresholds {})[0].efforts {
+  for effort in seasons.summarize([recording_file.parse("a", blanked)], Thresholds {})[0].efforts {
     var stretch = copy effort.stretch
     if stretch.first >= before.size { stretch.first += blank.size }
     if stretch.last >= before.size { stretch.last += blank.size }
@@ -288,7 +288,7 @@ test "pushes get a + just when she rolled for over a minute with no counter" (
 }
 
 fn lacks_pushes(recordings: [Recording]) -> Bool {
-  summary.summarize(recordings, Thresholds {})[0].lacks_pushes
+  seasons.summarize(recordings, Thresholds {})[0].lacks_pushes
 }
 
 fn stuck_warning(file: Str) -> Text {
@@ -366,7 +366,7 @@ test "an altimeter that sticks anywhere gives no time and no level ground" (
   // A device that measured a track makes a session look again at which ones have heights.
   phone = recording_file.parse("phone", file_of("track", [Leg { rise: 100, pushes: 0 }]))
   for devices in 1..=2 {
-    found = summary.summarize([watch, phone][..devices], Thresholds {})[0]
+    found = seasons.summarize([watch, phone][..devices], Thresholds {})[0]
     expect found.efforts.is_empty() and found.downhill_runs.is_empty()
     expect found.lacks_heights and found.level_pushing.time == 0s
   }
@@ -376,7 +376,7 @@ test "a stuck watch is trusted after a phone with heights, but its hill still co
   ride = [Leg { steps: 10, seconds: 10, mm: 200_000 }, Leg { steps: 8, rise: -1000 }, Leg {}]
   watch = recording_file.parse("watch", file_of("road", ride))
   phone = recording_file.parse("phone", file_of("road", [Leg { steps: 20, rise: 10 }], 108))
-  found = summary.summarize([watch, phone], Thresholds {})[0]
+  found = seasons.summarize([watch, phone], Thresholds {})[0]
   expect found.files == ["phone", "watch"] and found.efforts.is_empty()
   expect found.downhill_runs.map(run => run.descent) == [8000] and found.level_pushing.time == 0s
 }
@@ -1078,7 +1078,7 @@ test "wherever a distance sticks, and whatever is blank, no time is faster than 
   (column, rise) = (each(2, 4), each(0, -200))
   var file = file_of("road", (legs + [Leg { steps: 20 }]).map(leg => Leg { ..leg, rise }))
   for (first, last) in blanks { file = with_blanks(file, column, first, last) }
-  found = summary.summarize([recording_file.parse("a", file)], Thresholds {})[0]
+  found = seasons.summarize([recording_file.parse("a", file)], Thresholds {})[0]
   timed = found.efforts + found.downhill_runs
   expect timed.any(effort => effort.race == :m100)
   expect timed.all(effort => 5 * effort.stretch.time.ms() >= effort.race.length)
@@ -1176,7 +1176,7 @@ test "however often its distance updates, a steady ride has its true speed and n
   // A sensor with no heights has its ground from a phone, whose own distance has no say.
   watch = recording_file.parse("watch", file)
   sensor = without_heights(record([Leg { steps: second }]))
-  found = summary.summarize([watch], Thresholds {})[0]
+  found = seasons.summarize([watch], Thresholds {})[0]
   long = updates.filter(update => update.seconds > 5)
   measured = if has_counter { second - long.sum(update => update.seconds) } else { 0 }
   expect (found.level_pushing.time, found.level_pushing.distance)
@@ -1185,7 +1185,7 @@ test "however often its distance updates, a steady ride has its true speed and n
   expect found.time_in(:resting)
     == if has_counter { 0s } else { 5s * long.count(each => not each.is_blank) }
   if not has_counter {
-    expect summary.summarize([watch, sensor], Thresholds {})[0].level_pushing.time == 1s * second
+    expect seasons.summarize([watch, sensor], Thresholds {})[0].level_pushing.time == 1s * second
   }
 }
 
@@ -1197,7 +1197,7 @@ test "a standstill that only rows with a blank show is left out of level pushing
     Leg { steps: 10 },
   ]
   file = with_blanks(file_of("road", legs), each(2, 4), 10, 15)
-  level = summary.summarize([recording_file.parse("a", file)], Thresholds {})[0].level_pushing
+  level = seasons.summarize([recording_file.parse("a", file)], Thresholds {})[0].level_pushing
   expect (level.time, level.distance) == (19s, 95_000)
 }
 

@@ -1,9 +1,10 @@
 import ./helpers { Leg, day, record }
 import ./recording { Recording }
+import ./seasons
 import ./thresholds { Thresholds }
 
 fn months_of(recordings: [Recording]) -> List<List<Month>> {
-  season = summary.summarize(recordings, Thresholds {})
+  season = seasons.summarize(recordings, Thresholds {})
   conditions_in(season).map(conditions => of(season, conditions))
 }
 

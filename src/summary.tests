@@ -1,10 +1,12 @@
 import random
 import ./conditions { Venue }
+import ./grouping { group }
 import ./helpers {
   Leg, Move, Moves, day, legs_of, part_of, record, ride_of, with_samples, without_heights,
 }
 import ./hills { Hills }
-import ./recording { Distance, Sample, Stretch }
+import ./recording { Distance, Recording, Sample, Stretch }
+import ./seasons { summarize }
 
 fn summary_of(recordings: [Recording]) -> Summary { summarize(recordings, Thresholds {})[0] }
 

@@ -1,10 +1,11 @@
 import ./helpers { Leg, day, record }
+import ./seasons
 import ./thresholds { Thresholds }
 
 // Each session is its day, counting from a Monday, and its pushes.
 fn weeks_of(sessions: [(Int, Int)]) -> List<Week> {
   recordings = sessions.map(((days, pushes)) => record([Leg { pushes }], days * day))
-  of(summary.summarize(recordings, Thresholds {}))
+  of(seasons.summarize(recordings, Thresholds {}))
 }
 
 fn last_trend(sessions: [(Int, Int)]) -> Trend {
@@ -22,7 +23,7 @@ test "a week runs from Monday to Sunday, even over New Year" {
 test "a week adds up its sessions, and lacks pushes if any of them does" {
   legs = [Leg { steps: 2 }, Leg { pushes: 0 }, Leg { steps: 4 }]
   rides = List.filled_by(3, at => record([legs[at]], at * day))
-  week = of(summary.summarize(rides, Thresholds {}))[0]
+  week = of(seasons.summarize(rides, Thresholds {}))[0]
   expect (week.distance, week.pushing_time, week.pushes, week.lacks_pushes) == (35_000, 6s, 6, true)
 }
 
