@@ -6,7 +6,7 @@ import ./recording { Recording }
 import ./split_gaps { is_split, uncovered_parts }
 import ./thresholds { Thresholds }
 import ./timeline {
-  Step, Totals, between, distance_in, ends_no_standstill, in_order, is_counted_by, pushes_in,
+  Step, between, distance_in, ends_no_standstill, in_order, is_counted_by, pushes_in,
 }
 import ./trust
 
@@ -20,42 +20,48 @@ pub spec fn none_ends_standstill(steps: [Step]) -> Bool {
   every step in steps { not step.ends_standstill() }
 }
 
-// Returns the session's steps, and each recording's split gaps.
-pub fn merge(
-  recordings: [Recording],
-  earlier: [Recording],
-  thresholds: Thresholds,
-) -> (List<Step>, List<List<Step>>) {
+pub data Merged {
+  steps: List<Step>,
+  own_steps: List<List<Step>>,   // All of each recording's, whether or not the session uses them.
+  split_gaps: List<List<Step>>,  // Those of them that are split gaps.
+}
+
+pub fn merge(recordings: [Recording], earlier: [Recording], thresholds: Thresholds) -> Merged {
   require recordings.size > 0
-  claim in_order(result.0) and are_counted_by(result.1, recordings)
-  claim pushes_in(result.0) >= recordings[0].pushes()
-  claim distance_in(result.0) >= recordings[0].distance()
+  claim in_order(result.steps) and are_counted_by(result.split_gaps, recordings)
+  claim pushes_in(result.steps) >= recordings[0].pushes()
+  claim distance_in(result.steps) >= recordings[0].distance()
   claim if recordings.size == 1 {
-    pushes_in(result.0) == recordings[0].pushes()
-      and distance_in(result.0) == recordings[0].distance()
-      and every gaps in result.1 { gaps.is_empty() }
+    pushes_in(result.steps) == recordings[0].pushes()
+      and distance_in(result.steps) == recordings[0].distance()
+      and every gaps in result.split_gaps { gaps.is_empty() }
   }
 
-  claim are_unmixed(result.0, recordings)
-  claim if every each in recordings { ends_no_standstill(each) } { none_ends_standstill(result.0) }
+  claim are_unmixed(result.steps, recordings)
+  claim if every each in recordings { ends_no_standstill(each) } {
+    none_ends_standstill(result.steps)
+  }
 
   witnesses = recordings + earlier
-  levels =
-    List.filled_by(recordings.size, source => levels_of(recordings, witnesses, source, thresholds))
-  var steps = timeline.steps_of(recordings[0], levels[0], thresholds)
+  own_steps = List.filled_by(recordings.size, source => {
+    levels = levels_of(recordings, witnesses, source, thresholds)
+    timeline.steps_of(recordings[source], source, levels, thresholds)
+  })
+
+  var steps = copy own_steps[0]
   var split_gaps: List<List<Step>> = [[]]
   for source in 1..recordings.size {
-    others = timeline.steps_of(recordings[source], levels[source], thresholds)
+    others = own_steps[source]
     kept = improve(steps, others)
     split_gaps.push(others.filter(step => is_split(step, kept)))
     steps = fill_in(kept, others)
   }
 
   for gaps in split_gaps {
-    if not gaps.is_empty() { steps = add_time_of(gaps, steps) }
+    if not gaps.is_empty() { steps = fill_in(steps, uncovered_parts(gaps, steps)) }
   }
 
-  (steps, split_gaps)
+  Merged { steps, own_steps, split_gaps }
 }
 
 // Level steps make up a month's speed, so a recording of another venue, or of no distance, has
@@ -146,8 +152,6 @@ fn fill_gap(gap: Step, others: [Step], earlier: [Step]) -> List<Step> {
   is_same = pushes == gap.pushes and distance == gap.distance
   if pushes >= gap.pushes and distance >= gap.distance and not is_same { return inside }
   moved = inside.first_where(step => step.distance > 0)
-  seen = Totals.of(inside, _ => true)
-  uncounted = max(0s, gap.uncounted - (seen.time - seen.uncounted))
   [
     Step {
       ..gap,
@@ -158,7 +162,6 @@ fn fill_gap(gap: Step, others: [Step], earlier: [Step]) -> List<Step> {
       } else {
         gap.last_moved
       },
-      uncounted,
     },
   ]
 }
@@ -202,31 +205,4 @@ fn fill_in(kept: [Step], others: [Step]) -> List<Step> {
   }
 
   steps
-}
-
-// Adds the time in these gaps that no step has, but none of their counts. A gap with pushes shows
-// that a counter was running, even where a step's own device had none.
-fn add_time_of(gaps: [Step], kept: [Step]) -> List<Step> {
-  proved require in_order(kept)
-  claim in_order(result)
-  claim pushes_in(result) >= pushes_in(kept) and distance_in(result) >= distance_in(kept)
-  claim every step in result { step.phase == :gap or counts_as_in(step, kept) }
-  claim if none_ends_standstill(kept) { none_ends_standstill(result) }
-
-  counted = kept.map(step => Step {
-    ..step,
-    uncounted: min(step.uncounted, step.duration() - time_counted(step, gaps)),
-  })
-
-  fill_in(counted, uncovered_parts(gaps, kept))
-}
-
-// How much of the step's time is in gaps that have pushes.
-fn time_counted(step: Step, gaps: [Step]) -> Duration {
-  var total = 0s
-  for gap in timeline.overlapping(gaps, step.start, step.end) {
-    if gap.pushes > 0 { total += min(step.end, gap.end) - max(step.start, gap.start) }
-  }
-
-  total
 }

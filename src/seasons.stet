@@ -30,10 +30,7 @@ pub fn summarize(
   // Nothing else depends on what's struck.
   claim result.size == group(old recordings).size
   claim every at in 0..result.size {
-    have_same_load(
-      result[at],
-      load_of(session_of(group(old recordings), at, thresholds), thresholds),
-    )
+    have_same_load(result[at], load_of(session_of(group(old recordings), at, thresholds)))
   }
 
   // Each recording is in exactly one summary, along with just those that it's joined to in time.
@@ -48,7 +45,7 @@ pub fn summarize(
     invariant is_permutation(summaries.flat_map(recordings_of), groups[..at].flat_map(each => each))
 
     invariant every done, summary in summaries {
-      have_same_load(summary, load_of(session_of(groups, done, thresholds), thresholds))
+      have_same_load(summary, load_of(session_of(groups, done, thresholds)))
     }
 
     invariant every summary in summaries { looks_back(summary, old recordings) }

@@ -2,7 +2,7 @@
 import time
 import ./conditions { Conditions }
 import ./ledger { Ledger, counts_once, loses_nothing }
-import ./merging { are_unmixed, merge, none_ends_standstill }
+import ./merging { Merged, are_unmixed, merge, none_ends_standstill }
 import ./recording { Recording }
 import ./thresholds { Thresholds }
 import ./timeline { Step, distance_in, ends_no_standstill, in_order, pushes_in }
@@ -12,7 +12,8 @@ pub type Session {
   pub readonly date: time.Date,
   pub readonly recordings: List<Recording>,  // The most trusted is first.
   pub readonly steps: List<Step>,
-  pub readonly split_gaps: List<List<Step>>,  // A list for each recording.
+  pub readonly own_steps: List<List<Step>>,  // These two have a list for each recording.
+  pub readonly split_gaps: List<List<Step>>,
   pub readonly pushes: Ledger,
   pub readonly distance: Ledger,
 } where recordings.size > 0
@@ -60,13 +61,14 @@ pub fn Session.new(
 
   ranked = by_trust(recordings, thresholds)
   date = ranked.min_by(recording => recording.start())?.date else panic("a group isn't empty")
-  (steps, split_gaps) = merge(ranked, earlier, thresholds)
+  Merged { steps, own_steps, split_gaps } = take merge(ranked, earlier, thresholds)
   Session {
     date,
     pushes: Ledger(:pushes, ranked, steps, split_gaps),
     distance: Ledger(:distance, ranked, steps, split_gaps),
     recordings: ranked,
     steps,
+    own_steps,
     split_gaps,
   }
 }

@@ -34,6 +34,5 @@ pub fn uncovered_parts(gaps: [Step], kept: [Step]) -> List<Step> {
 }
 
 fn empty_part(gap: Step, start: Moment, end: Moment) -> Step {
-  uncounted = min(gap.uncounted, end - start)
-  Step { ..gap, start, end, phase: :gap, pushes: 0, distance: 0, uncounted }
+  Step { ..gap, start, end, phase: :gap, pushes: 0, distance: 0 }
 }

@@ -2,17 +2,14 @@
 import time
 import ./conditions { Conditions }
 import ./efforts { Effort, are_efforts_of }
-import ./lapses
 import ./lineup { Lineup }
 import ./sessions { Session }
 import ./thresholds { Thresholds }
 import ./timeline { Phase, Step, Totals }
 import ./trust
+import ./uncounted
 
 part summary_rules
-
-// Two devices are never started at once, so this much movement without a counter isn't remarked on.
-const uncounted_grace = 1m
 
 pub data Summary {
   session: ProofOnly<Session>,  // Only claims can read this, so its samples take no memory.
@@ -40,10 +37,10 @@ pub fn Summary.unknown_time(self) -> Duration {
 
 pub fn Summary.new(session: Session, lineup: Lineup, thresholds: Thresholds) -> Summary {
   claim result.session == session and result.lineup == lineup and is_faithful(result, thresholds)
-  claim have_same_load(result, load_of(session, thresholds))
+  claim have_same_load(result, load_of(session))
 
   Summary {
-    ..load_of(session, thresholds),
+    ..load_of(session),
     lineup: proof_only(lineup),
     efforts: efforts.best_efforts(session, lineup, thresholds),
     downhill_runs: efforts.downhill_runs(session, lineup, thresholds),
@@ -51,7 +48,7 @@ pub fn Summary.new(session: Session, lineup: Lineup, thresholds: Thresholds) -> 
 }
 
 // A summary with no efforts, which is the part that no strike can change.
-pub fn load_of(session: Session, thresholds: Thresholds) -> Summary {
+pub fn load_of(session: Session) -> Summary {
   conditions = session.conditions()
   totals = Totals {
     ..Totals.of(session.steps, _ => true),
@@ -73,9 +70,7 @@ pub fn load_of(session: Session, thresholds: Thresholds) -> Summary {
     elapsed: session.elapsed(),
     totals,
     level_pushing: level_pushing(session.steps),
-    lacks_pushes: totals.uncounted > uncounted_grace
-      or (lapses.uncounted_time(session, thresholds) is some(rolled) and rolled > uncounted_grace)
-      or not session.recordings.any(each => each.has_pushes),
+    lacks_pushes: uncounted.lacks_pushes(session),
     phase_times: Phase.all.map(phase => Totals.of(session.steps, step => step.phase == phase).time),
     lacks_heights: not session.recordings.any(
       each => each.conditions.venue == conditions.venue

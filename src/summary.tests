@@ -149,10 +149,12 @@ test "coasting is unknown just when over 15 minutes of it have no push" (drawn: 
   })
 
   found = summary_of([record(legs)])
+  session = Session([record(legs)], Thresholds {})
   frozen = between_pushes.filter(coasted => coasted > 15m).sum(coasted => coasted.seconds())
   expect found.time_in(:coasting).seconds()
     == between_pushes.sum(coasted => coasted.seconds()) - frozen
-  expect found.time_in(:moving).seconds() == frozen and found.totals.uncounted.seconds() == frozen
+  expect found.time_in(:moving).seconds() == frozen
+    and uncounted.uncounted_time(session).seconds() == frozen
   expect found.lacks_pushes == (frozen > 0)
   expect found.time_in(:pushing) == 10s * spells.count(spell => spell == :push)
   expect found.time_in(:resting) == 30s * spells.count(spell => spell == :rest)

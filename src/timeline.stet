@@ -29,6 +29,7 @@ pub data CatchUp {
 }
 
 pub data Step {
+  source: Size,  // Which of its session's recordings it's from.
   start: Moment,
   end: Moment,
   phase: Phase,
@@ -36,7 +37,7 @@ pub data Step {
   last_moved: Moment,  // Its distance may be for any of the time since then.
   ground: Size?,       // What it adds to level pushing, or none if its distance stood still.
   pushes: Size,
-  uncounted: Duration,  // The part in which she was rolling with no push counter.
+  is_uncounted: Bool,  // She was rolling, and its device wasn't counting pushes.
   heart_rate: HeartRate?,
   is_level: Bool?,  // None if the device doesn't know its ground.
   push_catch_up: CatchUp? = none,
@@ -106,7 +107,12 @@ spec fn is_marked_fairly(step: Step) -> Bool {
 
 // A pause, which is a gap in which the device counted nothing, gets no step. `levels` has an entry
 // for each pair of neighbouring samples, or is none if the recording's ground isn't known.
-pub fn steps_of(recording: Recording, levels: List<Bool>?, thresholds: Thresholds) -> List<Step> {
+pub fn steps_of(
+  recording: Recording,
+  source: Size,
+  levels: List<Bool>?,
+  thresholds: Thresholds,
+) -> List<Step> {
   // Each push and millimetre that the device counted is in one step, even if it fell in a gap.
   claim pushes_in(result) == recording.pushes() and distance_in(result) == recording.distance()
   claim in_order(result) and every step in result { is_counted_by(step, recording) }
@@ -132,6 +138,7 @@ pub fn steps_of(recording: Recording, levels: List<Bool>?, thresholds: Threshold
     is_counted = recording.has_pushes and phase != :moving and before.has_count and after.has_count
     gap_start = if at > 1 and phases[at - 2] == :gap { some(samples[at - 2]) } else { none }
     steps.push(Step {
+      source,
       start: before.time,
       end: after.time,
       phase,
@@ -139,11 +146,7 @@ pub fn steps_of(recording: Recording, levels: List<Bool>?, thresholds: Threshold
       last_moved,
       ground: motions[at - 1].ground,
       pushes,
-      uncounted: if motions[at - 1].is_rolling and not is_counted {
-        after.time - before.time
-      } else {
-        0s
-      },
+      is_uncounted: motions[at - 1].is_rolling and not is_counted,
       heart_rate: after.heart_rate,
       is_level: if levels is some(known) { known[at - 1] } else { none },
       push_catch_up: if gap_start is some(first) and pushes_leap(before, after) {
@@ -221,7 +224,6 @@ pub data Totals {
   time: Duration = 0s,
   distance: Int = 0,
   pushes: Int = 0,
-  uncounted: Duration = 0s,
   heart_time: Duration = 0s,  // The part of the time that has a heart rate.
   heart_rate_ms: Int = 0,     // Each heart rate times the milliseconds that it lasted.
 }
@@ -237,7 +239,6 @@ pub fn Totals.of(steps: [Step], include: fn(Step) -> Bool) -> Totals {
     totals.time += step.duration()
     totals.distance += step.distance
     totals.pushes += step.pushes
-    totals.uncounted += step.uncounted
     if step.phase != :gap and step.heart_rate is some(rate) {
       totals.heart_time += step.duration()
       totals.heart_rate_ms += rate * step.duration().ms()
@@ -251,7 +252,6 @@ pub fn Totals.add(edit self, other: Totals) {
   @time += other.time
   @distance += other.distance
   @pushes += other.pushes
-  @uncounted += other.uncounted
   @heart_time += other.heart_time
   @heart_rate_ms += other.heart_rate_ms
 }

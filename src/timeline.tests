@@ -1,7 +1,7 @@
 import ./helpers { Leg, record }
 
 fn steps_in(recording: Recording) -> List<Step> {
-  steps_of(recording, List.filled(recording.samples.size - 1, true), Thresholds {})
+  steps_of(recording, 0, List.filled(recording.samples.size - 1, true), Thresholds {})
 }
 
 fn phases(legs: [Leg]) -> Text {
@@ -79,5 +79,5 @@ test "a counter can fail beside a slow distance, and all of that time is uncount
   update = [Leg { steps: 4, mm: 0, pushes: 0 }, Leg { mm: 25_000, pushes: 0 }]
   ride = record(List.filled(181, update).flat_map(legs => legs) + [Leg {}])
   expect counter_of(ride, Thresholds {}) == :failed
-  expect Totals.of(steps_in(ride), _ => true).uncounted == 905s
+  expect Totals.of(steps_in(ride), step => step.is_uncounted).time == 905s
 }

@@ -2,8 +2,10 @@ import zone { Zone }
 import ./diary_file
 import ./exports
 import ./helpers { Leg, activity_of, export_of, record }
+import ./recording { Recording }
 import ./seasons
 import ./tcx
+import ./thresholds { Thresholds }
 
 // What a watch wrote for 10 s of a ride, or for a longer silence.
 table Spell | seconds: Int | metres: Int | cadence: Str {
@@ -31,11 +33,11 @@ fn ride(spells: [Spell]) -> Recording {
   watch_of(rows)
 }
 
-fn uncounted(recordings: [Recording]) -> Duration? {
-  uncounted_time(Session(recordings, Thresholds {}), Thresholds {})
+fn uncounted(recordings: [Recording]) -> Duration {
+  uncounted_with_lapses(Session(recordings, Thresholds {}))
 }
 
-fn lacks_pushes(recordings: [Recording]) -> Bool {
+fn has_plus(recordings: [Recording]) -> Bool {
   seasons.summarize(recordings, Thresholds {})[0].lacks_pushes
 }
 
@@ -54,20 +56,20 @@ test "a lapse counts just where she rolled and no counter ran" (drawn: Beats) {
     second += spell.seconds
   }
 
-  expect (uncounted(devices) else 0s) == 1s * missed
-  expect lacks_pushes(devices) == (missed > 60)
+  expect uncounted(devices) == 1s * missed
+  expect has_plus(devices) == (missed > 60)
 }
 
 test "a lapse adds to the time before the first reading, and a minute in all gets no +" {
   end = each(70, 71)
   watch = watch_of(["0,0,,,", "30,150,,,60", "40,200,,,60", "{end},350,,,60"])
-  expect lacks_pushes([watch]) == (end == 71)
+  expect has_plus([watch]) == (end == 71)
 }
 
 test "a gap with cadence readings is no lapse, and doesn't hide one beside it" {
   var rows: List<Text> = ["0,0,,,60"]
   for at in 1..=10 { rows.push("{10 * at},,,,60") }
-  expect not lacks_pushes([watch_of(rows + ["110,550,,,60"])])
+  expect not has_plus([watch_of(rows + ["110,550,,,60"])])
   expect uncounted([watch_of(rows + ["170,850,,,60"])]) == 70s
 }
 
@@ -84,4 +86,12 @@ test "another device's gap excuses a lapse only if the session has that gap's pu
   for second in 910..end by 10 { rows.push("{second},,,,60") }
   expect uncounted([watch, watch_of(rows + ["{end},300,,,60"])])
     == if end == 950 { 30s } else { 0s }
+}
+
+test "a gap with no counter loses the time that each less trusted device counted inside it" {
+  (counters, seconds) = each((0, 140), (1, 100), (2, 60), (4, 0))
+  var late = record([Leg { seconds: 140, mm: 700_000, pushes: 0 }, Leg {}])
+  late.samples[0].has_count = false
+  others = List.filled(counters, record([Leg { steps: 40 }], 10))
+  expect uncounted_time(Session([late] + others, Thresholds {})) == 1s * seconds
 }
