@@ -1,5 +1,5 @@
 // Estimates an export's pushes from its cadence.
-import ./recording_file { Row }
+import ./rows { Row }
 import ./spans { Span, without }
 import ./thresholds { is_rolling_speed }
 

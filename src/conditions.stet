@@ -25,6 +25,8 @@ pub fn note_key(note: Str) -> Text { unicode.name_key(note.trim_chars(padding)) 
 
 pub data Surface { venue: Venue, detail: Text }
 
+pub const surface_rule = "the surface must be track, road or roller, with any detail after a comma"
+
 // Reads a note such as "Road, wet".
 pub fn Surface.parse(note: Str) -> Surface? {
   key = note_key(note)

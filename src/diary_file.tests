@@ -16,21 +16,21 @@ test "reads a diary with commas, or a spreadsheet's with semicolons" {
 
 test "a bad line is refused with its number" {
   (line, problem) = each(
-    (",2026-04-07,road,alu", Problem.bad_from),
-    ("2026-02-30,,road,alu", Problem.bad_from),
-    ("2026-04-07 24:00,,road,alu", Problem.bad_from),
-    ("2026-04-07T16:00Z,,road,alu", Problem.bad_from),
-    ("2026-04-07,2026-04-07 18:00,road,alu", Problem.bad_to),
-    ("2026-04-07,2026-04-06,road,alu", Problem.ends_too_soon),
-    ("2026-04-07,,,alu", Problem.bad_surface),
-    ("2026-04-07,,gravel,alu", Problem.bad_surface),
-    ("2026-04-07,,road, ", Problem.blank_chair),
+    (",2026-04-07,road,alu", DiaryProblem.bad_from),
+    ("2026-02-30,,road,alu", DiaryProblem.bad_from),
+    ("2026-04-07 24:00,,road,alu", DiaryProblem.bad_from),
+    ("2026-04-07T16:00Z,,road,alu", DiaryProblem.bad_from),
+    ("2026-04-07,2026-04-07 18:00,road,alu", DiaryProblem.bad_to),
+    ("2026-04-07,2026-04-06,road,alu", DiaryProblem.ends_too_soon),
+    ("2026-04-07,,,alu", DiaryProblem.bad_surface),
+    ("2026-04-07,,gravel,alu", DiaryProblem.bad_surface),
+    ("2026-04-07,,road, ", DiaryProblem.blank_chair),
   )
   expect damage_in("from,to,surface,chair\n2026-04-01,,road,alu\n\n{line}\n") == problem.at(4)
 }
 
 test "a diary needs its columns, but no lines" {
-  expect damage_in(each("", "from,surface,chair\n")) == Problem.diary_columns.at(1)
+  expect damage_in(each("", "from,surface,chair\n")) == DiaryProblem.missing_column.at(1)
   expect damage_in("from,to,surface,chair\n2026-04-07,,road, wet,alu\n")?.line == 2
   expect parse("from,to,surface,chair\n").is_empty()
 }

@@ -1,10 +1,12 @@
 // Makes a recording of an exported activity, by the rules for a CSV's rows.
 import zone { Zone }
+import ./assembly { assemble }
 import ./cadence
 import ./conditions { Notes, Venue }
+import ./damage { Damage }
 import ./diary { Entry, MissingNotes, are_given }
 import ./recording { Cadence, Pushes, Recording }
-import ./recording_file { Cells, Damage, Problem, Row, check_time, filled, parse_row, parse_time }
+import ./rows { Cells, Row, RowProblem, check_time, filled, parse_row, parse_time }
 import ./tcx { Activity, Trackpoint }
 
 // Returns none if the activity has under two rows.
@@ -30,7 +32,7 @@ pub fn to_recording(
   }
 
   count_pushes(edit rows, max_gap)
-  var recording = recording_file.to_recording(name, start.date, conditions, rows, activity.line)
+  var recording = assemble(name, start.date, conditions, rows, activity.line)
   recording.is_estimated = true
   recording.lapses = cadence.lapses(rows, max_gap)
   recording.rolled_in_lapses = cadence.rolled_in(recording.lapses, rows)
@@ -62,8 +64,8 @@ fn Timed.to_row(self, venue: Venue) -> Row {
 
   var row = parse_row(cells, venue)
   if filled(@point.cadence) is some(text) {
-    rate = text.to_int() else fail Problem.bad_cadence.at(row.line)
-    row.cadence = Cadence.of(rate) else fail Problem.bad_cadence.at(row.line)
+    rate = text.to_int() else fail RowProblem.bad_cadence.at(row.line)
+    row.cadence = Cadence.of(rate) else fail RowProblem.bad_cadence.at(row.line)
   }
 
   row
@@ -74,7 +76,7 @@ fn count_pushes(edit rows: List<Row>, max_gap: Duration) {
     // A wrong time gives a wrong count, and it's the time that she has to correct.
     if at > 0 { check_time(rows[at - 1], rows[at]) }
     if count is some(pushes) {
-      rows[at].pushes = Pushes.of(pushes) else fail Problem.bad_pushes.at(rows[at].line)
+      rows[at].pushes = Pushes.of(pushes) else fail RowProblem.bad_pushes.at(rows[at].line)
     }
   }
 }

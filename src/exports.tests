@@ -2,6 +2,7 @@ import random
 import time
 import ./diary_file
 import ./helpers { activity_of, at_second, export_of }
+import ./recording_file
 import ./report { Section }
 import ./seasons
 import ./thresholds { Thresholds }
@@ -31,21 +32,21 @@ test "an activity with no distances has 0 throughout, but just one is too few" {
   found = read(["0,,,90,", "1,,,90,", "2, ,,90,"]) else panic("it has rows")
   expect found.samples.size == 3
     and found.samples.all(each => each.distance == 0 and not each.is_partial)
-  expect damage_in(["0,,,90,", "1,5,,90,"]) == Problem.too_short.at(2)
+  expect damage_in(["0,,,90,", "1,5,,90,"]) == RowProblem.too_short.at(2)
 }
 
 test "a bad cadence, or a value that a CSV would refuse, is refused with its line" {
   (row, problem) = each(
-    ("6,-1,1,90,", Problem.bad_distance),
-    ("6,9,NaN,90,", Problem.bad_height),
-    ("6,9,1,301,", Problem.bad_heart_rate),
-    ("6,9,1,90,255", Problem.bad_cadence),
-    ("6,9,1,90,-1", Problem.bad_cadence),
-    ("6,9,1,90,60.5", Problem.bad_cadence),
-    ("6,4,1,90,", Problem.distance_fell),
-    (",9,1,90,", Problem.bad_time),
-    ("4,9,1,90,60", Problem.time_not_later),
-    ("43206,9,1,90,", Problem.long_silence),
+    ("6,-1,1,90,", RowProblem.bad_distance),
+    ("6,9,NaN,90,", RowProblem.bad_height),
+    ("6,9,1,301,", RowProblem.bad_heart_rate),
+    ("6,9,1,90,255", RowProblem.bad_cadence),
+    ("6,9,1,90,-1", RowProblem.bad_cadence),
+    ("6,9,1,90,60.5", RowProblem.bad_cadence),
+    ("6,4,1,90,", RowProblem.distance_fell),
+    (",9,1,90,", RowProblem.bad_time),
+    ("4,9,1,90,60", RowProblem.time_not_later),
+    ("43206,9,1,90,", RowProblem.long_silence),
   )
   expect damage_in(["5,5,1,90,60", row]) == problem.at(4)
 }

@@ -7,11 +7,12 @@ import io
 import system
 import tzdata
 import zone { Zone }
+import ./damage { Damage }
 import ./diary { Entry, MissingNotes }
 import ./diary_file
 import ./exports
 import ./recording { Recording }
-import ./recording_file { Damage }
+import ./recording_file
 import ./report { Section }
 import ./seasons
 import ./strikes

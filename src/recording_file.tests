@@ -1,3 +1,5 @@
+import ./conditions { Conditions }
+import ./recording { Point, Sample, metre }
 import ./trust { knows_ground }
 
 const header = "time,distance,height,heart_rate,pushes"
@@ -68,33 +70,33 @@ test "rows with blanks are left out, and no push is lost" {
 
 test "a bad row is refused with its line" {
   (row, problem) = each(
-    ("x,1,90,5", Problem.bad_distance),
-    ("-1,1,90,5", Problem.bad_distance),
-    ("1e300,1,90,5", Problem.bad_distance),
-    ("9,NaN,90,5", Problem.bad_height),
-    ("9,10001,90,5", Problem.bad_height),
-    ("9,1,301,5", Problem.bad_heart_rate),
-    ("9,1,x,5", Problem.bad_heart_rate),
-    ("9,1,90,-1", Problem.bad_pushes),
-    ("9,1,90,5.5", Problem.bad_pushes),
-    ("4,1,90,5", Problem.distance_fell),
-    ("9,1,90,4", Problem.pushes_fell),
+    ("x,1,90,5", RowProblem.bad_distance),
+    ("-1,1,90,5", RowProblem.bad_distance),
+    ("1e300,1,90,5", RowProblem.bad_distance),
+    ("9,NaN,90,5", RowProblem.bad_height),
+    ("9,10001,90,5", RowProblem.bad_height),
+    ("9,1,301,5", RowProblem.bad_heart_rate),
+    ("9,1,x,5", RowProblem.bad_heart_rate),
+    ("9,1,90,-1", RowProblem.bad_pushes),
+    ("9,1,90,5.5", RowProblem.bad_pushes),
+    ("4,1,90,5", RowProblem.distance_fell),
+    ("9,1,90,4", RowProblem.pushes_fell),
   )
   expect damage_in(file_of(["5,1,90,5", row])) == problem.at(5)
 }
 
 test "bad notes, times and tables are refused" {
   good = file_of(["0,1,90,0", "5,1,90,1"])
-  expect damage_in("") == Problem.missing_column.at(1)
-  expect damage_in(good.replace("road", "gravel")) == Problem.bad_surface.at(1)
-  expect damage_in("# chair: old\n" + good) == Problem.repeated_note.at(3)
-  expect damage_in(good.replace("distance", "km")) == Problem.missing_column.at(3)
-  expect damage_in(good.replace(":01Z", ":01")) == Problem.bad_time.at(5)
-  expect damage_in(good.replace(":01Z", ":00Z")) == Problem.time_not_later.at(5)
-  expect damage_in(good.replace("09:00:01", "21:00:01")) == Problem.long_silence.at(5)
+  expect damage_in("") == CsvProblem.missing_column.at(1)
+  expect damage_in(good.replace("road", "gravel")) == CsvProblem.bad_surface.at(1)
+  expect damage_in("# chair: old\n" + good) == CsvProblem.repeated_note.at(3)
+  expect damage_in(good.replace("distance", "km")) == CsvProblem.missing_column.at(3)
+  expect damage_in(good.replace(":01Z", ":01")) == RowProblem.bad_time.at(5)
+  expect damage_in(good.replace(":01Z", ":00Z")) == RowProblem.time_not_later.at(5)
+  expect damage_in(good.replace("09:00:01", "21:00:01")) == RowProblem.long_silence.at(5)
   expect damage_in(good.replace("09:00:01", "21:00:00")) is none
-  expect damage_in(file_of([])) == Problem.too_short.at(3)
-  expect damage_in(file_of(["0,1,90,0"])) == Problem.too_short.at(3)
+  expect damage_in(file_of([])) == RowProblem.too_short.at(3)
+  expect damage_in(file_of(["0,1,90,0"])) == RowProblem.too_short.at(3)
   expect damage_in(file_of(["0,1,90,0", "5,1"]))?.line == 5
 }
 

@@ -1,7 +1,14 @@
 // Finds the activities in a TCX file, and the text of their trackpoints' elements.
 import scan { LineIndex }
-import ./recording_file { Damage, Problem }
+import ./damage { Damage }
 import ./xml_file { Element }
+
+table TcxProblem | message: Str {
+  bad_encoding   | "the file isn't in UTF-8, UTF-16 or an 8-bit encoding that it declares"
+  no_activity    | "this export has no activity"
+}
+
+fn TcxProblem.at(self, line: Int) -> Damage { Damage { line, message: @message } }
 
 // A missing element's text is empty.
 pub data Trackpoint {
@@ -16,13 +23,13 @@ pub data Trackpoint {
 pub data Activity { line: Int, trackpoints: List<Trackpoint> }
 
 pub fn activities(file: [u8]) -> List<Activity> fails Damage {
-  text = xml_file.decode(file) else fail Problem.bad_encoding.at(1)
+  text = xml_file.decode(file) else fail TcxProblem.bad_encoding.at(1)
   elements = xml_file.parse(text) catch e {
     fail Damage { line: e.line, message: "this isn't well-formed XML: {e.message}" }
   }
 
   found = find_all(elements, "Activity", 0, elements.size)
-  if found.is_empty() { fail Problem.no_activity.at(1) }
+  if found.is_empty() { fail TcxProblem.no_activity.at(1) }
   lines = LineIndex(text)
   found.map(at => Activity {
     line: lines.line_at(elements[at].offset),

@@ -47,7 +47,7 @@ test "reads the encoding that the file declares" {
   expect activities("\u{feff}" + sample) == activities(sample)
   expect activities(wide) == activities(sample)
   expect activities(latin.replace("UTF-8", "ISO-8859-1")) == activities(sample)
-  expect damage_in(latin) == Problem.bad_encoding.at(1)
+  expect damage_in(latin) == TcxProblem.bad_encoding.at(1)
 }
 
 test "a file that's cut short anywhere is refused" {
@@ -61,5 +61,5 @@ test "XML that isn't well-formed is refused with its line, even where it's ignor
 }
 
 test "a file with no activity is refused" {
-  expect damage_in(sample.replace("Activity", "Workout")) == Problem.no_activity.at(1)
+  expect damage_in(sample.replace("Activity", "Workout")) == TcxProblem.no_activity.at(1)
 }
