@@ -1,7 +1,7 @@
 // Puts a recording together from its rows, whichever kind of file they came from.
 import time
 import ./conditions { Conditions }
-import ./recording { Distance, Height, Mark, Point, Pushes, Recording, Sample, kilometre }
+import ./recording { Distance, Export, Height, Mark, Point, Pushes, Recording, Sample, kilometre }
 import ./rows { Row, RowProblem, check_time }
 
 // Hardly any road keeps exactly the same height for this far.
@@ -14,6 +14,7 @@ pub fn assemble(
   conditions: Conditions,
   rows: [Row],
   line: Int,
+  export: Export? = none,
 ) -> Recording {
   claim if succeeds {
     result.date == date and result.conditions == conditions and result.start() == rows[0].time
@@ -30,6 +31,7 @@ pub fn assemble(
     samples,
     profile: to_profile(rows),
     marks: to_marks(rows),
+    export,
   }
 }
 

@@ -5,12 +5,14 @@ import ./cadence
 import ./conditions { Notes, Venue }
 import ./damage { Damage }
 import ./diary { Entry, MissingNotes, are_given }
-import ./recording { Cadence, Pushes, Recording }
+import ./recording { Cadence, Export, Pushes, Recording }
 import ./rows { Cells, Row, RowProblem, check_time, filled, parse_row, parse_time }
 import ./tcx { Activity, Trackpoint }
 
-// Returns none if the activity has under two rows.
+// `name` is the file's, with any number that the activity has. Returns none if it has under two
+// rows.
 pub fn to_recording(
+  file: Str,
   name: Str,
   activity: Activity,
   entries: [Entry],
@@ -32,11 +34,9 @@ pub fn to_recording(
   }
 
   count_pushes(edit rows, max_gap)
-  var recording = assemble(name, start.date, conditions, rows, activity.line)
-  recording.is_estimated = true
-  recording.lapses = cadence.lapses(rows, max_gap)
-  recording.rolled_in_lapses = cadence.rolled_in(recording.lapses, rows)
-  recording
+  lapses = cadence.lapses(rows, max_gap)
+  export = Export { file, rolled_in_lapses: cadence.rolled_in(lapses, rows), lapses }
+  assemble(name, start.date, conditions, rows, activity.line, export)
 }
 
 data Timed { time: Moment, point: read Trackpoint }

@@ -10,7 +10,14 @@ import ./thresholds { Thresholds }
 // The rows are as `activity_of` takes them, and begin on line 3.
 fn read(rows: [Str], surface: Str = "road") -> Recording? {
   entries = diary_file.parse("from,to,surface,chair\n2026-04-06,,{surface},carbon")
-  to_recording("a", tcx.activities(export_of([activity_of(rows)]))[0], entries, Zone.new_utc(), 10s)
+  to_recording(
+    "a",
+    "a",
+    tcx.activities(export_of([activity_of(rows)]))[0],
+    entries,
+    Zone.new_utc(),
+    10s,
+  )
 }
 
 fn damage_in(rows: [Str], surface: Str = "road") -> Damage? {

@@ -64,8 +64,8 @@ fn millimetres(length: Metres) -> Size { length.units * 10 }
 // What it takes to read a recording, besides its file.
 data Context { diary_file: cli.File?, diary: List<Entry> = [], zone: Zone, max_gap: Duration }
 
-fn Context.recording_of(self, name: Str, activity: tcx.Activity) -> Recording? {
-  exports.to_recording(name, activity, @diary, @zone, @max_gap)
+fn Context.recording_of(self, file: Str, name: Str, activity: tcx.Activity) -> Recording? {
+  exports.to_recording(file, name, activity, @diary, @zone, @max_gap)
 }
 
 // The name is all there is to go by for a link that leads outside its folder. If another path can't
@@ -152,13 +152,13 @@ fn Loaded.read_file(edit self, name: Str, path: Path, context: Context) {
 fn Loaded.add_activities(edit self, file: Str, activities: [tcx.Activity], context: Context) {
   for at, activity in activities {
     name: Text = if activities.size == 1 { file } else { "{file}#{at + 1}" }
-    found = context.recording_of(name, activity) catch MissingNotes(missing) {
+    found = context.recording_of(file, name, activity) catch MissingNotes(missing) {
       @problems.push("{name}: {missing.message()}")
       continue
     }
 
     match take found {
-      some(recording) => @recordings.push(Recording { ..recording, export: file })
+      some(recording) => @recordings.push(recording)
       none => @warnings.push("{name}: this activity has under two rows, and was skipped")
     }
   }

@@ -37,6 +37,13 @@ fn Mark.follows(self, before: Mark) -> Bool { @time > before.time and @distance 
 // A stretch starts at sample `first`, and finishes at sample `last` or on the way to it.
 pub data Stretch { first: Size, last: Size, time: Duration }
 
+// What only an activity of an export has. Its pushes are estimated from a cadence.
+pub data Export {
+  file: Text,                         // The whole export's name, with no activity's number.
+  lapses: List<Span> = [],            // Each time that's too long between two cadence readings.
+  rolled_in_lapses: List<Span> = [],  // The parts of those in which she was rolling.
+}
+
 pub data Recording {
   file: Text,
   date: time.Date,  // The day that it began, by the device's own clock.
@@ -46,10 +53,7 @@ pub data Recording {
   samples: List<Sample>,
   profile: List<Point>,
   marks: List<Mark>,
-  export: Text? = none,               // Its file's name, if it's an activity of an export.
-  is_estimated: Bool = false,         // Its pushes come from a cadence.
-  lapses: List<Span> = [],            // Each time that's too long between two cadence readings.
-  rolled_in_lapses: List<Span> = [],  // The parts of those in which she was rolling.
+  export: Export? = none,
 }
   where samples.size >= 2
     and (not is_stuck or conditions.venue == :road)
@@ -69,6 +73,10 @@ pub fn Recording.has_heights(self) -> Bool { not @is_stuck and not @profile.is_e
 // A height that never changes may be a stuck reading, or one that the device made up.
 pub fn Recording.has_altimeter(self) -> Bool {
   not @is_stuck and @profile.any(point => point.height != @profile[0].height)
+}
+
+pub fn Recording.lapses(self) -> [Span] {
+  if @export is some(export) { export.lapses } else { [] }
 }
 
 // All that the device counted.

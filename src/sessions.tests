@@ -1,6 +1,6 @@
 import ./grouping { group }
 import ./helpers { Leg, Moves, at_height, part_of, record, ride_of, with_samples, without_heights }
-import ./recording { Height, Sample }
+import ./recording { Export, Height, Sample }
 import ./timeline { Totals }
 
 fn join(recordings: [Recording]) -> List<Session> {
@@ -142,13 +142,15 @@ test "a failed counter is trusted after a working one and before none, whatever 
 }
 
 test "a working cadence is trusted after a working counter, and a failed one like any other" {
+  estimated: Export? = Export { file: "export" }
+  counted: Export? = none
   counter = without_heights(record([Leg {}], file: "counter"))
-  cadence = Recording { ..record([Leg { steps: 2 }], file: "cadence"), is_estimated: true }
+  cadence = Recording { ..record([Leg { steps: 2 }], file: "cadence"), export: estimated }
   frozen = Leg { steps: 91, seconds: 10, pushes: 0 }
-  is_estimated = each(true, false)
-  long = Recording { ..record([frozen, Leg { steps: 2 }], file: "long"), is_estimated }
-  short = Recording { ..record([frozen, Leg {}], file: "short"), is_estimated: not is_estimated }
-  missing = Recording { ..record([frozen, frozen], file: "missing"), is_estimated }
+  (export, other) = each((estimated, counted), (counted, estimated))
+  long = Recording { ..record([frozen, Leg { steps: 2 }], file: "long"), export }
+  short = Recording { ..record([frozen, Leg {}], file: "short"), export: other }
+  missing = Recording { ..record([frozen, frozen], file: "missing"), export }
   expect join([missing, short, long, cadence, counter])[0].recordings.map(each => each.file)
     == ["counter", "cadence", "long", "short", "missing"]
 }

@@ -19,7 +19,7 @@ pub fn unmatched(names: [Text], recordings: [Recording]) -> List<Text> {
 }
 
 fn is_named(recording: Recording, name: Str) -> Bool {
-  spells(name, recording.file) or (recording.export is some(export) and spells(name, export))
+  spells(name, recording.file) or (recording.export is some(export) and spells(name, export.file))
 }
 
 // She may have copied the name from the Files column, or had her shell complete it.

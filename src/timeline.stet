@@ -171,7 +171,7 @@ pub fn counter_of(recording: Recording, thresholds: Thresholds) -> Counter {
   if not recording.has_pushes { return :missing }
   motions = standstills.motions(recording, thresholds)
   if phases_of(recording, motions, thresholds).has(:moving) { return :failed }
-  if recording.is_estimated { :estimated } else { :working }
+  if recording.export is none { :working } else { :estimated }
 }
 
 // Returns a phase for each pair of neighbouring samples.

@@ -14,7 +14,7 @@ pub fn lacks_pushes(session: Session) -> Bool {
 // steps can't say when in it she was rolling, and a session with one is also weighed by the clock.
 pub fn uncounted_time(session: Session) -> Duration {
   in_steps = uncounted_in_steps(session)
-  if session.recordings.all(each => each.lapses.is_empty()) { return in_steps }
+  if session.recordings.all(each => each.lapses().is_empty()) { return in_steps }
   max(in_steps, uncounted_with_lapses(session))
 }
 
@@ -61,13 +61,13 @@ fn time_in_gaps_with_pushes(step: Step, session: Session) -> Duration {
 // The time in which any device saw her roll in a lapse or in an uncounted step, less the time in
 // which a device that the session uses was counting.
 fn uncounted_with_lapses(session: Session) -> Duration {
-  var rolled = session.recordings.flat_map(each => each.rolled_in_lapses)
+  var rolled = session.recordings.flat_map(each => each.export?.rolled_in_lapses else [])
   for own in session.own_steps { rolled.append(spans_of(own, step => step.is_uncounted)) }
   for source, recording in session.recordings {
     if not recording.has_pushes { continue }
     own = session.own_steps[source]
     counted = spans_of(own, step => not step.is_uncounted and is_used(step, session))
-    rolled = without(rolled, without(counted, recording.lapses))
+    rolled = without(rolled, without(counted, recording.lapses()))
   }
 
   total_time(rolled)

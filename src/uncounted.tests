@@ -19,7 +19,8 @@ table Spell | seconds: Int | metres: Int | cadence: Str {
 fn watch_of(rows: [Text]) -> Recording {
   activity = tcx.activities(export_of([activity_of(rows.map(row => row[..]))]))[0]
   entries = diary_file.parse("from,to,surface,chair\n2026-04-06,,road,carbon")
-  exports.to_recording("watch", activity, entries, Zone.new_utc(), 10s) else panic("it has rows")
+  exports.to_recording("watch", "watch", activity, entries, Zone.new_utc(), 10s)
+    else panic("it has rows")
 }
 
 fn ride(spells: [Spell]) -> Recording {
