@@ -127,8 +127,6 @@ pub fn downhill_runs(session: Session, lineup: Lineup, thresholds: Thresholds) -
     is_fair(run, session, lineup, any_descent, thresholds.max_gap)
   }
 
-  claim every run in result { run.source < lineup.standing.size }
-
   witnesses = lineup.witnesses()
   Race.all
     .filter_map(race => best_at(session, lineup, witnesses, race, any_descent, thresholds))

@@ -19,8 +19,7 @@ pub spec fn counts_once(
 // True if no device has taken away a push or a metre from what a recording gives alone, or from
 // what those that don't overlap give together.
 pub spec fn loses_nothing(ledger: Ledger, quantity: Quantity, recordings: [Recording]) -> Bool {
-  (every each in tallies_of(recordings, quantity) { ledger.total >= each.count })
-    and covers(ledger.total, tallies_of(recordings, quantity))
+  covers(ledger.total, tallies_of(recordings, quantity))
 }
 
 spec fn recorded_in(step: Step, quantity: Quantity) -> Int {

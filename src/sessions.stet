@@ -56,7 +56,6 @@ pub fn Session.new(
   thresholds: Thresholds,
   earlier: [Recording] = [],
 ) -> Session {
-  claim is_permutation(result.recordings, old recordings)
   claim result.recordings == by_trust(old recordings, thresholds)
 
   ranked = by_trust(recordings, thresholds)

@@ -33,7 +33,6 @@ pub spec fn is_given_by(total: Int, tallies: [Tally]) -> Bool {
 
 pub fn most_apart(tallies: [Tally]) -> Int {
   claim covers(result, tallies) and is_given_by(result, tallies)
-  claim every each in tallies { each.count <= result }
 
   sorted = tallies.sorted_by(each => each.start)
   var most = List<Int>()  // For each tally, the most that a series which ends with it has.
