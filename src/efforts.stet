@@ -3,7 +3,7 @@ import time
 import ./conditions { Conditions, Venue }
 import ./hills { Hills, is_clear }
 import ./lineup { Lineup }
-import ./recording { Recording, Stretch, kilometre }
+import ./recording { Stretch, kilometre }
 import ./sessions { Session }
 import ./spans { Span }
 import ./stretches { counts }
@@ -34,10 +34,6 @@ pub data Effort {
   heart_rate: Int?,
 }
 
-spec fn everyone_in(lineup: Lineup) -> List<Recording> {
-  lineup.standing + lineup.earlier + lineup.struck + lineup.struck_earlier
-}
-
 // True if this stretch of the recording at `source` counts, and no hill is held against it.
 spec fn counts_in(
   session: Session,
@@ -52,7 +48,7 @@ spec fn counts_in(
     and recording.conditions.venue == session.recordings[0].conditions.venue
     and is_ground_known(recording, lineup.standing)
     and counts(recording, stretch, race.length, max_gap)
-    and is_clear(everyone_in(lineup), source, stretch, allowed, max_gap)
+    and is_clear(lineup.witnesses, source, stretch, allowed, max_gap)
 }
 
 spec fn is_fair(
@@ -103,16 +99,13 @@ pub spec fn are_efforts_of(
 pub fn best_efforts(session: Session, lineup: Lineup, thresholds: Thresholds) -> List<Effort> {
   claim are_efforts_of(result, session, lineup, thresholds)
 
-  witnesses = lineup.witnesses()
   var found = List<Effort>()
   for at, race in Race.all {
     invariant every effort in found { Int(effort.race) < at }
     invariant found.all_distinct(effort => effort.race)
 
     allowed = thresholds.allowed_descent(race.length)
-    if best_at(session, lineup, witnesses, race, allowed, thresholds) is some(effort) {
-      found.push(effort)
-    }
+    if best_at(session, lineup, race, allowed, thresholds) is some(effort) { found.push(effort) }
   }
 
   found
@@ -127,9 +120,8 @@ pub fn downhill_runs(session: Session, lineup: Lineup, thresholds: Thresholds) -
     is_fair(run, session, lineup, any_descent, thresholds.max_gap)
   }
 
-  witnesses = lineup.witnesses()
   Race.all
-    .filter_map(race => best_at(session, lineup, witnesses, race, any_descent, thresholds))
+    .filter_map(race => best_at(session, lineup, race, any_descent, thresholds))
     .filter(run => run.descent > thresholds.allowed_descent(run.race.length))
 }
 
@@ -138,12 +130,10 @@ pub fn downhill_runs(session: Session, lineup: Lineup, thresholds: Thresholds) -
 fn best_at(
   session: Session,
   lineup: Lineup,
-  witnesses: [Recording],
   race: Race,
   allowed: Size,
   thresholds: Thresholds,
 ) -> Effort? {
-  proved require witnesses == everyone_in(lineup)
   claim if result is some(effort) {
     effort.race == race and is_fair(effort, session, lineup, allowed, thresholds.max_gap)
   }
@@ -166,7 +156,7 @@ fn best_at(
     if recording.conditions.venue != session.conditions().venue { continue }
     if not knows_ground(recording, lineup.standing) { continue }
 
-    hills = Hills(witnesses, source, allowed, thresholds)
+    hills = Hills(lineup.witnesses, source, allowed, thresholds)
     found = stretches.fastest(hills, race.length, searched)
     is_last = source == lineup.standing.size - 1
     if not is_last and recording.has_odometer() {

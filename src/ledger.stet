@@ -12,9 +12,9 @@ import ./timeline { CatchUp, Quantity, Step, in_order, is_counted_by }
 part ledger_rules
 
 pub data Ledger {
-  shares: List<Share>,      // One for each step.
-  remainders: List<Share>,  // One for each split gap.
   total: Int,
+  shares: ProofOnly<List<Share>>,      // One for each step.
+  remainders: ProofOnly<List<Share>>,  // One for each split gap.
 }
 
 // What a step or a split gap adds to the total.
@@ -51,7 +51,11 @@ pub fn Ledger.new(
   // The steps follow the most trusted device even if it undercounts, and leave out one that
   // straddles a changeover, so recordings that don't overlap may have counted more.
   least = most_apart(tallies_of(recordings, quantity))
-  Ledger { total: max(least, net_of(shares) + net_of(remainders)), shares, remainders }
+  Ledger {
+    total: max(least, net_of(shares) + net_of(remainders)),
+    shares: proof_only(shares),
+    remainders: proof_only(remainders),
+  }
 }
 
 // This is all that differs between pushes and distance. Only a distance is taken to stand still,

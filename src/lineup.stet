@@ -6,12 +6,16 @@ import ./trust { by_trust }
 
 // Only the standing recordings may time an effort. The rest are here because a hill that only one
 // of them recorded is still a hill.
-pub data Lineup {
-  standing: List<Recording> = [],  // The session's own that aren't struck, most trusted first.
-  struck: List<Recording> = [],    // The session's own that are.
-  earlier: List<Recording> = [],   // Those that ended just before the session, and aren't struck.
-  struck_earlier: List<Recording> = [],
+pub type Lineup {
+  pub readonly standing: List<Recording> = [],  // The session's unstruck ones, most trusted first.
+  pub readonly struck: List<Recording> = [],
+  pub readonly earlier: List<Recording> = [],  // The unstruck ones that ended just before it.
+  pub readonly struck_earlier: List<Recording> = [],
+  pub readonly witnesses: List<Recording> = [],  // All of those, in the order that `Hills` takes.
 }
+  claim @witnesses == @standing + @earlier + @struck + @struck_earlier
+
+pub fn Lineup.empty() -> Lineup { Lineup {} }
 
 // True if it has each of the members, so that no hill is lost, and just the unstruck ones stand.
 pub spec fn is_lineup_of(lineup: Lineup, members: [Recording], names: [Text]) -> Bool {
@@ -25,10 +29,10 @@ pub fn Lineup.new(
   members: [Recording],
   names: [Text],
   thresholds: Thresholds,
-  earlier: [Recording] = [],
+  before: [Recording] = [],
 ) -> Lineup {
   claim is_lineup_of(result, members, names)
-  claim is_permutation(result.earlier + result.struck_earlier, earlier)
+  claim is_permutation(result.earlier + result.struck_earlier, before)
   claim result.standing == by_trust(members.filter(each => not names.has(each.file)), thresholds)
   claim if every each in members { not names.has(each.file) } {
     result.standing == by_trust(members, thresholds)
@@ -40,18 +44,15 @@ pub fn Lineup.new(
   prove is_permutation(kept + struck, members)
   prove is_permutation(standing + struck, kept + struck)
   prove every each in standing { not names.has(each.file) }
+  earlier = before.filter(each => not names.has(each.file))
+  struck_earlier = before.filter(each => names.has(each.file))
   Lineup {
+    witnesses: standing + earlier + struck + struck_earlier,
     standing,
     struck,
-    earlier: earlier.filter(each => not names.has(each.file)),
-    struck_earlier: earlier.filter(each => names.has(each.file)),
+    earlier,
+    struck_earlier,
   }
-}
-
-// All whose hills count, in the order that `Hills` takes them. Each that stands is more trusted
-// than those after it, and keeps its position.
-pub fn Lineup.witnesses(self) -> List<Recording> {
-  @standing + @earlier + @struck + @struck_earlier
 }
 
 // The descent that's shown, which is never a struck recording's. `hills` must be of the witnesses.

@@ -21,8 +21,9 @@ pub spec fn none_ends_standstill(steps: [Step]) -> Bool {
 }
 
 pub data Merged {
-  steps: List<Step>,
-  own_steps: List<List<Step>>,   // All of each recording's, whether or not the session uses them.
+  steps: Frozen<List<Step>>,  // A lone recording's are shared with `own_steps`.
+  // All of each recording's, whether or not the session uses them.
+  own_steps: List<Frozen<List<Step>>>,
   split_gaps: List<List<Step>>,  // Those of them that are split gaps.
 }
 
@@ -42,23 +43,25 @@ pub fn merge(recordings: [Recording], earlier: [Recording], thresholds: Threshol
     none_ends_standstill(result.steps)
   }
 
-  witnesses = recordings + earlier
+  witnesses: [Recording] = if earlier.is_empty() { recordings } else { recordings + earlier }
   own_steps = List.filled_by(recordings.size, source => {
     levels = levels_of(recordings, witnesses, source, thresholds)
-    timeline.steps_of(recordings[source], source, levels, thresholds)
+    Frozen.of(timeline.steps_of(recordings[source], source, levels, thresholds))
   })
 
-  var steps = copy own_steps[0]
+  var steps = own_steps[0]
   var split_gaps: List<List<Step>> = [[]]
   for source in 1..recordings.size {
     others = own_steps[source]
     kept = improve(steps, others)
     split_gaps.push(others.filter(step => is_split(step, kept)))
-    steps = fill_in(kept, others)
+    steps = Frozen.of(fill_in(kept, others))
   }
 
   for gaps in split_gaps {
-    if not gaps.is_empty() { steps = fill_in(steps, uncovered_parts(gaps, steps)) }
+    if not gaps.is_empty() {
+      steps = Frozen.of(fill_in(steps, uncovered_parts(gaps, steps)))
+    }
   }
 
   Merged { steps, own_steps, split_gaps }

@@ -11,8 +11,8 @@ import ./trust { by_trust }
 pub type Session {
   pub readonly date: time.Date,
   pub readonly recordings: List<Recording>,  // The most trusted is first.
-  pub readonly steps: List<Step>,
-  pub readonly own_steps: List<List<Step>>,  // These two have a list for each recording.
+  pub readonly steps: Frozen<List<Step>>,
+  pub readonly own_steps: List<Frozen<List<Step>>>,  // These two have a list for each recording.
   pub readonly split_gaps: List<List<Step>>,
   pub readonly pushes: Ledger,
   pub readonly distance: Ledger,

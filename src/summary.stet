@@ -58,7 +58,7 @@ pub fn load_of(session: Session) -> Summary {
 
   Summary {
     session: proof_only(session),
-    lineup: proof_only(Lineup {}),
+    lineup: proof_only(Lineup.empty()),
     date: session.date,
     conditions,
     files: session.recordings.map(each => each.file),
