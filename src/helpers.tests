@@ -1,7 +1,10 @@
-// Builds recordings for the other modules' tests.
+// Builds recordings and their files for the other modules' tests.
 import time
 import ./conditions { Conditions, Venue }
 import ./recording { Height, Mark, Point, Recording, Sample }
+import ./seasons
+import ./summary { Summary }
+import ./thresholds { Thresholds }
 
 // Some steps that are all alike. The lengths and the pushes are each step's.
 pub data Leg { steps: Int = 1, seconds: Int = 1, mm: Int = 5000, rise: Int = 0, pushes: Int = 1 }
@@ -98,4 +101,36 @@ fn element(name: Str, content: Str) -> Text {
 
 pub fn export_of(activities: [Text]) -> Text {
   element("TrainingCenterDatabase", element("Activities", "\n" + activities.join("")))
+}
+
+// A CSV recording of the legs.
+pub fn csv_of(surface: Str, legs: [Leg], start: Int = 0, heart_rate: Int = 150) -> Text {
+  var text = "# surface: {surface}\n# chair: carbon\ntime,distance,height,heart_rate,pushes\n"
+  ride = record(legs, start)
+  for at, sample in ride.samples {
+    lengths = "{F64(sample.distance) / 1000.0},{F64(ride.profile[at].height) / 1000.0}"
+    text.add("{time.format(sample.time)},{lengths},{heart_rate},{sample.pushes}\n")
+  }
+
+  text
+}
+
+pub type Column = time | distance | height | heart_rate | pushes  // In the order of `csv_of`.
+
+// Blanks these rows' cells in one column.
+pub fn with_blanks(file: Str, column: Column, first: Int, last: Int) -> Text {
+  var lines = file.lines().map(line => "{line}")
+  for edit line in lines[3 + first..4 + last] {
+    var cells = line.split(',').map(cell => "{cell}")
+    cells[Int(column)] = ""
+    line = cells.join(",")
+  }
+
+  lines.join("\n")
+}
+
+// Reviews recordings that make one session.
+pub fn summary_of(recordings: [Recording], struck: [Text] = []) -> Summary {
+  [only] = seasons.summarize(recordings, Thresholds {}, struck) else panic("these overlap")
+  only
 }

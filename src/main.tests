@@ -2,21 +2,10 @@
 import time
 import server/scenarios { CommandResult, run_command, write_file }
 import ./helpers {
-  Leg, Move, Moves, activity_of, at_second, day, export_of, legs_of, part_of, record,
-  without_heights,
+  Column, Leg, Move, Moves, activity_of, at_second, csv_of, day, export_of, legs_of, part_of,
+  record, summary_of, with_blanks, without_heights,
 }
 import ./hills { Hills }
-
-fn file_of(surface: Str, legs: [Leg], start: Int = 0, heart_rate: Int = 150) -> Text {
-  var text = "# surface: {surface}\n# chair: carbon\ntime,distance,height,heart_rate,pushes\n"
-  ride = record(legs, start)
-  for at, sample in ride.samples {
-    lengths = "{F64(sample.distance) / 1000.0},{F64(ride.profile[at].height) / 1000.0}"
-    text.add("{time.format(sample.time)},{lengths},{heart_rate},{sample.pushes}\n")
-  }
-
-  text
-}
 
 // 150 m of level pushing, 150 m of coasting downhill at three times that speed, and a rest.
 const hill = [
@@ -29,9 +18,9 @@ const sprint = [Leg { steps: 3, seconds: 10, mm: 80_000, pushes: 25 }]
 
 fn with_tool(scene: fn()) {
   scenarios.run(main, autostart: false, () => {
-    write_file("log/watch.csv", file_of("road", hill))
-    write_file("log/phone/a.CSV", file_of("road", hill[..2]))
-    write_file("log/track.csv", file_of("track", sprint, 7 * day))
+    write_file("log/watch.csv", csv_of("road", hill))
+    write_file("log/phone/a.CSV", csv_of("road", hill[..2]))
+    write_file("log/track.csv", csv_of("track", sprint, 7 * day))
     write_file("log/._watch.csv", "not a recording")
     write_file("log/plan.txt", "not a recording")
     scene()
@@ -77,8 +66,8 @@ test "ranks each venue, and shows the downhill time that doesn't count" with sce
 
 test "a downhill time is shown only if it beats the ranked ones" with scenarios {
   with_tool(() => {
-    write_file("a", file_of("road", [Leg { steps: 20, rise: -500 }], day))
-    write_file("b", file_of("road", [Leg { steps: 20, mm: 6000 }], 2 * day))
+    write_file("a", csv_of("road", [Leg { steps: 20, rise: -500 }], day))
+    write_file("b", csv_of("road", [Leg { steps: 20, mm: 6000 }], 2 * day))
     expect run_command("a --show best").stdout.contains("100 m     downhill  0:20.0")
     expect not run_command("a b --show best").stdout.contains("downhill")
   })
@@ -86,8 +75,8 @@ test "a downhill time is shown only if it beats the ranked ones" with scenarios 
 
 test "a stretch at the foot of the other device's hill is shown as downhill" with scenarios {
   with_tool(() => {
-    write_file("a", file_of("road", [Leg { steps: 8, mm: 10_000, rise: -1000 }, Leg {}]))
-    write_file("b", file_of("road", [Leg { steps: 10, mm: 10_000 }], 8))
+    write_file("a", csv_of("road", [Leg { steps: 8, mm: 10_000, rise: -1000 }, Leg {}]))
+    write_file("b", csv_of("road", [Leg { steps: 10, mm: 10_000 }], 8))
     expect run_command("b --show best").stdout.contains("100 m         1  0:10.0  36.0    0.0 m")
     printed = run_command("a b").stdout
     expect printed.contains("100 m     downhill  0:10.0  36.0    8.0 m")
@@ -103,7 +92,7 @@ test "the options move the limits on efforts" with scenarios {
     expect run_command("log --show best --max-gap 9s").stdout
       == "BEST EFFORTS\n\nNo stretch of 100 m counts as an effort.\n"
 
-    write_file("log/again.csv", file_of("track", sprint, 8 * day))
+    write_file("log/again.csv", csv_of("track", sprint, 8 * day))
     expect run_command("log --show best").stdout.contains("2026-04-14")
     expect not run_command("log --show best --top 1").stdout.contains("2026-04-14")
   })
@@ -111,7 +100,7 @@ test "the options move the limits on efforts" with scenarios {
 
 test "says why a road with no heights isn't ranked" with scenarios {
   with_tool(() => {
-    write_file("a", file_of("road", sprint).replace("height", "other"))
+    write_file("a", csv_of("road", sprint).replace("height", "other"))
     expect run_command("a --show best").stdout
       == "BEST EFFORTS\n\nNot ranked, for lack of heights: 1 session.\n"
   })
@@ -120,8 +109,8 @@ test "says why a road with no heights isn't ranked" with scenarios {
 test "compares like conditions across months" with scenarios {
   with_tool(() => {
     april = Leg { steps: 6, seconds: 10, mm: 60_000, pushes: 15 }
-    write_file("a", file_of("road, wet", [april]))
-    write_file("b", file_of("Road,Wet", [Leg { ..april, mm: 69_000 }], 30 * day))
+    write_file("a", csv_of("road, wet", [april]))
+    write_file("b", csv_of("Road,Wet", [Leg { ..april, mm: 69_000 }], 30 * day))
     expected = """
       MONTH BY MONTH
 
@@ -144,14 +133,14 @@ test "compares like conditions across months" with scenarios {
       The speed, metres per push and heart rate are only from pushing on level ground.
 
       """
-    write_file("c", file_of("road", sprint, day))
+    write_file("c", csv_of("road", sprint, day))
     expect run_command("b a c --show months") == CommandResult { stdout: expected }
   })
 }
 
 test "totals each week, and highlights sudden increases" with scenarios {
   with_tool(() => {
-    write_file("log/back.csv", file_of("roller", sprint, 50 * day))
+    write_file("log/back.csv", csv_of("roller", sprint, 50 * day))
     expected = """
       WEEKLY LOAD
 
@@ -172,7 +161,7 @@ test "totals each week, and highlights sudden increases" with scenarios {
 
 test "says when two devices' notes disagree" with scenarios {
   with_tool(() => {
-    write_file("other", file_of("track", sprint))
+    write_file("other", csv_of("track", sprint))
     outcome = run_command("other log/watch.csv")
     expect outcome.exit_code == 0
     expect outcome.stderr
@@ -182,7 +171,7 @@ test "says when two devices' notes disagree" with scenarios {
 
 test "marks pushes that weren't counted" with scenarios {
   with_tool(() => {
-    write_file("a", file_of("road", [Leg { pushes: 0 }]))
+    write_file("a", csv_of("road", [Leg { pushes: 0 }]))
     printed = run_command("a --show sessions").stdout
     expect printed.contains("0:01      0+") and printed.contains("had no push counter")
   })
@@ -190,7 +179,7 @@ test "marks pushes that weren't counted" with scenarios {
 
 test "names every file that it can't read, and prints no review" with scenarios {
   with_tool(() => {
-    write_file("log/bad.csv", file_of("road", hill).replace(",150,30", ",150,3"))
+    write_file("log/bad.csv", csv_of("road", hill).replace(",150,30", ",150,3"))
     write_file("empty/plan.txt", "")
     expected = """
       season: log/bad.csv: line 6: the pushes are a running total, so they can't fall
@@ -210,23 +199,11 @@ test "a wrong command line exits with 2" with scenarios {
   })
 }
 
-// Blanks these rows' cells in one column. Distance is 1, height is 2 and pushes are 4.
-fn with_blanks(file: Str, column: Int, first: Int, last: Int) -> Text {
-  var lines = file.lines().map(line => "{line}")
-  for edit line in lines[3 + first..4 + last] {
-    var cells = line.split(',').map(cell => "{cell}")
-    cells[column] = ""
-    line = cells.join(",")
-  }
-
-  lines.join("\n")
-}
-
 test "an effort doesn't span a run of blank cells, or begin at one" with scenarios {
   with_tool(() => {
     // 100 m in 20 s, with a row each second.
-    file = file_of("road", [Leg { steps: 20 }])
-    for column in [1, 2, 4] {
+    file = csv_of("road", [Leg { steps: 20 }])
+    for column in [Column.distance, :height, :pushes] {
       for (first, last, counts) in [(5, 13, true), (5, 14, false), (0, 0, false), (20, 20, false)] {
         write_file("a", with_blanks(file, column, first, last))
         outcome = run_command("a --show best")
@@ -239,8 +216,8 @@ test "an effort doesn't span a run of blank cells, or begin at one" with scenari
 test "a hill counts, though its rows have no distance or no push count" with scenarios {
   with_tool(() => {
     bridge = [Leg { steps: 20, rise: 400 }, Leg { steps: 10, rise: -800 }]
-    file = file_of("road", bridge + [Leg { steps: 10, mm: 10_000 }])
-    for column in [1, 4] {
+    file = csv_of("road", bridge + [Leg { steps: 10, mm: 10_000 }])
+    for column in [Column.distance, :pushes] {
       write_file("a", with_blanks(file, column, 1, 29))
       expect run_command("a --show best").stdout
         .contains("100 m     downhill  0:10.0  36.0    8.0 m")
@@ -249,10 +226,11 @@ test "a hill counts, though its rows have no distance or no push count" with sce
 }
 
 test "no blank cells let an effort past a hill" (before: Moves, blank: Moves, after: Moves) {
-  file = file_of("road", legs_of(before + blank + after))
-  blanked = with_blanks(file, each(1, 4), before.size, before.size + blank.size - 1)
+  file = csv_of("road", legs_of(before + blank + after))
+  blanked =
+    with_blanks(file, each(Column.distance, :pushes), before.size, before.size + blank.size - 1)
   whole = [recording_file.parse("a", file)]
-  for effort in seasons.summarize([recording_file.parse("a", blanked)], Thresholds {})[0].efforts {
+  for effort in summary_of([recording_file.parse("a", blanked)]).efforts {
     var stretch = copy effort.stretch
     if stretch.first >= before.size { stretch.first += blank.size }
     if stretch.last >= before.size { stretch.last += blank.size }
@@ -263,7 +241,7 @@ test "no blank cells let an effort past a hill" (before: Moves, blank: Moves, af
 
 test "marks the pushes of a session whose push sensor died" with scenarios {
   with_tool(() => {
-    write_file("a", with_blanks(file_of("road", [Leg { steps: 200 }]), 4, 51, 200))
+    write_file("a", with_blanks(csv_of("road", [Leg { steps: 200 }]), :pushes, 51, 200))
     expect run_command("a --show sessions --show weeks").stdout.count(" 50+") == 2
   })
 }
@@ -275,20 +253,16 @@ test "pushes get a + just when she rolled for over a minute with no counter" (
 ) {
   legs = legs_of(before + counted + after)
   (first, last) = (before.size, before.size + counted.size)
-  file = file_of("road", legs)
+  file = csv_of("road", legs)
   whole = recording_file.parse("whole", file)
-  patchy = with_blanks(with_blanks(file, 4, 0, first - 1), 4, last + 1, legs.size)
-  sensor = recording_file.parse("sensor", each(patchy, with_blanks(patchy, 2, first, last)))
-  phone = recording_file.parse("phone", with_blanks(file, 4, 0, legs.size))
+  patchy = with_blanks(with_blanks(file, :pushes, 0, first - 1), :pushes, last + 1, legs.size)
+  sensor = recording_file.parse("sensor", each(patchy, with_blanks(patchy, :height, first, last)))
+  phone = recording_file.parse("phone", with_blanks(file, :pushes, 0, legs.size))
   is_lacking = (before + after).sum(move => move.seconds) > 60
-  expect lacks_pushes([sensor]) == is_lacking
-  expect lacks_pushes([sensor, phone]) == is_lacking
-  expect lacks_pushes([part_of(whole, first, counted.size), phone]) == is_lacking
-  expect not lacks_pushes([sensor, part_of(whole, 1, legs.size - 1)])
-}
-
-fn lacks_pushes(recordings: [Recording]) -> Bool {
-  seasons.summarize(recordings, Thresholds {})[0].lacks_pushes
+  expect summary_of([sensor]).lacks_pushes == is_lacking
+  expect summary_of([sensor, phone]).lacks_pushes == is_lacking
+  expect summary_of([part_of(whole, first, counted.size), phone]).lacks_pushes == is_lacking
+  expect not summary_of([sensor, part_of(whole, 1, legs.size - 1)]).lacks_pushes
 }
 
 fn stuck_warning(file: Str) -> Text {
@@ -298,8 +272,8 @@ fn stuck_warning(file: Str) -> Text {
 test "a road with one height for 2 km isn't ranked, but one of 1,999 m is" with scenarios {
   with_tool(() => {
     level = Leg { steps: 24, seconds: 10, mm: 80_000, pushes: 10 }
-    write_file("zero.csv", file_of("road", [Leg { steps: 16, seconds: 10, mm: 125_000 }]))
-    write_file("short.csv", file_of("road", [level, Leg { ..level, steps: 1, mm: 79_000 }], day))
+    write_file("zero.csv", csv_of("road", [Leg { steps: 16, seconds: 10, mm: 125_000 }]))
+    write_file("short.csv", csv_of("road", [level, Leg { ..level, steps: 1, mm: 79_000 }], day))
     expected = """
       BEST EFFORTS
 
@@ -322,11 +296,8 @@ test "a road with one height for 2 km isn't ranked, but one of 1,999 m is" with 
 test "a watch that sticks partway doesn't overrule the phone's descent" with scenarios {
   with_tool(() => {
     fast = Leg { seconds: 10, mm: 150_000 }
-    write_file("watch.csv", file_of("road", [
-      Leg { ..fast, rise: -500 },
-      Leg { ..fast, steps: 15 },
-    ]))
-    write_file("phone.csv", file_of("road", [Leg { ..fast, steps: 16, rise: -10_000, pushes: 0 }]))
+    write_file("watch.csv", csv_of("road", [Leg { ..fast, rise: -500 }, Leg { ..fast, steps: 15 }]))
+    write_file("phone.csv", csv_of("road", [Leg { ..fast, steps: 16, rise: -10_000, pushes: 0 }]))
     expected = """
       BEST EFFORTS
 
@@ -352,21 +323,21 @@ test "an altimeter that sticks anywhere gives no time and no level ground" (
   after: Moves,
 ) {
   stuck = legs_of(hidden + List.filled(8, Move.fast)).map(leg => Leg { ..leg, rise: 0 })
-  file = file_of("road", legs_of(before) + stuck + legs_of(after))
+  file = csv_of("road", legs_of(before) + stuck + legs_of(after))
   (first, last) = (before.size, before.size + stuck.size)
   watch = recording_file.parse(
     "watch",
     each(
       file,
-      with_blanks(file, 4, first, last),
-      with_blanks(file, each(1, 2), first + 1, last - 1),
+      with_blanks(file, :pushes, first, last),
+      with_blanks(file, each(Column.distance, :height), first + 1, last - 1),
     ),
   )
 
   // A device that measured a track makes a session look again at which ones have heights.
-  phone = recording_file.parse("phone", file_of("track", [Leg { rise: 100, pushes: 0 }]))
+  phone = recording_file.parse("phone", csv_of("track", [Leg { rise: 100, pushes: 0 }]))
   for devices in 1..=2 {
-    found = seasons.summarize([watch, phone][..devices], Thresholds {})[0]
+    found = summary_of([watch, phone][..devices])
     expect found.efforts.is_empty() and found.downhill_runs.is_empty()
     expect found.lacks_heights and found.level_pushing.time == 0s
   }
@@ -374,9 +345,9 @@ test "an altimeter that sticks anywhere gives no time and no level ground" (
 
 test "a stuck watch is trusted after a phone with heights, but its hill still counts" {
   ride = [Leg { steps: 10, seconds: 10, mm: 200_000 }, Leg { steps: 8, rise: -1000 }, Leg {}]
-  watch = recording_file.parse("watch", file_of("road", ride))
-  phone = recording_file.parse("phone", file_of("road", [Leg { steps: 20, rise: 10 }], 108))
-  found = seasons.summarize([watch, phone], Thresholds {})[0]
+  watch = recording_file.parse("watch", csv_of("road", ride))
+  phone = recording_file.parse("phone", csv_of("road", [Leg { steps: 20, rise: 10 }], 108))
+  found = summary_of([watch, phone])
   expect found.files == ["phone", "watch"] and found.efforts.is_empty()
   expect found.downhill_runs.map(run => run.descent) == [8000] and found.level_pushing.time == 0s
 }
@@ -384,7 +355,7 @@ test "a stuck watch is trusted after a phone with heights, but its hill still co
 test "a distance that stalls gives no false best" with scenarios {
   with_tool(() => {
     stall = [Leg { steps: 30 }, Leg { steps: 5, mm: 0 }, Leg { mm: 30_000 }, Leg { steps: 24 }]
-    write_file("stall.csv", file_of("road", stall))
+    write_file("stall.csv", csv_of("road", stall))
     expected = """
       BEST EFFORTS
 
@@ -406,7 +377,7 @@ test "a standing start counts, at up to 15 km/h in its first step" with scenario
       Leg { seconds: 5, mm: 35_000, pushes: 9 },
       Leg { seconds: 5, mm: 40_000, pushes: 9 },
     ]
-    write_file("start.csv", file_of("track", start))
+    write_file("start.csv", csv_of("track", start))
     expected = """
       BEST EFFORTS
 
@@ -422,14 +393,14 @@ test "a standing start counts, at up to 15 km/h in its first step" with scenario
 test "a downhill row doesn't start in a stall either" with scenarios {
   with_tool(() => {
     legs = [Leg {}, Leg { steps: 5, mm: 0, rise: -1000 }, Leg { mm: 30_000 }, Leg { steps: 14 }]
-    write_file("a", file_of("road", legs))
+    write_file("a", csv_of("road", legs))
     expect run_command("a --show best").stdout.contains("100 m     downhill  0:20.0")
   })
 }
 
 test "the first distance after a blank one is no stall" with scenarios {
   with_tool(() => {
-    write_file("a", with_blanks(file_of("road", [Leg { steps: 21 }]), 1, 0, 0))
+    write_file("a", with_blanks(csv_of("road", [Leg { steps: 21 }]), :distance, 0, 0))
     expect run_command("a --show best").stdout.contains("100 m         1  0:20.0")
   })
 }
@@ -437,7 +408,7 @@ test "the first distance after a blank one is no stall" with scenarios {
 test "a blank distance doesn't split a stall" with scenarios {
   with_tool(() => {
     legs = [Leg {}, Leg { steps: 2, mm: 0 }, Leg { mm: 15_000 }, Leg { steps: 17 }]
-    write_file("a", with_blanks(file_of("road", legs), 1, 2, 2))
+    write_file("a", with_blanks(csv_of("road", legs), :distance, 2, 2))
     expect run_command("a --show best").stdout.contains("100 m         1  0:20.0")
   })
 }
@@ -451,11 +422,8 @@ fn freezing(steps: Int) -> List<Leg> {
 
 test "a counter that stands still for over 15 minutes of coasting has failed" with scenarios {
   with_tool(() => {
-    write_file("frozen.csv", file_of("track", freezing(91)))
-    write_file(
-      "pass.csv",
-      file_of("road", freezing(90).map(leg => Leg { ..leg, rise: -3000 }), day),
-    )
+    write_file("frozen.csv", csv_of("track", freezing(91)))
+    write_file("pass.csv", csv_of("road", freezing(90).map(leg => Leg { ..leg, rise: -3000 }), day))
     expected = """
       SESSIONS
 
@@ -472,8 +440,8 @@ test "a counter that stands still for over 15 minutes of coasting has failed" wi
 
 test "a working counter is trusted before a longer recording's frozen one" with scenarios {
   with_tool(() => {
-    write_file("frozen.csv", file_of("track", freezing(114)))
-    write_file("good.csv", file_of("track", [Leg { ..stride, steps: 118 }], 10))
+    write_file("frozen.csv", csv_of("track", freezing(114)))
+    write_file("good.csv", csv_of("track", [Leg { ..stride, steps: 118 }], 10))
     expected = """
       SESSIONS
 
@@ -490,8 +458,8 @@ test "the step that ends a standstill keeps the ground that the phone didn't mea
   with_tool(() => {
     steady = Leg { steps: 10, seconds: 10, mm: 50_000, pushes: 10 }
     tunnel = [Leg { seconds: 200, mm: 0, pushes: 0 }, Leg { ..steady, steps: 1, mm: 1_050_000 }]
-    write_file("watch.csv", file_of("track", [steady] + tunnel + [Leg { ..steady, steps: 19 }]))
-    write_file("phone.csv", file_of("track", [Leg { ..steady, steps: 50, pushes: 0 }], 200))
+    write_file("watch.csv", csv_of("track", [steady] + tunnel + [Leg { ..steady, steps: 19 }]))
+    write_file("phone.csv", csv_of("track", [Leg { ..steady, steps: 50, pushes: 0 }], 200))
     expect run_command("watch.csv phone.csv --show sessions").stdout
       .contains("3.5     4:50      0:00     0:00     6:50    300+  150  watch.csv + phone.csv")
   })
@@ -500,8 +468,8 @@ test "the step that ends a standstill keeps the ground that the phone didn't mea
 test "a watch that dies in the phone's gap loses none of what the phone counted" with scenarios {
   with_tool(() => {
     gap = Leg { seconds: 250, mm: 1_500_000, pushes: 250 }
-    write_file("watch.csv", file_of("track", [Leg { ..stride, steps: 30 }]))
-    write_file("phone.csv", file_of("track", [stride, gap, stride], 280))
+    write_file("watch.csv", csv_of("track", [Leg { ..stride, steps: 30 }]))
+    write_file("phone.csv", csv_of("track", [stride, gap, stride], 280))
     expect run_command("watch.csv phone.csv --show sessions").stdout
       .contains("3.3     5:10      0:00     0:00     4:00     550  150  watch.csv + phone.csv")
   })
@@ -516,7 +484,7 @@ fn without_notes(file: Str) -> Text {
 test "a CSV takes the notes that it lacks from the diary, by its own offset" with scenarios {
   with_tool(() => {
     write_file("diary", diary_header + "2026-04-06 09:00,,roller,alu\n2026-04-06 09:01,,road,old")
-    file = file_of("track", hill).replace("Z,", "-11:00,")
+    file = csv_of("track", hill).replace("Z,", "-11:00,")
     write_file("a", without_notes(file).replace(",-5,", ",rain,"))
     write_file("b", file.replace("# chair: carbon", ""))
     expect run_command("a --diary diary").stdout.contains("2026-04-06  roller   alu ")
@@ -561,7 +529,7 @@ test "names each recording that has no notes, with its local time" with scenario
     write_file("diary.csv", season_diary)
     starts = ["2026-10-31T23:00:00Z", "2026-10-31T22:59:59Z", "2026-12-01T08:30:00-05:00"]
     write_file("log/late.Tcx", export_of(starts.map(start => dash_at(start))))
-    write_file("log/old.csv", without_notes(file_of("road", hill, -40 * day)))
+    write_file("log/old.csv", without_notes(csv_of("road", hill, -40 * day)))
     expected = """
       season: log/late.Tcx#1: no note or diary line gives a surface or chair for 2026-11-01 00:00
       season: log/late.Tcx#3: no note or diary line gives a surface or chair for 2026-12-01 14:30
@@ -693,8 +661,8 @@ test "a counter speaks for its own time, and the watch's cadence for the rest" w
   with_tool(() => {
     rows = List.filled_by(7, at => "{10 * at},{50 * at},500.{at % 2},130,60")
     write_file("watch.tcx", export_of([activity_of(rows.map(row => row[..]))]))
-    wheel = file_of("road", [Leg { steps: 2, seconds: 10, mm: 50_000, pushes: 12 }], 20)
-    write_file("wheel.csv", with_blanks(wheel, 2, 0, 2))
+    wheel = csv_of("road", [Leg { steps: 2, seconds: 10, mm: 50_000, pushes: 12 }], 20)
+    write_file("wheel.csv", with_blanks(wheel, :height, 0, 2))
     write_file("diary.csv", season_diary)
     expected = """
       SESSIONS
@@ -766,7 +734,7 @@ const clean = [Leg { steps: 9, seconds: 5, mm: 25_000, pushes: 5 }]
 test "a struck recording gives no best effort and no downhill row" with scenarios {
   with_tool(() => {
     downhill = [Leg { steps: 5, seconds: 2, mm: 30_000, rise: -2000 }]
-    write_file("rides/clean.csv", file_of("road", clean, day))
+    write_file("rides/clean.csv", csv_of("road", clean, day))
     expected = """
       BEST EFFORTS
 
@@ -779,8 +747,8 @@ test "a struck recording gives no best effort and no downhill row" with scenario
 
       """
     for (file, boast) in [
-      (file_of("road", drift), "0:04.7"),
-      (file_of("road", downhill), "downhill"),
+      (csv_of("road", drift), "0:04.7"),
+      (csv_of("road", downhill), "downhill"),
     ] {
       write_file("rides/bad.csv", file)
       expect run_command("rides --show best").stdout.contains(boast)
@@ -795,13 +763,13 @@ test "a struck recording gives no best effort and no downhill row" with scenario
 test "a struck recording counts in everything but its month's best times" with scenarios {
   with_tool(() => {
     onward = Leg { steps: 11, seconds: 5, mm: 30_000, pushes: 5 }
-    write_file("drift.csv", file_of("road", [
+    write_file("drift.csv", csv_of("road", [
       drift[0],
       drift[1],
       Leg { steps: 2, mm: 6000 },
       onward,
     ]))
-    write_file("clean.csv", file_of("road", clean, day))
+    write_file("clean.csv", csv_of("road", clean, day))
     expected = """
       SESSIONS
 
@@ -836,8 +804,8 @@ test "a struck recording counts in everything but its month's best times" with s
 
 test "the phone times a stretch that the struck watch timed before" with scenarios {
   with_tool(() => {
-    write_file("watch.csv", file_of("road", drift))
-    phone = file_of("road", [Leg { steps: 10, seconds: 2, mm: 12_000, pushes: 0 }], 2)
+    write_file("watch.csv", csv_of("road", drift))
+    phone = csv_of("road", [Leg { steps: 10, seconds: 2, mm: 12_000, pushes: 0 }], 2)
     write_file("phone.csv", phone.replace("heart_rate", "other"))
     expected = """
       BEST EFFORTS
@@ -883,8 +851,8 @@ test "an activity is struck by its number, and all of them by the export's name"
 test "a strike leaves the warnings and the count that lack heights, and its line comes last"
     with scenarios {
   with_tool(() => {
-    write_file("stuck", file_of("road", [Leg { steps: 16, seconds: 10, mm: 125_000 }]))
-    write_file("other", file_of("track", sprint))
+    write_file("stuck", csv_of("road", [Leg { steps: 16, seconds: 10, mm: 125_000 }]))
+    write_file("other", csv_of("track", sprint))
     plain = run_command("stuck other")
     expect plain.stderr.lines().size == 2
     expect run_command("stuck other --strike stuck --strike other").stderr == plain.stderr
@@ -896,7 +864,7 @@ test "a strike leaves the warnings and the count that lack heights, and its line
 test "a name with an invisible mark is struck with it, or as the Files column shows it"
     with scenarios {
   with_tool(() => {
-    write_file("new/\u{200e}may.csv", file_of("road", drift))
+    write_file("new/\u{200e}may.csv", csv_of("road", drift))
     expect run_command("new").stdout.contains("  new/may.csv\n")
     for name in ["new/may.csv", "new/\u{200e}may.csv"] {
       expect run_command("new --strike {name}").stdout.contains("an effort.\n\nStruck out: 1 ")
@@ -912,7 +880,7 @@ test "each name that matches no recording is named, with exit code 2" with scena
   with_tool(() => {
     write_file("diary.csv", season_diary)
     write_file("log/one.tcx", export_of([dash_at("2026-04-07T08:00:00Z")]))
-    write_file("a#1", file_of("road", clean, 2 * day))
+    write_file("a#1", csv_of("road", clean, 2 * day))
     command = "log a#1 --diary diary.csv --strike log/one.tcx"
     for name in ["watch.csv", "./log/watch.csv", "log/Watch.csv", "log", "log/one.tcx#1", "a"] {
       expect run_command("{command} --strike {name}")
@@ -928,7 +896,7 @@ test "each name that matches no recording is named, with exit code 2" with scena
 
 test "a damaged file comes before any strike, even its own" with scenarios {
   with_tool(() => {
-    write_file("bad.csv", file_of("road", clean).replace(",50,", ",4,"))
+    write_file("bad.csv", csv_of("road", clean).replace(",50,", ",4,"))
     expect run_command("log bad.csv --strike bad.csv --strike nowhere") == CommandResult {
       exit_code: 1,
       stderr: "season: bad.csv: line 6: the distance is a running total, so it can't fall\n",
@@ -943,8 +911,8 @@ const cruise = Leg { seconds: 10, mm: 50_000, pushes: 10 }
 
 test "a new file at the foot of a hill doesn't make the hill's speed a best" with scenarios {
   with_tool(() => {
-    write_file("hill.csv", file_of("road", descent))
-    write_file("foot.csv", file_of("road", foot, 25))
+    write_file("hill.csv", csv_of("road", descent))
+    write_file("foot.csv", csv_of("road", foot, 25))
     expected = """
       SESSIONS
 
@@ -973,10 +941,10 @@ test "a new file at the foot of a hill doesn't make the hill's speed a best" wit
 
 test "a hill counts if its recording ended 120 s before the session, but not 121 s" with scenarios {
   with_tool(() => {
-    write_file("hill.csv", file_of("road", descent))
-    write_file("after120s.csv", file_of("road", foot, 25 + 120))
-    write_file("hill2.csv", file_of("road", descent, day))
-    write_file("after121s.csv", file_of("road", foot, day + 25 + 121))
+    write_file("hill.csv", csv_of("road", descent))
+    write_file("after120s.csv", csv_of("road", foot, 25 + 120))
+    write_file("hill2.csv", csv_of("road", descent, day))
+    write_file("after121s.csv", csv_of("road", foot, day + 25 + 121))
     expected = """
       BEST EFFORTS
 
@@ -1001,8 +969,8 @@ test "a hill counts if its recording ended 120 s before the session, but not 121
 
 test "a watch's drifting height doesn't make the rollers downhill" with scenarios {
   with_tool(() => {
-    write_file("rollers.csv", file_of("roller", [Leg { ..cruise, steps: 3 }]))
-    write_file("watch.csv", file_of("road", [Leg { ..cruise, steps: 3, rise: -1000, pushes: 0 }]))
+    write_file("rollers.csv", csv_of("roller", [Leg { ..cruise, steps: 3 }]))
+    write_file("watch.csv", csv_of("road", [Leg { ..cruise, steps: 3, rise: -1000, pushes: 0 }]))
     expected = """
       BEST EFFORTS
 
@@ -1022,7 +990,7 @@ test "no effort starts in a stall that began between two rows, or has blank heig
     with scenarios {
   with_tool(() => {
     five = Leg { seconds: 5, mm: 25_000, pushes: 5 }
-    write_file("between.csv", file_of("road", [
+    write_file("between.csv", csv_of("road", [
       Leg { ..five, steps: 4 },
       Leg { ..five, mm: 5000 },
       Leg { ..five, steps: 2, mm: 0 },
@@ -1036,7 +1004,7 @@ test "no effort starts in a stall that began between two rows, or has blank heig
       Leg { ..two, mm: 40_000 },
       Leg { ..two, steps: 10 },
     ]
-    write_file("blank.csv", with_blanks(file_of("road", legs, day), 2, 5, 7))
+    write_file("blank.csv", with_blanks(csv_of("road", legs, day), :height, 5, 7))
     expected = """
       BEST EFFORTS
 
@@ -1075,10 +1043,10 @@ test "wherever a distance sticks, and whatever is blank, no time is faster than 
     ])
   }
 
-  (column, rise) = (each(2, 4), each(0, -200))
-  var file = file_of("road", (legs + [Leg { steps: 20 }]).map(leg => Leg { ..leg, rise }))
+  (column, rise) = (each(Column.height, :pushes), each(0, -200))
+  var file = csv_of("road", (legs + [Leg { steps: 20 }]).map(leg => Leg { ..leg, rise }))
   for (first, last) in blanks { file = with_blanks(file, column, first, last) }
-  found = seasons.summarize([recording_file.parse("a", file)], Thresholds {})[0]
+  found = summary_of([recording_file.parse("a", file)])
   timed = found.efforts + found.downhill_runs
   expect timed.any(effort => effort.race == :m100)
   expect timed.all(effort => 5 * effort.stretch.time.ms() >= effort.race.length)
@@ -1086,13 +1054,13 @@ test "wherever a distance sticks, and whatever is blank, no time is faster than 
 
 test "a distance that updates every 5 s is taken to have rolled evenly" with scenarios {
   with_tool(() => {
-    write_file("april.csv", file_of("road", [Leg { ..cruise, steps: 8 }]))
+    write_file("april.csv", csv_of("road", [Leg { ..cruise, steps: 8 }]))
     slow = List.filled_by(105, at => Leg {
       mm: if at % 5 == 4 { 25_000 } else { 0 },
       pushes: 1 - at % 2,
     })
 
-    write_file("slow.csv", file_of("road", slow, 30 * day))
+    write_file("slow.csv", csv_of("road", slow, 30 * day))
     expected = """
       SESSIONS
 
@@ -1121,12 +1089,12 @@ test "a distance that updates every 5 s is taken to have rolled evenly" with sce
 
 test "a tunnel, and a counter with no distance, are left out of a month's speed" with scenarios {
   with_tool(() => {
-    write_file("april.csv", file_of("road", [Leg { ..cruise, steps: 7 }]))
+    write_file("april.csv", csv_of("road", [Leg { ..cruise, steps: 7 }]))
     tunnel: List<Leg> = [Leg { ..cruise, steps: 7, mm: 0 }, Leg { ..cruise, mm: 400_000 }]
     legs = [Leg { ..cruise, steps: 6 }] + tunnel + [Leg { ..cruise, steps: 3 }]
-    write_file("tunnel.csv", file_of("road", legs, 30 * day))
-    write_file("phone.csv", file_of("road", [Leg { ..cruise, steps: 7, pushes: 0 }], 31 * day))
-    write_file("counter.csv", with_blanks(file_of("road", tunnel[..1], 31 * day), 2, 0, 7))
+    write_file("tunnel.csv", csv_of("road", legs, 30 * day))
+    write_file("phone.csv", csv_of("road", [Leg { ..cruise, steps: 7, pushes: 0 }], 31 * day))
+    write_file("counter.csv", with_blanks(csv_of("road", tunnel[..1], 31 * day), :height, 0, 7))
     expected = """
       MONTH BY MONTH
 
@@ -1163,11 +1131,11 @@ test "however often its distance updates, a steady ride has its true speed and n
     legs.append([Leg { steps: update.seconds - 1, mm: 0 }, Leg { mm: 5000 * update.seconds }])
   }
 
-  var file = file_of("road", legs), second = 1
+  var file = csv_of("road", legs), second = 1
   if not has_counter { file = file.replace("pushes", "other") }
   for update in updates {
     if update.is_blank {
-      file = with_blanks(file, 2, second + 1, second + update.seconds - 1)
+      file = with_blanks(file, :height, second + 1, second + update.seconds - 1)
     }
 
     second += update.seconds
@@ -1176,7 +1144,7 @@ test "however often its distance updates, a steady ride has its true speed and n
   // A sensor with no heights has its ground from a phone, whose own distance has no say.
   watch = recording_file.parse("watch", file)
   sensor = without_heights(record([Leg { steps: second }]))
-  found = seasons.summarize([watch], Thresholds {})[0]
+  found = summary_of([watch])
   long = updates.filter(update => update.seconds > 5)
   measured = if has_counter { second - long.sum(update => update.seconds) } else { 0 }
   expect (found.level_pushing.time, found.level_pushing.distance)
@@ -1185,7 +1153,7 @@ test "however often its distance updates, a steady ride has its true speed and n
   expect found.time_in(:resting)
     == if has_counter { 0s } else { 5s * long.count(each => not each.is_blank) }
   if not has_counter {
-    expect seasons.summarize([watch, sensor], Thresholds {})[0].level_pushing.time == 1s * second
+    expect summary_of([watch, sensor]).level_pushing.time == 1s * second
   }
 }
 
@@ -1196,29 +1164,29 @@ test "a standstill that only rows with a blank show is left out of level pushing
     Leg { seconds: 2, mm: 40_000 },
     Leg { steps: 10 },
   ]
-  file = with_blanks(file_of("road", legs), each(2, 4), 10, 15)
-  level = seasons.summarize([recording_file.parse("a", file)], Thresholds {})[0].level_pushing
+  file = with_blanks(csv_of("road", legs), each(Column.height, :pushes), 10, 15)
+  level = summary_of([recording_file.parse("a", file)]).level_pushing
   expect (level.time, level.distance) == (19s, 95_000)
 }
 
 test "a ride in two files has both, beside a counter that ran through them" with scenarios {
   with_tool(() => {
-    write_file("first.csv", file_of("road", [Leg { ..cruise, steps: 10, pushes: 0 }]))
-    write_file("second.csv", file_of("road", [Leg { ..cruise, steps: 8, pushes: 0 }], 120))
+    write_file("first.csv", csv_of("road", [Leg { ..cruise, steps: 10, pushes: 0 }]))
+    write_file("second.csv", csv_of("road", [Leg { ..cruise, steps: 8, pushes: 0 }], 120))
     write_file(
       "counter.csv",
-      with_blanks(file_of("road", [Leg { ..cruise, steps: 20, mm: 0 }]), 2, 0, 20),
+      with_blanks(csv_of("road", [Leg { ..cruise, steps: 20, mm: 0 }]), :height, 0, 20),
     )
     write_file(
       "out.csv",
-      with_blanks(file_of("road", [Leg { ..cruise, steps: 10 }], day), 2, 0, 10),
+      with_blanks(csv_of("road", [Leg { ..cruise, steps: 10 }], day), :height, 0, 10),
     )
     write_file(
       "back.csv",
-      with_blanks(file_of("road", [Leg { ..cruise, steps: 9 }], day + 110), 2, 0, 9),
+      with_blanks(csv_of("road", [Leg { ..cruise, steps: 9 }], day + 110), :height, 0, 9),
     )
     frozen = [Leg { ..cruise, steps: 6 }, Leg { ..cruise, steps: 14, pushes: 0 }]
-    write_file("frozen.csv", file_of("road", frozen, day))
+    write_file("frozen.csv", csv_of("road", frozen, day))
     expected = """
       SESSIONS
 
@@ -1235,21 +1203,21 @@ test "a ride in two files has both, beside a counter that ran through them" with
 test "a catch-up after a gap that the other device recorded counts once" with scenarios {
   with_tool(() => {
     (out, gap) = (Leg { ..cruise, steps: 10 }, Leg { seconds: 60, mm: 300_000, pushes: 0 })
-    write_file("lag.csv", file_of("road", [
+    write_file("lag.csv", csv_of("road", [
       out,
       gap,
       Leg { ..cruise, pushes: 70 },
       Leg { ..cruise, steps: 3 },
     ]))
-    write_file("other.csv", file_of("road", [Leg { ..cruise, steps: 18 }], 10))
+    write_file("other.csv", csv_of("road", [Leg { ..cruise, steps: 18 }], 10))
     behind = [Leg { seconds: 210, mm: 450_000, pushes: 210 }, Leg { ..cruise, mm: 650_000 }]
-    write_file("behind.csv", file_of("road", behind, day))
+    write_file("behind.csv", csv_of("road", behind, day))
     write_file(
       "ahead.csv",
-      file_of("road", [Leg { seconds: 190, mm: 950_000, pushes: 190 }], day + 20),
+      csv_of("road", [Leg { seconds: 190, mm: 950_000, pushes: 190 }], day + 20),
     )
-    write_file("paused.csv", file_of("road", [out, gap, Leg { ..cruise, steps: 4 }], 2 * day))
-    write_file("spare.csv", file_of("road", [Leg { ..cruise, steps: 18 }], 2 * day + 10))
+    write_file("paused.csv", csv_of("road", [out, gap, Leg { ..cruise, steps: 4 }], 2 * day))
+    write_file("spare.csv", csv_of("road", [Leg { ..cruise, steps: 18 }], 2 * day + 10))
     expected = """
       SESSIONS
 
@@ -1273,14 +1241,14 @@ fn rippled(legs: [Leg]) -> List<Leg> {
 test "prints all four sections, with unlike conditions apart" with scenarios {
   with_tool(() => {
     minute = Leg { ..cruise, steps: 6 }
-    write_file("road.csv", file_of("road", rippled([minute])))
-    write_file("may.csv", file_of("road", rippled([Leg { ..minute, mm: 60_000 }]), 28 * day, 155))
-    wet = file_of("Road, Wet", rippled([Leg { ..cruise, steps: 3, mm: 40_000 }]), 29 * day)
+    write_file("road.csv", csv_of("road", rippled([minute])))
+    write_file("may.csv", csv_of("road", rippled([Leg { ..minute, mm: 60_000 }]), 28 * day, 155))
+    wet = csv_of("Road, Wet", rippled([Leg { ..cruise, steps: 3, mm: 40_000 }]), 29 * day)
     write_file("alu.csv", wet.replace("carbon", "Alu"))
-    track = file_of("track", [Leg { ..cruise, steps: 2, mm: 80_000 }], day, 170)
-    write_file("track.csv", with_blanks(track, 2, 0, 2))
-    rollers = file_of("roller", [Leg { ..cruise, mm: 100_000 }], 2 * day, 160)
-    write_file("rollers.csv", with_blanks(rollers, 2, 0, 1))
+    track = csv_of("track", [Leg { ..cruise, steps: 2, mm: 80_000 }], day, 170)
+    write_file("track.csv", with_blanks(track, :height, 0, 2))
+    rollers = csv_of("roller", [Leg { ..cruise, mm: 100_000 }], 2 * day, 160)
+    write_file("rollers.csv", with_blanks(rollers, :height, 0, 1))
     expected = """
       SESSIONS
 
@@ -1359,12 +1327,12 @@ test "a ride past Sunday midnight is in its own week, and just --spike isn't sud
     with scenarios {
   with_tool(() => {
     ride = Leg { ..cruise, steps: 4 }
-    write_file("a.csv", file_of("road", rippled([ride])))
-    late = file_of("road", rippled([Leg { ..ride, pushes: 15 }]), 13 * day + 15 * 3600 - 20)
+    write_file("a.csv", csv_of("road", rippled([ride])))
+    late = csv_of("road", rippled([Leg { ..ride, pushes: 15 }]), 13 * day + 15 * 3600 - 20)
     write_file("sunday.csv", late.replace("Z,", "+02:00,"))
     harder = [Leg { ..cruise, pushes: 12 }, Leg { ..cruise, steps: 3, pushes: 13 }]
-    write_file("b.csv", file_of("road", rippled(harder), 21 * day))
-    write_file("c.csv", file_of("road", rippled([Leg { ..ride, pushes: 5 }]), 56 * day))
+    write_file("b.csv", csv_of("road", rippled(harder), 21 * day))
+    write_file("c.csv", csv_of("road", rippled([Leg { ..ride, pushes: 5 }]), 56 * day))
     expected = """
       WEEKLY LOAD
 
@@ -1388,15 +1356,15 @@ test "an effort may have just the gap and the descent that the options allow" wi
   with_tool(() => {
     last = Leg { seconds: 5, mm: 25_000, pushes: 5 }
     gap = Leg { seconds: 15, mm: 75_000, pushes: 15 }
-    write_file("gap15.csv", file_of("road", rippled([gap, last])))
+    write_file("gap15.csv", csv_of("road", rippled([gap, last])))
     longer = [
       Leg { seconds: 16, mm: 96_000, pushes: 16 },
       Leg { seconds: 4, mm: 24_000, pushes: 4 },
     ]
-    write_file("gap16.csv", file_of("road", rippled(longer), day))
+    write_file("gap16.csv", csv_of("road", rippled(longer), day))
     for (name, days, seconds, fall) in [("fall70.csv", 2, 8, 700), ("fall71.csv", 3, 5, 710)] {
       down = Leg { seconds, mm: 50_000, rise: -fall, pushes: seconds }
-      write_file(name, file_of("road", [down, Leg { ..down, rise: fall }], days * day))
+      write_file(name, csv_of("road", [down, Leg { ..down, rise: fall }], days * day))
     }
 
     expected = """
@@ -1425,8 +1393,8 @@ test "a slow distance can fail a counter, so that the other device is trusted" w
       slow.append([Leg { seconds: 4, mm: 0, pushes: 4 * pushes }, Leg { mm: 25_000, rise, pushes }])
     }
 
-    write_file("slow.csv", file_of("road", slow))
-    write_file("spare.csv", file_of("road", rippled([Leg { ..cruise, steps: 6 }])))
+    write_file("slow.csv", csv_of("road", slow))
+    write_file("spare.csv", csv_of("road", rippled([Leg { ..cruise, steps: 6 }])))
     expected = """
       SESSIONS
 
@@ -1453,9 +1421,9 @@ test "two catch-ups each lose just what the phone has of their pause" with scena
       catch_up,
       cruise,
     ]
-    write_file("watch.csv", file_of("road", rippled(watch)))
+    write_file("watch.csv", csv_of("road", rippled(watch)))
     phone = [Leg { ..cruise, steps: 35 }, Leg { seconds: 250, mm: 1_250_000, pushes: 250 }]
-    write_file("phone.csv", with_blanks(file_of("road", phone, 150), 2, 0, 36))
+    write_file("phone.csv", with_blanks(csv_of("road", phone, 150), :height, 0, 36))
     expected = """
       SESSIONS
 
@@ -1469,18 +1437,16 @@ test "two catch-ups each lose just what the phone has of their pause" with scena
 
 test "a struck hill counts after a restart, and a track's hill not against rollers" with scenarios {
   with_tool(() => {
-    write_file("hill.csv", file_of("road", [
-      Leg { ..cruise, steps: 2, mm: 150_000, rise: -10_000 },
-    ]))
+    write_file("hill.csv", csv_of("road", [Leg { ..cruise, steps: 2, mm: 150_000, rise: -10_000 }]))
     slowing = [Leg { ..cruise, mm: 100_000 }, Leg { ..cruise, steps: 13 }]
     write_file(
       "foot.csv",
-      file_of("road", rippled(slowing).map(leg => Leg { ..leg, rise: -leg.rise }), 30),
+      csv_of("road", rippled(slowing).map(leg => Leg { ..leg, rise: -leg.rise }), 30),
     )
-    rollers = file_of("roller", [Leg { ..cruise, steps: 3, mm: 80_000 }], day)
-    write_file("rollers.csv", with_blanks(rollers, 2, 0, 3))
-    watch = file_of("track", [Leg { ..cruise, steps: 3, rise: -2000 }], day)
-    write_file("watch.csv", with_blanks(watch, 4, 0, 3))
+    rollers = csv_of("roller", [Leg { ..cruise, steps: 3, mm: 80_000 }], day)
+    write_file("rollers.csv", with_blanks(rollers, :height, 0, 3))
+    watch = csv_of("track", [Leg { ..cruise, steps: 3, rise: -2000 }], day)
+    write_file("watch.csv", with_blanks(watch, :pushes, 0, 3))
     expected = """
       BEST EFFORTS
 
@@ -1513,8 +1479,8 @@ test "a lapse gets a + only if a counter leaves over a minute of it" with scenar
     )
     activities = [0, day].map(start => activity_of(rows.map(row => row[..]), at_second(start)))
     write_file("watch.tcx", export_of(activities))
-    write_file("monday.csv", file_of("road", rippled([Leg { ..cruise, steps: 6 }]), 30))
-    write_file("tuesday.csv", file_of("road", rippled([Leg { ..cruise, steps: 5 }]), day + 30))
+    write_file("monday.csv", csv_of("road", rippled([Leg { ..cruise, steps: 6 }]), 30))
+    write_file("tuesday.csv", csv_of("road", rippled([Leg { ..cruise, steps: 5 }]), day + 30))
     write_file("diary.csv", diary_header + "2026-04-06,2026-04-07,road,carbon\n")
     expected = """
       SESSIONS
@@ -1543,7 +1509,7 @@ test "a lapse gets a + only if a counter leaves over a minute of it" with scenar
 
 test "a diary's bad line is named, though a good one comes before it" with scenarios {
   with_tool(() => {
-    write_file("ride.csv", file_of("road", rippled([Leg { ..cruise, steps: 2 }])))
+    write_file("ride.csv", csv_of("road", rippled([Leg { ..cruise, steps: 2 }])))
     lines = "2026-04-01,2026-10-31,road,carbon\n2026-04-09,2026-04-08,track,carbon\n"
     write_file("diary.csv", diary_header + lines)
     expect run_command("ride.csv --diary diary.csv") == CommandResult {

@@ -5,7 +5,7 @@ import ./trust { knows_ground }
 const header = "time,distance,height,heart_rate,pushes"
 
 // A file whose rows, which begin on line 4, are a second apart and have these other cells.
-fn file_of(rows: [Str], surface: Str = "road") -> Text {
+fn csv_with_rows(rows: [Str], surface: Str = "road") -> Text {
   var text = "# surface: {surface}\n# chair: carbon\n{header}\n"
   for second, row in rows {
     text.add("2026-04-06T09:{(second / 60).zero_pad(2)}:{(second % 60).zero_pad(2)}Z,{row}\n")
@@ -20,7 +20,7 @@ fn damage_in(text: Str) -> Damage? {
 }
 
 test "reads notes and samples" {
-  found = parse("a.csv", file_of(["0,504.2,0,0", "6.2504,-3,141,2"], "Road, WET"))
+  found = parse("a.csv", csv_with_rows(["0,504.2,0,0", "6.2504,-3,141,2"], "Road, WET"))
   expect found.conditions == Conditions { venue: :road, surface: "wet", chair: "carbon" }
   expect found.has_heights() and found.has_pushes
   start = time.parse("2026-04-06T09:00:00Z") else panic("that's a time")
@@ -45,25 +45,26 @@ test "reads a spreadsheet's file, and dates it by its own clock" {
 }
 
 test "a recording that passes midnight has the date that it began" {
-  text = file_of(["0,1,90,0", "5,1,90,1"])
+  text = csv_with_rows(["0,1,90,0", "5,1,90,1"])
     .replace("06T09:00:00", "06T23:59:59")
     .replace("06T09:00:01", "07T00:00:01")
   expect "{parse("a", text).date}" == "2026-04-06"
 }
 
 test "only a road needs heights, and rollers ignore them" {
-  expect not knows_ground(parse("a", file_of(["0,,,0", "5,,,1"], "road")), [])
-  expect knows_ground(parse("a", file_of(["0,,,0", "5,,,1"], "track")), [])
-  expect parse("a", file_of(["0,9,,0", "5,2,,1"], "track")).profile[1].height == 2000
-  expect parse("a", file_of(["0,9,,0", "5,2,,1"], "roller")).profile.is_empty()
+  expect not knows_ground(parse("a", csv_with_rows(["0,,,0", "5,,,1"], "road")), [])
+  expect knows_ground(parse("a", csv_with_rows(["0,,,0", "5,,,1"], "track")), [])
+  expect parse("a", csv_with_rows(["0,9,,0", "5,2,,1"], "track")).profile[1].height == 2000
+  expect parse("a", csv_with_rows(["0,9,,0", "5,2,,1"], "roller")).profile.is_empty()
 }
 
 test "a push counter that never moves is no counter" {
-  expect not parse("a", file_of(["0,1,,7", "5,1,,7"])).has_pushes
+  expect not parse("a", csv_with_rows(["0,1,,7", "5,1,,7"])).has_pushes
 }
 
 test "rows with blanks are left out, and no push is lost" {
-  samples = parse("a", file_of([",,,0", "5,9,,2", "10,,,3", "15,9,,", "20,8,,6", ",8,,9"])).samples
+  samples =
+    parse("a", csv_with_rows([",,,0", "5,9,,2", "10,,,3", "15,9,,", "20,8,,6", ",8,,9"])).samples
   expect samples.map(s => (s.distance / metre, Int(s.pushes), s.is_partial))
     == [(5, 0, true), (5, 2, false), (20, 6, false), (20, 9, true)]
 }
@@ -82,11 +83,11 @@ test "a bad row is refused with its line" {
     ("4,1,90,5", RowProblem.distance_fell),
     ("9,1,90,4", RowProblem.pushes_fell),
   )
-  expect damage_in(file_of(["5,1,90,5", row])) == problem.at(5)
+  expect damage_in(csv_with_rows(["5,1,90,5", row])) == problem.at(5)
 }
 
 test "bad notes, times and tables are refused" {
-  good = file_of(["0,1,90,0", "5,1,90,1"])
+  good = csv_with_rows(["0,1,90,0", "5,1,90,1"])
   expect damage_in("") == CsvProblem.missing_column.at(1)
   expect damage_in(good.replace("road", "gravel")) == CsvProblem.bad_surface.at(1)
   expect damage_in("# chair: old\n" + good) == CsvProblem.repeated_note.at(3)
@@ -95,9 +96,9 @@ test "bad notes, times and tables are refused" {
   expect damage_in(good.replace(":01Z", ":00Z")) == RowProblem.time_not_later.at(5)
   expect damage_in(good.replace("09:00:01", "21:00:01")) == RowProblem.long_silence.at(5)
   expect damage_in(good.replace("09:00:01", "21:00:00")) is none
-  expect damage_in(file_of([])) == RowProblem.too_short.at(3)
-  expect damage_in(file_of(["0,1,90,0"])) == RowProblem.too_short.at(3)
-  expect damage_in(file_of(["0,1,90,0", "5,1"]))?.line == 5
+  expect damage_in(csv_with_rows([])) == RowProblem.too_short.at(3)
+  expect damage_in(csv_with_rows(["0,1,90,0"])) == RowProblem.too_short.at(3)
+  expect damage_in(csv_with_rows(["0,1,90,0", "5,1"]))?.line == 5
 }
 
 test "with no diary, a file is refused if a note is missing or blank" {
@@ -108,7 +109,10 @@ test "with no diary, a file is refused if a note is missing or blank" {
     ("carbon", "", "chair"),
   )
   var message = ""
-  _ = parse("a", file_of(["0,1,90,0", "5,1,90,1"]).replace(word, other)) catch MissingNotes(e) {
+  _ = parse(
+    "a",
+    csv_with_rows(["0,1,90,0", "5,1,90,1"]).replace(word, other),
+  ) catch MissingNotes(e) {
     message = e.message()
   }
 
@@ -117,7 +121,7 @@ test "with no diary, a file is refused if a note is missing or blank" {
 
 test "only a road can be stuck, and only from 2 km on" {
   (surface, metres) = (each("road, wet", "track", "roller"), each("2099.999", "2100"))
-  found = parse("a", file_of(["0,8,,0", "100,9,,1", "{metres},9,,2", "2200,8,,3"], surface))
+  found = parse("a", csv_with_rows(["0,8,,0", "100,9,,1", "{metres},9,,2", "2200,8,,3"], surface))
   expect found.is_stuck == (surface == "road, wet" and metres == "2100")
   expect knows_ground(found, []) == not found.is_stuck
 }
@@ -153,5 +157,5 @@ test "a road is stuck just when some two rows show it" (drawn: List<Line>) {
     }
   }
 
-  expect parse("a", file_of(rows.map(row => row[..]))).is_stuck == is_stuck
+  expect parse("a", csv_with_rows(rows.map(row => row[..]))).is_stuck == is_stuck
 }

@@ -2,13 +2,12 @@ import random
 import ./conditions { Venue }
 import ./grouping { group }
 import ./helpers {
-  Leg, Move, Moves, day, legs_of, part_of, record, ride_of, with_samples, without_heights,
+  Leg, Move, Moves, day, legs_of, part_of, record, ride_of, summary_of, with_samples,
+  without_heights,
 }
 import ./hills { Hills }
 import ./recording { Distance, Recording, Sample, Stretch }
 import ./seasons { summarize }
-
-fn summary_of(recordings: [Recording]) -> Summary { summarize(recordings, Thresholds {})[0] }
 
 test "over a minute of movement with no counter marks the pushes as incomplete" {
   seconds = each(60, 61)

@@ -1,9 +1,8 @@
 import zone { Zone }
 import ./diary_file
 import ./exports
-import ./helpers { Leg, activity_of, export_of, record }
+import ./helpers { Leg, activity_of, export_of, record, summary_of }
 import ./recording { Recording }
-import ./seasons
 import ./tcx
 import ./thresholds { Thresholds }
 
@@ -38,10 +37,6 @@ fn uncounted(recordings: [Recording]) -> Duration {
   uncounted_with_lapses(Session(recordings, Thresholds {}))
 }
 
-fn has_plus(recordings: [Recording]) -> Bool {
-  seasons.summarize(recordings, Thresholds {})[0].lacks_pushes
-}
-
 // Each spell, and whether a push counter ran through it.
 type Beats = List<(Spell, Bool)> where it.size <= 16
 
@@ -58,19 +53,19 @@ test "a lapse counts just where she rolled and no counter ran" (drawn: Beats) {
   }
 
   expect uncounted(devices) == 1s * missed
-  expect has_plus(devices) == (missed > 60)
+  expect summary_of(devices).lacks_pushes == (missed > 60)
 }
 
 test "a lapse adds to the time before the first reading, and a minute in all gets no +" {
   end = each(70, 71)
   watch = watch_of(["0,0,,,", "30,150,,,60", "40,200,,,60", "{end},350,,,60"])
-  expect has_plus([watch]) == (end == 71)
+  expect summary_of([watch]).lacks_pushes == (end == 71)
 }
 
 test "a gap with cadence readings is no lapse, and doesn't hide one beside it" {
   var rows: List<Text> = ["0,0,,,60"]
   for at in 1..=10 { rows.push("{10 * at},,,,60") }
-  expect not has_plus([watch_of(rows + ["110,550,,,60"])])
+  expect not summary_of([watch_of(rows + ["110,550,,,60"])]).lacks_pushes
   expect uncounted([watch_of(rows + ["170,850,,,60"])]) == 70s
 }
 
