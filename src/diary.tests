@@ -1,4 +1,7 @@
+import server/scenarios { CommandResult, run_command, write_file }
 import ./diary_file
+import ./helpers { csv_of, dash_at, day, diary_header, export_of, season_diary, without_notes }
+import ./tool { hill, with_tool }
 
 const sample = """
   from,to,surface,chair
@@ -42,4 +45,31 @@ test "says which notes are missing, and for when" {
   )
   start = each("2026-03-31 23:59", "2026-11-01 00:00")
   expect notes_at(start, own) == "no note or diary line gives a {lacking} for {start}"
+}
+
+test "a CSV takes the notes that it lacks from the diary, by its own offset" with scenarios {
+  with_tool(() => {
+    write_file("diary", diary_header + "2026-04-06 09:00,,roller,alu\n2026-04-06 09:01,,road,old")
+    file = csv_of("track", hill).replace("Z,", "-11:00,")
+    write_file("a", without_notes(file).replace(",-5,", ",rain,"))
+    write_file("b", file.replace("# chair: carbon", ""))
+    expect run_command("a --diary diary").stdout.contains("2026-04-06  roller   alu ")
+    expect run_command("b --diary diary").stdout.contains("2026-04-06  track    alu ")
+  })
+}
+
+test "names each recording that has no notes, with its local time" with scenarios {
+  with_tool(() => {
+    write_file("diary.csv", season_diary)
+    starts = ["2026-10-31T23:00:00Z", "2026-10-31T22:59:59Z", "2026-12-01T08:30:00-05:00"]
+    write_file("log/late.Tcx", export_of(starts.map(start => dash_at(start))))
+    write_file("log/old.csv", without_notes(csv_of("road", hill, -40 * day)))
+    expected = """
+      season: log/late.Tcx#1: no note or diary line gives a surface or chair for 2026-11-01 00:00
+      season: log/late.Tcx#3: no note or diary line gives a surface or chair for 2026-12-01 14:30
+      season: log/old.csv: no note or diary line gives a surface or chair for 2026-02-25 09:00
+
+      """
+    expect run_command("log --diary diary.csv") == CommandResult { exit_code: 1, stderr: expected }
+  })
 }

@@ -134,3 +134,34 @@ pub fn summary_of(recordings: [Recording], struck: [Text] = []) -> Summary {
   [only] = seasons.summarize(recordings, Thresholds {}, struck) else panic("these overlap")
   only
 }
+
+// Ten seconds at 18 km/h, and at 21.6 km/h.
+pub const cruise = Leg { seconds: 10, mm: 50_000, pushes: 10 }
+
+pub const stride = Leg { seconds: 10, mm: 60_000, pushes: 10 }
+
+// A minute of pushing, and then this many steps of 10 s with no push counted.
+pub fn freezing(steps: Int) -> List<Leg> {
+  [Leg { ..stride, steps: 6 }, Leg { ..stride, steps, pushes: 0 }]
+}
+
+// The same legs, on ground that's 0.1 m higher at every other row.
+pub fn rippled(legs: [Leg]) -> List<Leg> {
+  steps = legs.flat_map(leg => List.filled(leg.steps, Leg { ..leg, steps: 1 }))
+  List.filled_by(steps.size, at => Leg { ..steps[at], rise: if at % 2 == 0 { 100 } else { -100 } })
+}
+
+pub const diary_header = "from,to,surface,chair\n"
+
+pub const season_diary = "from,to,surface,chair\n2026-03-01,2026-10-31,road,carbon\n"
+
+pub fn moment(written: Str) -> Moment { time.parse(written) else panic("that's a time") }
+
+// 100 m in 20 s.
+pub fn dash_at(start: Str) -> Text {
+  activity_of(["0,0,500,140,60", "10,50,500,140,60", "20,100,500,140,60"], moment(start))
+}
+
+pub fn without_notes(file: Str) -> Text {
+  file.lines().filter(line => not line.starts_with("#")).join("\n")
+}

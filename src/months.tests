@@ -1,7 +1,9 @@
-import ./helpers { Leg, day, record }
+import server/scenarios { CommandResult, run_command, write_file }
+import ./helpers { Leg, cruise, csv_of, day, record, with_blanks }
 import ./recording { Recording }
 import ./seasons
 import ./thresholds { Thresholds }
+import ./tool { sprint, with_tool }
 
 fn months_of(recordings: [Recording]) -> List<List<Month>> {
   season = seasons.summarize(recordings, Thresholds {})
@@ -89,4 +91,64 @@ test "a watch that measures no distance on rollers costs no effort and no speed"
 test "a month whose device measured no distance has no speed" {
   months = months_of([record([Leg { ..level, mm: 0 }]), record([level], 31 * day)])[0]
   expect months[0].level_speed() is none and speed_change(months, 1) is none
+}
+
+test "compares like conditions across months" with scenarios {
+  with_tool(() => {
+    april = Leg { steps: 6, seconds: 10, mm: 60_000, pushes: 15 }
+    write_file("a", csv_of("road, wet", [april]))
+    write_file("b", csv_of("Road,Wet", [Leg { ..april, mm: 69_000 }], 30 * day))
+    expected = """
+      MONTH BY MONTH
+
+      Surface: road. Chair: carbon.
+      Month    Sessions  Level pushing  km/h  Change  m/push  HR
+      2026-04         1           0:30
+
+      Best of   100 m   200 m
+      2026-04  0:12.5  0:25.0
+
+      Surface: road, wet. Chair: carbon.
+      Month    Sessions  Level pushing  km/h  Change  m/push   HR
+      2026-04         1           1:00  21.6       -    4.00  150
+      2026-05         1           1:00  24.8  +15.0%    4.60  150
+
+      Best of   100 m   200 m   400 m
+      2026-04  0:16.7  0:33.4       -
+      2026-05  0:14.5  0:29.0  0:58.0
+
+      The speed, metres per push and heart rate are only from pushing on level ground.
+
+      """
+    write_file("c", csv_of("road", sprint, day))
+    expect run_command("b a c --show months") == CommandResult { stdout: expected }
+  })
+}
+
+test "a tunnel, and a counter with no distance, are left out of a month's speed" with scenarios {
+  with_tool(() => {
+    write_file("april.csv", csv_of("road", [Leg { ..cruise, steps: 7 }]))
+    tunnel: List<Leg> = [Leg { ..cruise, steps: 7, mm: 0 }, Leg { ..cruise, mm: 400_000 }]
+    legs = [Leg { ..cruise, steps: 6 }] + tunnel + [Leg { ..cruise, steps: 3 }]
+    write_file("tunnel.csv", csv_of("road", legs, 30 * day))
+    write_file("phone.csv", csv_of("road", [Leg { ..cruise, steps: 7, pushes: 0 }], 31 * day))
+    write_file("counter.csv", with_blanks(csv_of("road", tunnel[..1], 31 * day), :height, 0, 7))
+    expected = """
+      MONTH BY MONTH
+
+      Surface: road. Chair: carbon.
+      Month    Sessions  Level pushing  km/h  Change  m/push   HR
+      2026-04         1           1:10  18.0       -    5.00  150
+      2026-05         2           1:30  18.0    0.0%    5.00  150
+
+      Best of   100 m   200 m
+      2026-04  0:20.0  0:40.0
+      2026-05  0:20.0  0:40.0
+
+      The speed, metres per push and heart rate are only from pushing on level ground.
+
+      """
+    expect run_command("april.csv tunnel.csv phone.csv counter.csv --show months")
+      == CommandResult { stdout: expected }
+  })
 }

@@ -1,4 +1,6 @@
-import ./helpers { Leg, at_second, record }
+import server/scenarios { run_command, write_file }
+import ./helpers { Column, Leg, at_second, csv_of, record, with_blanks }
+import ./tool { with_tool }
 
 // These allow 1 m of descent.
 fn fastest_fair(recording: Recording, length: Size) -> Stretch? {
@@ -158,4 +160,18 @@ test "a distance that updates slowly has efforts from each update, but not from 
   update = [Leg { steps: 4, mm: 0 }, Leg { mm: 25_000 }]
   expect best_time(List.filled(4, update).flat_map(legs => legs)) is none
   expect best_time(List.filled(5, update).flat_map(legs => legs)) == 20s
+}
+
+test "an effort doesn't span a run of blank cells, or begin at one" with scenarios {
+  with_tool(() => {
+    // 100 m in 20 s, with a row each second.
+    file = csv_of("road", [Leg { steps: 20 }])
+    for column in [Column.distance, :height, :pushes] {
+      for (first, last, counts) in [(5, 13, true), (5, 14, false), (0, 0, false), (20, 20, false)] {
+        write_file("a", with_blanks(file, column, first, last))
+        outcome = run_command("a --show best")
+        expect outcome.exit_code == 0 and outcome.stdout.contains("0:20.0") == counts
+      }
+    }
+  })
 }

@@ -1,3 +1,7 @@
+import server/scenarios { CommandResult, run_command, write_file }
+import ./helpers { dash_at, export_of, season_diary }
+import ./tool { with_tool }
+
 fn damage_in(file: [u8]) -> Damage? {
   _ = activities(file) catch damage { return damage }
   none
@@ -62,4 +66,15 @@ test "XML that isn't well-formed is refused with its line, even where it's ignor
 
 test "a file with no activity is refused" {
   expect damage_in(sample.replace("Activity", "Workout")) == TcxProblem.no_activity.at(1)
+}
+
+test "an export that was cut short is named, and gives no review" with scenarios {
+  with_tool(() => {
+    write_file("diary.csv", season_diary)
+    write_file("cut.tcx", export_of([dash_at("2026-04-06T07:00:00Z")]).cut_text("</Activities>").0)
+    expect run_command("log cut.tcx --diary diary.csv") == CommandResult {
+      exit_code: 1,
+      stderr: "season: cut.tcx: line 7: this isn't well-formed XML: the document ends too soon\n",
+    }
+  })
 }

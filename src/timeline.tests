@@ -1,4 +1,6 @@
-import ./helpers { Leg, record }
+import server/scenarios { CommandResult, run_command, write_file }
+import ./helpers { Leg, csv_of, day, freezing, record }
+import ./tool { with_tool }
 
 fn steps_in(recording: Recording) -> List<Step> {
   steps_of(recording, 0, List.filled(recording.samples.size - 1, true), Thresholds {})
@@ -80,4 +82,22 @@ test "a counter can fail beside a slow distance, and all of that time is uncount
   ride = record(List.filled(181, update).flat_map(legs => legs) + [Leg {}])
   expect counter_of(ride, Thresholds {}) == :failed
   expect Totals.of(steps_in(ride), step => step.is_uncounted).time == 905s
+}
+
+test "a counter that stands still for over 15 minutes of coasting has failed" with scenarios {
+  with_tool(() => {
+    write_file("frozen.csv", csv_of("track", freezing(91)))
+    write_file("pass.csv", csv_of("road", freezing(90).map(leg => Leg { ..leg, rise: -3000 }), day))
+    expected = """
+      SESSIONS
+
+      Date        Surface  Chair    km  Pushing  Coasting  Resting  Unknown  Pushes   HR  Files
+      2026-04-06  track    carbon  5.8     1:00      0:00     0:00    15:10     60+  150  frozen.csv
+      2026-04-07  road     carbon  5.8     1:00     15:00     0:00     0:00      60  150  pass.csv
+
+      A + after the pushes means that some of the time had no push counter.
+
+      """
+    expect run_command("frozen.csv pass.csv --show sessions") == CommandResult { stdout: expected }
+  })
 }

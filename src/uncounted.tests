@@ -1,10 +1,16 @@
 import zone { Zone }
+import server/scenarios { CommandResult, run_command, write_file }
 import ./diary_file
 import ./exports
-import ./helpers { Leg, activity_of, export_of, record, summary_of }
+import ./helpers {
+  Leg, Moves, activity_of, at_second, cruise, csv_of, day, diary_header, export_of, legs_of,
+  part_of, record, rippled, season_diary, summary_of, with_blanks,
+}
 import ./recording { Recording }
+import ./recording_file
 import ./tcx
 import ./thresholds { Thresholds }
+import ./tool { with_tool }
 
 // What a watch wrote for 10 s of a ride, or for a longer silence.
 table Spell | seconds: Int | metres: Int | cadence: Str {
@@ -90,4 +96,89 @@ test "a gap with no counter loses the time that each less trusted device counted
   late.samples[0].has_count = false
   others = List.filled(counters, record([Leg { steps: 40 }], 10))
   expect uncounted_time(Session([late] + others, Thresholds {})) == 1s * seconds
+}
+
+test "marks the pushes of a session whose push sensor died" with scenarios {
+  with_tool(() => {
+    write_file("a", with_blanks(csv_of("road", [Leg { steps: 200 }]), :pushes, 51, 200))
+    expect run_command("a --show sessions --show weeks").stdout.count(" 50+") == 2
+  })
+}
+
+test "pushes get a + just when she rolled for over a minute with no counter" (
+  before: Moves,
+  counted: Moves,
+  after: Moves,
+) {
+  legs = legs_of(before + counted + after)
+  (first, last) = (before.size, before.size + counted.size)
+  file = csv_of("road", legs)
+  whole = recording_file.parse("whole", file)
+  patchy = with_blanks(with_blanks(file, :pushes, 0, first - 1), :pushes, last + 1, legs.size)
+  sensor = recording_file.parse("sensor", each(patchy, with_blanks(patchy, :height, first, last)))
+  phone = recording_file.parse("phone", with_blanks(file, :pushes, 0, legs.size))
+  is_lacking = (before + after).sum(move => move.seconds) > 60
+  expect summary_of([sensor]).lacks_pushes == is_lacking
+  expect summary_of([sensor, phone]).lacks_pushes == is_lacking
+  expect summary_of([part_of(whole, first, counted.size), phone]).lacks_pushes == is_lacking
+  expect not summary_of([sensor, part_of(whole, 1, legs.size - 1)]).lacks_pushes
+}
+
+test "a lapse in the cadence adds no pushes, and gets a +" with scenarios {
+  with_tool(() => {
+    rows = List.filled_by(8, at => "{at},{5 * at},500,140,50") + [
+      "17,85,500,140,0", "137,685,500,140,80", "141,705,500,140,", "147,735,500,140,80",
+      "148,740,500,140,50",
+    ]
+    write_file("ride.tcx", export_of([activity_of(rows.map(row => row[..]))]))
+    write_file("diary.csv", season_diary)
+    expected = """
+      SESSIONS
+
+      Date        Surface  Chair    km  Pushing  Coasting  Resting  Unknown  Pushes   HR  Files
+      2026-04-06  road     carbon  0.7     0:17      0:11     0:00     2:00     20+  140  ride.tcx
+
+      A + after the pushes means that some of the time had no push counter.
+
+      """
+    expect run_command("ride.tcx --diary diary.csv --show sessions")
+      == CommandResult { stdout: expected }
+    expect run_command("ride.tcx --diary diary.csv --max-gap 2m").stdout.contains(" 180  140 ")
+  })
+}
+
+test "a lapse gets a + only if a counter leaves over a minute of it" with scenarios {
+  with_tool(() => {
+    rows = List.filled_by(
+      19,
+      at => "{10 * at},{50 * at},500.{at % 2},140,{if 3 < at < 15 { "" } else { "60" }}",
+    )
+    activities = [0, day].map(start => activity_of(rows.map(row => row[..]), at_second(start)))
+    write_file("watch.tcx", export_of(activities))
+    write_file("monday.csv", csv_of("road", rippled([Leg { ..cruise, steps: 6 }]), 30))
+    write_file("tuesday.csv", csv_of("road", rippled([Leg { ..cruise, steps: 5 }]), day + 30))
+    write_file("diary.csv", diary_header + "2026-04-06,2026-04-07,road,carbon\n")
+    expected = """
+      SESSIONS
+
+      Date        Surface  Chair    km  Pushing  Coasting  Resting  Unknown  Pushes   HR  Files
+      2026-04-06  road     carbon  0.9     2:00      0:00     0:00     1:00     120  145  monday.csv + watch.tcx#1
+      2026-04-07  road     carbon  0.9     1:50      0:00     0:00     1:10    110+  145  tuesday.csv + watch.tcx#2
+
+      A + after the pushes means that some of the time had no push counter.
+
+      WEEKLY LOAD
+
+      Week of     Sessions   km  Pushing  Pushes  Change
+      2026-04-06         2  1.8     3:50    230+       -
+
+      Change compares the pushes with the average of up to 4 weeks before. Above +30% is sudden.
+
+      A + after the pushes means that some of the time had no push counter.
+
+      """
+    options = "--show sessions --show weeks --diary diary.csv"
+    expect run_command("watch.tcx monday.csv tuesday.csv {options}")
+      == CommandResult { stdout: expected }
+  })
 }

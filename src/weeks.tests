@@ -1,6 +1,8 @@
-import ./helpers { Leg, day, record }
+import server/scenarios { CommandResult, run_command, write_file }
+import ./helpers { Leg, cruise, csv_of, day, record, rippled }
 import ./seasons
 import ./thresholds { Thresholds }
+import ./tool { sprint, with_tool }
 
 // Each session is its day, counting from a Monday, and its pushes.
 fn weeks_of(sessions: [(Int, Int)]) -> List<Week> {
@@ -61,4 +63,54 @@ test "matches a calendar that has a total for every week" (sessions: Map<Day, Fe
     expect week.pushes == calendar[number]
     expect (trend(weeks, at, spike * 25) is :after_break | :change(_, true)) == is_sudden
   }
+}
+
+test "totals each week, and highlights sudden increases" with scenarios {
+  with_tool(() => {
+    write_file("log/back.csv", csv_of("roller", sprint, 50 * day))
+    expected = """
+      WEEKLY LOAD
+
+      Week of     Sessions   km  Pushing  Pushes  Change
+      2026-04-06         1  0.3     0:30      45       -
+      2026-04-13         1  0.2     0:30      75    +67%  << SUDDEN INCREASE
+      (5 weeks)          0
+      2026-05-25         1  0.2     0:30      75       -  << SUDDEN INCREASE, from none
+
+      Change compares the pushes with the average of up to 4 weeks before. Above +30% is sudden.
+
+      """
+    expect run_command("log --show weeks") == CommandResult { stdout: expected }
+    expect run_command("log log/track.csv --show weeks").stdout == expected
+    expect run_command("log --show weeks --spike 67").stdout.contains("+67%\n")
+  })
+}
+
+test "a ride past Sunday midnight is in its own week, and just --spike isn't sudden"
+    with scenarios {
+  with_tool(() => {
+    ride = Leg { ..cruise, steps: 4 }
+    write_file("a.csv", csv_of("road", rippled([ride])))
+    late = csv_of("road", rippled([Leg { ..ride, pushes: 15 }]), 13 * day + 15 * 3600 - 20)
+    write_file("sunday.csv", late.replace("Z,", "+02:00,"))
+    harder = [Leg { ..cruise, pushes: 12 }, Leg { ..cruise, steps: 3, pushes: 13 }]
+    write_file("b.csv", csv_of("road", rippled(harder), 21 * day))
+    write_file("c.csv", csv_of("road", rippled([Leg { ..ride, pushes: 5 }]), 56 * day))
+    expected = """
+      WEEKLY LOAD
+
+      Week of     Sessions   km  Pushing  Pushes  Change
+      2026-04-06         1  0.2     0:40      40       -
+      2026-04-13         1  0.2     0:40      60    +50%
+      (1 week)           0
+      2026-04-27         1  0.2     0:40      51    +53%  << SUDDEN INCREASE
+      (4 weeks)          0
+      2026-06-01         1  0.2     0:40      20       -  << SUDDEN INCREASE, from none
+
+      Change compares the pushes with the average of up to 4 weeks before. Above +50% is sudden.
+
+      """
+    expect run_command("a.csv sunday.csv b.csv c.csv --show weeks --spike 50")
+      == CommandResult { stdout: expected }
+  })
 }
