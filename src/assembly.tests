@@ -1,7 +1,11 @@
 import server/scenarios { CommandResult, run_command, write_file }
-import ./helpers { Column, Leg, Move, Moves, csv_of, day, legs_of, summary_of, with_blanks }
+import ./helpers {
+  Column, Leg, Move, Moves, csv_of, csv_with_rows, day, legs_of, summary_of, with_blanks,
+}
+import ./recording { metre }
 import ./recording_file
 import ./tool { with_tool }
+import ./trust { knows_ground }
 
 fn stuck_warning(file: Str) -> Text {
   "season: {file}: the altimeter seems stuck, so this recording gives no efforts\n"
@@ -79,4 +83,60 @@ test "an altimeter that sticks anywhere gives no time and no level ground" (
     expect found.efforts.is_empty() and found.downhill_runs.is_empty()
     expect found.lacks_heights and found.level_pushing.time == 0s
   }
+}
+
+test "a push counter that never moves is no counter" {
+  expect not recording_file.parse("a", csv_with_rows(["0,1,,7", "5,1,,7"])).has_pushes
+}
+
+test "rows with blanks are left out, and no push is lost" {
+  samples = recording_file.parse("a", csv_with_rows([
+    ",,,0", "5,9,,2", "10,,,3", "15,9,,", "20,8,,6", ",8,,9",
+  ])).samples
+  expect samples.map(s => (s.distance / metre, Int(s.pushes), s.is_partial))
+    == [(5, 0, true), (5, 2, false), (20, 6, false), (20, 9, true)]
+}
+
+test "only a road can be stuck, and only from 2 km on" {
+  (surface, metres) = (each("road, wet", "track", "roller"), each("2099.999", "2100"))
+  found = recording_file.parse(
+    "a",
+    csv_with_rows(["0,8,,0", "100,9,,1", "{metres},9,,2", "2200,8,,3"], surface),
+  )
+  expect found.is_stuck == (surface == "road, wet" and metres == "2100")
+  expect knows_ground(found, []) == not found.is_stuck
+}
+
+table Reading | cell: Str {
+  low         | "0"
+  high        | "0.001"
+  blank       | ""
+}
+
+type Kilometres = Int where 0 <= it <= 1
+data Line { further: Kilometres, has_distance: Bool, height: Reading }
+
+test "a road is stuck just when some two rows show it" (drawn: List<Line>) {
+  lines = [Line { further: 0, has_distance: true, height: :blank }; 2].map(line => line) + drawn
+  var rows = List<Text>(), metres = List<Int?>(), total = 0
+  for line in lines {
+    total += 1000 * line.further
+    metres.push(if line.has_distance { total } else { none })
+    rows.push("{if line.has_distance { "{total}" } else { "" }},{line.height.cell},,")
+  }
+
+  var is_stuck = false
+  for last, line in lines {
+    for first in 0..last {
+      if line.height == :blank or lines[first].height != line.height { continue }
+      if lines[first..last].any(row => row.height != :blank and row.height != line.height) {
+        continue
+      }
+
+      known = metres[first..last + 1].filter_map(cell => cell)
+      if known.any(later => later - known[0] >= 2000) { is_stuck = true }
+    }
+  }
+
+  expect recording_file.parse("a", csv_with_rows(rows.map(row => row[..]))).is_stuck == is_stuck
 }

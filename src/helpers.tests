@@ -1,13 +1,29 @@
 // Builds recordings and their files for the other modules' tests.
 import time
 import ./conditions { Conditions, Venue }
+import ./grouping { group }
 import ./recording { Height, Mark, Point, Recording, Sample }
 import ./seasons
+import ./sessions { Session }
 import ./summary { Summary }
 import ./thresholds { Thresholds }
 
 // Some steps that are all alike. The lengths and the pushes are each step's.
 pub data Leg { steps: Int = 1, seconds: Int = 1, mm: Int = 5000, rise: Int = 0, pushes: Int = 1 }
+
+pub const cruise = Leg { seconds: 10, mm: 50_000, pushes: 10 }  // 18 km/h.
+pub const stride = Leg { seconds: 10, mm: 60_000, pushes: 10 }  // 21.6 km/h.
+
+// A minute of pushing, and then this many steps of 10 s with no push counted.
+pub fn freezing(steps: Int) -> List<Leg> {
+  [Leg { ..stride, steps: 6 }, Leg { ..stride, steps, pushes: 0 }]
+}
+
+// The same legs, on ground that's 0.1 m higher at every other row.
+pub fn rippled(legs: [Leg]) -> List<Leg> {
+  steps = legs.flat_map(leg => List.filled(leg.steps, Leg { ..leg, steps: 1 }))
+  List.filled_by(steps.size, at => Leg { ..steps[at], rise: if at % 2 == 0 { 100 } else { -100 } })
+}
 
 // Counts from 09:00 UTC on Monday, 6 April 2026.
 pub fn at_second(second: Int) -> Moment { Moment.from_seconds(1_775_466_000 + second) }
@@ -66,6 +82,14 @@ pub fn legs_of(moves: [Move]) -> List<Leg> {
 
 pub fn ride_of(moves: [Move]) -> Recording { record(legs_of(moves)) }
 
+pub fn ride_on(venue: Venue, moves: [Move]) -> Recording {
+  var recording = ride_of(moves)
+  recording.conditions.venue = venue
+  recording
+}
+
+pub fn ride_from(start: Int, seconds: Int) -> Recording { record([Leg { steps: seconds }], start) }
+
 // What a second device recorded if it ran for just these steps of the ride.
 pub fn part_of(whole: Recording, first: Int, steps: Int) -> Recording {
   end = first + steps + 1
@@ -103,6 +127,27 @@ pub fn export_of(activities: [Text]) -> Text {
   element("TrainingCenterDatabase", element("Activities", "\n" + activities.join("")))
 }
 
+pub fn moment(written: Str) -> Moment { time.parse(written) else panic("that's a time") }
+
+// 100 m in 20 s.
+pub fn dash_at(start: Str) -> Text {
+  activity_of(["0,0,500,140,60", "10,50,500,140,60", "20,100,500,140,60"], moment(start))
+}
+
+pub const diary_header = "from,to,surface,chair\n"
+
+pub const season_diary = "from,to,surface,chair\n2026-03-01,2026-10-31,road,carbon\n"
+
+// A file whose rows, which begin on line 4, are a second apart and have these other cells.
+pub fn csv_with_rows(rows: [Str], surface: Str = "road") -> Text {
+  var text = "# surface: {surface}\n# chair: carbon\ntime,distance,height,heart_rate,pushes\n"
+  for second, row in rows {
+    text.add("2026-04-06T09:{(second / 60).zero_pad(2)}:{(second % 60).zero_pad(2)}Z,{row}\n")
+  }
+
+  text
+}
+
 // A CSV recording of the legs.
 pub fn csv_of(surface: Str, legs: [Leg], start: Int = 0, heart_rate: Int = 150) -> Text {
   var text = "# surface: {surface}\n# chair: carbon\ntime,distance,height,heart_rate,pushes\n"
@@ -129,39 +174,22 @@ pub fn with_blanks(file: Str, column: Column, first: Int, last: Int) -> Text {
   lines.join("\n")
 }
 
+pub fn without_notes(file: Str) -> Text {
+  file.lines().filter(line => not line.starts_with("#")).join("\n")
+}
+
 // Reviews recordings that make one session.
 pub fn summary_of(recordings: [Recording], struck: [Text] = []) -> Summary {
   [only] = seasons.summarize(recordings, Thresholds {}, struck) else panic("these overlap")
   only
 }
 
-// Ten seconds at 18 km/h, and at 21.6 km/h.
-pub const cruise = Leg { seconds: 10, mm: 50_000, pushes: 10 }
-
-pub const stride = Leg { seconds: 10, mm: 60_000, pushes: 10 }
-
-// A minute of pushing, and then this many steps of 10 s with no push counted.
-pub fn freezing(steps: Int) -> List<Leg> {
-  [Leg { ..stride, steps: 6 }, Leg { ..stride, steps, pushes: 0 }]
+// Returns each session that the recordings make.
+pub fn sessions_of(recordings: [Recording]) -> List<Session> {
+  group(recordings).map(members => Session(members, Thresholds {}))
 }
 
-// The same legs, on ground that's 0.1 m higher at every other row.
-pub fn rippled(legs: [Leg]) -> List<Leg> {
-  steps = legs.flat_map(leg => List.filled(leg.steps, Leg { ..leg, steps: 1 }))
-  List.filled_by(steps.size, at => Leg { ..steps[at], rise: if at % 2 == 0 { 100 } else { -100 } })
-}
-
-pub const diary_header = "from,to,surface,chair\n"
-
-pub const season_diary = "from,to,surface,chair\n2026-03-01,2026-10-31,road,carbon\n"
-
-pub fn moment(written: Str) -> Moment { time.parse(written) else panic("that's a time") }
-
-// 100 m in 20 s.
-pub fn dash_at(start: Str) -> Text {
-  activity_of(["0,0,500,140,60", "10,50,500,140,60", "20,100,500,140,60"], moment(start))
-}
-
-pub fn without_notes(file: Str) -> Text {
-  file.lines().filter(line => not line.starts_with("#")).join("\n")
+// The pushes in each of those sessions' steps.
+pub fn pushes_in_steps(recordings: [Recording]) -> List<Int> {
+  sessions_of(recordings).map(session => session.steps.sum(step => Int(step.pushes)))
 }

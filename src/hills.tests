@@ -1,6 +1,10 @@
 import server/scenarios { CommandResult, run_command, write_file }
-import ./helpers { Column, Leg, Moves, cruise, csv_of, legs_of, record, summary_of, with_blanks }
+import ./conditions { Venue }
+import ./helpers {
+  Column, Leg, Moves, cruise, csv_of, legs_of, record, ride_on, summary_of, with_blanks,
+}
 import ./recording_file
+import ./seasons { summarize }
 import ./tool { with_tool }
 
 test "the ground is level again 500 m after a hill" {
@@ -63,4 +67,15 @@ test "a watch's drifting height doesn't make the rollers downhill" with scenario
       stderr: "season: watch.csv overlaps rollers.csv but has other notes, which were ignored\n",
     }
   })
+}
+
+test "no other recording's heights change a roller session's results" (own: Moves, other: Moves) {
+  rollers = Recording { ..ride_on(:roller, own), profile: [] }
+  legs = legs_of(other).map(leg => Leg { ..leg, pushes: 0 })
+  start = each(0, -other.sum(move => move.seconds))
+  watch = record(legs, start, "watch", each(Venue.road, :track))
+  season = summarize([watch, rollers], Thresholds {}, [each("watch", "none")])
+  (found, alone) = (season[season.size - 1], summary_of([rollers]))
+  expect found.efforts == alone.efforts and found.downhill_runs.is_empty()
+  expect found.level_pushing == alone.level_pushing and not found.lacks_heights
 }

@@ -1,7 +1,11 @@
+import random
 import server/scenarios { CommandResult, run_command, write_file }
+import ./grouping { group }
 import ./helpers {
-  Leg, cruise, csv_of, day, record, rippled, stride, summary_of, with_blanks, without_heights,
+  Leg, Move, Moves, cruise, csv_of, day, part_of, record, ride_of, rippled, stride, summary_of,
+  with_blanks, with_samples, without_heights,
 }
+import ./recording { Sample }
 import ./tool { with_tool }
 
 fn pushes_and_metres(recordings: [Recording]) -> (Int, Int) {
@@ -150,4 +154,194 @@ test "a watch that dies in the phone's gap loses none of what the phone counted"
     expect run_command("watch.csv phone.csv --show sessions").stdout
       .contains("3.3     5:10      0:00     0:00     4:00     550  150  watch.csv + phone.csv")
   })
+}
+
+// Leaves out the samples between these two, which makes a gap through which the device counted.
+fn with_gap(recording: Recording, first: Int, last: Int) -> Recording {
+  with_samples(recording, recording.samples[..first + 1] + recording.samples[last..])
+}
+
+type Behind = Int where 0 <= it <= 5  // In tens of seconds.
+
+// The watch has a gap from second 50 to 100, in which it falls behind, and catches up a second
+// later. The phone rides through it, perhaps with a gap of its own in which it counts truly.
+test "a ride counts just once, however far a device fell behind in a gap" (
+  pushes: Behind,
+  metres: Behind,
+) {
+  whole = record([Leg { steps: 200 }])
+  after = each(0, 29)
+  watch = record([
+    Leg { steps: 50 },
+    Leg { seconds: 50, mm: 250_000 - 50_000 * metres, pushes: 50 - 10 * pushes },
+    Leg { mm: 5000 + 50_000 * metres, pushes: 1 + 10 * pushes },
+    Leg { steps: after },
+  ])
+
+  end = each(100, 101, 200)
+  (first, last) = each((10, 11), (20, 50), (45, 100), (60, 90), (100, 150))
+  var phone = part_of(whole, 10, end - 10)
+  if last <= end { phone = with_gap(phone, first - 10, last - 10) }
+  trusts_watch = each(true, false)
+  devices: List<Recording> = if trusts_watch {
+    [watch, without_heights(phone)]
+  } else {
+    [without_heights(watch), phone]
+  }
+
+  totals = summary_of(List.filled(each(1, 2), devices).flat_map(copies => copies)).totals
+  seconds = max(end, 101 + after)
+
+  // The step that ends a standstill has another rule: it takes the place of a trusted gap's
+  // lower count, and then loses what was measured meanwhile. That leaves just the phone's total.
+  is_replaced = metres == 5 and not trusts_watch and first == 100 and last <= end
+  distance = if is_replaced { phone.distance() } else { 5000 * seconds }
+  expect (totals.pushes, totals.distance) == (seconds, distance)
+}
+
+test "a tunnel counts once if one device measured it and the other's distance stood still in it" {
+  watch = record([Leg {}, Leg { seconds: 200, mm: 0, pushes: each(0, 200) }, Leg { mm: 1_005_000 }])
+  expect summary_of([watch, record([Leg { steps: 201 }])]).totals.distance == 1_010_000
+}
+
+test "the step that ends a standstill loses just what the other device measured meanwhile" (
+  unseen: Moves,
+  seen: Moves,
+  after: Moves,
+) {
+  whole = ride_of(unseen + seen + [Move.slow] + after)
+  var watch = part_of(whole, 0, unseen.size + seen.size + 1)
+  for at in 1..watch.samples.size - 1 { watch.samples[at].distance = 0 }
+  watch = with_samples(watch, watch.samples)
+  phone = Recording { ..part_of(whole, unseen.size, seen.size + 1 + after.size), has_pushes: false }
+  expect summary_of([watch, phone]).totals.distance == whole.distance()
+}
+
+// What each of two devices wrote at the end of a move. A stale row repeats the distance before it.
+type Row = fresh | stale | missing
+
+data Beat { move: Move, rows: [Row; 2] }
+
+test "devices whose distances stand still never measure more than she rode" (beats: List<Beat>) {
+  whole = ride_of([Move.slow] + beats.map(beat => beat.move))
+  var devices = List<Recording>()
+  for device in 0..2 {
+    var samples = copy whole.samples[..2]
+    for at, beat in beats {
+      sample = whole.samples[at + 2]
+      match beat.rows[device] {
+        :fresh => samples.push(sample)
+        :stale => samples.push(Sample { ..sample, distance: samples[samples.size - 1].distance })
+        :missing => {}
+      }
+    }
+
+    devices.push(with_samples(whole, samples))
+  }
+
+  expect summary_of(devices).totals.distance <= whole.distance()
+}
+
+test "two devices that share a ride have all of it between them" (a: Moves, both: Moves, b: Moves) {
+  whole = ride_of(a + both + b)
+  halves = [part_of(whole, 0, a.size + both.size), part_of(whole, a.size, both.size + b.size)]
+  totals = summary_of(halves).totals
+  expect (totals.pushes, totals.distance) == (whole.pushes(), whole.distance())
+}
+
+test "a gap that began before the other device stopped keeps its pushes" {
+  phone = record([Leg {}, Leg { seconds: 90, mm: 900_000, pushes: 180 }], 98)
+  totals = summary_of([record([Leg { steps: 100 }]), phone]).totals
+  expect (totals.pushes, totals.distance) == (279, 1_395_000)
+}
+
+test "devices that start and stop in another's gap have the whole ride between them" (
+  before: Moves,
+  both: Moves,
+  missed: Moves,
+  after: Moves,
+) {
+  in_gap = both + missed + [Move.silence] + missed + both
+  whole = ride_of(before + in_gap + after)
+  phone = without_heights(with_gap(part_of(whole, before.size, in_gap.size), 0, in_gap.size))
+  early = part_of(whole, 0, before.size + both.size)
+  middle = part_of(whole, before.size + both.size + missed.size, 1)
+  late = part_of(whole, before.size + in_gap.size - both.size, both.size + after.size)
+  for devices in 3..=4 {
+    found = summary_of([phone, early, late, middle][..devices])
+    expect (found.totals.pushes, found.totals.distance) == (whole.pushes(), whole.distance())
+  }
+
+  expect summary_of([phone, early]).elapsed == phone.end() - whole.start()
+  expect summary_of([phone, late]).elapsed == whole.end() - phone.start()
+}
+
+test "a gap adds what's left of its pushes and of its distance, and never less than none" {
+  (pushes, more_pushes) = each((5, 0), (30, 20))
+  (mm, more_mm) = each((20_000, 0), (150_000, 100_000))
+  found = summary_of([record([Leg { steps: 100 }]), record([Leg { seconds: 40, mm, pushes }], 90)])
+  expect (found.totals.pushes, found.totals.distance) == (100 + more_pushes, 500_000 + more_mm)
+  expect found.unknown_time() == 30s
+}
+
+test "a gap's ground counts once, wherever the watch stalls in or around it" {
+  (start, stall) = (each(0, 30), each(5, 15, 35, 45))
+  legs = [
+    Leg { steps: stall },
+    Leg { steps: 10, mm: 0 },
+    Leg { mm: 55_000 },
+    Leg { steps: 50 - stall },
+  ]
+  gap = Leg { seconds: 50, mm: 250_000, pushes: 50 }
+  phone = without_heights(record([Leg { steps: 10 }, gap, Leg { steps: 10 }], 10))
+  found = summary_of([record(legs, start), phone])
+  seconds = if start == 0 { 80 } else { 81 }
+
+  // A step that overlaps the gap is taken off whole, even if it has earlier ground too.
+  straddled = if (start, stall) == (0, 15) { 25_000 } else { 0 }
+  expect (found.totals.pushes, found.totals.distance) == (seconds, 5000 * seconds - straddled)
+}
+
+test "a gap that ends its own device's standstill adds only new ground" {
+  legs = [Leg { steps: 10, mm: 0 }, Leg { seconds: 40, mm: 250_000, pushes: 40 }]
+  expect summary_of([record([Leg { steps: 100 }]), record(legs, 80)]).totals.distance == 650_000
+}
+
+// Two or three devices each start late, stop early, miss rows and fall behind.
+test "no push or metre counts twice, however the devices' gaps overlap" (seed: Int) {
+  var rng = random.new(seed)
+  for _ in 0..200 {
+    whole = record(List.filled_by(12, _ => Leg {
+      seconds: 4,
+      mm: 10_000 * rng.below(4),
+      pushes: rng.below(2),
+    }))
+
+    var devices = List<Recording>()
+    for _ in 0..2 + rng.below(2) {
+      var samples = List<Sample>()
+      for sample in whole.samples {
+        match Row.all[rng.below(3)] {
+          :fresh => samples.push(sample)
+          :stale if samples.last() is some(last) =>
+            samples.push(Sample { ..sample, distance: last.distance })
+          else => {}
+        }
+      }
+
+      if samples.size >= 2 {
+        device = with_samples(whole, samples)
+        devices.push(if rng.below(2) == 0 { device } else { without_heights(device) })
+      }
+    }
+
+    for members in group(devices) {
+      ridden = whole.samples.filter(
+        sample => members.any(each => each.start() <= sample.time <= each.end())
+      )
+      truth = with_samples(whole, ridden)
+      totals = summary_of(members).totals
+      expect totals.pushes <= truth.pushes() and totals.distance <= truth.distance()
+    }
+  }
 }

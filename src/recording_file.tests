@@ -1,18 +1,7 @@
 import ./conditions { Conditions }
-import ./recording { Point, Sample, metre }
+import ./helpers { csv_with_rows }
+import ./recording { Point, Sample }
 import ./trust { knows_ground }
-
-const header = "time,distance,height,heart_rate,pushes"
-
-// A file whose rows, which begin on line 4, are a second apart and have these other cells.
-fn csv_with_rows(rows: [Str], surface: Str = "road") -> Text {
-  var text = "# surface: {surface}\n# chair: carbon\n{header}\n"
-  for second, row in rows {
-    text.add("2026-04-06T09:{(second / 60).zero_pad(2)}:{(second % 60).zero_pad(2)}Z,{row}\n")
-  }
-
-  text
-}
 
 fn damage_in(text: Str) -> Damage? {
   _ = parse("a.csv", text) catch Damage(damage) { return damage }
@@ -56,17 +45,6 @@ test "only a road needs heights, and rollers ignore them" {
   expect knows_ground(parse("a", csv_with_rows(["0,,,0", "5,,,1"], "track")), [])
   expect parse("a", csv_with_rows(["0,9,,0", "5,2,,1"], "track")).profile[1].height == 2000
   expect parse("a", csv_with_rows(["0,9,,0", "5,2,,1"], "roller")).profile.is_empty()
-}
-
-test "a push counter that never moves is no counter" {
-  expect not parse("a", csv_with_rows(["0,1,,7", "5,1,,7"])).has_pushes
-}
-
-test "rows with blanks are left out, and no push is lost" {
-  samples =
-    parse("a", csv_with_rows([",,,0", "5,9,,2", "10,,,3", "15,9,,", "20,8,,6", ",8,,9"])).samples
-  expect samples.map(s => (s.distance / metre, Int(s.pushes), s.is_partial))
-    == [(5, 0, true), (5, 2, false), (20, 6, false), (20, 9, true)]
 }
 
 test "a bad row is refused with its line" {
@@ -117,45 +95,4 @@ test "with no diary, a file is refused if a note is missing or blank" {
   }
 
   expect message == "no note or diary line gives a {lacking} for 2026-04-06 09:00"
-}
-
-test "only a road can be stuck, and only from 2 km on" {
-  (surface, metres) = (each("road, wet", "track", "roller"), each("2099.999", "2100"))
-  found = parse("a", csv_with_rows(["0,8,,0", "100,9,,1", "{metres},9,,2", "2200,8,,3"], surface))
-  expect found.is_stuck == (surface == "road, wet" and metres == "2100")
-  expect knows_ground(found, []) == not found.is_stuck
-}
-
-table Reading | cell: Str {
-  low         | "0"
-  high        | "0.001"
-  blank       | ""
-}
-
-type Kilometres = Int where 0 <= it <= 1
-data Line { further: Kilometres, has_distance: Bool, height: Reading }
-
-test "a road is stuck just when some two rows show it" (drawn: List<Line>) {
-  lines = [Line { further: 0, has_distance: true, height: :blank }; 2].map(line => line) + drawn
-  var rows = List<Text>(), metres = List<Int?>(), total = 0
-  for line in lines {
-    total += 1000 * line.further
-    metres.push(if line.has_distance { total } else { none })
-    rows.push("{if line.has_distance { "{total}" } else { "" }},{line.height.cell},,")
-  }
-
-  var is_stuck = false
-  for last, line in lines {
-    for first in 0..last {
-      if line.height == :blank or lines[first].height != line.height { continue }
-      if lines[first..last].any(row => row.height != :blank and row.height != line.height) {
-        continue
-      }
-
-      known = metres[first..last + 1].filter_map(cell => cell)
-      if known.any(later => later - known[0] >= 2000) { is_stuck = true }
-    }
-  }
-
-  expect parse("a", csv_with_rows(rows.map(row => row[..]))).is_stuck == is_stuck
 }

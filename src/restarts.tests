@@ -1,5 +1,13 @@
 import server/scenarios { CommandResult, run_command, write_file }
-import ./helpers { Leg, cruise, csv_of, day, rippled, with_blanks }
+import ./conditions { Venue }
+import ./helpers {
+  Leg, Moves, cruise, csv_of, day, legs_of, record, rippled, summary_of, with_blanks,
+  without_heights,
+}
+import ./hills { Hills }
+import ./recording { Stretch }
+import ./seasons { summarize }
+import ./thresholds { Thresholds }
 import ./tool { with_tool }
 
 // 25 m down at 54 km/h, and then a level road on which she slows from 45 to 18 km/h.
@@ -99,4 +107,45 @@ test "a struck hill counts after a restart, and a track's hill not against rolle
         stderr: "season: watch.csv overlaps rollers.csv but has other notes, which were ignored\n",
       }
   })
+}
+
+type Pause = Int where 0 <= it <= 120
+
+test "a restart hides no hill from an effort or from level ground" (
+  before: Moves,
+  after: Moves,
+  pause: Pause,
+) {
+  onward = legs_of(after).map(leg => Leg { ..leg, rise: 0 })
+  whole = record(legs_of(before) + onward)
+  stopped = before.sum(move => move.seconds)
+  var files: List<Recording> = [
+    record(legs_of(before), 0, "first"),
+    record(onward, stopped + pause, "second", each(Venue.road, :track)),
+  ]
+
+  // A false start in between is a session of its own.
+  if pause > 0 and each(true, false) { files.push(record([Leg { mm: 0 }], stopped)) }
+  season = summarize(files, Thresholds {}, [each("first", "none")])
+  expect season.size == files.size
+  found = season[season.size - 1]
+  for effort in found.efforts {
+    (first, last) = (before.size + effort.stretch.first, before.size + effort.stretch.last)
+    unsplit = Hills([whole], 0, Thresholds {}.allowed_descent(effort.race.length), Thresholds {})
+    expect unsplit.allow(Stretch { ..effort.stretch, first, last })
+  }
+
+  levels = hills.level_steps([whole], 0, Thresholds {})[before.size..]
+  expect found.level_pushing.pushes <= levels.count(is_level => is_level)
+}
+
+test "each recording's own end says whether its hill counts, and it gives nothing else" {
+  ended = each(9, 10)
+  hill = record([Leg { steps: ended, rise: -1000, pushes: 0 }], venue: :track)
+  counter = without_heights(record([Leg { steps: 100 }], venue: :track))
+  sensor = Recording { ..record([Leg { steps: 120 }], 130, venue: :track), profile: [] }
+  found = summarize([hill, counter, sensor], Thresholds {})[1]
+  expect found.level_pushing.time == if ended == 10 { 20s } else { 120s }
+  expect found.efforts.size == if ended == 10 { 1 } else { 3 }
+  expect found.totals == summary_of([sensor]).totals and found.files.size == 1
 }

@@ -1,6 +1,8 @@
 import server/scenarios { CommandResult, run_command, write_file }
-import ./helpers { Leg, csv_of, day, freezing, record }
+import ./helpers { Leg, csv_of, day, freezing, record, summary_of }
+import ./sessions { Session }
 import ./tool { with_tool }
+import ./uncounted { uncounted_time }
 
 fn steps_in(recording: Recording) -> List<Step> {
   steps_of(recording, 0, List.filled(recording.samples.size - 1, true), Thresholds {})
@@ -100,4 +102,40 @@ test "a counter that stands still for over 15 minutes of coasting has failed" wi
       """
     expect run_command("frozen.csv pass.csv --show sessions") == CommandResult { stdout: expected }
   })
+}
+
+table Spell | steps: Int | seconds: Int | metres: Int | pushes: Int {
+  push      | 1          | 10           | 60          | 10
+  glide     | 1          | 10           | 60          | 0
+  descent   | 45         | 10           | 60          | 0
+  rest      | 3          | 10           | 0           | 0
+  pause     | 1          | 600          | 0           | 0
+  silence   | 1          | 600          | 3000        | 0
+  tunnel    | 1          | 60           | 300         | 1
+}
+
+test "coasting is unknown just when over 15 minutes of it have no push" (drawn: List<Spell>) {
+  spells = [Spell.push] + drawn + [each(Spell.push, :rest)]
+  var between_pushes: List<Duration> = [0s]
+  for spell in spells {
+    if spell.pushes > 0 { between_pushes.push(0s) }
+    if spell is :glide | :descent { between_pushes[between_pushes.size - 1] += 10s * spell.steps }
+  }
+
+  legs = spells.map(spell => Leg {
+    steps: spell.steps,
+    seconds: spell.seconds,
+    mm: spell.metres * 1000,
+    pushes: spell.pushes,
+  })
+
+  found = summary_of([record(legs)])
+  session = Session([record(legs)], Thresholds {})
+  frozen = between_pushes.filter(coasted => coasted > 15m).sum(coasted => coasted.seconds())
+  expect found.time_in(:coasting).seconds()
+    == between_pushes.sum(coasted => coasted.seconds()) - frozen
+  expect found.time_in(:moving).seconds() == frozen and uncounted_time(session).seconds() == frozen
+  expect found.lacks_pushes == (frozen > 0)
+  expect found.time_in(:pushing) == 10s * spells.count(spell => spell == :push)
+  expect found.time_in(:resting) == 30s * spells.count(spell => spell == :rest)
 }

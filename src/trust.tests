@@ -1,8 +1,9 @@
 import server/scenarios { CommandResult, run_command, write_file }
 import ./helpers {
-  Leg, activity_of, cruise, csv_of, export_of, freezing, rippled, season_diary, stride, summary_of,
-  with_blanks,
+  Leg, activity_of, cruise, csv_of, export_of, freezing, pushes_in_steps, record, rippled,
+  season_diary, sessions_of, stride, summary_of, with_blanks, without_heights,
 }
+import ./recording { Export }
 import ./recording_file
 import ./tool { sprint, with_tool }
 
@@ -80,4 +81,48 @@ test "says when two devices' notes disagree" with scenarios {
     expect outcome.stderr
       == "season: other overlaps log/watch.csv but has other notes, which were ignored\n"
   })
+}
+
+test "the device with a push counter is trusted, and then the longer recording" {
+  watch = record([Leg { steps: 100, pushes: 0 }], file: "watch")
+  short = record([Leg { steps: 50, pushes: 3 }], 20, file: "short")
+  long = record([Leg { steps: 80, pushes: 2 }], 10, file: "long")
+  recordings = each([watch, short, long], [long, watch, short], [short, long, watch])
+  expect sessions_of(recordings)[0].recordings.map(each => each.file) == ["long", "short", "watch"]
+  expect pushes_in_steps(recordings) == [160]
+}
+
+test "heights are trusted before length, and then more samples before a name" {
+  long = without_heights(record([Leg { steps: 20 }], file: "a"))
+  sparse = record([Leg { steps: 5, seconds: 2 }], file: "b")
+  dense = record([Leg { steps: 10 }], file: "c")
+  expect sessions_of([long, sparse, dense])[0].recordings.map(each => each.file) == ["c", "b", "a"]
+}
+
+test "a failed counter is trusted after a working one and before none, whatever else they have" {
+  working = without_heights(record([Leg {}], file: "working"))
+  frozen = record([Leg { steps: 91, seconds: 10, pushes: 0 }, Leg {}], file: "failed")
+  missing = record([Leg { steps: 100, seconds: 10, pushes: 0 }], file: "missing")
+  recordings = sessions_of([missing, without_heights(frozen), working])[0].recordings
+  expect recordings.map(each => each.file) == ["working", "failed", "missing"]
+}
+
+test "a working cadence is trusted after a working counter, and a failed one like any other" {
+  estimated: Export? = Export { file: "export" }
+  counted: Export? = none
+  counter = without_heights(record([Leg {}], file: "counter"))
+  cadence = Recording { ..record([Leg { steps: 2 }], file: "cadence"), export: estimated }
+  frozen = Leg { steps: 91, seconds: 10, pushes: 0 }
+  (export, other) = each((estimated, counted), (counted, estimated))
+  long = Recording { ..record([frozen, Leg { steps: 2 }], file: "long"), export }
+  short = Recording { ..record([frozen, Leg {}], file: "short"), export: other }
+  missing = Recording { ..record([frozen, frozen], file: "missing"), export }
+  expect sessions_of([missing, short, long, cadence, counter])[0].recordings.map(each => each.file)
+    == ["counter", "cadence", "long", "short", "missing"]
+}
+
+test "a watch that measured a track is trusted before rollers that measured no heights" {
+  rollers = Recording { ..record([Leg { steps: 2 }], venue: :roller), profile: [] }
+  expect sessions_of([rollers, record([Leg { rise: 1 }], venue: :track)])[0].conditions().venue
+    == :track
 }

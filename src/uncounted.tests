@@ -182,3 +182,20 @@ test "a lapse gets a + only if a counter leaves over a minute of it" with scenar
       == CommandResult { stdout: expected }
   })
 }
+
+test "over a minute of movement with no counter marks the pushes as incomplete" {
+  seconds = each(60, 61)
+  phone = record([Leg { steps: 10 + seconds, pushes: 0 }])
+  expect summary_of([record([Leg { steps: 10 }]), phone]).lacks_pushes == (seconds > 60)
+}
+
+test "the uncovered time of a gap gets a + just if it's over a minute with no counter" {
+  (seconds, pushes) = (each(70, 71), each(0, 70))
+  watch = record([Leg { steps: 100 }])
+  other = record([Leg { seconds, mm: 350_000, pushes }], 90)
+  phone = record([Leg { steps: seconds, pushes: 0 }], 90)
+  for devices in 2..=3 {
+    expect summary_of([watch, other, phone][..devices]).lacks_pushes
+      == (seconds > 70 and pushes == 0)
+  }
+}
