@@ -5,7 +5,7 @@ import ./helpers {
 import ./recording { metre }
 import ./recording_file
 import ./tool { with_tool }
-import ./trust { knows_ground }
+import ./trust { knows_terrain }
 
 fn stuck_warning(file: Str) -> Text {
   "season: {file}: the altimeter seems stuck, so this recording gives no efforts\n"
@@ -104,7 +104,7 @@ test "only a road can be stuck, and only from 2 km on" {
     csv_with_rows(["0,8,,0", "100,9,,1", "{metres},9,,2", "2200,8,,3"], surface),
   )
   expect found.is_stuck == (surface == "road, wet" and metres == "2100")
-  expect knows_ground(found, []) == not found.is_stuck
+  expect knows_terrain(found, []) == not found.is_stuck
 }
 
 table Reading | cell: Str {

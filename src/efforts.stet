@@ -9,7 +9,7 @@ import ./spans { Span }
 import ./stretches { counts }
 import ./thresholds { Thresholds }
 import ./timeline { Totals }
-import ./trust { is_ground_known, knows_ground }
+import ./trust { is_terrain_known, knows_terrain }
 
 pub table Race | title: Str      | length: Size {
   m100         | "100 m"         | 100_000
@@ -46,7 +46,7 @@ spec fn counts_in(
 ) -> Bool {
   lineup.standing.get(source) is some(recording)
     and recording.conditions.venue == session.recordings[0].conditions.venue
-    and is_ground_known(recording, lineup.standing)
+    and is_terrain_known(recording, lineup.standing)
     and counts(recording, stretch, race.length, max_gap)
     and is_clear(lineup.witnesses, source, stretch, allowed, max_gap)
 }
@@ -154,7 +154,7 @@ fn best_at(
     }
 
     if recording.conditions.venue != session.conditions().venue { continue }
-    if not knows_ground(recording, lineup.standing) { continue }
+    if not knows_terrain(recording, lineup.standing) { continue }
 
     hills = Hills(lineup.witnesses, source, allowed, thresholds)
     found = stretches.fastest(hills, race.length, searched)

@@ -1,8 +1,8 @@
 // Adds up a session's pushes, or its distance, so that what two devices counted is in it once.
 //
-// 1. Each of the session's steps adds what its device recorded, less what the session has already.
-//    It may have some of a *catch-up*, which is an impossibly fast count just after a gap, or of
-//    the step that ends a *standstill*, in which the device's distance didn't move.
+// 1. Each of the session's steps adds its *share*, which is what its device recorded, less what it
+//    repeats. Two kinds of step can repeat anything: a *catch-up*, which is an impossibly fast
+//    count just after a gap, and the one that ends a *standstill*, in which a distance didn't move.
 // 2. Each split gap adds its *remainder*, which is what it has beyond the steps in its time.
 // 3. The total is no less than what recordings that don't overlap give together.
 import ./recording { Recording }
@@ -58,9 +58,8 @@ pub fn Ledger.new(
   }
 }
 
-// This is all that differs between pushes and distance. Only a distance is taken to stand still,
-// and the step that ends that is no catch-up too, since it already loses all that was measured
-// meanwhile.
+// Pushes and distance differ only here, where just a distance is taken to stand still. The step
+// that ends that loses all that was measured meanwhile, so it mustn't lose a catch-up too.
 fn Share.of(step: Step, quantity: Quantity) -> Share {
   (recorded, since, catch_up) = match quantity {
     :pushes => (step.pushes, step.start, step.push_catch_up)

@@ -21,10 +21,9 @@ pub spec fn none_ends_standstill(steps: [Step]) -> Bool {
 }
 
 pub data Merged {
-  steps: Frozen<List<Step>>,  // A lone recording's are shared with `own_steps`.
-  // All of each recording's, whether or not the session uses them.
-  own_steps: List<Frozen<List<Step>>>,
-  split_gaps: List<List<Step>>,  // Those of them that are split gaps.
+  steps: Frozen<List<Step>>,            // A lone recording's are shared with `own_steps`.
+  own_steps: List<Frozen<List<Step>>>,  // All of each recording's, used or not.
+  split_gaps: List<List<Step>>,         // Those of them that are split gaps.
 }
 
 pub fn merge(recordings: [Recording], earlier: [Recording], thresholds: Thresholds) -> Merged {
@@ -43,6 +42,7 @@ pub fn merge(recordings: [Recording], earlier: [Recording], thresholds: Threshol
     none_ends_standstill(result.steps)
   }
 
+  // Joining the two lists copies every sample, and most sessions have nothing just before them.
   witnesses: [Recording] = if earlier.is_empty() { recordings } else { recordings + earlier }
   own_steps = List.filled_by(recordings.size, source => {
     levels = levels_of(recordings, witnesses, source, thresholds)
@@ -68,7 +68,7 @@ pub fn merge(recordings: [Recording], earlier: [Recording], thresholds: Threshol
 }
 
 // Level steps make up a month's speed, so a recording of another venue, or of no distance, has
-// none. One that doesn't know its ground leaves the question to the other devices.
+// none. One that doesn't know its terrain leaves the question to the other devices.
 fn levels_of(
   recordings: [Recording],
   witnesses: [Recording],
@@ -76,7 +76,7 @@ fn levels_of(
   thresholds: Thresholds,
 ) -> List<Bool>? {
   recording = recordings[source]
-  if not trust.knows_ground(recording, recordings) { return none }
+  if not trust.knows_terrain(recording, recordings) { return none }
   if recording.conditions.venue == recordings[0].conditions.venue and recording.has_odometer() {
     hills.level_steps(witnesses, source, thresholds)
   } else {

@@ -1,7 +1,7 @@
 import ./conditions { Conditions }
 import ./helpers { csv_with_rows }
 import ./recording { Point, Sample }
-import ./trust { knows_ground }
+import ./trust { knows_terrain }
 
 fn damage_in(text: Str) -> Damage? {
   _ = parse("a.csv", text) catch Damage(damage) { return damage }
@@ -41,8 +41,8 @@ test "a recording that passes midnight has the date that it began" {
 }
 
 test "only a road needs heights, and rollers ignore them" {
-  expect not knows_ground(parse("a", csv_with_rows(["0,,,0", "5,,,1"], "road")), [])
-  expect knows_ground(parse("a", csv_with_rows(["0,,,0", "5,,,1"], "track")), [])
+  expect not knows_terrain(parse("a", csv_with_rows(["0,,,0", "5,,,1"], "road")), [])
+  expect knows_terrain(parse("a", csv_with_rows(["0,,,0", "5,,,1"], "track")), [])
   expect parse("a", csv_with_rows(["0,9,,0", "5,2,,1"], "track")).profile[1].height == 2000
   expect parse("a", csv_with_rows(["0,9,,0", "5,2,,1"], "roller")).profile.is_empty()
 }

@@ -19,7 +19,7 @@ spec fn is_timed(samples: [Sample], stretch: Stretch, length: Int) -> Bool {
         + 1000 * ((after.time - before.time).ms() * rest).ceil_div(step)
 }
 
-// True if the stretch counts as an effort, as far as anything but its ground goes.
+// True if the stretch counts as an effort, as far as anything but the terrain goes.
 pub spec fn counts(recording: Recording, stretch: Stretch, length: Int, max_gap: Duration) -> Bool {
   samples = recording.samples
   stretch.first < stretch.last < samples.size

@@ -74,7 +74,7 @@ pub fn load_of(session: Session) -> Summary {
     phase_times: Phase.all.map(phase => Totals.of(session.steps, step => step.phase == phase).time),
     lacks_heights: not session.recordings.any(
       each => each.conditions.venue == conditions.venue
-        and trust.knows_ground(each, session.recordings)
+        and trust.knows_terrain(each, session.recordings)
     ),
     efforts: [],
     downhill_runs: [],

@@ -39,7 +39,7 @@ pub data Step {
   pushes: Size,
   is_uncounted: Bool,  // She was rolling, and its device wasn't counting pushes.
   heart_rate: HeartRate?,
-  is_level: Bool?,  // None if the device doesn't know its ground.
+  is_level: Bool?,  // None if the device doesn't know its terrain.
   push_catch_up: CatchUp? = none,
   distance_catch_up: CatchUp? = none,
 } where start < end
@@ -106,7 +106,7 @@ spec fn is_marked_fairly(step: Step) -> Bool {
 }
 
 // A pause, which is a gap in which the device counted nothing, gets no step. `levels` has an entry
-// for each pair of neighbouring samples, or is none if the recording's ground isn't known.
+// for each pair of neighbouring samples, or is none if the recording's terrain isn't known.
 pub fn steps_of(
   recording: Recording,
   source: Size,
