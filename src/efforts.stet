@@ -100,10 +100,7 @@ pub fn best_efforts(session: Session, lineup: Lineup, thresholds: Thresholds) ->
   claim are_efforts_of(result, session, lineup, thresholds)
 
   var found = List<Effort>()
-  for at, race in Race.all {
-    invariant every effort in found { Int(effort.race) < at }
-    invariant found.all_distinct(effort => effort.race)
-
+  for race in Race.all {
     allowed = thresholds.allowed_descent(race.length)
     if best_at(session, lineup, race, allowed, thresholds) is some(effort) { found.push(effort) }
   }

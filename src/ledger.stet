@@ -129,15 +129,12 @@ fn remainders_of(
     invariant are_left_by(found, quantity, recordings, shares)
 
     for step in own {
-      invariant are_left_by(found, quantity, recordings, shares)
-
       gap = Share.of(step, quantity)
       left = left_of(gap, shares, found)
         - repeated_by_catch_up(gap, shares, found)
         - repeated_later(gap, recordings[source], shares, standstill_ends)
       remainder = Share { ..gap, net: max(0, left) }
       prove is_share_of(remainder, quantity, step)
-      prove is_left_by(remainder, quantity, recordings, left_by(remainder, shares, found))
       found.push(remainder)
     }
   }

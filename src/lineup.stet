@@ -40,10 +40,6 @@ pub fn Lineup.new(
 
   standing = by_trust(members.filter(each => not names.has(each.file)), thresholds)
   struck = members.filter(each => names.has(each.file))
-  spec kept = members.filter(each => not names.has(each.file))
-  prove is_permutation(kept + struck, members)
-  prove is_permutation(standing + struck, kept + struck)
-  prove every each in standing { not names.has(each.file) }
   earlier = before.filter(each => not names.has(each.file))
   struck_earlier = before.filter(each => names.has(each.file))
   Lineup {

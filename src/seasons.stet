@@ -42,12 +42,16 @@ pub fn summarize(
   var summaries = List<Summary>()
   for at, members in groups {
     invariant summaries.size == at
+
+    // The summaries so far have just the recordings of the groups so far.
     invariant is_permutation(summaries.flat_map(recordings_of), groups[..at].flat_map(each => each))
 
+    // None of them has a load that depends on a strike.
     invariant every done, summary in summaries {
       have_same_load(summary, load_of(session_of(groups, done, thresholds)))
     }
 
+    // Each has the hills of the recordings that ended just before it.
     invariant every summary in summaries { looks_back(summary, old recordings) }
 
     // A session only reorders its group, which leaves it joined and apart.
