@@ -98,7 +98,6 @@ A session's totals
   give its least distance.
 
 The + after pushes
-- A session gets a + if none of its devices has a counter, however short it is.
 - The time before a file's first push count, or after its last, has no counter. Blank push counts in the
   middle of a CSV don't count toward the +.
 - A split gap's uncovered time counts toward it if its device had no counter. If the gap has pushes, none

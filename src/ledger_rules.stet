@@ -41,6 +41,7 @@ spec fn is_share_of(share: Share, quantity: Quantity, step: Step) -> Bool {
     and share.since == (if stood_still { step.last_moved } else { step.start })
     and share.recorded == recorded_in(step, quantity)
     and share.net <= share.recorded
+    and (share.catch_up?.count else 0) <= catch_up_in(step, quantity)
 }
 
 // True if each step adds all that it recorded, unless it ends a standstill or is a catch-up. The
@@ -99,11 +100,11 @@ spec fn is_left_by(
   recordings: [Recording],
   left: Int,
 ) -> Bool {
-  remainder.net <= max(0, left) and any gap: Step {
-    (any each in recordings { is_counted_by(gap, each) })
-      and is_share_of(remainder, quantity, gap)
-      and (quantity == :distance or remainder.net >= left - catch_up_in(gap, quantity))
-  }
+  remainder.net <= max(0, left)
+    and (quantity == :distance or remainder.net >= left - (remainder.catch_up?.count else 0))
+    and any gap: Step {
+      is_share_of(remainder, quantity, gap) and any each in recordings { is_counted_by(gap, each) }
+    }
 }
 
 spec fn left_by(gap: Share, shares: [Share], earlier: [Share]) -> Int {
