@@ -81,7 +81,10 @@ fn net_shares(steps: [Step], quantity: Quantity, remainders: [Share]) -> List<Sh
 
   var shares = List<Share>()
   shares.reserve(steps.size)
-  for step in steps {
+  for at, step in steps {
+    // The shares so far are those of the steps so far, and so are in order too.
+    invariant are_shares_of(shares, quantity, steps[..at]) and shares_in_order(shares)
+
     var share = Share.of(step, quantity)
     share.net -= repeated_by_catch_up(share, shares, remainders)
     share.net -= repeated_by_standstill(share, shares)
@@ -105,6 +108,11 @@ fn repeated_by_catch_up(share: Share, others: [Share], remainders: [Share]) -> S
 // The step that ends a standstill repeats what the earlier ones measured meanwhile. Any of those
 // that ends a standstill itself counts whole.
 fn repeated_by_standstill(share: Share, earlier: [Share]) -> Size {
+  claim if share.since >= share.start { result == 0 }
+  claim if share.since < share.start and shares_in_order(earlier) {
+    result == min(share.recorded, measured_since(share.since, earlier))
+  }
+
   if not share.ends_standstill() { return 0 }
   meanwhile = ending_after(earlier, share.since)
     .sum(each => if each.ends_standstill() { each.recorded } else { each.net })
